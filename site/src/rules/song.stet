@@ -1,0 +1,79 @@
+// When a tap sings, and at what pitch. A pitch is a MIDI note number, so 69 is the A at 440 Hz and
+// each 1 is a semitone.
+import math { pi, tau }
+import ./flow { Flows }
+import ./plumbing { Flow, Opening, Openings, Pipework, Tap }
+
+// The whole bathroom is tuned to A minor pentatonic, so that there are no wrong notes.
+const scale = [0, 3, 5, 7, 10]
+const lowest_a = 45
+
+// The pitch that's this many notes of the scale above the lowest A.
+pub fn scale_pitch(degree: Int) -> F64 {
+  F64(lowest_a + 12 * degree.floor_div(5) + scale[degree.floor_mod(5)])
+}
+
+pub const notes_per_tap = 6
+
+table lowest_degree(tap: Tap) -> Int {
+  :bath        => 0
+  :cistern     => 3
+  :bucket      => 6
+  :hot_shower  => 8
+  :cold_shower => 10
+  :basin       => 13
+}
+
+// `loudness` is at most 1.
+pub data Song { pitch: F64, loudness: F64 }
+
+pub fn song(tap: Tap, flow: Flow) -> Song? {
+  // A tap sings while its flow lies within its singing range, and only then.
+  claim (result is not none) == (tap.low <= flow <= tap.high)
+
+  if flow < tap.low or flow > tap.high { return none }
+  share = F64(flow - tap.low) / F64(tap.high - tap.low)
+  Song { pitch: pitch_at(tap, share), loudness: 0.55 + 0.45 * (pi * share).sin() }
+}
+
+// Nobody hears a tap that's been shut, whatever the others are doing.
+pub proof fn a_shut_tap_is_silent(pipework: Pipework, openings: Openings, tap: Tap) {
+  claim if openings[Int(tap)] == 0 { song(tap, Flows(pipework, openings).out_of(tap)) is none }
+}
+
+// The range is shared equally among the tap's notes. The pitch lingers on each and slides to the
+// next, so it's easy to play in tune, and yet any change of flow bends it.
+fn pitch_at(tap: Tap, share: F64) -> F64 {
+  position = F64(lowest_degree(tap)) + share * F64(notes_per_tap) - 0.5
+  below = position.floor().to_int() else panic("a share is finite")
+  slide = linger(linger(position - F64(below)))
+  scale_pitch(below) + slide * (scale_pitch(below + 1) - scale_pitch(below))
+}
+
+// Maps 0 to 1 onto itself, moving slowly at both ends.
+fn linger(share: F64) -> F64 { share - 0.75 * (tau * share).sin() / tau }
+
+// The opening at which a tap comes nearest to one of its notes, counted from 0, if the others are
+// shut.
+pub fn opening_for_note(pipework: Pipework, tap: Tap, note: Int) -> Opening {
+  require 0 <= note < notes_per_tap
+
+  wanted = tap.low + (tap.high - tap.low) * (2 * note + 1) / (2 * notes_per_tap)
+  var openings: Openings = [0; 6]
+  for opening in 1..=100 {
+    openings[Int(tap)] = opening
+    if Flows(pipework, openings).out_of(tap) >= wanted - tap.bore / 3 { return opening }
+  }
+
+  100
+}
+
+const note_names: [Str] = ["C", "C♯", "D", "E♭", "E", "F", "F♯", "G", "A♭", "A", "B♭", "B"]
+
+// The nearest note, such as "A4".
+pub fn note_name(pitch: F64) -> Text {
+  note = pitch.round().to_int() else panic("a pitch is finite")
+  "{note_names[note.floor_mod(12)]}{note.floor_div(12) - 1}"
+}
+
+pub fn hertz(pitch: F64) -> F64 { 440.0 * ((pitch - 69.0) / 12.0).exp2() }
