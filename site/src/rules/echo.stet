@@ -1,0 +1,92 @@
+// What becomes of a pressure pulse when it reaches the end of a pipe.
+import ./lane { Strength }
+import ./plumbing { Openings, Pipe }
+
+type Percent = Int where 0 <= it <= 100
+
+pub type Heading = outward | streetward
+
+pub fn Heading.reversed(self) -> Heading {
+  if self == :outward { :streetward } else { :outward }
+}
+
+pub data Pulse { pipe: Pipe, heading: Heading, strength: Strength }
+
+// A fitting is named by the pipe that feeds it. This is none if the pulse is leaving for the
+// street.
+pub fn Pulse.destination(self) -> Pipe? {
+  if @heading == :outward { @pipe } else { @pipe.feeder() }
+}
+
+// The pulses that set off from a fitting when one arrives. The first is the reflection.
+pub fn echoes(pulse: Pulse, openings: Openings) -> List<Pulse> {
+  claim result.size >= 1 and result[0].pipe == pulse.pipe and result[0].heading != pulse.heading
+
+  // No reflection is stronger than the pulse that caused it, and nor are all the echoes together.
+  claim every echo in result { echo.strength <= pulse.strength }
+  claim 100 * result.sum(echo => echo.strength) <= 98 * pulse.strength
+
+  // A dead end sends nearly all of it back.
+  claim if pulse.heading == :outward and pulse.pipe.end == :dead_end {
+    result[0].strength > pulse.strength * 9 / 10 or pulse.strength < 20
+  }
+
+  fitting = pulse.destination() else return [reflection(pulse, 40)]
+  match fitting.end {
+    :dead_end => [reflection(pulse, 97)]
+    :tap(tap) => {
+      // An open tap lets much of the pulse out with the water.
+      opening = openings[Int(tap)]
+      [reflection(pulse, if opening == 0 { 92 } else { 60 - opening / 2 })]
+    }
+    :bend(next) => {
+      other = if pulse.pipe == next { fitting } else { next }
+      [reflection(pulse, 12), passed_on(pulse, fitting, other, 84)]
+    }
+    :tee(left, right) => {
+      first = if pulse.pipe == left { fitting } else { left }
+      second = if pulse.pipe == right { fitting } else { right }
+      [
+        reflection(pulse, 38),
+        passed_on(pulse, fitting, first, 30),
+        passed_on(pulse, fitting, second, 30),
+      ]
+    }
+  }
+}
+
+fn reflection(pulse: Pulse, percent: Percent) -> Pulse {
+  Pulse { ..pulse, heading: pulse.heading.reversed(), strength: pulse.strength * percent / 100 }
+}
+
+fn passed_on(pulse: Pulse, fitting: Pipe, pipe: Pipe, percent: Percent) -> Pulse {
+  heading: Heading = if pipe == fitting { :streetward } else { :outward }
+  Pulse { pipe, heading, strength: pulse.strength * percent / 100 }
+}
+
+test "a tee passes a pulse to its two other pipes, whichever it came by" {
+  expect echoes(Pulse { pipe: :hot_run, heading: :outward, strength: 1000 }, [0; 6]) == [
+    Pulse { pipe: :hot_run, heading: :streetward, strength: 380 },
+    Pulse { pipe: :basin, heading: :outward, strength: 300 },
+    Pulse { pipe: :hot_link, heading: :outward, strength: 300 },
+  ]
+  expect echoes(Pulse { pipe: :hot_link, heading: :streetward, strength: 1000 }, [0; 6]) == [
+    Pulse { pipe: :hot_link, heading: :outward, strength: 380 },
+    Pulse { pipe: :basin, heading: :outward, strength: 300 },
+    Pulse { pipe: :hot_run, heading: :streetward, strength: 300 },
+  ]
+}
+
+test "most of a pulse gets round a bend" {
+  expect echoes(Pulse { pipe: :cistern, heading: :streetward, strength: 1000 }, [0; 6]) == [
+    Pulse { pipe: :cistern, heading: :outward, strength: 120 },
+    Pulse { pipe: :cistern_arm, heading: :streetward, strength: 840 },
+  ]
+}
+
+test "a tap reflects less the wider it's open" {
+  pulse = Pulse { pipe: :basin, heading: :outward, strength: 1000 }
+  expect echoes(pulse, [0, 9, 9, 9, 9, 9]).map(echo => echo.strength) == [920]
+  expect echoes(pulse, [20, 0, 0, 0, 0, 0]).map(echo => echo.strength) == [500]
+  expect echoes(pulse, [100, 0, 0, 0, 0, 0]).map(echo => echo.strength) == [100]
+}

@@ -1,0 +1,49 @@
+import ./plumbing { Cushion }
+
+// The ticks on which something reaches the end of `pipe`, after a pulse sets off outward along it.
+fn arrivals_at_end(pipe: Pipe, pipework: Pipework, ticks: Int) -> List<(Int, Int)> {
+  var knocks = Knocks(), found = List<(Int, Int)>()
+  knocks.launch(Pulse { pipe, heading: :outward, strength: 100_000 }, pipework)
+  for tick in 1..=ticks {
+    for pulse in knocks.tick(pipework, [0; 6]) {
+      if pulse.pipe == pipe and pulse.heading == :outward { found.push((tick, pulse.strength)) }
+    }
+  }
+
+  found
+}
+
+test "every pipe delays a knock by its own length" (pipework: Pipework, pipe: Pipe) {
+  expect arrivals_at_end(pipe, pipework, longest).first()?.0 == pipework.length(pipe)
+}
+
+test "a dead end returns a knock as a rhythm" {
+  // The pipe is 3 ticks long. Each trip keeps 99% twice, 97% at the cap and 38% at the boiler.
+  expect arrivals_at_end(:radiator, Pipework {}, 9) == [(3, 99_000), (9, 35_764)]
+}
+
+test "a cushion weakens a knock without delaying it" {
+  var pipework = Pipework {}
+  pipework.cushions[Int(Pipe.radiator)] = :sock
+  expect arrivals_at_end(:radiator, pipework, 3) == [(3, 60_000)]
+  pipework.cushions[Int(Pipe.radiator)] = :towel
+  expect arrivals_at_end(:radiator, pipework, 3) == [(3, 15_000)]
+}
+
+test "a knock that's on its way isn't lost when its pipe is shortened" {
+  var knocks = Knocks()
+  knocks.launch(Pulse { pipe: :bidet, heading: :outward, strength: 1000 }, Pipework {})
+  counts = List.filled_by(4, _ => knocks.tick(Pipework { lengths: [1; 20] }, [0; 6]).size)
+  expect counts == [0, 0, 0, 1]
+}
+
+test "the pipes always fall silent" (pipework: Pipework, openings: Openings, pipe: Pipe) {
+  var knocks = Knocks()
+  knocks.launch(Pulse { pipe, heading: :streetward, strength: 200_000 }, pipework)
+  for _ in 0..700 {
+    _ = knocks.tick(pipework, openings)
+    if knocks.is_quiet() { break }
+  }
+
+  expect knocks.is_quiet()
+}

@@ -1,0 +1,39 @@
+// The knocks that are traveling one way along one pipe.
+import ./plumbing { Length, longest }
+
+// A knock's energy. Knocks that travel together add up.
+pub type Strength = Int where it >= 0
+
+// `waiting[n]` will reach the end of the pipe in n + 1 ticks.
+pub type Lane { waiting: [Strength; longest] }
+
+pub fn Lane.new() -> Lane { Lane { waiting: [0; longest] } }
+
+// What will reach the end of the pipe exactly this many ticks from now.
+pub fn Lane.due_in(self, ticks: Int) -> Strength {
+  if 1 <= ticks <= longest { @waiting[ticks - 1] } else { 0 }
+}
+
+pub spec fn Lane.total(self) -> Int { @waiting.sum() }
+
+pub fn Lane.send(edit self, strength: Strength, length: Length) {
+  claim every ticks: Int {
+    @due_in(ticks) == old @due_in(ticks) + if ticks == length { strength } else { 0 }
+  }
+
+  claim @total() == old @total() + strength
+
+  @waiting[length - 1] += strength
+}
+
+// Lets one tick pass, and returns what has reached the end.
+pub fn Lane.advance(edit self) -> Strength {
+  claim result == old @due_in(1)
+  claim every ticks in 1..=longest { @due_in(ticks) == old @due_in(ticks + 1) }
+  claim @total() == old @total() - result
+
+  arrived = @waiting[0]
+  for place in 1..longest { @waiting[place - 1] = @waiting[place] }
+  @waiting[longest - 1] = 0
+  arrived
+}
