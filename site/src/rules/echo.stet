@@ -41,15 +41,15 @@ pub fn echoes(pulse: Pulse, openings: Openings) -> List<Pulse> {
     }
     :bend(next) => {
       other = if pulse.pipe == next { fitting } else { next }
-      [reflection(pulse, 12), passed_on(pulse, fitting, other, 84)]
+      [reflection(pulse, 6), passed_on(pulse, fitting, other, 90)]
     }
     :tee(left, right) => {
       first = if pulse.pipe == left { fitting } else { left }
       second = if pulse.pipe == right { fitting } else { right }
       [
-        reflection(pulse, 38),
-        passed_on(pulse, fitting, first, 30),
-        passed_on(pulse, fitting, second, 30),
+        reflection(pulse, 52),
+        passed_on(pulse, fitting, first, 23),
+        passed_on(pulse, fitting, second, 23),
       ]
     }
   }
@@ -66,21 +66,21 @@ fn passed_on(pulse: Pulse, fitting: Pipe, pipe: Pipe, percent: Percent) -> Pulse
 
 test "a tee passes a pulse to its two other pipes, whichever it came by" {
   expect echoes(Pulse { pipe: :hot_run, heading: :outward, strength: 1000 }, [0; 6]) == [
-    Pulse { pipe: :hot_run, heading: :streetward, strength: 380 },
-    Pulse { pipe: :basin, heading: :outward, strength: 300 },
-    Pulse { pipe: :hot_link, heading: :outward, strength: 300 },
+    Pulse { pipe: :hot_run, heading: :streetward, strength: 520 },
+    Pulse { pipe: :basin, heading: :outward, strength: 230 },
+    Pulse { pipe: :hot_link, heading: :outward, strength: 230 },
   ]
   expect echoes(Pulse { pipe: :hot_link, heading: :streetward, strength: 1000 }, [0; 6]) == [
-    Pulse { pipe: :hot_link, heading: :outward, strength: 380 },
-    Pulse { pipe: :basin, heading: :outward, strength: 300 },
-    Pulse { pipe: :hot_run, heading: :streetward, strength: 300 },
+    Pulse { pipe: :hot_link, heading: :outward, strength: 520 },
+    Pulse { pipe: :basin, heading: :outward, strength: 230 },
+    Pulse { pipe: :hot_run, heading: :streetward, strength: 230 },
   ]
 }
 
 test "most of a pulse gets round a bend" {
   expect echoes(Pulse { pipe: :cistern, heading: :streetward, strength: 1000 }, [0; 6]) == [
-    Pulse { pipe: :cistern, heading: :outward, strength: 120 },
-    Pulse { pipe: :cistern_arm, heading: :streetward, strength: 840 },
+    Pulse { pipe: :cistern, heading: :outward, strength: 60 },
+    Pulse { pipe: :cistern_arm, heading: :streetward, strength: 900 },
   ]
 }
 

@@ -6,10 +6,10 @@ test "no water moves while every tap is shut" {
 }
 
 test "one tap's flow, worked out by hand" {
-  // The main, the cold drop, the cistern's arm and its pipe resist by 84 + 448 + 39 + 42
-  // millionths, and the tap by 1/900. That lets through 1 / 0.001724.
+  // The main, the cold drop, the cistern's arm and its pipe resist by 84 + 532 + 42 + 42
+  // millionths, and the tap by 1/900. That lets through 1 / 0.001811.
   flows = Flows(Pipework {}, [0, 0, 0, 0, 0, 50])
-  expect flows.out_of(:cistern) == 580 and flows.through(:rising_main) == 580
+  expect flows.out_of(:cistern) == 552 and flows.through(:rising_main) == 552
   expect flows.through(:ceiling) == 0
 }
 

@@ -4,7 +4,7 @@ import ./lane { Lane, Strength }
 import ./plumbing { Length, Openings, Pipe, Pipework, longest, pipe_count }
 
 // A pulse that's weaker than this dies out. A good snap makes one of about 50,000.
-const faintest = 120
+const faintest = 900
 
 const lane_count = 2 * pipe_count
 

@@ -18,8 +18,8 @@ test "every pipe delays a knock by its own length" (pipework: Pipework, pipe: Pi
 }
 
 test "a dead end returns a knock as a rhythm" {
-  // The pipe is 3 ticks long. Each trip keeps 99% twice, 97% at the cap and 38% at the boiler.
-  expect arrivals_at_end(:radiator, Pipework {}, 9) == [(3, 99_000), (9, 35_764)]
+  // The pipe is 3 ticks long. Each trip keeps 99% twice, 97% at the cap and 52% at the boiler.
+  expect arrivals_at_end(:radiator, Pipework {}, 9) == [(3, 99_000), (9, 48_940)]
 }
 
 test "a cushion weakens a knock without delaying it" {

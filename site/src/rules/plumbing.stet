@@ -30,7 +30,7 @@ pub table Pipe | label: Str          | end: Fitting                   | scale: I
   bath         | "Bath pipe"         | :tap(:bath)                    | 3
   hot_arm      | "Hot shower arm"    | :bend(:hot_shower)             | 3
   hot_shower   | "Hot shower pipe"   | :tap(:hot_shower)              | 3
-  cold_drop    | "Cold drop"         | :tee(:cold_link, :cistern_arm) | 32
+  cold_drop    | "Cold drop"         | :tee(:cold_link, :cistern_arm) | 38
   cold_link    | "Cold link"         | :tee(:cold_arm, :bucket_drop)  | 3
   cold_arm     | "Cold shower arm"   | :bend(:cold_shower)            | 3
   cold_shower  | "Cold shower pipe"  | :tap(:cold_shower)             | 3
@@ -86,7 +86,7 @@ pub table Cushion | label: Str | passes: Int {
 
 // What the player has done to the pipes, in the order of `Pipe.all`.
 pub data Pipework {
-  lengths: [Length; pipe_count] = [2, 4, 2, 3, 1, 2, 1, 4, 1, 2, 2, 1, 1, 3, 1, 1, 2, 4, 1, 2],
+  lengths: [Length; pipe_count] = [2, 4, 2, 3, 2, 3, 2, 2, 1, 2, 2, 2, 2, 1, 2, 2, 2, 4, 2, 2],
   cushions: [Cushion; pipe_count] = [Cushion.bare; pipe_count],
 }
 
