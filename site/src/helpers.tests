@@ -1,0 +1,15 @@
+import test_tabs { BrowserTab, css }
+
+// What a tap's card says, as in "A4 3.10 L/min".
+pub fn reading(tab: BrowserTab, tap: Str) -> Text {
+  tab.texts(css(".tap-{tap} .reading > *")).join(" ")
+}
+
+// Eases the shower off, so that every tap is shut and nothing knocks.
+pub fn shut_the_shower(tab: BrowserTab) {
+  for label in ["Hot shower", "Cold shower"] {
+    tab.type(label, "2")
+    test_tabs.wait(200ms)
+    tab.type(label, "0")
+  }
+}

@@ -1,0 +1,68 @@
+// The row of controls, with a card for each tap.
+import ../player
+import ../rules/plumbing { Flow, Tap }
+import ../rules/song { note_name }
+import ./figures { liters }
+
+pub view TapCards() {
+  <section class="cards" aria-label="Taps">
+    for tap in Tap.all { <TapCard tap={tap}/> }
+  </section>
+}
+
+view TapCard(tap: Tap) {
+  live opening = player.room.openings[Int(tap)]
+  live flow = player.flows.out_of(tap)
+  live song = player.songs[Int(tap)]
+  live state = match @song {
+    some(sung) => note_name(sung.pitch)
+    none if @opening == 0 => "shut"
+    none if @flow < tap.low => "dribbling"
+    none => "gushing"
+  }
+
+  <div
+    class="tap-card tap-{tap.name}"
+    class.singing={@song is not none}
+    role="group"
+    aria-label="{tap.label} tap"
+  >
+    <h2>{tap.label}</h2>
+    <Dial tap={tap} flow={@flow}/>
+    <p class="reading">
+      <strong class="state">{@state}</strong>
+      <span class="rate">"{liters(@flow)} L/min"</span>
+    </p>
+    <input
+      type="range"
+      min="0"
+      max="100"
+      aria-label={tap.label}
+      aria-valuetext="{@opening}% open, {@state}"
+      value={@opening}
+      on.input={player.turn(tap, value)}
+    />
+    <button class="small" aria-label="Snap {tap.label} shut" on.click={player.turn(tap, 0)}>
+      "Snap shut"
+    </button>
+  </div>
+}
+
+// A flow meter, with the singing range in gold. The range takes the middle half of every dial.
+view Dial(tap: Tap, flow: Flow) {
+  <svg class="dial" viewBox="-36 -36 72 42" aria-hidden="true">
+    <path class="face" d="M -34 4 V 0 A 34 34 0 0 1 34 0 V 4 Z"/>
+    <path class="range" d="M -17.68 -17.68 A 25 25 0 0 1 17.68 -17.68"/>
+    <path class="marks" d="M -30 0 A 30 30 0 0 1 30 0" pathLength="12"/>
+    <path class="needle" d="M -2 0 L 0 -31 L 2 0 Z" style.rotate="{needle_degrees(tap, flow)}deg"/>
+    <circle r="3.5"/>
+  </svg>
+}
+
+fn needle_degrees(tap: Tap, flow: Flow) -> F64 {
+  if flow < tap.low { return -90.0 + 45.0 * F64(flow) / F64(tap.low) }
+  min(-45.0 + 90.0 * F64(flow - tap.low) / F64(tap.high - tap.low), 90.0)
+}
+
+expect [0, 90, 180, 300, 420, 900].map(flow => needle_degrees(:basin, flow))
+  == [-90.0, -67.5, -45.0, 0.0, 45.0, 90.0]
