@@ -1,3 +1,4 @@
+import ./views/scene { Scene }
 import ./views/tap_cards { TapCards }
 
 view Page() {
@@ -5,6 +6,7 @@ view Page() {
     <header>
       <h1>"The Singing Shower Pipes"</h1>
     </header>
+    <Scene/>
     <TapCards/>
   </main>
 }

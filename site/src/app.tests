@@ -32,3 +32,42 @@ test "a second tap steals flow from the first, and bends its note down" {
   expect reading(tab, "bucket") == "D4 2.52 L/min"
   expect tab.texts(css(".singing h2")) == ["Bucket", "Cistern"]
 }
+
+const picture = css(".scene svg")
+
+test "a tap in the picture is dragged open, and clicked shut" {
+  tab = open_tab("/")
+  tab.point_at(picture, 240.0, 335.0)
+  tab.pointer_down()
+  tab.point_at(picture, 240.0, 235.0)
+  tab.pointer_up()
+  expect 25 < (tab.value("Basin").to_int() else 0) < 40
+  expect tab.count(css(".valve.tap-basin .stream")) == 1
+    and tab.count(css(".pipe-basin .water")) == 1
+
+  tab.click(css(".tap-basin .handle"))
+  expect tab.value("Basin") == "0"
+  expect tab.count(css(".valve.tap-basin .stream")) == 0
+    and tab.count(css(".pipe-basin .water")) == 0
+}
+
+test "a click on a shut tap sets it singing" {
+  tab = open_tab("/")
+  tab.click(css(".tap-bath .handle"))
+  expect tab.texts(css(".singing h2")) == ["Bath"]
+  expect tab.count(css(".notes")) == 1 and tab.count(css(".tap-bath .notes")) == 1
+}
+
+test "two fingers turn two taps, and an interrupted touch is no click" {
+  tab = open_tab("/")
+  tab.finger_down(picture, 240.0, 335.0, finger: 1)
+  tab.finger_down(picture, 842.0, 445.0, finger: 2)
+  tab.finger_down(picture, 505.0, 325.0, finger: 3)
+  tab.finger_move(picture, 240.0, 5.0, finger: 1)
+  tab.finger_move(picture, 1190.0, 445.0, finger: 2)
+  tab.cancel_touch()
+  expect ["Basin", "Bucket", "Hot shower"].map(tap => tab.value(tap)) == ["100", "100", "18"]
+
+  tab.tap(css(".tap-basin .handle"))
+  expect tab.value("Basin") == "0"
+}

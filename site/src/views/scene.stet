@@ -1,0 +1,14 @@
+// The picture of the bathroom. Everything that it does can also be done with the controls.
+import ../rules/plumbing { Tap }
+import ./layout
+import ./pipes { Pipes }
+import ./valves { Valve }
+
+pub view Scene() {
+  <div class="scene">
+    <svg viewBox="0 0 {layout.width} {layout.height}" role="img" aria-label="The bathroom">
+      <Pipes/>
+      for tap in Tap.all { <Valve tap={tap}/> }
+    </svg>
+  </div>
+}
