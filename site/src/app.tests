@@ -1,4 +1,4 @@
-import test_tabs { css, open_tab }
+import test_tabs { becomes_true, css, open_tab, wait }
 import ./helpers { reading, shut_the_shower }
 
 with test_tabs
@@ -70,4 +70,35 @@ test "two fingers turn two taps, and an interrupted touch is no click" {
 
   tab.tap(css(".tap-basin .handle"))
   expect tab.value("Basin") == "0"
+}
+
+test "a snap sends a bulge up the pipe, which clangs at the bend two ticks later" {
+  tab = open_tab("/")
+  tab.type("Cistern", "50")
+  wait(1s)
+  expect tab.count(css(".bulge")) == 0
+  tab.click("Snap Cistern shut")
+  expect becomes_true(150ms, () => tab.texts(css(".flash")) == ["BANG!"])
+  expect tab.count(css(".at-cistern")) == 1 and tab.count(css(".bulge")) == 1
+
+  wait(125ms)
+  offset = tab.attribute(css(".pipe-cistern .bulge"), "stroke-dashoffset")?.to_float() else 0.0
+  expect -55.0 < offset < -25.0 and tab.texts(css(".flash")) == ["BANG!"]
+  wait(150ms)
+  expect tab.texts(css(".at-cistern_arm")) == ["clang"]
+
+  wait(10s)
+  expect tab.count(css(".bulge")) == 0 and tab.count(css(".flash")) == 0
+}
+
+test "easing a tap shut, or snapping one that's shut already, makes no knock" {
+  tab = open_tab("/")
+  always(
+    () => tab.count(css(".flash")) == 0,
+    () => {
+      shut_the_shower(tab)
+      tab.click("Snap Basin shut")
+      wait(1s)
+    },
+  )
 }

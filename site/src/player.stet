@@ -1,5 +1,5 @@
 // The bathroom as it is now, and what the player can do to it.
-import ./rules/bathroom { Bathroom }
+import ./rules/bathroom { Bang, Bathroom }
 import ./rules/plumbing { Opening, Pipework, Tap }
 import ./rules/song { song }
 
@@ -10,3 +10,39 @@ pub live flows = @room.flows()
 pub live songs = Tap.all.map(tap => song(tap, @flows.out_of(tap)))
 
 pub fn turn(tap: Tap, opening: Opening) { @room.turn(tap, opening) }
+
+// A bang stays in the picture for a few ticks.
+pub data Flash { key id: (Int, Int), tick: Int, bang: Bang }
+
+const ticks_shown = 5
+const ms_per_tick = 125.0
+
+pub var ticks = 0
+pub var flashes: List<Flash> = []
+
+// How much of the current tick has passed, from 0 to 1.
+pub var phase = 0.0
+
+task keep_time {
+  var last_tick = await Window.next_frame()
+  loop {
+    now = await Window.next_frame()
+
+    // A hidden tab gets no frames. The ticks that it missed are dropped, and not played in a rush.
+    if now - last_tick > 4.0 * ms_per_tick { last_tick = now - ms_per_tick }
+    while now - last_tick >= ms_per_tick {
+      last_tick += ms_per_tick
+      tick()
+    }
+
+    @phase = (now - last_tick) / ms_per_tick
+  }
+}
+
+fn tick() {
+  @ticks += 1
+  now = @ticks
+  beat = @room.tick()
+  @flashes.retain(flash => now - flash.tick < ticks_shown)
+  for i, bang in beat.bangs { @flashes.push(Flash { id: (now, i), tick: now, bang }) }
+}

@@ -15,13 +15,26 @@ pub fn Knocks.new() -> Knocks { Knocks {} }
 
 fn lane_number(pipe: Pipe, heading: Heading) -> Int { 2 * Int(pipe) + Int(heading) }
 
-pub fn Knocks.lane(self, pipe: Pipe, heading: Heading) -> read Lane {
+fn Knocks.lane(self, pipe: Pipe, heading: Heading) -> read Lane {
   @lanes[lane_number(pipe, heading)]
 }
 
 pub spec fn Knocks.total(self) -> Int { @lanes.sum(lane => lane.total()) }
 
 pub fn Knocks.is_quiet(self) -> Bool { @lanes.all(lane => lane == Lane()) }
+
+// The pulses in one pipe, each with the number of ticks until it arrives.
+pub fn Knocks.in_pipe(self, pipe: Pipe) -> List<(Pulse, Int)> {
+  var found = List<(Pulse, Int)>()
+  for heading in Heading.all {
+    for ticks in 1..=longest {
+      strength = @lane(pipe, heading).due_in(ticks)
+      if strength > 0 { found.push((Pulse { pipe, heading, strength }, ticks)) }
+    }
+  }
+
+  found
+}
 
 // Starts a pulse down its pipe. It keeps the delay that the pipe has now, even if the pipe is
 // lengthened or shortened on the way.

@@ -4,6 +4,9 @@ import ./plumbing { Length, longest }
 // A knock's energy. Knocks that travel together add up.
 pub type Strength = Int where it >= 0
 
+// How big a knock looks and sounds, from 0 to 1. A hard snap is about 1.
+pub fn heft(strength: Strength) -> F64 { min(F64(strength) / 70_000.0, 1.0).sqrt() }
+
 // `waiting[n]` will reach the end of the pipe in n + 1 ticks.
 pub type Lane { waiting: [Strength; longest] }
 

@@ -1,6 +1,7 @@
 // The pipes in the picture, and the fittings that join them.
 import ../player
 import ../rules/plumbing { Pipe }
+import ./knocks { Bulges }
 import ./layout
 
 pub view Pipes() {
@@ -23,6 +24,7 @@ view PipeRun(pipe: Pipe) {
     if @flow > 0 {
       <path class="water" d={@path} stroke-width={min(1.5 + F64(@flow) / 250.0, 5.0)}/>
     }
+    <Bulges pipe={pipe} path={@path}/>
   </g>
 }
 

@@ -1,5 +1,6 @@
 // The picture of the bathroom. Everything that it does can also be done with the controls.
 import ../rules/plumbing { Tap }
+import ./knocks { Flashes }
 import ./layout
 import ./pipes { Pipes }
 import ./valves { Valve }
@@ -9,6 +10,7 @@ pub view Scene() {
     <svg viewBox="0 0 {layout.width} {layout.height}" role="img" aria-label="The bathroom">
       <Pipes/>
       for tap in Tap.all { <Valve tap={tap}/> }
+      <Flashes/>
     </svg>
   </div>
 }
