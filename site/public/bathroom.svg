@@ -86,7 +86,7 @@
     <path d="M682 558h56v15h-56zM676 573h56v15h-56z" fill="#a5482f"/>
     <path d="M346 474c4 64 34 92 96 92h250c62 0 92-28 96-92z" fill="url(#enamel)"/>
     <path d="M364 478c2 22 6 36 12 30s4-18 10-30zM742 478c0 14 4 34 9 24s3-14 7-24z" fill="#b9772f" opacity=".55" stroke="none"/>
-    <path d="M476 530l10-7 12 4-3 10-13 2z" fill="#3b3834" stroke="none"/>
+    <path d="M432 543l10-7 12 4-3 10-13 2z" fill="#3b3834" stroke="none"/>
     <rect x="332" y="460" width="470" height="18" rx="9" fill="#fbf5e3"/>
 
     <!-- The bucket. -->

@@ -102,3 +102,23 @@ test "easing a tap shut, or snapping one that's shut already, makes no knock" {
     },
   )
 }
+
+test "the bather yelps when another tap swings the temperature" {
+  tab = open_tab("/")
+  wait(1s)
+  expect tab.count(css(".outcry")) == 0
+
+  // The shower has 1.99 of hot at 72 °C, and 1.96 of cold at 5 °C.
+  expect tab.texts(css(".thermometer")) == ["38.7 °C Just right"]
+  tab.type("Cistern", "100")
+  wait(200ms)
+  expect tab.texts(css(".tap-hot_shower .rate, .tap-cold_shower .rate"))
+    == ["1.88 L/min", "1.06 L/min"]
+  expect tab.texts(css(".thermometer")) == ["47.8 °C Scalding"]
+  expect tab.texts(css(".outcry")) == ["YEEOW!"] and tab.count(css(".bather.scalded .steam")) == 1
+
+  wait(2s)
+  expect tab.count(css(".outcry")) == 0
+  shut_the_shower(tab)
+  expect tab.texts(css(".thermometer")) == ["Left dripping"] and tab.count(css(".spray")) == 0
+}

@@ -1,5 +1,6 @@
 // The bathroom as it is now, and what the player can do to it.
-import ./rules/bathroom { Bang, Bathroom }
+import ./rules/bather { Cry }
+import ./rules/bathroom { Bang, Bathroom, shower_water }
 import ./rules/plumbing { Opening, Pipework, Tap }
 import ./rules/song { song }
 
@@ -8,6 +9,7 @@ pub var room = Bathroom(Pipework {}, [0, 0, 18, 18, 0, 0])
 
 pub live flows = @room.flows()
 pub live songs = Tap.all.map(tap => song(tap, @flows.out_of(tap)))
+pub live water = shower_water(@flows)
 
 pub fn turn(tap: Tap, opening: Opening) { @room.turn(tap, opening) }
 
@@ -19,6 +21,9 @@ const ms_per_tick = 125.0
 
 pub var ticks = 0
 pub var flashes: List<Flash> = []
+
+// The bather's latest cry and its tick, for as long as it stays in the picture.
+pub var outcry: (Cry, Int)? = none
 
 // How much of the current tick has passed, from 0 to 1.
 pub var phase = 0.0
@@ -45,4 +50,6 @@ fn tick() {
   beat = @room.tick()
   @flashes.retain(flash => now - flash.tick < ticks_shown)
   for i, bang in beat.bangs { @flashes.push(Flash { id: (now, i), tick: now, bang }) }
+  if @outcry is some((_, since)) and now - since > ticks_shown { @outcry = none }
+  if beat.yelp is some(yelp) { @outcry = (yelp.cry, now) }
 }

@@ -1,5 +1,6 @@
 .scene {
   position: relative;
+  container-type: inline-size;
   overflow: hidden;
   border-radius: 12px;
   background: #2b4a45 url(/bathroom.svg) center / 100% 100%;

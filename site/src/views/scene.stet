@@ -1,5 +1,6 @@
 // The picture of the bathroom. Everything that it does can also be done with the controls.
 import ../rules/plumbing { Tap }
+import ./bather { Bather, Outcry, Thermometer }
 import ./knocks { Flashes }
 import ./layout
 import ./pipes { Pipes }
@@ -8,9 +9,12 @@ import ./valves { Valve }
 pub view Scene() {
   <div class="scene">
     <svg viewBox="0 0 {layout.width} {layout.height}" role="img" aria-label="The bathroom">
+      <Bather/>
       <Pipes/>
       for tap in Tap.all { <Valve tap={tap}/> }
       <Flashes/>
+      <Outcry/>
     </svg>
+    <Thermometer/>
   </div>
 }
