@@ -1,0 +1,2 @@
+.volume { display: flex; align-items: center; gap: 4px; margin-inline-start: auto }
+input { width: 90px }

@@ -1,0 +1,27 @@
+import icons { Icon }
+import ../speaker
+
+pub view VolumeControl() {
+  <div class="volume">
+    if speaker.is_unavailable {
+      <p role="status" class="warning">"No sound here. It needs a recent browser, and https."</p>
+    } else {
+      <button
+        class="ghost icon"
+        aria-label="Mute"
+        aria-pressed={speaker.is_muted}
+        on.click={speaker.toggle_mute()}
+      >
+        <Icon name={if speaker.is_muted { icons.volume_x } else { icons.volume_2 }}/>
+      </button>
+      <input
+        type="range"
+        min="0"
+        max="100"
+        aria-label="Volume"
+        value={speaker.volume}
+        on.input={speaker.set_volume(value)}
+      />
+    }
+  </div>
+}
