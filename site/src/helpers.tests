@@ -1,4 +1,13 @@
 import test_tabs { BrowserTab, css }
+import ./sound/output { Output }
+import ./sound/synth { Cue }
+
+pub data NoSound {}
+
+pub NoSound is Output {
+  fn wake(self) {}
+  fn play(self, _cue: Cue) {}
+}
 
 // What a tap's card says, as in "A4 3.10 L/min".
 pub fn reading(tab: BrowserTab, tap: Str) -> Text {

@@ -1,6 +1,5 @@
 // The bathroom as it is now, and what the player can do to it.
-import ./rules/bather { Cry }
-import ./rules/bathroom { Bang, Bathroom, shower_water }
+import ./rules/bathroom { Bathroom, Beat, shower_water }
 import ./rules/plumbing { Opening, Pipework, Tap }
 import ./rules/song { song }
 
@@ -13,17 +12,16 @@ pub live water = shower_water(@flows)
 
 pub fn turn(tap: Tap, opening: Opening) { @room.turn(tap, opening) }
 
-// A bang stays in the picture for a few ticks.
-pub data Flash { key id: (Int, Int), tick: Int, bang: Bang }
+// What was heard on a tick. `time` is in milliseconds, on the clock of the page's frames.
+pub data Played { key tick: Int, time: F64, beat: Beat }
 
-const ticks_shown = 5
+const ticks_remembered = 6
 const ms_per_tick = 125.0
 
 pub var ticks = 0
-pub var flashes: List<Flash> = []
 
-// The bather's latest cry and its tick, for as long as it stays in the picture.
-pub var outcry: (Cry, Int)? = none
+// The last few ticks, oldest first.
+pub var history: List<Played> = []
 
 // How much of the current tick has passed, from 0 to 1.
 pub var phase = 0.0
@@ -37,19 +35,15 @@ task keep_time {
     if now - last_tick > 4.0 * ms_per_tick { last_tick = now - ms_per_tick }
     while now - last_tick >= ms_per_tick {
       last_tick += ms_per_tick
-      tick()
+      tick(last_tick)
     }
 
     @phase = (now - last_tick) / ms_per_tick
   }
 }
 
-fn tick() {
+fn tick(time: F64) {
   @ticks += 1
-  now = @ticks
-  beat = @room.tick()
-  @flashes.retain(flash => now - flash.tick < ticks_shown)
-  for i, bang in beat.bangs { @flashes.push(Flash { id: (now, i), tick: now, bang }) }
-  if @outcry is some((_, since)) and now - since > ticks_shown { @outcry = none }
-  if beat.yelp is some(yelp) { @outcry = (yelp.cry, now) }
+  @history.push(Played { tick: @ticks, time, beat: @room.tick() })
+  if @history.size > ticks_remembered { _ = @history.remove(0) }
 }

@@ -1,17 +1,12 @@
-// Connects the bathroom to the browser's sound.
-import browser
-import sound
+// Tells the synth what the bathroom is doing, and how loud to be.
 import ./player
-import ./sound/synth { Synth }
+import ./sound/output { Output }
+import ./sound/synth { Cue }
 
 pub type Volume = Int where 0 <= it <= 100
 
 pub var volume: Volume = 80
 pub var is_muted = false
-pub var is_unavailable = false
-
-// A browser allows sound only after a click or a key press, so this is made at the first one.
-var context: AudioContext? = none
 
 // A hidden tab gets no frames, so the bathroom stops. Its notes shouldn't drone on meanwhile.
 var is_hidden = false
@@ -26,21 +21,6 @@ pub fn set_volume(level: Volume) {
   @is_muted = false
 }
 
-// Call this at every press, since a phone may suspend the sound at any time.
-pub action wake() {
-  restart if running
-
-  if not window.supports("AudioContext") {
-    @is_unavailable = true
-    return
-  }
-
-  audio = @context else AudioContext()
-  @context = audio
-  if audio.state == :running { return }
-  await audio.resume() catch _ { @is_unavailable = true }
-}
-
 task watch_visibility {
   loop {
     await Window.wait_for(["visibilitychange"])
@@ -48,24 +28,18 @@ task watch_visibility {
   }
 }
 
-task feed_synth {
-  run while @context is not none
-
-  audio = @context else return
-  rate = audio.sample_rate
-  var (node, synth) = await sound.keep(audio, () => Synth(rate), Synth.fill, channels: 2) else {
-    @is_unavailable = true
-    return
-  }
-
-  node.connect(audio.destination)
+task send_cues {
+  var sent_tick = 0
   loop {
-    (flows, level) = (player.flows, @gain)
-    await synth.run((edit it) => {
-      it.set_flows(flows)
-      it.set_volume(level)
+    (flows, level) = (player.flows.at_taps(), @gain)
+    fresh = player.history.filter(played => played.tick > sent_tick)
+    sent_tick = player.ticks
+    Output.play(Cue {
+      flows,
+      volume: level,
+      beats: fresh.map(played => (played.time, played.beat)),
     })
 
-    await until player.flows != flows or @gain != level
+    await until player.flows.at_taps() != flows or @gain != level or player.ticks != sent_tick
   }
 }

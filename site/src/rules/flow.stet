@@ -17,6 +17,9 @@ spec fn is_balanced(flows: [Flow; pipe_count], pipe: Pipe) -> Bool {
 pub fn Flows.through(self, pipe: Pipe) -> Flow { @by_pipe[Int(pipe)] }
 pub fn Flows.out_of(self, tap: Tap) -> Flow { @through(tap.pipe) }
 
+// These are in the order of `Tap.all`.
+pub fn Flows.at_taps(self) -> List<Flow> { Tap.all.map(tap => @out_of(tap)) }
+
 // Only the taps' flows are rounded. Each pipe then carries the sum of what it feeds, so rounding
 // can't make a leak.
 pub fn Flows.new(pipework: Pipework, openings: Openings) -> Flows {

@@ -1,12 +1,14 @@
 import math { tau }
+import ../rules/bather { Cry, Yelp }
+import ../rules/bathroom { Bang }
+import ../rules/flow { Flows }
 import ../rules/plumbing { Openings, Pipework }
 
 const rate = 24_000.0
 
 fn synth_with(openings: Openings) -> Synth {
   var synth = Synth(rate)
-  synth.set_volume(1.0)
-  synth.set_flows(Flows(Pipework {}, openings))
+  synth.follow(Cue { flows: Flows(Pipework {}, openings).at_taps(), volume: 1.0 })
   _ = listen(edit synth, 0.3)
   synth
 }
@@ -51,7 +53,7 @@ test "a tap is heard at the note that its card shows, and lower once another ste
   expect loudest_note(listen(edit synth, 0.15)) == 62
 
   // The bucket gushes, which leaves the cistern with G3.
-  synth.set_flows(Flows(Pipework {}, [0, 0, 0, 0, 100, 50]))
+  synth.follow(Cue { flows: Flows(Pipework {}, [0, 0, 0, 0, 100, 50]).at_taps(), volume: 1.0 })
   _ = listen(edit synth, 0.5)
   expect loudest_note(listen(edit synth, 0.15)) == 55
 }
@@ -70,7 +72,47 @@ test "a tap only hisses on either side of its range" {
 test "a volume of 0 is silence" {
   var synth = synth_with([30; 6])
   expect peak(listen(edit synth, 0.1)) > 0.05
-  synth.set_volume(0.0)
+  synth.follow(Cue { flows: Flows(Pipework {}, [30; 6]).at_taps(), volume: 0.0 })
   _ = listen(edit synth, 0.4)
   expect peak(listen(edit synth, 0.1)) == 0.0
+}
+
+fn sound_of(beat: Beat, seconds: F64) -> List<F64> {
+  var synth = synth_with([0; 6])
+  synth.follow(Cue {
+    flows: Flows(Pipework {}, [0; 6]).at_taps(),
+    volume: 1.0,
+    beats: [(0.0, beat)],
+  })
+
+  listen(edit synth, seconds)
+}
+
+const at_bend = Bang {
+  struck: :bend,
+  fitting: :hot_arm,
+  strength: 40_000,
+  length: 2,
+  cushion: :bare,
+}
+
+test "a longer pipe clangs lower" {
+  expect loudest_note(sound_of(Beat { bangs: [at_bend] }, 0.2)) == 76
+  expect loudest_note(sound_of(Beat { bangs: [Bang { ..at_bend, length: 7 }] }, 0.2)) == 64
+}
+
+test "a weaker or a cushioned knock is quieter" {
+  changes = [at_bend, Bang { ..at_bend, strength: 10_000 }, Bang { ..at_bend, cushion: :towel }]
+  peaks = changes.map(bang => peak(sound_of(Beat { bangs: [bang] }, 0.1)))
+  expect 0.0 < peaks[1] < 0.7 * peaks[0] and 0.0 < peaks[2] < 0.7 * peaks[0]
+}
+
+test "every cry is heard, and then ends" (cry: Cry) {
+  heard = sound_of(Beat { yelp: Yelp { cry, degree: 7 } }, 1.5)
+  expect peak(heard) > 0.1 and peak(heard[heard.size - 1000..]) < 0.001
+}
+
+test "the worst din doesn't clip" {
+  heard = sound_of(Beat { bangs: List.filled(60, Bang { ..at_bend, strength: 9_000_000 }) }, 0.2)
+  expect peak(heard) > 0.9 and heard.all(sample => -1.0 <= sample <= 1.0)
 }

@@ -4,6 +4,7 @@ import ../rules/bather { Mood, mood_in }
 import ./figures { celsius }
 
 live mood = mood_in(player.water)
+live outcry = player.history.last_where(played => played.beat.yelp is not none)
 
 // Each of these is a path. The eyes and the mouth are drawn from the middle of the face.
 data Face { eyes: Str, brows: Str, mouth: Str }
@@ -37,7 +38,7 @@ pub view Bather() {
     <clipPath id="above-the-rim"><rect x="-300" y="-300" width="600" height="300"/></clipPath>
     <Spray/>
     <g clip-path="url(#above-the-rim)">
-      <g class="figure" class.jumping={player.outcry is not none}>
+      <g class="figure" class.jumping={@outcry is not none}>
         <path class="skin" d="M -58 40 C -66 -40 -58 -84 0 -86 C 58 -84 66 -40 58 40 Z"/>
         <path class="line" d="M -8 -52 q 4 -6 6 0 t 6 0 t 6 0 M -2 -10 q 2 4 5 0"/>
         <Head/>
@@ -63,7 +64,7 @@ view Head() {
     <path class="cheeks" d="M -30 13 h 0.1 M 30 13 h 0.1"/>
     <path class="eyes" d={@face.eyes}/>
     <path class="line" d={@face.brows}/>
-    <path class="mouth" d={if player.outcry is none { @face.mouth } else { gaping_mouth }}/>
+    <path class="mouth" d={if @outcry is none { @face.mouth } else { gaping_mouth }}/>
     <path
       class="moustache"
       d="M 0 13 C -10 6 -18 22 -31 16 C -26 29 -8 28 0 20 C 8 28 26 29 31 16 C 18 22 10 6 0 13 Z"
@@ -115,11 +116,11 @@ view Spray() {
 
 // This is drawn last, so that it's in front of the pipes.
 pub view Outcry() {
-  if player.outcry is some((cry, tick)) {
+  if @outcry is some(played) and played.beat.yelp is some(yelp) {
     <g transform="translate(660 385)">
-      <g class="outcry" key={tick}>
+      <g class="outcry" key={played.tick}>
         <path d="M -14 -10 L 30 -4 Q 34 -14 50 -14 H 160 Q 180 -14 180 16 T 160 46 H 50 Q 28 46 28 14 Z"/>
-        <text x="105" y="26">{cry.words}</text>
+        <text x="105" y="26">{yelp.cry.words}</text>
       </g>
     </g>
   }

@@ -4,7 +4,7 @@ import ../rules/bathroom { Bang, Struck }
 import ../rules/echo { Heading }
 import ../rules/lane { heft }
 import ../rules/plumbing { Length, Pipe }
-import ./layout
+import ../rules/layout
 
 // Each bulge is one round dash of the pipe's own path, so it follows the loops.
 pub view Bulges(pipe: Pipe, path: Str) {
@@ -40,7 +40,9 @@ table word_for(struck: Struck) -> Str {
 }
 
 pub view Flashes() {
-  for flash in player.flashes { <Flash bang={flash.bang}/> }
+  for played in player.history {
+    for i, bang in played.beat.bangs key i { <Flash bang={bang}/> }
+  }
 }
 
 view Flash(bang: Bang) {

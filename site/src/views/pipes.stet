@@ -2,7 +2,7 @@
 import ../player
 import ../rules/plumbing { Pipe }
 import ./knocks { Bulges }
-import ./layout
+import ../rules/layout
 
 pub view Pipes() {
   for pipe in Pipe.all { <PipeRun pipe={pipe}/> }

@@ -2,7 +2,7 @@
 import ../rules/plumbing { Tap }
 import ./bather { Bather, Outcry, Thermometer }
 import ./knocks { Flashes }
-import ./layout
+import ../rules/layout
 import ./pipes { Pipes }
 import ./valves { Valve }
 

@@ -2,7 +2,7 @@
 import ../player
 import ../rules/plumbing { Opening, Tap }
 import ../rules/song { opening_for_note }
-import ./layout
+import ../rules/layout
 
 // A press that strays no further than this many pixels is a click.
 const click_slop = 4.0

@@ -1,9 +1,10 @@
 import icons { Icon }
+import ../sound/output
 import ../speaker
 
 pub view VolumeControl() {
   <div class="volume">
-    if speaker.is_unavailable {
+    if output.is_unavailable {
       <p role="status" class="warning">"No sound here. It needs a recent browser, and https."</p>
     } else {
       <button

@@ -1,5 +1,5 @@
 // Where the pipes run in the picture. The scenery in public/bathroom.svg is drawn to fit.
-import ../rules/plumbing { Length, Pipe, Tap }
+import ./plumbing { Length, Pipe, Tap }
 
 pub const width = 1200.0
 pub const height = 610.0

@@ -1,0 +1,59 @@
+// The sound of one bang: a few overtones of struck metal, a thump and a click.
+import ../rules/bathroom { Bang, Struck }
+import ../rules/lane { heft }
+import ../rules/plumbing { Cushion }
+import ../rules/song { hertz, scale_pitch }
+import ./parts { Noise, Ring, Stereo }
+
+// `degree` is the note that a pipe one tick long gives, and each further tick is a note lower. It
+// rings for about `seconds`.
+data Metal { degree: Int, seconds: F64, overtones: [F64; 3], thump: F64 }
+
+table metal_of(struck: Struck) -> Metal {
+  :snapped_tap => Metal { degree: 6, seconds: 0.07, overtones: [2.32, 4.25, 9.38], thump: 1.3 }
+  :shut_tap    => Metal { degree: 11, seconds: 0.045, overtones: [2.57, 4.1, 6.9], thump: 0.6 }
+  :bend        => Metal { degree: 14, seconds: 0.16, overtones: [2.76, 5.4, 8.93], thump: 0.35 }
+  :dead_end    => Metal { degree: 8, seconds: 0.09, overtones: [2.0, 3.93, 6.2], thump: 1.4 }
+  :boiler      => Metal { degree: 6, seconds: 0.4, overtones: [1.5, 2.44, 4.02], thump: 0.5 }
+}
+
+// A cushion dulls a bang and cuts it short, as well as weakening it.
+table brightness_in(cushion: Cushion) -> F64 {
+  :bare  => 1.0
+  :sock  => 0.5
+  :towel => 0.25
+}
+
+pub type Clang { rings: List<Ring>, click: F64, pan: F64, samples_left: Int }
+
+pub fn Clang.new(bang: Bang, pan: F64, rate: F64) -> Clang {
+  (metal, brightness) = (metal_of(bang.struck), brightness_in(bang.cushion))
+  (level, seconds) = (0.34 * heft(bang.strength), metal.seconds * brightness)
+  lowest = hertz(scale_pitch(metal.degree + 1 - bang.length))
+  var rings: List<Ring> = [
+    Ring(lowest, seconds, level, rate),
+    Ring(82.0, 0.035, level * metal.thump, rate),
+  ]
+  for i, ratio in metal.overtones {
+    share = (0.7 * brightness).powi(i + 1)
+    rings.push(Ring(lowest * ratio, seconds / ratio.sqrt(), level * share, rate))
+  }
+
+  samples_left = (8.0 * max(seconds, 0.035) * rate).to_int_clamped()
+  Clang { rings, click: level * brightness * brightness, pan, samples_left }
+}
+
+pub fn Clang.is_over(self) -> Bool { @samples_left <= 0 }
+
+pub fn Clang.play(edit self, edit out: [Stereo], edit noise: Noise, rate: F64) {
+  click_kept = 1.0 - 300.0 / rate
+  for edit frame in out {
+    var sample = @click * noise.next()
+    @click *= click_kept
+    for edit ring in @rings { sample += ring.next() }
+    frame.add(sample, @pan)
+  }
+
+  if @click < 0.000_001 { @click = 0.0 }
+  @samples_left -= out.size
+}
