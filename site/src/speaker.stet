@@ -5,7 +5,7 @@ import ./sound/synth { Cue }
 
 pub type Volume = Int where 0 <= it <= 100
 
-pub var volume: Volume = 80
+pub var volume: Volume = 85
 pub var is_muted = false
 
 // A hidden tab gets no frames, so the bathroom stops. Its notes shouldn't drone on meanwhile.

@@ -43,19 +43,21 @@ pub table Cry | words: Str {
   yeow        | "YEEOW!"
 }
 
-table cry_for(mood: Mood) -> Cry {
-  :dry      => :oi
-  :freezing => :eek
-  :chilly   => :ooh
-  :content  => :aah
-  :sweating => :ow
-  :scalded  => :yeow
+// Only a return to comfort is a relief.
+table cry_for(before: Mood, after: Mood) -> Cry {
+  _        | :dry      => :oi
+  _        | :freezing => :eek
+  _        | :chilly   => :ooh
+  :content | :content  => :ooh
+  _        | :content  => :aah
+  _        | :sweating => :ow
+  _        | :scalded  => :yeow
 }
 
 // `degree` is a note of the bathroom's scale. A bigger shock gets a higher one.
 pub data Yelp { cry: Cry, degree: Int }
 
-const least_swing = 15
+const least_swing = 20
 const ticks_for_breath = 4
 
 pub type Bather { used_to: Temperature?, breathless_for: Int = 0 }
@@ -75,9 +77,10 @@ pub fn Bather.feel(edit self, water: Temperature?) -> Yelp? {
 
   shock = swing(@used_to, water)
   if shock < least_swing { return none }
+  cry = cry_for(mood_in(@used_to), mood_in(water))
   @used_to = water
   @breathless_for = ticks_for_breath - 1
-  Yelp { cry: cry_for(mood_in(water)), degree: 5 + min(shock / 25, 5) }
+  Yelp { cry, degree: 5 + min(shock / 25, 5) }
 }
 
 // Water that starts or stops is as much of a shock as five degrees.
@@ -100,7 +103,7 @@ fn cries(waters: [Temperature?]) -> List<Text> {
 }
 
 test "a slow drift gets a yelp once it adds up" {
-  expect cries([380, 375, 371, 370, 370]) == ["", "", "", "Aaah…", ""]
+  expect cries([380, 372, 366, 365, 365]) == ["", "", "", "Ooh!", ""]
 }
 
 test "the bather catches a breath between yelps" {

@@ -2,8 +2,8 @@
 import ./parts { Stereo }
 
 const echo_seconds = [0.0171, 0.0239, 0.0313, 0.0419]
-const feedback = 0.78
-const wetness = 0.2
+const feedback = 0.74
+const wetness = 0.12
 
 type Echo { samples: List<F64>, at: Int = 0, dulled: F64 = 0.0 }
 

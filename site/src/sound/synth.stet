@@ -16,6 +16,8 @@ pub data Cue { flows: List<Flow>, volume: F64, beats: List<(F64, Beat)> = [] }
 // Past this many, the oldest bang makes way for a new one.
 const most_clangs = 24
 
+const boost = 1.7
+
 pub type Synth {
   rate: F64,
   whistles: List<Whistle>,
@@ -65,8 +67,8 @@ pub fn Synth.fill(edit self, edit block: [F32]) {
   @mix(frame_count)
   for i, frame in @frames {
     @volume += (@wanted_volume - @volume) * 50.0 / @rate
-    block[2 * i] = F32(limited(frame.left) * @volume)
-    block[2 * i + 1] = F32(limited(frame.right) * @volume)
+    block[2 * i] = F32(limited(boost * frame.left) * @volume)
+    block[2 * i + 1] = F32(limited(boost * frame.right) * @volume)
   }
 
   if @volume < 0.000_001 { @volume = 0.0 }
