@@ -1,6 +1,7 @@
 import ./sound/output { Output, WebAudio }
 import ./views/scene { Scene }
 import ./views/tap_cards { TapCards }
+import ./views/toolbox { Toolbox }
 import ./views/volume { VolumeControl }
 
 with Output = WebAudio {}
@@ -15,9 +16,17 @@ view Page() {
   >
     <header>
       <h1>"The Singing Shower Pipes"</h1>
+      <p>
+        "Ease a tap open until its needle is in the gold, and it sings. Snap it shut, and the pipes knock."
+      </p>
       <VolumeControl/>
     </header>
-    <Scene/>
-    <TapCards/>
+    <div class="instrument">
+      <Scene/>
+      <TapCards/>
+    </div>
+    <div class="panels">
+      <Toolbox/>
+    </div>
   </main>
 }

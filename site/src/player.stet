@@ -1,6 +1,6 @@
 // The bathroom as it is now, and what the player can do to it.
 import ./rules/bathroom { Bathroom, Beat, shower_water }
-import ./rules/plumbing { Opening, Pipework, Tap }
+import ./rules/plumbing { Cushion, Length, Opening, Pipe, Pipework, Tap }
 import ./rules/song { song }
 
 // The shower starts as a dribble, which is too little to sing.
@@ -11,6 +11,9 @@ pub live songs = Tap.all.map(tap => song(tap, @flows.out_of(tap)))
 pub live water = shower_water(@flows)
 
 pub fn turn(tap: Tap, opening: Opening) { @room.turn(tap, opening) }
+
+pub fn set_length(pipe: Pipe, length: Length) { @room.pipework.lengths[Int(pipe)] = length }
+pub fn set_cushion(pipe: Pipe, cushion: Cushion) { @room.pipework.cushions[Int(pipe)] = cushion }
 
 // What was heard on a tick. `time` is in milliseconds, on the clock of the page's frames.
 pub data Played { key tick: Int, time: F64, beat: Beat }

@@ -1,5 +1,9 @@
-.pipe { --metal: #9fb0b8; fill: none; stroke-linejoin: round }
+.pipe { --metal: #9fb0b8; fill: none; stroke-linejoin: round; cursor: pointer }
 .hot { --metal: #d2824a }
+
+.halo { stroke: transparent; stroke-width: 32; transition: stroke 120ms }
+.pipe:hover .halo { stroke: #ffffff30 }
+.pipe.chosen .halo { stroke: #fff7d655 }
 
 .outline { stroke: var(--ink); stroke-width: 14 }
 .metal { stroke: var(--metal); stroke-width: 9 }
@@ -8,6 +12,12 @@
 .hot .water { stroke: #ffe3c2 }
 
 @keyframes run { to { stroke-dashoffset: -18 } }
+
+.cushion { stroke-dasharray: 0 20 60 20 }
+.hem { stroke: var(--ink); stroke-width: calc(var(--thickness) + 4px) }
+.cloth { stroke-width: var(--thickness) }
+.sock { --thickness: 16px; stroke: url(#sock) }
+.towel { --thickness: 25px; stroke: url(#towel) }
 
 .fitting { stroke: var(--ink); stroke-width: 2.5; stroke-linejoin: round; pointer-events: none }
 .brass { fill: #cfa246 }

@@ -2,9 +2,20 @@
 import ../player
 import ../rules/plumbing { Pipe }
 import ./knocks { Bulges }
+import ./toolbox
 import ../rules/layout
 
 pub view Pipes() {
+  <defs>
+    <pattern id="sock" width="12" height="12" patternUnits="userSpaceOnUse">
+      <rect width="12" height="12" fill="#f6eed9"/>
+      <rect width="6" height="12" fill="#d8433f"/>
+    </pattern>
+    <pattern id="towel" width="14" height="14" patternUnits="userSpaceOnUse">
+      <rect width="14" height="14" fill="#f3b6cf"/>
+      <path d="M 0 7 H 14 M 7 0 V 14" stroke="#fff" stroke-width="4" opacity="0.6"/>
+    </pattern>
+  </defs>
   for pipe in Pipe.all { <PipeRun pipe={pipe}/> }
   for pipe in Pipe.all { <Fitting pipe={pipe}/> }
 }
@@ -17,12 +28,26 @@ fn is_hot(pipe: Pipe) -> Bool {
 view PipeRun(pipe: Pipe) {
   live path = layout.winding(layout.span(pipe), player.room.pipework.length(pipe))
   live flow = player.flows.through(pipe)
+  live cushion = player.room.pipework.cushion(pipe)
 
-  <g class="pipe pipe-{pipe.name}" class.hot={is_hot(pipe)} transform={layout.placement(pipe)}>
+  <g
+    class="pipe pipe-{pipe.name}"
+    class.hot={is_hot(pipe)}
+    class.chosen={pipe == toolbox.chosen}
+    transform={layout.placement(pipe)}
+    on.click={toolbox.choose(pipe)}
+  >
+    <path class="halo" d={@path}/>
     <path class="outline" d={@path}/>
     <path class="metal" d={@path}/>
     if @flow > 0 {
       <path class="water" d={@path} stroke-width={min(1.5 + F64(@flow) / 250.0, 5.0)}/>
+    }
+    if @cushion != :bare {
+      <g class="cushion {@cushion.name}">
+        <path class="hem" d={@path} pathLength="100"/>
+        <path class="cloth" d={@path} pathLength="100"/>
+      </g>
     }
     <Bulges pipe={pipe} path={@path}/>
   </g>

@@ -1,6 +1,7 @@
 .cards { display: grid; grid-template-columns: repeat(6, minmax(0, 1fr)); gap: 8px }
 
 .tap-card {
+  --primary: var(--tap);
   display: grid;
   grid-template: "name name" "dial reading" "slider slider" "snap snap" / auto minmax(0, 1fr);
   align-items: center;
@@ -15,8 +16,8 @@
 
 .singing { border-color: var(--tap); background: color-mix(in oklab, var(--tap) 16%, var(--card)) }
 
-h2 { grid-area: name; font-size: 1.05rem; white-space: nowrap }
-input { grid-area: slider; width: 100%; min-width: 0; accent-color: var(--tap); touch-action: pan-y }
+h2 { grid-area: name; font-size: 1rem; white-space: nowrap }
+input { grid-area: slider; width: 100%; min-width: 0; touch-action: pan-y }
 button { grid-area: snap; touch-action: manipulation }
 
 .reading { grid-area: reading; display: grid; text-align: right; white-space: nowrap }
