@@ -1,3 +1,4 @@
+import ./keys
 import ./sound/output { Output, WebAudio }
 import ./views/scene { Scene }
 import ./views/tap_cards { TapCards }
@@ -12,7 +13,11 @@ view Page() {
     class="page"
     on.pointerdown={if not event.touch { Output.wake() }}
     on.pointerup={Output.wake()}
-    on.keydown={Output.wake()}
+    on.keydown={
+      Output.wake()
+      keys.press(event)
+    }
+    on.keyup={keys.release(event)}
   >
     <header>
       <h1>"The Singing Shower Pipes"</h1>

@@ -1,4 +1,4 @@
-import test_tabs { becomes_true, css, open_tab, wait }
+import test_tabs { BrowserTab, becomes_true, css, open_tab, wait }
 import ./helpers { NoSound, reading, shut_the_shower }
 import ./sound/synth { Cue }
 
@@ -195,4 +195,39 @@ test "the flows at a junction add up on the screen" {
   expect tab.texts(css(".carries")) == ["Carries 10.25 L/min, which splits into 1.88 and 8.37."]
   tab.type("Pipe", "Cold drop")
   expect tab.texts(css(".carries")) == ["Carries 8.37 L/min, which splits into 1.06 and 7.31."]
+}
+
+fn state(tab: BrowserTab, tap: Str) -> Text { tab.texts(css(".tap-{tap} .state")).join("") }
+
+test "a held key sings its note, and letting go snaps the tap shut" {
+  tab = open_tab("/")
+  for (key, tap, note) in [("q", "basin", "E6"), ("s", "bath", "E3"), ("n", "cistern", "G3")] {
+    tab.key_down(key)
+    tab.key_repeat(key)
+    expect state(tab, tap) == note
+    tab.key_up(key)
+    expect state(tab, tap) == "shut"
+    expect becomes_true(150ms, () => tab.texts(css(".at-{tap}")) == ["BANG!"])
+  }
+}
+
+test "a tap stays open until the last of its keys is let go" {
+  tab = open_tab("/")
+  tab.key_down("z")
+  tab.key_down("q")
+  expect state(tab, "basin") == "E6"
+  tab.key_up("q")
+  expect state(tab, "basin") == "G5"
+  tab.key_up("z")
+  expect state(tab, "basin") == "shut"
+}
+
+test "the browser's own shortcuts leave the taps alone, and Command lets go of held keys" {
+  tab = open_tab("/")
+  tab.type("Basin", "30")
+  tab.press("ctrl+a")
+  expect tab.value("Basin") == "30"
+  tab.key_down("s")
+  tab.press("meta+k")
+  expect state(tab, "bath") == "shut"
 }

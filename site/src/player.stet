@@ -1,7 +1,7 @@
 // The bathroom as it is now, and what the player can do to it.
 import ./rules/bathroom { Bathroom, Beat, shower_water }
 import ./rules/plumbing { Cushion, Length, Opening, Pipe, Pipework, Tap }
-import ./rules/song { song }
+import ./rules/song { opening_for_note, song }
 
 // The shower starts as a dribble, which is too little to sing.
 pub var room = Bathroom(Pipework {}, [0, 0, 18, 18, 0, 0])
@@ -11,6 +11,10 @@ pub live songs = Tap.all.map(tap => song(tap, @flows.out_of(tap)))
 pub live water = shower_water(@flows)
 
 pub fn turn(tap: Tap, opening: Opening) { @room.turn(tap, opening) }
+
+pub fn find_note(tap: Tap, note: Int) {
+  turn(tap, opening_for_note(@room.pipework, @room.openings, tap, note))
+}
 
 pub fn set_length(pipe: Pipe, length: Length) { @room.pipework.lengths[Int(pipe)] = length }
 pub fn set_cushion(pipe: Pipe, cushion: Cushion) { @room.pipework.cushions[Int(pipe)] = cushion }

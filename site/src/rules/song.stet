@@ -53,16 +53,21 @@ fn pitch_at(tap: Tap, share: F64) -> F64 {
 // Maps 0 to 1 onto itself, moving slowly at both ends.
 fn linger(share: F64) -> F64 { share - 0.75 * (tau * share).sin() / tau }
 
-// The opening at which a tap comes nearest to one of its notes, counted from 0, if the others are
-// shut.
-pub fn opening_for_note(pipework: Pipework, tap: Tap, note: Int) -> Opening {
+// The opening at which a tap sings one of its notes, counted from 0, while the others stay as they
+// are. If they leave it too little water for that, it's wide open.
+pub fn opening_for_note(pipework: Pipework, openings: Openings, tap: Tap, note: Int) -> Opening {
   require 0 <= note < notes_per_tap
 
   wanted = tap.low + (tap.high - tap.low) * (2 * note + 1) / (2 * notes_per_tap)
-  var openings: Openings = [0; 6]
+  var trial = openings, previous_flow = 0
   for opening in 1..=100 {
-    openings[Int(tap)] = opening
-    if Flows(pipework, openings).out_of(tap) >= wanted - tap.bore / 3 { return opening }
+    trial[Int(tap)] = opening
+    flow = Flows(pipework, trial).out_of(tap)
+    if flow >= wanted {
+      return if flow - wanted <= wanted - previous_flow { opening } else { opening - 1 }
+    }
+
+    previous_flow = flow
   }
 
   100

@@ -15,7 +15,7 @@ test "more flow always gives a higher note, and never a silent one" {
 fn notes_of(pipework: Pipework, tap: Tap) -> Text {
   names = List.filled_by(notes_per_tap, note => {
     var openings: Openings = [0; 6]
-    openings[Int(tap)] = opening_for_note(pipework, tap, note)
+    openings[Int(tap)] = opening_for_note(pipework, openings, tap, note)
     note_name(pitch_of(tap, Flows(pipework, openings).out_of(tap)))
   })
 

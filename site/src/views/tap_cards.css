@@ -3,7 +3,7 @@
 .tap-card {
   --primary: var(--tap);
   display: grid;
-  grid-template: "name name" "dial reading" "slider slider" "snap snap" / auto minmax(0, 1fr);
+  grid-template: "name name" "dial reading" "slider slider" "snap keys" / 62px minmax(0, 1fr);
   align-items: center;
   gap: 4px 6px;
   padding: 6px 8px 8px;
@@ -20,12 +20,15 @@ h2 { grid-area: name; font-size: 1rem; white-space: nowrap }
 input { grid-area: slider; width: 100%; min-width: 0; touch-action: pan-y }
 button { grid-area: snap; touch-action: manipulation }
 
+.keys { grid-area: keys; display: flex; justify-content: end; gap: 3px }
+kbd { width: 19px; padding: 0; text-align: center }
+
 .reading { grid-area: reading; display: grid; text-align: right; white-space: nowrap }
 .state { color: var(--muted-foreground); font-weight: 400; line-height: 22px }
 .singing .state { color: var(--tap); font-size: 1.45rem; font-weight: 700 }
 .rate { color: var(--muted-foreground); font-size: 0.8rem; font-variant-numeric: tabular-nums }
 
-.dial { grid-area: dial; width: 62px; fill: var(--ink) }
+.dial { grid-area: dial; width: 100%; fill: var(--ink) }
 .face { fill: var(--cream); stroke: #b08a3e; stroke-width: 3; stroke-linejoin: round }
 .range { fill: none; stroke: #eaa916; stroke-width: 13 }
 .marks { fill: none; stroke: var(--ink); stroke-width: 3; stroke-dasharray: 0.1 0.9 }
@@ -35,10 +38,14 @@ button { grid-area: snap; touch-action: manipulation }
   .cards { grid-template-columns: repeat(3, minmax(0, 1fr)) }
 }
 
+@media (hover: none), (max-width: 500px) {
+  .keys { display: none }
+  button { grid-column: 1 / -1 }
+}
+
 @media (max-width: 500px) {
   .cards { gap: 6px }
-  .tap-card { padding-inline: 6px; column-gap: 2px }
-  .dial { width: 44px }
+  .tap-card { padding-inline: 6px; column-gap: 2px; grid-template-columns: 44px minmax(0, 1fr) }
   .state { font-size: 0.85rem }
   .rate { font-size: 0.7rem }
 }

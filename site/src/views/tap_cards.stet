@@ -1,4 +1,5 @@
 // The row of controls, with a card for each tap.
+import ../keys
 import ../player
 import ../rules/plumbing { Flow, Tap }
 import ../rules/song { note_name }
@@ -43,8 +44,11 @@ view TapCard(tap: Tap) {
       on.input={player.turn(tap, value)}
     />
     <button class="small" aria-label="Snap {tap.label} shut" on.click={player.turn(tap, 0)}>
-      "Snap shut"
+      "Snap"
     </button>
+    <p class="keys" title="Hold a key to sing, and let go to snap">
+      for letter in keys.letters_for(tap) { <kbd>"{letter}"</kbd> }
+    </p>
   </div>
 }
 
