@@ -2,6 +2,7 @@
 import ./bather { Bather, Temperature, Yelp, mixed }
 import ./echo { Pulse }
 import ./flow { Flows }
+import ./ghost { Move }
 import ./knocks { Knocks }
 import ./lane { Strength }
 import ./plumbing { Cushion, Flow, Length, Opening, Openings, Pipe, Pipework, Tap, tap_count }
@@ -65,6 +66,16 @@ pub fn Bathroom.turn(edit self, tap: Tap, opening: Opening) {
   }
 
   @openings[at] = opening
+}
+
+// Turns a tap without any knock, as a careful hand would.
+pub fn Bathroom.ease(edit self, tap: Tap, opening: Opening) {
+  @openings[Int(tap)] = opening
+  @flow_at_tick[Int(tap)] = 0
+}
+
+pub fn Bathroom.make(edit self, move: Move) {
+  if move.is_gentle { @ease(move.tap, move.opening) } else { @turn(move.tap, move.opening) }
 }
 
 // A snap's pulse sets off on the tick that follows it, which keeps every bang on the beat.

@@ -32,6 +32,7 @@ view PipeRun(pipe: Pipe) {
 
   <g
     class="pipe pipe-{pipe.name}"
+    role="presentation"
     class.hot={is_hot(pipe)}
     class.chosen={pipe == toolbox.chosen}
     transform={layout.placement(pipe)}

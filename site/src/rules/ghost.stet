@@ -1,0 +1,118 @@
+// The ghost, who learns what the player does to the taps in one lap, and repeats it for ever.
+import ./plumbing { Opening, Tap }
+
+// A lap is four bars of sixteen ticks.
+pub const lap = 64
+
+pub type Step = Int where 0 <= it < lap
+
+// A move is made just before the tick that has its step. A gentle one never knocks.
+pub data Move { step: Step, tap: Tap, opening: Opening, is_gentle: Bool = false }
+
+// A lesson begins at the player's first move, and lasts for one lap. `taps` are those that the
+// player has touched in it.
+pub data Lesson { start: Step, taps: List<Tap> = [] }
+
+pub type Mode = resting | playing | waiting | learning(Lesson)
+
+// `step` is that of the next tick. It counts even while the ghost rests.
+pub type Ghost {
+  pub readonly moves: List<Move>,
+  pub readonly mode: Mode = :resting,
+  pub readonly step: Step = 0,
+}
+
+pub fn Ghost.new(take moves: List<Move>) -> Ghost { Ghost { moves } }
+
+pub fn Ghost.knows(self, tap: Tap) -> Bool { @moves.any(move => move.tap == tap) }
+
+pub fn Ghost.play(edit self) {
+  @mode = if @moves.is_empty() { :resting } else { :playing }
+  @step = 0
+}
+
+pub fn Ghost.rest(edit self) { @mode = :resting }
+
+// The ghost plays what it already knows while it waits, so that a new part can be fitted to that.
+pub fn Ghost.begin_lesson(edit self) {
+  if @mode == :resting { @step = 0 }
+  @mode = :waiting
+}
+
+pub fn Ghost.end_lesson(edit self) {
+  @mode = if @moves.is_empty() { :resting } else { :playing }
+}
+
+// Shows the ghost that the player has turned a tap. In a lesson, that replaces its part for the
+// tap.
+pub fn Ghost.watch(edit self, tap: Tap, from: Opening, to: Opening) {
+  // Playing along outside a lesson teaches it nothing, and a lesson never spoils another tap's
+  // part.
+  claim if old @mode is :resting | :playing { identical(self, old self) }
+  claim other_parts(@moves, tap) == other_parts(old @moves, tap)
+
+  if from == to { return }
+  if @mode == :waiting {
+    if @moves.is_empty() { @step = 0 }
+    @mode = :learning(Lesson { start: @step })
+  }
+
+  :learning(lesson) = copy @mode else return
+  if not lesson.taps.has(tap) {
+    @start_part(tap, lesson.start, from)
+    @mode = :learning(Lesson { ..lesson, taps: lesson.taps + [tap] })
+  }
+
+  @learn(Move { step: @step, tap, opening: to })
+}
+
+spec fn other_parts(moves: [Move], tap: Tap) -> [Move] { moves.filter(move => move.tap != tap) }
+
+// Each lap has to begin with the tap as the lesson found it. If the ghost was playing the tap, that
+// part is being thrown away, so it begins shut.
+fn Ghost.start_part(edit self, tap: Tap, step: Step, found: Opening) {
+  claim other_parts(@moves, tap) == other_parts(old @moves, tap)
+
+  opening = if @knows(tap) { 0 } else { found }
+  @moves.retain(move => move.tap != tap)
+  @moves.push(Move { step, tap, opening, is_gentle: true })
+  if found != opening {
+    @moves.push(Move { step: @step, tap, opening: found, is_gentle: true })
+  }
+}
+
+// A drag makes many turns in one tick. Only the last matters, unless a snap comes between them.
+fn Ghost.learn(edit self, move: Move) {
+  claim other_parts(@moves, move.tap) == other_parts(old @moves, move.tap)
+
+  if @moves.find_last_where(other => other.tap == move.tap) is some(at) {
+    last = @moves[at]
+    if last.step == move.step and last.opening > 0 and move.opening > 0 and not last.is_gentle {
+      @moves[at] = move
+      return
+    }
+  }
+
+  @moves.push(move)
+}
+
+// Returns the moves to make before the next tick.
+pub fn Ghost.advance(edit self) -> List<Move> {
+  claim @moves == old @moves
+  claim every move in result { @moves.has(move) and move.step == old @step }
+  claim if old @mode == :resting { result.is_empty() }
+
+  due = @moves.filter(move => move.step == @step and @is_playing(move.tap))
+  @step = (@step + 1) % lap
+  if @mode is :learning(lesson) and lesson.start == @step { @mode = :playing }
+  due
+}
+
+// In a lesson, it keeps its hands off the taps that the player has taken over.
+pub fn Ghost.is_playing(self, tap: Tap) -> Bool {
+  match @mode {
+    :resting => false
+    :playing | :waiting => @knows(tap)
+    :learning(lesson) => @knows(tap) and not lesson.taps.has(tap)
+  }
+}
