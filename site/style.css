@@ -49,6 +49,7 @@ h1, h2 { color: var(--cream) }
 
 .page > header { grid-column: 1 / -1; display: flex; align-items: center; gap: 0 20px }
 .page > header > p { flex: 1; color: var(--muted-foreground) }
+.hush { margin-inline-start: auto }
 .page h1 { font-size: 1.9rem; font-style: italic; font-weight: 600 }
 
 .page :is(h1, h2, p) { margin: 0 }

@@ -1,5 +1,7 @@
 import ./keys
+import ./player
 import ./sound/output { Output, WebAudio }
+import ./views/ghost { GhostPanel }
 import ./views/scene { Scene }
 import ./views/tap_cards { TapCards }
 import ./views/toolbox { Toolbox }
@@ -24,6 +26,9 @@ view Page() {
       <p>
         "Ease a tap open until its needle is in the gold, and it sings. Snap it shut, and the pipes knock."
       </p>
+      <button class="small hush" title="Quiet every tap (Esc)" on.click={player.hush()}>
+        "Hush"
+      </button>
       <VolumeControl/>
     </header>
     <div class="instrument">
@@ -31,6 +36,7 @@ view Page() {
       <TapCards/>
     </div>
     <div class="panels">
+      <GhostPanel/>
       <Toolbox/>
     </div>
   </main>

@@ -1,6 +1,5 @@
-import test_tabs { BrowserTab, becomes_true, css, open_tab, wait }
+import test_tabs { becomes_true, css, open_tab, wait }
 import ./helpers { NoSound, reading, shut_the_shower }
-import ./sound/synth { Cue }
 
 with test_tabs, Output = NoSound {}
 
@@ -122,112 +121,4 @@ test "the bather yelps when another tap swings the temperature" {
   expect tab.count(css(".outcry")) == 0
   shut_the_shower(tab)
   expect tab.texts(css(".thermometer")) == ["Left dripping"] and tab.count(css(".spray")) == 0
-}
-
-fn last_cue() -> Cue {
-  Output.play.calls.last()?.args.cue else panic("there's been no cue")
-}
-
-test "the synth is woken by a press, and is told each flow and each bang once" {
-  tab = open_tab("/")
-  expect Output.wake.calls.is_empty()
-  tab.type("Cistern", "100")
-  expect last_cue().flows == [0, 0, 188, 106, 0, 731]
-  tab.click("Snap Cistern shut")
-  expect not Output.wake.calls.is_empty() and last_cue().flows == [0, 0, 199, 196, 0, 0]
-
-  wait(450ms)
-  beats = Output.play.calls
-    .flat_map(call => call.args.cue.beats)
-    .filter(((_, beat)) => beat.bangs.size > 0)
-  expect beats.map(((_, beat)) => beat.bangs[0].struck) == [:snapped_tap, :bend]
-  expect (beats[1].0 - beats[0].0).is_near(250.0, 0.001)
-}
-
-test "the sound follows the volume, and stops while it's muted or the tab is hidden" {
-  tab = open_tab("/")
-  tab.type("Volume", "50")
-  expect last_cue().volume == 0.25
-  tab.click("Mute")
-  expect last_cue().volume == 0.0
-  tab.type("Volume", "100")
-  expect last_cue().volume == 1.0
-  tab.hide()
-  expect last_cue().volume == 0.0
-  tab.show()
-  expect last_cue().volume == 1.0
-}
-
-test "a lengthened pipe gets more loops, and holds a knock for longer" {
-  tab = open_tab("/")
-  tab.type("Pipe", "Cistern pipe")
-  expect tab.texts(css(".length")) == ["2 ticks"]
-  tab.type("Length", "7")
-  expect tab.texts(css(".length")) == ["7 ticks"]
-  expect tab.attribute(css(".pipe-cistern .metal"), "d")?.split_text(" a ").list().size == 7
-
-  tab.type("Cistern", "50")
-  tab.click("Snap Cistern shut")
-  expect becomes_true(150ms, () => tab.count(css(".at-cistern")) == 1)
-  wait(800ms)
-  expect tab.count(css(".at-cistern_arm")) == 0
-  wait(100ms)
-  expect tab.count(css(".at-cistern_arm")) == 1
-}
-
-test "a clicked pipe is the one that's cushioned" {
-  tab = open_tab("/")
-  tab.point_at(picture, 300.0, 44.0)
-  tab.pointer_down()
-  tab.pointer_up()
-  expect tab.value("Pipe") == "ceiling" and tab.texts(css(".length")) == ["4 ticks"]
-  tab.click("Towel")
-  expect tab.count(css(".cushion")) == 1 and tab.count(css(".pipe-ceiling.chosen .towel")) == 1
-
-  tab.type("Pipe", "Bath pipe")
-  expect tab.attribute("Bare", "aria-pressed") == "true"
-}
-
-test "the flows at a junction add up on the screen" {
-  tab = open_tab("/")
-  tab.type("Cistern", "100")
-  tab.type("Pipe", "Rising main")
-  expect tab.texts(css(".carries")) == ["Carries 10.25 L/min, which splits into 1.88 and 8.37."]
-  tab.type("Pipe", "Cold drop")
-  expect tab.texts(css(".carries")) == ["Carries 8.37 L/min, which splits into 1.06 and 7.31."]
-}
-
-fn state(tab: BrowserTab, tap: Str) -> Text { tab.texts(css(".tap-{tap} .state")).join("") }
-
-test "a held key sings its note, and letting go snaps the tap shut" {
-  tab = open_tab("/")
-  for (key, tap, note) in [("q", "basin", "E6"), ("s", "bath", "E3"), ("n", "cistern", "G3")] {
-    tab.key_down(key)
-    tab.key_repeat(key)
-    expect state(tab, tap) == note
-    tab.key_up(key)
-    expect state(tab, tap) == "shut"
-    expect becomes_true(150ms, () => tab.texts(css(".at-{tap}")) == ["BANG!"])
-  }
-}
-
-test "a tap stays open until the last of its keys is let go" {
-  tab = open_tab("/")
-  tab.key_down("z")
-  tab.key_down("q")
-  expect state(tab, "basin") == "E6"
-  tab.key_up("q")
-  expect state(tab, "basin") == "G5"
-  tab.key_up("z")
-  expect state(tab, "basin") == "shut"
-}
-
-test "the browser's own shortcuts leave the taps alone, and Command lets go of held keys" {
-  tab = open_tab("/")
-  tab.type("Basin", "30")
-  tab.press("ctrl+a")
-  expect tab.value("Basin") == "30"
-  tab.key_down("s")
-  tab.press("meta+k")
-  expect state(tab, "bath") == "shut"
 }

@@ -22,3 +22,6 @@ pub fn shut_the_shower(tab: BrowserTab) {
     tab.type(label, "0")
   }
 }
+
+// A tap's note, or its word for why it has none.
+pub fn state(tab: BrowserTab, tap: Str) -> Text { tab.texts(css(".tap-{tap} .state")).join("") }

@@ -27,6 +27,7 @@ pub fn press(event: KeyEvent) {
   // A Mac doesn't report the keys that are let go while Command is down.
   if event.meta { release_all() }
   if event.ctrl or event.meta or event.alt { return }
+  if event.key == "Escape" { player.hush() }
   key = key_for(event.code) else return
 
   // This also keeps the list of pipes, if it has the focus, from jumping to that letter.

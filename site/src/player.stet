@@ -1,16 +1,36 @@
-// The bathroom as it is now, and what the player can do to it.
-import ./rules/bathroom { Bathroom, Beat, shower_water }
+// The bathroom as it is now, the clock that moves it, and what the player can do to it.
+import ./rules/bathroom { Bathroom, Beat, resting_openings, shower_water }
+import ./rules/ghost { Ghost, Tempo, usual_tempo }
 import ./rules/plumbing { Cushion, Length, Opening, Pipe, Pipework, Tap }
 import ./rules/song { opening_for_note, song }
 
-// The shower starts as a dribble, which is too little to sing.
-pub var room = Bathroom(Pipework {}, [0, 0, 18, 18, 0, 0])
+// What was heard on a tick. `time` is in milliseconds, on the clock of the page's frames.
+pub data Played { key tick: Int, time: F64, beat: Beat }
+
+const ticks_remembered = 6
+
+pub var room = Bathroom(Pipework {}, resting_openings)
+pub var ghost = Ghost([])
+pub var tempo: Tempo = usual_tempo
+pub var ticks = 0
+
+// How much of the current tick has passed, from 0 to 1.
+pub var phase = 0.0
+
+// The last few ticks, oldest first.
+pub var history: List<Played> = []
+
+// The tap that the ghost last had its hands on.
+pub var haunted_tap: Tap? = none
 
 pub live flows = @room.flows()
 pub live songs = Tap.all.map(tap => song(tap, @flows.out_of(tap)))
 pub live water = shower_water(@flows)
 
-pub fn turn(tap: Tap, opening: Opening) { @room.turn(tap, opening) }
+pub fn turn(tap: Tap, opening: Opening) {
+  @ghost.watch(tap, @room.openings[Int(tap)], opening)
+  @room.turn(tap, opening)
+}
 
 pub fn find_note(tap: Tap, note: Int) {
   turn(tap, opening_for_note(@room.pipework, @room.openings, tap, note))
@@ -18,25 +38,34 @@ pub fn find_note(tap: Tap, note: Int) {
 
 pub fn set_length(pipe: Pipe, length: Length) { @room.pipework.lengths[Int(pipe)] = length }
 pub fn set_cushion(pipe: Pipe, cushion: Cushion) { @room.pipework.cushions[Int(pipe)] = cushion }
+pub fn set_tempo(beats_a_minute: Tempo) { @tempo = beats_a_minute }
 
-// What was heard on a tick. `time` is in milliseconds, on the clock of the page's frames.
-pub data Played { key tick: Int, time: F64, beat: Beat }
+pub fn start_ghost() { @ghost.play() }
+pub fn begin_lesson() { @ghost.begin_lesson() }
+pub fn end_lesson() { @ghost.end_lesson() }
 
-const ticks_remembered = 6
-const ms_per_tick = 125.0
+// The ghost leaves its taps as they were at first, so that no note drones on.
+pub fn stop_ghost() {
+  for tap in Tap.all {
+    if @ghost.is_playing(tap) { @room.ease(tap, resting_openings[Int(tap)]) }
+  }
 
-pub var ticks = 0
+  @ghost.rest()
+  @haunted_tap = none
+}
 
-// The last few ticks, oldest first.
-pub var history: List<Played> = []
-
-// How much of the current tick has passed, from 0 to 1.
-pub var phase = 0.0
+pub fn hush() {
+  stop_ghost()
+  for tap in Tap.all { @room.ease(tap, resting_openings[Int(tap)]) }
+}
 
 task keep_time {
   var last_tick = await Window.next_frame()
   loop {
     now = await Window.next_frame()
+
+    // There are four ticks to a beat.
+    ms_per_tick = 15_000.0 / F64(@tempo)
 
     // A hidden tab gets no frames. The ticks that it missed are dropped, and not played in a rush.
     if now - last_tick > 4.0 * ms_per_tick { last_tick = now - ms_per_tick }
@@ -50,6 +79,11 @@ task keep_time {
 }
 
 fn tick(time: F64) {
+  for move in @ghost.advance() {
+    @room.make(move)
+    @haunted_tap = move.tap
+  }
+
   @ticks += 1
   @history.push(Played { tick: @ticks, time, beat: @room.tick() })
   if @history.size > ticks_remembered { _ = @history.remove(0) }

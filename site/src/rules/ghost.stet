@@ -6,6 +6,11 @@ pub const lap = 64
 
 pub type Step = Int where 0 <= it < lap
 
+// A tempo is in beats a minute.
+pub type Tempo = Int where 60 <= it <= 180
+
+pub const usual_tempo = 120
+
 // A move is made just before the tick that has its step. A gentle one never knocks.
 pub data Move { step: Step, tap: Tap, opening: Opening, is_gentle: Bool = false }
 

@@ -1,6 +1,7 @@
 // The picture of the bathroom. Everything that it does can also be done with the controls.
 import ../rules/plumbing { Tap }
 import ./bather { Bather, Outcry, Thermometer }
+import ./ghost { Apparition }
 import ./knocks { Flashes }
 import ../rules/layout
 import ./pipes { Pipes }
@@ -12,6 +13,7 @@ pub view Scene() {
       <Bather/>
       <Pipes/>
       for tap in Tap.all { <Valve tap={tap}/> }
+      <Apparition/>
       <Flashes/>
       <Outcry/>
     </svg>

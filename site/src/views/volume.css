@@ -1,4 +1,4 @@
-.volume { display: flex; align-items: center; gap: 4px; margin-inline-start: auto }
+.volume { display: flex; align-items: center; gap: 4px }
 input { width: 90px }
 
 /* A phone has its own buttons for this. */

@@ -1,0 +1,81 @@
+import test_tabs { BrowserTab, becomes_true, css, open_tab, wait }
+import ../helpers { NoSound, state }
+import ../sound/output { Output }
+
+with test_tabs, Output = NoSound {}
+
+// Teaches the ghost to hold the basin at 30% for one second. It returns a second into the lap.
+fn teach_the_basin(tab: BrowserTab) {
+  tab.set_frame_rate(20)
+  tab.click("Record")
+  wait(1s)
+  tab.type("Basin", "30")
+  wait(1s)
+  tab.click("Snap Basin shut")
+}
+
+test "the ghost repeats a recording every four bars, snap and all" {
+  tab = open_tab("/")
+  expect tab.is_disabled("Play")
+  teach_the_basin(tab)
+  wait(1500ms)
+  expect tab.is_visible("Finish (bar 2)")
+  wait(5300ms)
+  expect tab.value("Basin") == "0"
+
+  for _ in 0..2 {
+    wait(700ms)
+    expect tab.value("Basin") == "30" and tab.is_visible("Record")
+    wait(800ms)
+    expect tab.value("Basin") == "0" and tab.texts(css(".at-basin")) == ["BANG!"]
+    wait(6500ms)
+  }
+}
+
+test "a faster tempo shortens the lap" {
+  tab = open_tab("/")
+  tab.type("Tempo", "180")
+  expect tab.is_visible("180 bpm")
+  teach_the_basin(tab)
+  wait(4200ms)
+  expect tab.value("Basin") == "0"
+  wait(400ms)
+  expect tab.value("Basin") == "30"
+}
+
+test "a stopped ghost lets go of its own taps without a knock, and leaves the player's" {
+  tab = open_tab("/")
+  teach_the_basin(tab)
+  tab.click("Finish (bar 1)")
+  tab.type("Bucket", "40")
+  expect becomes_true(8s, () => tab.value("Basin") == "30")
+  expect tab.count(css(".apparition")) == 1
+  tab.click("Stop")
+  wait(300ms)
+  expect tab.value("Basin") == "0" and tab.value("Bucket") == "40"
+  expect tab.count(css(".apparition")) == 0 and tab.count(css(".flash")) == 0
+
+  tab.click("Play")
+  wait(300ms)
+  expect tab.value("Basin") == "30"
+}
+
+test "a canceled recording teaches nothing" {
+  tab = open_tab("/")
+  tab.click("Record")
+  tab.click("Cancel")
+  tab.type("Basin", "30")
+  expect tab.is_disabled("Play") and tab.is_visible("Record")
+}
+
+test "Hush and Escape quiet every tap, even in the middle of a recording" {
+  tab = open_tab("/")
+  teach_the_basin(tab)
+  tab.type("Cold shower", "40")
+  tab.click("Hush")
+  expect tab.count(css(".singing")) == 0 and tab.is_enabled("Play") and tab.is_visible("Record")
+
+  tab.type("Bath", "30")
+  tab.press("escape")
+  expect state(tab, "bath") == "shut"
+}

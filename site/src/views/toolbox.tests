@@ -1,0 +1,44 @@
+import test_tabs { becomes_true, css, open_tab, wait }
+import ../helpers { NoSound }
+import ../sound/output { Output }
+
+with test_tabs, Output = NoSound {}
+
+test "a lengthened pipe gets more loops, and holds a knock for longer" {
+  tab = open_tab("/")
+  tab.type("Pipe", "Cistern pipe")
+  expect tab.texts(css(".length")) == ["2 ticks"]
+  tab.type("Length", "7")
+  expect tab.texts(css(".length")) == ["7 ticks"]
+  expect tab.attribute(css(".pipe-cistern .metal"), "d")?.split_text(" a ").list().size == 7
+
+  tab.type("Cistern", "50")
+  tab.click("Snap Cistern shut")
+  expect becomes_true(150ms, () => tab.count(css(".at-cistern")) == 1)
+  wait(800ms)
+  expect tab.count(css(".at-cistern_arm")) == 0
+  wait(100ms)
+  expect tab.count(css(".at-cistern_arm")) == 1
+}
+
+test "a clicked pipe is the one that's cushioned" {
+  tab = open_tab("/")
+  tab.point_at(css(".scene svg"), 300.0, 44.0)
+  tab.pointer_down()
+  tab.pointer_up()
+  expect tab.value("Pipe") == "ceiling" and tab.texts(css(".length")) == ["4 ticks"]
+  tab.click("Towel")
+  expect tab.count(css(".cushion")) == 1 and tab.count(css(".pipe-ceiling.chosen .towel")) == 1
+
+  tab.type("Pipe", "Bath pipe")
+  expect tab.attribute("Bare", "aria-pressed") == "true"
+}
+
+test "the flows at a junction add up on the screen" {
+  tab = open_tab("/")
+  tab.type("Cistern", "100")
+  tab.type("Pipe", "Rising main")
+  expect tab.texts(css(".carries")) == ["Carries 10.25 L/min, which splits into 1.88 and 8.37."]
+  tab.type("Pipe", "Cold drop")
+  expect tab.texts(css(".carries")) == ["Carries 8.37 L/min, which splits into 1.06 and 7.31."]
+}
