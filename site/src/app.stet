@@ -5,6 +5,7 @@ import ./views/ghost { GhostPanel }
 import ./views/scene { Scene }
 import ./views/tap_cards { TapCards }
 import ./views/toolbox { Toolbox }
+import ./views/tunes { TunesPanel }
 import ./views/volume { VolumeControl }
 
 with Output = WebAudio {}
@@ -36,6 +37,7 @@ view Page() {
       <TapCards/>
     </div>
     <div class="panels">
+      <TunesPanel/>
       <GhostPanel/>
       <Toolbox/>
     </div>

@@ -1,8 +1,9 @@
 // The bathroom as it is now, the clock that moves it, and what the player can do to it.
 import ./rules/bathroom { Bathroom, Beat, resting_openings, shower_water }
 import ./rules/ghost { Ghost, Tempo, usual_tempo }
-import ./rules/plumbing { Cushion, Length, Opening, Pipe, Pipework, Tap }
+import ./rules/plumbing { Cushion, Length, Opening, Openings, Pipe, Pipework, Tap }
 import ./rules/song { opening_for_note, song }
+import ./rules/tune { Tune }
 
 // What was heard on a tick. `time` is in milliseconds, on the clock of the page's frames.
 pub data Played { key tick: Int, time: F64, beat: Beat }
@@ -26,6 +27,35 @@ pub var haunted_tap: Tap? = none
 pub live flows = @room.flows()
 pub live songs = Tap.all.map(tap => song(tap, @flows.out_of(tap)))
 pub live water = shower_water(@flows)
+
+pub live tune = Tune {
+  tempo: @tempo,
+  pipework: @room.pipework,
+  openings: own_openings(),
+  moves: @ghost.moves,
+}
+
+// The ghost's taps are always on the move, so a tune has those at rest.
+fn own_openings() -> Openings {
+  var openings = @room.openings
+  for tap in Tap.all {
+    if @ghost.knows(tap) { openings[Int(tap)] = resting_openings[Int(tap)] }
+  }
+
+  openings
+}
+
+pub fn load(chosen: Tune) {
+  @room = Bathroom(chosen.pipework, chosen.openings)
+  @ghost = Ghost(chosen.moves)
+  @tempo = chosen.tempo
+  @haunted_tap = none
+}
+
+pub fn perform(chosen: Tune) {
+  load(chosen)
+  start_ghost()
+}
 
 pub fn turn(tap: Tap, opening: Opening) {
   @ghost.watch(tap, @room.openings[Int(tap)], opening)

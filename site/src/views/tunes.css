@@ -1,0 +1,3 @@
+.pieces { display: grid; grid-template-columns: 1fr 1fr; gap: 6px }
+.pieces button { padding-inline: 4px; border: 1px solid #f3c24f88; color: var(--gold) }
+button[aria-pressed="true"] { background: var(--gold); color: var(--ink) }
