@@ -2,6 +2,7 @@ import ./keys
 import ./player
 import ./sound/output { Output, WebAudio }
 import ./views/ghost { GhostPanel }
+import ./views/roll { PaperRoll }
 import ./views/scene { Scene }
 import ./views/tap_cards { TapCards }
 import ./views/toolbox { Toolbox }
@@ -35,6 +36,7 @@ view Page() {
     <div class="instrument">
       <Scene/>
       <TapCards/>
+      <PaperRoll/>
     </div>
     <div class="panels">
       <TunesPanel/>

@@ -2,6 +2,7 @@
 import ./rules/bathroom { Bathroom, Beat, resting_openings, shower_water }
 import ./rules/ghost { Ghost, Tempo, usual_tempo }
 import ./rules/plumbing { Cushion, Length, Opening, Openings, Pipe, Pipework, Tap }
+import ./rules/roll { Roll }
 import ./rules/song { opening_for_note, song }
 import ./rules/tune { Tune }
 
@@ -13,6 +14,7 @@ const ticks_remembered = 6
 pub var room = Bathroom(Pipework {}, resting_openings)
 pub var ghost = Ghost([])
 pub var tempo: Tempo = usual_tempo
+pub var roll = Roll()
 pub var ticks = 0
 
 // How much of the current tick has passed, from 0 to 1.
@@ -49,6 +51,7 @@ pub fn load(chosen: Tune) {
   @room = Bathroom(chosen.pipework, chosen.openings)
   @ghost = Ghost(chosen.moves)
   @tempo = chosen.tempo
+  @roll = Roll()
   @haunted_tap = none
 }
 
@@ -109,12 +112,15 @@ task keep_time {
 }
 
 fn tick(time: F64) {
+  step = @ghost.step
   for move in @ghost.advance() {
     @room.make(move)
     @haunted_tap = move.tap
   }
 
+  beat = @room.tick()
+  @roll.mark(step, @songs, beat)
   @ticks += 1
-  @history.push(Played { tick: @ticks, time, beat: @room.tick() })
+  @history.push(Played { tick: @ticks, time, beat })
   if @history.size > ticks_remembered { _ = @history.remove(0) }
 }

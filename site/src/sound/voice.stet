@@ -53,7 +53,7 @@ pub fn Voice.play(edit self, edit out: [Stereo], edit noise: Noise, rate: F64) {
     buzz = sawtooth(@phase, step) + 0.15 * noise.next()
     vowel = @mouth[0].next(buzz) + @mouth[1].next(buzz) + 0.6 * @mouth[2].next(buzz)
     swell = min(@age / 0.02, (@shape.seconds - @age) / 0.1).clamp(0.0, 1.0)
-    frame.add(0.8 * vowel * swell * @shape.level, 0.5)
+    frame.add(0.55 * vowel * swell * @shape.level, 0.5)
   }
 }
 
