@@ -1,3 +1,4 @@
+import widgets/toasts
 import ./keys
 import ./player
 import ./sound/output { Output, WebAudio }
@@ -43,5 +44,6 @@ view Page() {
       <GhostPanel/>
       <Toolbox/>
     </div>
+    <toasts.ToastList/>
   </main>
 }

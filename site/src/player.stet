@@ -55,11 +55,6 @@ pub fn load(chosen: Tune) {
   @haunted_tap = none
 }
 
-pub fn perform(chosen: Tune) {
-  load(chosen)
-  start_ghost()
-}
-
 pub fn turn(tap: Tap, opening: Opening) {
   @ghost.watch(tap, @room.openings[Int(tap)], opening)
   @room.turn(tap, opening)

@@ -1,7 +1,10 @@
 // The tunes to choose from.
+import icons { Icon }
 import ../player
 import ../rules/songbook { pieces }
 import ../rules/tune { Tune }
+import ../rules/tune_code { decode }
+import ../saving
 
 pub view TunesPanel() {
   <section class="panel" aria-label="Tunes">
@@ -9,16 +12,32 @@ pub view TunesPanel() {
     <div class="pieces">
       for piece in pieces { <TuneButton title={piece.title} tune={piece.tune}/> }
     </div>
+    if not saving.kept.is_empty() {
+      <div class="kept" role="group" aria-label="Your tunes">
+        for kept in saving.kept {
+          if decode(kept.code) is some(tune) { <TuneButton title="No. {kept.number}" tune={tune}/> }
+        }
+      </div>
+    }
+    <div class="tools">
+      <button class="ghost small" on.click={saving.switch_to(Tune {})}>
+        <Icon name={icons.eraser}/>"Start afresh"
+      </button>
+      <button class="ghost small" on.click={saving.copy_link()}>
+        <Icon name={icons.link}/>"Copy link"
+      </button>
+    </div>
   </section>
 }
 
 view TuneButton(title: Str, tune: Tune) {
   live is_playing = player.ghost.mode != :resting and player.tune.is_same_piece(tune)
 
-  <button
-    aria-pressed={@is_playing}
-    on.click={if @is_playing { player.stop_ghost() } else { player.perform(tune) }}
-  >
-    {title}
-  </button>
+  fn toggle() {
+    if @is_playing { return player.stop_ghost() }
+    saving.switch_to(tune)
+    player.start_ghost()
+  }
+
+  <button aria-pressed={@is_playing} on.click={toggle()}>{title}</button>
 }

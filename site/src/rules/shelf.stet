@@ -1,0 +1,22 @@
+// The player's own tunes: the one that's being played, and the last few that were put aside.
+import json { Json }
+import ./songbook { pieces }
+import ./tune { Tune }
+import ./tune_code { decode, encode }
+
+const most_kept = 6
+
+pub data Kept is Json { key number: Int, code: Text }
+pub data Shelf is Json { current: Text = "", kept: List<Kept> = [] }
+
+// Keeps a tune that's about to be replaced, and returns its number. It gives none for one that can
+// be had again anyway.
+pub fn Shelf.put_aside(edit self, tune: Tune) -> Int? {
+  known = [Tune {}] + pieces.map(piece => piece.tune) + @kept.filter_map(it => decode(it.code))
+  if known.any(other => other.is_same_piece(tune)) { return none }
+
+  number = (@kept.last()?.number else 0) + 1
+  @kept.push(Kept { number, code: encode(tune) })
+  if @kept.size > most_kept { _ = @kept.remove(0) }
+  number
+}

@@ -1,0 +1,24 @@
+fn tune_with_main(length: Int) -> Tune {
+  var tune = Tune {}
+  tune.pipework.lengths[0] = length
+  tune
+}
+
+test "only the player's own tunes are kept, and each just once" {
+  var shelf = Shelf {}
+  tunes = [
+    Tune { tempo: 90 },
+    pieces[1].tune,
+    tune_with_main(5),
+    tune_with_main(5),
+    tune_with_main(6),
+  ]
+  expect tunes.map(tune => shelf.put_aside(tune)) == [none, none, some(1), none, some(2)]
+}
+
+test "the oldest tune makes way, and the others keep their numbers" {
+  var shelf = Shelf {}
+  for length in [1, 3, 4, 5, 6, 7, 8] { _ = shelf.put_aside(tune_with_main(length)) }
+  expect shelf.kept.map(it => it.number) == [2, 3, 4, 5, 6, 7]
+  expect decode(shelf.kept[0].code) == tune_with_main(3)
+}

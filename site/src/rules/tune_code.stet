@@ -1,0 +1,69 @@
+// A tune as a short text, for a link or the browser's storage. It's base64 of these bytes: the
+// format's version, the tempo, each tap's opening, each pipe, and then three for each move.
+import codec
+import ./ghost { Move, Step, Tempo }
+import ./plumbing { Cushion, Opening, Tap, longest, pipe_count, tap_count }
+import ./tune { Tune }
+
+const version = 1
+const openings_at = 2
+const pipes_at = openings_at + tap_count
+const moves_at = pipes_at + pipe_count
+
+pub fn encode(tune: Tune) -> Text {
+  var bytes: List<u8> = [version, u8(tune.tempo)]
+  for opening in tune.openings { bytes.push(u8(opening)) }
+  for i, length in tune.pipework.lengths {
+    bytes.push(u8(length - 1 + longest * Int(tune.pipework.cushions[i])))
+  }
+
+  for move in tune.moves {
+    manner = if move.is_gentle { tap_count } else { 0 }
+    bytes.extend([u8(move.step), u8(Int(move.tap) + manner), u8(move.opening)])
+  }
+
+  codec.base64_url(bytes)
+}
+
+// Anyone can write a link, so this gives none for a text that isn't a whole tune.
+pub fn decode(code: Str) -> Tune? {
+  bytes = try codec.from_base64_exact(code, codec.base64_url_safe)
+  if bytes.size < moves_at or bytes[0] != version { return none }
+
+  var tune = Tune { tempo: try Tempo.of(bytes[1]) }
+  for i in 0..tap_count { tune.openings[i] = try Opening.of(bytes[openings_at + i]) }
+  for i in 0..pipe_count {
+    pipe = Int(bytes[pipes_at + i])
+    tune.pipework.lengths[i] = pipe % longest + 1
+    tune.pipework.cushions[i] = try Cushion.all.get(pipe / longest)
+  }
+
+  for three in bytes[moves_at..].chunks(3) { tune.moves.push(try decode_move(three)) }
+  tune
+}
+
+fn decode_move(bytes: [u8]) -> Move? {
+  [step, who, opening] = bytes else return none
+  if who >= 2 * tap_count { return none }
+  Move {
+    step: try Step.of(step),
+    tap: Tap.all[who % tap_count],
+    opening: try Opening.of(opening),
+    is_gentle: who >= tap_count,
+  }
+}
+
+test "a tune reads back as it was" (tune: Tune) { expect decode(encode(tune)) == tune }
+
+test "a damaged code is refused, or is some other tune's" (tune: Tune, at: u8, byte: u8, cut: u8) {
+  var bytes = codec.from_base64_exact(encode(tune), codec.base64_url_safe) else panic("it's base64")
+  bytes[at % bytes.size] = byte
+  code = codec.base64_url(bytes[..bytes.size - cut % 4])
+  if decode(code) is some(other) { expect encode(other) == code }
+}
+
+// Links that have been shared have to go on working.
+expect decode("AXgAABISAAABAwECAQIBAQABAQEBAAEBAQMBAQUHHg")
+  == Tune { moves: [Move { step: 5, tap: :bath, opening: 30, is_gentle: true }] }
+
+expect decode("") is none and decode("not a tune") is none

@@ -1,0 +1,74 @@
+// Keeps the player's tunes in the browser, and passes them on by link.
+import browser
+import router
+import storage
+import widgets/toasts
+import ./player
+import ./rules/shelf { Shelf }
+import ./rules/tune { Tune }
+import ./rules/tune_code { decode, encode }
+
+live stored = storage.slot("shower-pipes", Shelf {})
+
+pub live kept = @stored.value.kept
+
+var has_restored = false
+
+task restore_and_save {
+  if decode(@stored.value.current) is some(tune) { player.load(tune) }
+  @has_restored = true
+
+  loop {
+    saved = player.tune
+    await until player.tune != saved
+
+    // A drag is saved a few times a second, and not at every move.
+    await sleep(300ms)
+    code = encode(player.tune)
+    @stored.change(it => it.current = code)
+  }
+}
+
+// Whatever replaces the player's own tune comes through here, so that it isn't lost.
+pub fn switch_to(tune: Tune) {
+  replaced = player.tune
+  if not replaced.is_same_piece(tune)
+      and @stored.change(it => it.put_aside(replaced)) is some(number) {
+    toasts.show("The tune that you had is kept as No. {number}.")
+  }
+
+  player.load(tune)
+}
+
+task open_links {
+  run while @has_restored
+  restart on router.fragment()
+
+  code = router.fragment().strip_prefix("tune=") else return
+  if decode(code) is some(tune) {
+    switch_to(tune)
+    toasts.show(
+      if tune.moves.is_empty() {
+        "Someone has sent you their bathroom."
+      } else {
+        "Someone has sent you a tune. Press Play."
+      }
+    )
+  } else {
+    toasts.show("That link is damaged, so its tune couldn't be opened.", kind: :error)
+  }
+
+  // Otherwise a reload would bring the link's tune back over any changes.
+  router.replace("#")
+}
+
+pub action copy_link() {
+  skip if running
+
+  link = "{window.location.origin}{window.location.pathname}#tune={encode(player.tune)}"
+  if await Clipboard.write(link) {
+    toasts.show("A link to this tune has been copied.", kind: :success)
+  } else {
+    toasts.show("This browser wouldn't copy the link.", kind: :error)
+  }
+}

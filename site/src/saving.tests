@@ -1,0 +1,104 @@
+import test_tabs { BrowserTab, css, open_tab, wait }
+
+// These use the real sound. The page mutes itself as it unloads, when a fake can't be reached.
+with test_tabs
+
+// Lengthens the bidet's pipe, leaves the bucket running, and teaches the ghost to open the basin.
+fn compose(tab: BrowserTab) {
+  tab.type("Length", "7")
+  tab.type("Tempo", "90")
+  tab.type("Bucket", "40")
+  tab.click("Record")
+  tab.type("Basin", "33")
+  tab.click("Finish (bar 1)")
+  wait(400ms)
+}
+
+fn settings(tab: BrowserTab) -> List<Text> {
+  ["Length", "Tempo", "Bucket", "Basin"].map(label => tab.value(label))
+}
+
+test "a tune outlasts a reload, and waits to be played" {
+  set_time_limit(120s)
+  tab = open_tab("/")
+  compose(tab)
+  tab.reload()
+  wait(300ms)
+  expect settings(tab) == ["7", "90", "40", "0"]
+  tab.click("Play")
+  wait(300ms)
+  expect settings(tab) == ["7", "90", "40", "33"]
+}
+
+test "a tune that's replaced is kept, and can be played again" {
+  set_time_limit(120s)
+  tab = open_tab("/")
+  compose(tab)
+  tab.click("Water Hammer")
+  expect tab.is_visible("The tune that you had is kept as No. 1.")
+  tab.click("Start afresh")
+  tab.click("Start afresh")
+  expect settings(tab) == ["4", "120", "0", "0"] and tab.is_disabled("Play")
+
+  tab.reload()
+  expect tab.texts(css(".kept button")) == ["No. 1"]
+  tab.click("No. 1")
+  wait(300ms)
+  expect settings(tab) == ["7", "90", "40", "33"]
+}
+
+test "a link brings a friend the tune, and doesn't cost them their own" {
+  set_time_limit(120s)
+  tab = open_tab("/")
+  compose(tab)
+  tab.click("Copy link")
+  expect tab.is_visible("A link to this tune has been copied.")
+  fragment = tab.copied()?.cut('#').1 else panic("no link was copied")
+
+  friend = open_tab("/", browser: "friend")
+  friend.type("Length", "1")
+  wait(400ms)
+  friend.close()
+  opened = open_tab("/#{fragment}", browser: "friend")
+  expect opened.is_visible("Someone has sent you a tune. Press Play.")
+  opened.click("Play")
+  wait(400ms)
+  expect settings(opened) == ["7", "90", "40", "33"]
+
+  opened.type("Tempo", "150")
+  wait(400ms)
+  opened.reload()
+  expect opened.value("Tempo") == "150"
+  opened.click("No. 1")
+  expect opened.value("Length") == "1"
+}
+
+test "a damaged link is reported, and changes nothing" {
+  set_time_limit(120s)
+  tab = open_tab("/")
+  compose(tab)
+  tab.visit("/#tune=AXgAABISAAAB")
+  expect tab.is_visible("That link is damaged, so its tune couldn't be opened.")
+  expect tab.value("Length") == "7"
+}
+
+test "two tabs that put tunes aside keep both" {
+  set_time_limit(120s)
+  (first, second) = (open_tab("/"), open_tab("/"))
+  first.type("Length", "7")
+  second.type("Length", "1")
+  first.click("Start afresh")
+  second.click("Start afresh")
+  wait(400ms)
+  first.click("No. 2")
+  second.click("No. 1")
+  expect first.value("Length") == "1" and second.value("Length") == "7"
+}
+
+test "the page still plays if what's saved can't be read" {
+  set_time_limit(120s)
+  tab = open_tab("/")
+  tab.store(:local, "shower-pipes", `{"current":"?","kept":[{"number":1,"code":"?"}]}`)
+  tab.reload()
+  expect settings(tab) == ["4", "120", "0", "0"] and tab.count(css(".kept button")) == 0
+}
