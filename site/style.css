@@ -69,6 +69,9 @@ h1, h2 { color: var(--cream) }
 .panel h2 { font: italic 600 1.3rem var(--font-heading) }
 .hint { color: var(--muted-foreground); font-size: 0.86rem; line-height: 1.35 }
 
+.tips { margin: 0; padding: 2px 8px 0 28px }
+.tips li { margin: 0 0 3px }
+
 /* A setting is its name, its control and perhaps its value, in one row. */
 .setting { display: grid; grid-template-columns: 58px minmax(0, 1fr) 54px; align-items: center; gap: 6px; font-weight: 500 }
 .setting > * { grid-column: auto }
@@ -76,8 +79,14 @@ h1, h2 { color: var(--cream) }
 .setting > .segmented { grid-column: span 2 }
 .setting > .segmented > * { flex: 1 }
 
+@media (hover: none) {
+  .for-keyboard { display: none }
+}
+
 @media (max-width: 1150px) {
   .page { grid-template-columns: minmax(0, 1fr) }
+  .instrument { display: contents }
+  .tips { grid-column: 1 / -1 }
   .panels { display: grid; grid-template-columns: repeat(auto-fit, minmax(270px, 1fr)) }
   .page > header { flex-wrap: wrap }
   .page > header > p { order: 1; flex-basis: 100% }
@@ -86,7 +95,7 @@ h1, h2 { color: var(--cream) }
 @media (max-width: 500px) {
   .page { padding-inline: 8px }
   .page > header { column-gap: 0 }
-  .page h1 { font-size: 1.6rem }
+  .page h1 { font-size: min(1.6rem, 5.8vw) }
 }
 
 @media (prefers-reduced-motion: reduce) {

@@ -43,7 +43,16 @@ view Page() {
       <TunesPanel/>
       <GhostPanel/>
       <Toolbox/>
+      <Tips/>
     </div>
     <toasts.ToastList/>
   </main>
+}
+
+view Tips() {
+  <ul class="tips hint" aria-label="Tips">
+    <li>"Drag a wheel to turn it, or just click it."</li>
+    <li class="for-keyboard">"Hold a tap's key to sing. Let go to snap."</li>
+    <li>"Each tap steals from the rest, so open two and hear them bend."</li>
+  </ul>
 }

@@ -122,3 +122,15 @@ test "the bather yelps when another tap swings the temperature" {
   shut_the_shower(tab)
   expect tab.texts(css(".thermometer")) == ["Left dripping"] and tab.count(css(".spray")) == 0
 }
+
+test "the page fits a phone, and a laptop shows the picture and the taps together" {
+  tab = open_tab("/")
+  for width in [320, 390, 768, 1160] {
+    tab.resize(width, 800)
+    expect not tab.overflows_horizontally(css("html, .tap-card, .panel"))
+  }
+
+  tab.resize(1366, 680)
+  cards = tab.bounding_box(css(".cards"))
+  expect cards.y + cards.height <= 680.0
+}

@@ -1,4 +1,4 @@
-.roll { --paper: #f6eed9; display: flex; flex: 1; min-height: 84px; max-height: 150px; padding-block: 3px }
+.roll { --paper: #f6eed9; display: flex; flex: 1; min-height: 104px; max-height: 150px; padding-block: 3px }
 .recording { --paper: #fbd9cf }
 
 .legend {

@@ -3,7 +3,7 @@
 .tap-card {
   --primary: var(--tap);
   display: grid;
-  grid-template: "name name" "dial reading" "slider slider" "snap keys" / 62px minmax(0, 1fr);
+  grid-template: "name name" "dial reading" "slider slider" "snap keys" / minmax(0, 1fr) 63px;
   align-items: center;
   gap: 4px 6px;
   padding: 6px 8px 8px;
@@ -18,17 +18,17 @@
 
 h2 { grid-area: name; font-size: 1rem; white-space: nowrap }
 input { grid-area: slider; width: 100%; min-width: 0; touch-action: pan-y }
-button { grid-area: snap; touch-action: manipulation }
+button { grid-area: snap; padding-inline: 0; touch-action: manipulation }
 
 .keys { grid-area: keys; display: flex; justify-content: end; gap: 3px }
-kbd { width: 19px; padding: 0; text-align: center }
+kbd { width: 19px; border-color: #ffffff38; padding: 0; text-align: center }
 
 .reading { grid-area: reading; display: grid; text-align: right; white-space: nowrap }
 .state { color: var(--muted-foreground); font-weight: 400; line-height: 22px }
 .singing .state { color: var(--tap); font-size: 1.45rem; font-weight: 700 }
 .rate { color: var(--muted-foreground); font-size: 0.8rem; font-variant-numeric: tabular-nums }
 
-.dial { grid-area: dial; width: 100%; fill: var(--ink) }
+.dial { grid-area: dial; width: 100%; max-width: 72px; fill: var(--ink) }
 .face { fill: var(--cream); stroke: #b08a3e; stroke-width: 3; stroke-linejoin: round }
 .range { fill: none; stroke: #eaa916; stroke-width: 13 }
 .marks { fill: none; stroke: var(--ink); stroke-width: 3; stroke-dasharray: 0.1 0.9 }
@@ -45,7 +45,11 @@ kbd { width: 19px; padding: 0; text-align: center }
 
 @media (max-width: 500px) {
   .cards { gap: 6px }
-  .tap-card { padding-inline: 6px; column-gap: 2px; grid-template-columns: 44px minmax(0, 1fr) }
+  .tap-card { padding-inline: 6px; column-gap: 2px; grid-template-columns: minmax(0, 1fr) 56px }
   .state { font-size: 0.85rem }
   .rate { font-size: 0.7rem }
+}
+
+@media (max-width: 359px) {
+  .cards { grid-template-columns: repeat(2, minmax(0, 1fr)) }
 }
