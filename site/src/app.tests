@@ -91,13 +91,12 @@ test "a snap sends a bulge up the pipe, which clangs at the bend two ticks later
   expect tab.count(css(".bulge")) == 0 and tab.count(css(".flash")) == 0
 }
 
-test "easing a tap shut, or snapping one that's shut already, makes no knock" {
+test "easing a tap shut makes no knock" {
   tab = open_tab("/")
   always(
     () => tab.count(css(".flash")) == 0,
     () => {
       shut_the_shower(tab)
-      tab.click("Snap Basin shut")
       wait(1s)
     },
   )
@@ -133,4 +132,11 @@ test "the page fits a phone, and a laptop shows the picture and the taps togethe
   tab.resize(1366, 680)
   cards = tab.bounding_box(css(".cards"))
   expect cards.y + cards.height <= 680.0
+}
+
+test "Snap on a tap that's shut flings it open and shut, for one knock" {
+  tab = open_tab("/")
+  tab.click("Snap Basin shut")
+  wait(200ms)
+  expect tab.texts(css(".flash")) == ["BANG!"] and tab.value("Basin") == "0"
 }

@@ -34,7 +34,7 @@ pub fn press(event: KeyEvent) {
   event.prevent_default()
   if event.repeat or @held.has(key) { return }
   @held.push(key)
-  player.find_note(key.tap, key.note)
+  player.find_note(key.tap, note: key.note)
 }
 
 pub fn release(event: KeyEvent) {
@@ -42,7 +42,7 @@ pub fn release(event: KeyEvent) {
   if not @held.has(key) { return }
   @held.retain(other => other != key)
   match @held.last_where(other => other.tap == key.tap) {
-    some(other) => player.find_note(other.tap, other.note)
+    some(other) => player.find_note(other.tap, note: other.note)
     none => player.turn(key.tap, 0)
   }
 }

@@ -10,6 +10,7 @@ import ./rules/tune { Tune }
 pub data Played { key tick: Int, time: F64, beat: Beat }
 
 const ticks_remembered = 6
+const middle_note = 3
 
 pub var room = Bathroom(Pipework {}, resting_openings)
 pub var ghost = Ghost([])
@@ -60,8 +61,14 @@ pub fn turn(tap: Tap, opening: Opening) {
   @room.turn(tap, opening)
 }
 
-pub fn find_note(tap: Tap, note: Int) {
+pub fn find_note(tap: Tap, note: Int = middle_note) {
   turn(tap, opening_for_note(@room.pipework, @room.openings, tap, note))
+}
+
+// A tap that's shut already is flung open first, so that it can be played like a drum.
+pub fn snap(tap: Tap) {
+  if @room.openings[Int(tap)] == 0 { find_note(tap) }
+  turn(tap, 0)
 }
 
 pub fn set_length(pipe: Pipe, length: Length) { @room.pipework.lengths[Int(pipe)] = length }

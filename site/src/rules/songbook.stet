@@ -26,15 +26,16 @@ fn rising_damp() -> Tune {
 }
 
 fn water_hammer() -> Tune {
-  arrange(
-    132,
-    refit([(:ceiling, 4, :towel), (:cistern, 3, :bare), (:bucket, 1, :sock), (:bidet, 6, :bare)]),
-    [
-      (:cistern, "x......3 x......3 x......3 x..5x..2"),
-      (:bath, "...1x... ...1x... ...2x... ......4x"),
-      (:bucket, "........ .5_4_... ........ 65_....."),
-    ],
-  )
+  pipework =
+    refit([(:ceiling, 4, :towel), (:cistern, 3, :bare), (:bucket, 1, :sock), (:bidet, 6, :bare)])
+  tune = arrange(132, pipework, [
+    (:cistern, "x......3 x......3 x......3 x..5x..2"),
+    (:bath, "...1x... ...1x... ...2x... ......4x"),
+    (:bucket, "........ .5_4_... ........ 65_....."),
+  ])
+
+  // The cistern starts open, so that the first lap begins with a bang too.
+  Tune { ..tune, openings: [0, 0, 18, 18, 0, 40] }
 }
 
 fn who_flushed() -> Tune {
@@ -47,15 +48,13 @@ fn who_flushed() -> Tune {
 }
 
 fn three_in_the_morning() -> Tune {
-  arrange(
-    72,
-    refit([(:bidet, 8, :bare), (:bucket, 6, :bare), (:radiator, 7, :bare), (:cistern, 6, :bare)]),
-    [
-      (:basin, "3---2-1- --_..... 3---4-3- 2-1---_."),
-      (:cistern, "3------- 4------- 5-----x. ..1---_."),
-      (:bucket, "........ ..3-4-x. ........ ........"),
-    ],
-  )
+  pipework =
+    refit([(:bidet, 8, :bare), (:bucket, 6, :bare), (:radiator, 7, :bare), (:cistern, 6, :bare)])
+  arrange(72, pipework, [
+    (:basin, "3---2-1- --_..... 3---4-3- 2-1---_."),
+    (:cistern, "3------- 4------- 5-----x. ..1---_."),
+    (:bucket, "........ ..3-4-x. ........ ........"),
+  ])
 }
 
 fn refit(changes: [(Pipe, Length, Cushion)]) -> Pipework {

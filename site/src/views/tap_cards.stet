@@ -43,7 +43,7 @@ view TapCard(tap: Tap) {
       value={@opening}
       on.input={player.turn(tap, value)}
     />
-    <button class="small" aria-label="Snap {tap.label} shut" on.click={player.turn(tap, 0)}>
+    <button class="small" aria-label="Snap {tap.label} shut" on.click={player.snap(tap)}>
       "Snap"
     </button>
     <p class="keys" title="Hold a key to sing, and let go to snap">

@@ -5,7 +5,6 @@ import ../rules/layout
 
 // A press that strays no further than this many pixels is a click.
 const click_slop = 4.0
-const middle_note = 3
 const pixels_per_percent = 2.5
 
 // A pointer that's holding a tap, with where it went down and how far open the tap was.
@@ -38,7 +37,7 @@ pub view Valve(tap: Tap) {
     held = @grip else return
     if held.pointer != event.id { return }
     if not held.has_moved {
-      if @opening > 0 { player.turn(tap, 0) } else { player.find_note(tap, middle_note) }
+      if @opening > 0 { player.snap(tap) } else { player.find_note(tap) }
     }
 
     @grip = none
