@@ -60,9 +60,23 @@ pub fn Knocks.tick(edit self, pipework: Pipework, openings: Openings) -> List<Pu
   // The knocking can't build up by itself, and it loses something at every fitting.
   claim @total() <= old @total() - result.size
 
+  // Every pulse comes one tick nearer, and echoes only ever start a whole pipe's length away.
+  claim every number in 0..lane_count {
+    every ticks in 1..=longest {
+      is_start(pipework, number, ticks)
+        or @lanes[number].due_in(ticks) == old @lanes[number].due_in(ticks + 1)
+    }
+  }
+
+  claim every pulse in result {
+    pulse.strength <= old @lane(pulse.pipe, pulse.heading).due_in(1)
+  }
+
   arrivals = @collect_arrivals(pipework)
   spec before = @total()
+  spec moved = @lanes
   for done, arrival in arrivals {
+    invariant differ_only_at_starts(@lanes, moved, pipework)
     invariant @total() <= before + arrivals[..done].sum(pulse => pulse.strength) - done
 
     @scatter(arrival, pipework, openings)
@@ -73,9 +87,11 @@ pub fn Knocks.tick(edit self, pipework: Pipework, openings: Openings) -> List<Pu
 
 fn Knocks.scatter(edit self, arrival: Pulse, pipework: Pipework, openings: Openings) {
   claim if arrival.strength > 0 { @total() < old @total() + arrival.strength }
+  claim differ_only_at_starts(@lanes, old @lanes, pipework)
 
   leaving = echoes(arrival, openings)
   for done, echo in leaving {
+    invariant differ_only_at_starts(@lanes, old @lanes, pipework)
     invariant @total() <= old @total() + leaving[..done].sum(pulse => pulse.strength)
 
     @launch(echo, pipework)
@@ -106,4 +122,16 @@ fn Knocks.collect_arrivals(edit self, pipework: Pipework) -> List<Pulse> {
 
 spec fn is_a_tick_later(later: Lane, earlier: Lane) -> Bool {
   every ticks in 1..=longest { later.due_in(ticks) == earlier.due_in(ticks + 1) }
+}
+
+spec fn is_start(pipework: Pipework, number: Int, ticks: Int) -> Bool {
+  pipework.lengths.get(number / 2) is some(length) and ticks == length
+}
+
+spec fn differ_only_at_starts(a: [Lane], b: [Lane], pipework: Pipework) -> Bool {
+  a.size == b.size and every number in 0..a.size {
+    every ticks in 1..=longest {
+      is_start(pipework, number, ticks) or a[number].due_in(ticks) == b[number].due_in(ticks)
+    }
+  }
 }
