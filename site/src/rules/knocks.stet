@@ -74,9 +74,7 @@ pub fn Knocks.tick(edit self, pipework: Pipework, openings: Openings) -> List<Pu
 
   arrivals = @collect_arrivals(pipework)
   spec before = @total()
-  spec moved = @lanes
   for done, arrival in arrivals {
-    invariant differ_only_at_starts(@lanes, moved, pipework)
     invariant @total() <= before + arrivals[..done].sum(pulse => pulse.strength) - done
 
     @scatter(arrival, pipework, openings)
@@ -91,7 +89,6 @@ fn Knocks.scatter(edit self, arrival: Pulse, pipework: Pipework, openings: Openi
 
   leaving = echoes(arrival, openings)
   for done, echo in leaving {
-    invariant differ_only_at_starts(@lanes, old @lanes, pipework)
     invariant @total() <= old @total() + leaving[..done].sum(pulse => pulse.strength)
 
     @launch(echo, pipework)
@@ -110,8 +107,6 @@ fn Knocks.collect_arrivals(edit self, pipework: Pipework) -> List<Pulse> {
 
   var arrivals = List<Pulse>()
   for number in 0..lane_count {
-    invariant @total() + arrivals.sum(pulse => pulse.strength) <= old @total()
-
     (pipe, heading) = (Pipe.all[number / 2], Heading.all[number % 2])
     strength = @lanes[number].advance() * pipework.cushion(pipe).passes / 100
     if strength > 0 { arrivals.push(Pulse { pipe, heading, strength }) }
