@@ -140,3 +140,23 @@ test "Snap on a tap that's shut flings it open and shut, for one knock" {
   wait(200ms)
   expect tab.texts(css(".flash")) == ["BANG!"] and tab.value("Basin") == "0"
 }
+
+test "the needle follows the flow, and the wheel follows the opening" {
+  tab = open_tab("/")
+  shut_the_shower(tab)
+
+  // A flow of 5.52 is 272 of the 360 across the cistern's range, which runs from -45° to 45°.
+  tab.type("Cistern", "50")
+  expect tab.attribute(css(".tap-cistern .needle"), "style")?.contains("rotate: 23deg") == true
+  expect tab.attribute(css(".tap-cistern .wheel"), "style")?.contains("rotate: 150deg") == true
+}
+
+test "a knock waits while the tab is hidden, and then goes on" {
+  tab = open_tab("/")
+  tab.click("Snap Cistern shut")
+  wait(150ms)
+  tab.hide()
+  wait(1m)
+  tab.show()
+  expect becomes_true(300ms, () => tab.texts(css(".at-cistern_arm")) == ["clang"])
+}

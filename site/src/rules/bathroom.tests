@@ -57,3 +57,22 @@ test "the cistern scalds the bather, and the bath freezes them" {
     expect room.tick().yelp?.cry.words == words
   }
 }
+
+test "a bang takes its tone from the pipe that the pulse came by" {
+  var room = with_cistern_running()
+  room.pipework.lengths[Int(Pipe.cistern)] = 1
+  room.pipework.cushions[Int(Pipe.cistern)] = :sock
+  room.turn(:cistern, 0)
+  _ = room.tick()
+  expect room.tick().bangs.map(bang => (bang.struck, Int(bang.length), bang.cushion))
+    == [(:bend, 1, :sock)]
+}
+
+test "a snap reaches the dead end after the lengths of the pipes between them" {
+  var room = Bathroom(Pipework {}, [0, 0, 0, 0, 50, 0])
+  room.turn(:bucket, 0)
+
+  // The bucket's pipe, the bidet's arm and its pipe are 2, 2 and 4 ticks long.
+  heard = List.filled_by(10, _ => room.tick().bangs)
+  expect heard.find_where(bangs => bangs.any(bang => bang.struck == :dead_end)) == 8
+}
