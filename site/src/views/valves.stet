@@ -4,7 +4,7 @@ import ../rules/plumbing { Opening, Tap }
 import ../rules/layout
 
 // A press that strays no further than this many pixels is a click.
-const click_slop = 4.0
+const click_slop = 8.0
 const pixels_per_percent = 2.5
 
 // A pointer that's holding a tap, with where it went down and how far open the tap was.
