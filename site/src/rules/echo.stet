@@ -15,7 +15,43 @@ pub data Pulse { pipe: Pipe, heading: Heading, strength: Strength }
 // A fitting is named by the pipe that feeds it. This is none if the pulse is leaving for the
 // street.
 pub fn Pulse.destination(self) -> Pipe? {
+  claim result == end_of_way(@pipe, @heading)
+
   if @heading == :outward { @pipe } else { @pipe.feeder() }
+}
+
+// The fittings that a pulse sets off from and arrives at, as it goes one way along a pipe. None is
+// the street.
+pub spec fn start_of_way(pipe: Pipe, heading: Heading) -> Pipe? {
+  if heading == :outward { pipe.feeder() } else { pipe }
+}
+
+pub spec fn end_of_way(pipe: Pipe, heading: Heading) -> Pipe? {
+  if heading == :streetward { pipe.feeder() } else { pipe }
+}
+
+// The echo that an arriving pulse sends one way along one pipe. Only the pipes at its own fitting
+// get one.
+pub spec fn echo_along(pipe: Pipe, heading: Heading, cause: Pulse, openings: Openings) -> Int {
+  claim 0 <= result <= cause.strength
+
+  fitting = end_of_way(cause.pipe, cause.heading)
+  if start_of_way(pipe, heading) != fitting { return 0 }
+  cause.strength * share_at(fitting, pipe == cause.pipe, openings) / 100
+}
+
+// The percentage of a pulse that a fitting sends back, or else on down each of its other pipes.
+spec fn share_at(fitting: Pipe?, is_back: Bool, openings: Openings) -> Int {
+  claim 0 <= result <= 97
+
+  end = fitting?.end else return 40
+  match end {
+    :dead_end => 97
+    :tap(tap) if openings[Int(tap)] == 0 => 92
+    :tap(tap) => 60 - openings[Int(tap)] / 2
+    :bend(_) => if is_back { 6 } else { 90 }
+    :tee(_, _) => if is_back { 52 } else { 23 }
+  }
 }
 
 // The pulses that set off from a fitting when one arrives. The first is the reflection.
@@ -25,6 +61,18 @@ pub fn echoes(pulse: Pulse, openings: Openings) -> List<Pulse> {
   // No reflection is stronger than the pulse that caused it, and nor are all the echoes together.
   claim every echo in result { echo.strength <= pulse.strength }
   claim 100 * result.sum(echo => echo.strength) <= 98 * pulse.strength
+
+  // Each pipe at the fitting gets one echo, which leads away from it, and no other pipe gets any.
+  claim every pipe: Pipe {
+    every heading: Heading {
+      result.count(echo => echo.pipe == pipe and echo.heading == heading)
+        == if start_of_way(pipe, heading) == pulse.destination() { 1 } else { 0 }
+    }
+  }
+
+  claim every echo in result {
+    echo.strength == echo_along(echo.pipe, echo.heading, pulse, openings)
+  }
 
   // A dead end sends nearly all of it back.
   claim if pulse.heading == :outward and pulse.pipe.end == :dead_end {

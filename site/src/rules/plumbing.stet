@@ -56,7 +56,11 @@ pub fn Pipe.feeds(self, other: Pipe) -> Bool {
   }
 }
 
-pub fn Pipe.feeder(self) -> Pipe? { Pipe.all.first_where(other => other.feeds(self)) }
+pub fn Pipe.feeder(self) -> Pipe? {
+  claim every other: Pipe { (result == other) == other.feeds(self) }
+
+  Pipe.all.first_where(other => other.feeds(self))
+}
 
 // Every pipe but the main has exactly one feeder, which is listed before it.
 claim every pipe: Pipe {
