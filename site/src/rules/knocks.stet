@@ -1,5 +1,5 @@
 // All the pressure pulses that are in the pipes.
-import ./echo { Heading, Pulse, echoes }
+import ./echo { Heading, Pulse, echo_along, echoes, end_of_way, start_of_way }
 import ./lane { Lane, Strength }
 import ./plumbing { Length, Openings, Pipe, Pipework, longest, pipe_count }
 
@@ -20,6 +20,58 @@ fn Knocks.lane(self, pipe: Pipe, heading: Heading) -> read Lane {
 }
 
 pub spec fn Knocks.total(self) -> Int { @lanes.sum(lane => lane.total()) }
+
+// What will reach the end of one pipe, going one way, exactly this many ticks from now.
+pub spec fn Knocks.due_in(self, pipe: Pipe, heading: Heading, ticks: Int) -> Int {
+  @lanes[2 * Int(pipe) + Int(heading)].due_in(ticks)
+}
+
+// What the pipe's cushion leaves of the pulse that's due on the next tick.
+pub spec fn Knocks.arriving(self, pipe: Pipe, heading: Heading, pipework: Pipework) -> Pulse {
+  strength = @due_in(pipe, heading, 1) * pipework.cushions[Int(pipe)].passes / 100
+  Pulse { pipe, heading, strength }
+}
+
+// The pulses that will reach a fitting on the next tick.
+pub spec fn Knocks.arrivals(self, pipework: Pipework) -> [Pulse] {
+  @arrivals_before(lane_count, pipework)
+}
+
+spec fn Knocks.arrivals_before(self, end: Int, pipework: Pipework) -> [Pulse] {
+  require 0 <= end <= lane_count
+
+  range_list(0, end)
+    .map(number => @arriving(Pipe.all[number / 2], Heading.all[number % 2], pipework))
+    .filter(pulse => pulse.strength > 0)
+}
+
+pub spec fn unless_faint(strength: Int) -> Int {
+  if strength < faintest { 0 } else { strength }
+}
+
+// All the echoes that these arrivals send one way along one pipe.
+pub spec fn echoes_along(
+  pipe: Pipe,
+  heading: Heading,
+  arrivals: [Pulse],
+  openings: Openings,
+) -> Int {
+  arrivals.sum(cause => unless_faint(echo_along(pipe, heading, cause, openings)))
+}
+
+// No more sets off along a pipe than has just arrived at the fitting where it starts.
+pub proof fn echoes_need_a_cause(
+  pipe: Pipe,
+  heading: Heading,
+  arrivals: [Pulse],
+  openings: Openings,
+) {
+  claim 0
+    <= echoes_along(pipe, heading, arrivals, openings)
+    <= arrivals
+      .filter(cause => end_of_way(cause.pipe, cause.heading) == start_of_way(pipe, heading))
+      .sum(cause => cause.strength)
+}
 
 pub fn Knocks.is_quiet(self) -> Bool { @lanes.all(lane => lane == Lane()) }
 
@@ -72,10 +124,29 @@ pub fn Knocks.tick(edit self, pipework: Pipework, openings: Openings) -> List<Pu
     pulse.strength <= old @lane(pulse.pipe, pulse.heading).due_in(1)
   }
 
+  // Whatever is due arrives, less what its cushion takes.
+  claim result == old @arrivals(pipework)
+
+  // What sets off along each pipe is exactly the echoes of those arrivals.
+  claim every pipe: Pipe {
+    every heading: Heading {
+      length = pipework.lengths[Int(pipe)]
+      @due_in(pipe, heading, length)
+        == old @due_in(pipe, heading, length + 1) + echoes_along(pipe, heading, result, openings)
+    }
+  }
+
   arrivals = @collect_arrivals(pipework)
-  spec before = @total()
+  spec before = self
   for done, arrival in arrivals {
-    invariant @total() <= before + arrivals[..done].sum(pulse => pulse.strength) - done
+    invariant @total() <= before.total() + arrivals[..done].sum(pulse => pulse.strength) - done
+    invariant every pipe: Pipe {
+      every heading: Heading {
+        @setting_off(pipe, heading, pipework)
+          == before.setting_off(pipe, heading, pipework)
+            + echoes_along(pipe, heading, arrivals[..done], openings)
+      }
+    }
 
     @scatter(arrival, pipework, openings)
   }
@@ -86,10 +157,26 @@ pub fn Knocks.tick(edit self, pipework: Pipework, openings: Openings) -> List<Pu
 fn Knocks.scatter(edit self, arrival: Pulse, pipework: Pipework, openings: Openings) {
   claim if arrival.strength > 0 { @total() < old @total() + arrival.strength }
   claim differ_only_at_starts(@lanes, old @lanes, pipework)
+  claim every pipe: Pipe {
+    every heading: Heading {
+      @setting_off(pipe, heading, pipework)
+        == old @setting_off(pipe, heading, pipework)
+          + unless_faint(echo_along(pipe, heading, arrival, openings))
+    }
+  }
 
   leaving = echoes(arrival, openings)
   for done, echo in leaving {
     invariant @total() <= old @total() + leaving[..done].sum(pulse => pulse.strength)
+    invariant every pipe: Pipe {
+      every heading: Heading {
+        @setting_off(pipe, heading, pipework)
+          == old @setting_off(pipe, heading, pipework)
+            + leaving[..done].count(it => it.pipe == pipe and it.heading == heading) * unless_faint(
+              echo_along(pipe, heading, arrival, openings)
+            )
+      }
+    }
 
     @launch(echo, pipework)
   }
@@ -104,15 +191,23 @@ fn Knocks.collect_arrivals(edit self, pipework: Pipework) -> List<Pulse> {
   }
 
   claim @total() + result.sum(pulse => pulse.strength) <= old @total()
+  claim result == old @arrivals(pipework)
 
   var arrivals = List<Pulse>()
   for number in 0..lane_count {
+    invariant arrivals == old @arrivals_before(number, pipework)
+
     (pipe, heading) = (Pipe.all[number / 2], Heading.all[number % 2])
     strength = @lanes[number].advance() * pipework.cushion(pipe).passes / 100
     if strength > 0 { arrivals.push(Pulse { pipe, heading, strength }) }
   }
 
   arrivals
+}
+
+// What has the whole pipe still to cross.
+spec fn Knocks.setting_off(self, pipe: Pipe, heading: Heading, pipework: Pipework) -> Int {
+  @due_in(pipe, heading, pipework.lengths[Int(pipe)])
 }
 
 spec fn is_a_tick_later(later: Lane, earlier: Lane) -> Bool {

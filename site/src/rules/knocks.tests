@@ -47,3 +47,22 @@ test "the pipes always fall silent" (pipework: Pipework, openings: Openings, pip
 
   expect knocks.is_quiet()
 }
+
+test "pulses that meet at a tee echo together, along its three pipes and no others" {
+  var knocks = Knocks()
+  for pipe in [Pipe.bucket, :bidet_arm] {
+    knocks.launch(Pulse { pipe, heading: :streetward, strength: 10_000 }, Pipework {})
+  }
+
+  _ = knocks.tick(Pipework {}, [0; 6])
+  var pipework = Pipework {}
+  pipework.lengths[Int(Pipe.bucket_drop)] = 7
+  _ = knocks.tick(pipework, [0; 6])
+
+  // Each arrives as 9,900, of which 5,148 goes back and 2,277 goes down each other pipe.
+  expect Pipe.all.flat_map(pipe => knocks.in_pipe(pipe)) == [
+    (Pulse { pipe: :bucket_drop, heading: :streetward, strength: 4554 }, 7),
+    (Pulse { pipe: :bucket, heading: :outward, strength: 7425 }, 2),
+    (Pulse { pipe: :bidet_arm, heading: :outward, strength: 7425 }, 2),
+  ]
+}
