@@ -1,11 +1,13 @@
 // The whole instrument: the taps, the pipes, the knocks in them and the bather.
 import ./bather { Bather, Temperature, Yelp, mixed }
-import ./echo { Pulse }
+import ./echo { Heading, Pulse, end_of_way }
 import ./flow { Flows }
 import ./ghost { Move }
-import ./knocks { Knocks }
+import ./knocks { Knocks, echoes_along }
 import ./lane { Strength }
-import ./plumbing { Cushion, Flow, Length, Opening, Openings, Pipe, Pipework, Tap, tap_count }
+import ./plumbing {
+  Cushion, Flow, Length, Opening, Openings, Pipe, Pipework, Tap, longest, tap_count,
+}
 
 // Stopping less than a liter a minute within one tick is easing the tap shut, and doesn't knock.
 const least_snapped_flow = 100
@@ -41,6 +43,11 @@ pub type Bathroom {
   // The flow that each tap has been snapped shut on, since the last tick.
   snapped: [Flow; tap_count] = [0; tap_count],
 }
+  // Neither is ever more than the tap can pass, and a snap is never too faint to set off.
+  claim every tap: Tap {
+    max(@flow_at_tick[Int(tap)], @snapped[Int(tap)]) <= 100 * tap.bore
+  }
+  claim every flow in @snapped { flow == 0 or flow >= least_snapped_flow }
 
 pub fn Bathroom.new(pipework: Pipework, openings: Openings) -> Bathroom {
   bather = Bather(shower_water(Flows(pipework, openings)))
@@ -83,21 +90,78 @@ pub fn Bathroom.make(edit self, move: Move) {
 
 // A snap's pulse sets off on the tick that follows it, which keeps every bang on the beat.
 pub fn Bathroom.tick(edit self) -> Beat {
+  spec arrivals = (old @knocks).arrivals(old @pipework)
+
+  // Every knock comes one tick nearer. Those that set off are the echoes of what has arrived, and
+  // the snaps, and each has the player's length of its pipe to go.
+  claim every pipe: Pipe {
+    every heading: Heading {
+      every ticks in 1..=longest {
+        setting_off =
+          echoes_along(pipe, heading, arrivals, @openings) + snap_along(pipe, heading, old @snapped)
+        @knocks.due_in(pipe, heading, ticks)
+          == old @knocks.due_in(pipe, heading, ticks + 1)
+            + if ticks == @pipework.lengths[Int(pipe)] { setting_off } else { 0 }
+      }
+    }
+  }
+
+  // What's heard is each arrival that strikes something, and then each snap.
+  claim result.bangs
+    == arrivals.filter_map(pulse => heard(pulse, @pipework, @openings))
+      + snaps_heard(Tap.all, old @snapped, @pipework)
+
+  // Nothing is heard that's stronger than its cause, and only a snap adds to the knocking.
+  claim every bang in result.bangs { has_cause(bang, old @knocks, old @snapped) }
+  claim @knocks.total() <= old @knocks.total() - arrivals.size + 100 * (old @snapped).sum()
+
+  // A snap is heard just once, and the clock moves neither a tap nor a pipe.
+  claim every tap: Tap {
+    @snapped[Int(tap)] == 0 and @flow_at_tick[Int(tap)] == @flows().out_of(tap)
+  }
+
+  claim @openings == old @openings and @pipework == old @pipework
+
   var bangs = @knocks.tick(@pipework, @openings).filter_map(pulse => @bang_of(pulse))
+
+  // Each of these has its own pulse as its cause.
+  prove every bang in bangs { has_cause(bang, old @knocks, old @snapped) }
+  bangs.append(@launch_snaps())
   flows = @flows()
-  for tap in Tap.all {
+  for tap in Tap.all { @flow_at_tick[Int(tap)] = flows.out_of(tap) }
+  Beat { bangs, yelp: @bather.feel(shower_water(flows)) }
+}
+
+// Starts a pulse from each tap that's been snapped, and returns their bangs.
+fn Bathroom.launch_snaps(edit self) -> List<Bang> {
+  claim have_set_off(tap_count, old @snapped, old @knocks, @knocks, @pipework)
+  claim result == snaps_heard(Tap.all, old @snapped, @pipework)
+  claim @knocks.total() <= old @knocks.total() + 100 * (old @snapped).sum()
+  claim every flow in @snapped { flow == 0 }
+  claim @openings == old @openings and @pipework == old @pipework and @bather == old @bather
+
+  var bangs = List<Bang>()
+  for done, tap in Tap.all {
+    invariant have_set_off(done, old @snapped, old @knocks, @knocks, @pipework)
+    invariant bangs == snaps_heard(Tap.all[..done], old @snapped, @pipework)
+    invariant @knocks.total() <= old @knocks.total() + 100 * (old @snapped)[..done].sum()
+    invariant every at in 0..tap_count {
+      @snapped[at] == if at < done { 0 } else { old @snapped[at] }
+    }
+
     strength = strength_per_flow * replace(edit @snapped[Int(tap)], 0)
-    @flow_at_tick[Int(tap)] = flows.out_of(tap)
     if strength == 0 { continue }
     pulse = Pulse { pipe: tap.pipe, heading: :streetward, strength }
     @knocks.launch(pulse, @pipework)
     bangs.push(@bang(:snapped_tap, tap.pipe, pulse))
   }
 
-  Beat { bangs, yelp: @bather.feel(shower_water(flows)) }
+  bangs
 }
 
 fn Bathroom.bang_of(self, pulse: Pulse) -> Bang? {
+  claim result == heard(pulse, @pipework, @openings)
+
   fitting = try pulse.destination()
   struck: Struck = match fitting.end {
     :bend(_) => :bend
@@ -113,4 +177,69 @@ fn Bathroom.bang_of(self, pulse: Pulse) -> Bang? {
 fn Bathroom.bang(self, struck: Struck, fitting: Pipe, pulse: Pulse) -> Bang {
   (length, cushion) = (@pipework.length(pulse.pipe), @pipework.cushion(pulse.pipe))
   Bang { struck, fitting, strength: pulse.strength, length, cushion }
+}
+
+// The pulse that a snap sends one way along a pipe, which is from its tap toward the street.
+spec fn snap_along(pipe: Pipe, heading: Heading, snapped: [Flow; tap_count]) -> Int {
+  if heading == :streetward and pipe.end is :tap(tap) { 100 * snapped[Int(tap)] } else { 0 }
+}
+
+// Elbows, dead ends, shut taps and the boiler bang. Other tees, open taps and the street don't.
+spec fn struck_at(fitting: Pipe, openings: Openings) -> Struck? {
+  if fitting == :boiler_feed { return :boiler }
+  if fitting.end == :dead_end { return :dead_end }
+  if fitting.end is :bend(_) { return :bend }
+  if fitting.end is :tap(tap) and openings[Int(tap)] == 0 { :shut_tap } else { none }
+}
+
+spec fn heard(pulse: Pulse, pipework: Pipework, openings: Openings) -> Bang? {
+  fitting = end_of_way(pulse.pipe, pulse.heading) else return none
+  struck = struck_at(fitting, openings) else return none
+  (length, cushion) = (pipework.lengths[Int(pulse.pipe)], pipework.cushions[Int(pulse.pipe)])
+  Bang { struck, fitting, strength: pulse.strength, length, cushion }
+}
+
+spec fn snaps_heard(taps: [Tap], snapped: [Flow; tap_count], pipework: Pipework) -> [Bang] {
+  taps.filter(tap => snapped[Int(tap)] > 0).map(tap => Bang {
+    struck: :snapped_tap,
+    fitting: tap.pipe,
+    strength: 100 * snapped[Int(tap)],
+    length: pipework.lengths[Int(tap.pipe)],
+    cushion: pipework.cushions[Int(tap.pipe)],
+  })
+}
+
+// Whether a snap or a pulse that's at least as strong as the bang was due at its fitting.
+spec fn has_cause(bang: Bang, knocks: Knocks, snapped: [Flow; tap_count]) -> Bool {
+  if bang.struck == :snapped_tap {
+    return 0 < bang.strength <= snap_along(bang.fitting, :streetward, snapped)
+  }
+
+  any pipe: Pipe {
+    any heading: Heading {
+      end_of_way(pipe, heading) == bang.fitting
+        and 0 < bang.strength <= knocks.due_in(pipe, heading, 1)
+    }
+  }
+}
+
+// Whether the snaps of the first `count` taps are all that's been added to the pipes.
+spec fn have_set_off(
+  count: Int,
+  snapped: [Flow; tap_count],
+  before: Knocks,
+  after: Knocks,
+  pipework: Pipework,
+) -> Bool {
+  every pipe: Pipe {
+    every heading: Heading {
+      every ticks in 1..=longest {
+        is_added =
+          ticks == pipework.lengths[Int(pipe)] and pipe.end is :tap(tap) and Int(tap) < count
+        after.due_in(pipe, heading, ticks)
+          == before.due_in(pipe, heading, ticks)
+            + if is_added { snap_along(pipe, heading, snapped) } else { 0 }
+      }
+    }
+  }
 }

@@ -76,3 +76,54 @@ test "a snap reaches the dead end after the lengths of the pipes between them" {
   heard = List.filled_by(10, _ => room.tick().bangs)
   expect heard.find_where(bangs => bangs.any(bang => bang.struck == :dead_end)) == 8
 }
+
+// Snaps a tap shut from half open, and gives the tick and the strength of each bang at one fitting.
+fn bangs_at(edit room: Bathroom, snapped: Tap, fitting: Pipe, ticks: Int) -> List<(Int, Int)> {
+  room.turn(snapped, 50)
+  room.turn(snapped, 0)
+  var found = List<(Int, Int)>()
+  for tick in 0..=ticks {
+    for bang in room.tick().bangs {
+      if bang.fitting == fitting { found.push((tick, bang.strength)) }
+    }
+  }
+
+  found
+}
+
+test "a dead end bangs with what's left of the snap" {
+  // Three pipes keep 99% each, the tee passes 23% and the bend 90%.
+  var room = Bathroom(Pipework {}, [0; 6])
+  expect bangs_at(edit room, :bucket, :bucket, 0) == [(0, 41_500)]
+  room = Bathroom(Pipework {}, [0; 6])
+  expect bangs_at(edit room, :bucket, :bidet, 8) == [(8, 8333)]
+}
+
+test "the boiler bangs, and the tee before it doesn't" {
+  // The flow was 386. Two pipes keep 99% each, and the tee passes 23%.
+  var room = Bathroom(Pipework {}, [0; 6])
+  expect bangs_at(edit room, :basin, :boiler_feed, 5) == [(5, 8701)]
+  room = Bathroom(Pipework {}, [0; 6])
+  expect bangs_at(edit room, :basin, :hot_run, 40) == []
+}
+
+test "a lengthened pipe delays an echo, and not just a snap" {
+  for length in 1..=8 {
+    var room = Bathroom(Pipework {}, [0; 6])
+    room.pipework.lengths[Int(Pipe.bidet)] = length
+    expect bangs_at(edit room, :bucket, :bidet, 4 + length) == [(4 + length, 8333)]
+  }
+}
+
+test "a tap that's open at all makes no bang, and sends back less than a shut one" {
+  // The cistern's own snap comes back to it as 3,245.
+  for (opening, bangs, sent_back) in [(0, 1, 2985), (1, 0, 1947), (50, 0, 1135)] {
+    var room = with_cistern_running()
+    room.turn(:cistern, 0)
+    for _ in 0..4 { _ = room.tick() }
+    room.turn(:cistern, opening)
+    expect room.tick().bangs.count(bang => bang.fitting == :cistern) == bangs
+    expect room.knocks.in_pipe(:cistern)
+      == [(Pulse { pipe: :cistern, heading: :streetward, strength: sent_back }, 2)]
+  }
+}

@@ -27,6 +27,9 @@ pub fn Flows.new(pipework: Pipework, openings: Openings) -> Flows {
     if openings[Int(tap)] == 0 { result.out_of(tap) == 0 }
   }
 
+  // No tap passes more than it would at the street's own pressure.
+  claim every tap: Tap { result.out_of(tap) <= tap.bore * openings[Int(tap)] }
+
   pressures = end_pressures(pipework, openings)
   var by_pipe: [Flow; pipe_count] = [0; pipe_count]
   for pipe in reverse Pipe.all {

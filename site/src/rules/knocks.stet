@@ -45,7 +45,7 @@ spec fn Knocks.arrivals_before(self, end: Int, pipework: Pipework) -> [Pulse] {
     .filter(pulse => pulse.strength > 0)
 }
 
-pub spec fn unless_faint(strength: Int) -> Int {
+spec fn unless_faint(strength: Int) -> Int {
   if strength < faintest { 0 } else { strength }
 }
 
