@@ -46,7 +46,8 @@ No test listens to the browser's own output. That was recorded and inspected by 
 ## Where the brief was silent
 
 - A tick is a quarter of a beat. A snap's pulse sets off on the next tick, so every bang is on the beat.
-- Stopping a liter a minute or more within one tick is a snap. Hush and Stop ease the taps, and don't knock.
+- A snap is turning an open tap right off while it's passing a liter a minute or more, or if it was passing that much on the last tick and hasn't been shut or eased since. The greater of those two flows gives the pulse its strength. Snapping one tap several times within a tick makes one pulse, the strongest.
+- A tap that's left open never knocks, however much flow it has lost. So turning the Bath from 100% to 1%, and shutting it after the next tick, is silent. Hush and Stop ease the taps, and don't knock.
 - A pulse keeps the delay that it set off with, if its pipe is changed on the way.
 - Pulses that meet in step add up, so an echo may be louder than the one before it, though never than what caused it. The faintest die out.
 - The loops that lengthen a pipe are smooth and don't bang. Elbows, dead ends, shut taps and the boiler do.

@@ -9,7 +9,7 @@ import ./plumbing {
   Cushion, Flow, Length, Opening, Openings, Pipe, Pipework, Tap, longest, tap_count,
 }
 
-// Stopping less than a liter a minute within one tick is easing the tap shut, and doesn't knock.
+// Shutting a tap on less than a liter a minute is easing it shut, and doesn't knock.
 const least_snapped_flow = 100
 
 const strength_per_flow = 100
@@ -48,8 +48,13 @@ pub type Bathroom {
     max(@flow_at_tick[Int(tap)], @snapped[Int(tap)]) <= 100 * tap.bore
   }
   claim every flow in @snapped { flow == 0 or flow >= least_snapped_flow }
+  // A shut tap has no flow left over, to be snapped on later.
+  claim every tap: Tap { @openings[Int(tap)] > 0 or @flow_at_tick[Int(tap)] == 0 }
 
 pub fn Bathroom.new(pipework: Pipework, openings: Openings) -> Bathroom {
+  claim result.pipework == pipework and result.openings == openings
+  claim result.knocks.total() == 0 and result.snapped.sum() == 0
+
   bather = Bather(shower_water(Flows(pipework, openings)))
   Bathroom { pipework, openings, knocks: Knocks(), bather }
 }
@@ -64,6 +69,21 @@ pub fn Bathroom.turn(edit self, tap: Tap, opening: Opening) {
   claim every other: Tap {
     @openings[Int(other)] == if other == tap { opening } else { old @openings[Int(other)] }
   }
+
+  // A snap is shutting a tap that's passing a liter a minute or more, or that was on the last tick.
+  claim every other: Tap {
+    stopped = max(old @flows().out_of(tap), old @flow_at_tick[Int(tap)])
+    is_snap = other == tap and opening == 0 and old @openings[Int(tap)] > 0 and stopped >= 100
+    @snapped[Int(other)] == max(old @snapped[Int(other)], if is_snap { stopped } else { 0 })
+  }
+
+  // The last tick's flow counts until the tap has been shut.
+  claim every other: Tap {
+    is_forgotten = other == tap and opening == 0
+    @flow_at_tick[Int(other)] == if is_forgotten { 0 } else { old @flow_at_tick[Int(other)] }
+  }
+
+  claim @knocks == old @knocks and @pipework == old @pipework
 
   // Only shutting a tap that was open can cause a knock.
   claim if opening > 0 or old @openings[Int(tap)] == 0 { @snapped == old @snapped }
@@ -80,11 +100,21 @@ pub fn Bathroom.turn(edit self, tap: Tap, opening: Opening) {
 
 // Turns a tap without any knock, as a careful hand would.
 pub fn Bathroom.ease(edit self, tap: Tap, opening: Opening) {
+  claim every other: Tap {
+    @openings[Int(other)] == if other == tap { opening } else { old @openings[Int(other)] }
+  }
+
+  claim @flow_at_tick[Int(tap)] == 0
+  claim @snapped == old @snapped and @knocks == old @knocks and @pipework == old @pipework
+
   @openings[Int(tap)] = opening
   @flow_at_tick[Int(tap)] = 0
 }
 
 pub fn Bathroom.make(edit self, move: Move) {
+  claim @openings[Int(move.tap)] == move.opening
+  claim if move.is_gentle { @snapped == old @snapped }
+
   if move.is_gentle { @ease(move.tap, move.opening) } else { @turn(move.tap, move.opening) }
 }
 

@@ -127,3 +127,63 @@ test "a tap that's open at all makes no bang, and sends back less than a shut on
       == [(Pulse { pipe: :cistern, heading: :streetward, strength: sent_back }, 2)]
   }
 }
+
+type Act = turn(Tap, Opening) | ease(Tap, Opening) | tick
+
+// The strength of each snap that's heard during these acts, or on the tick after them.
+fn snaps_from(openings: Openings, acts: [Act]) -> List<Int> {
+  var room = Bathroom(Pipework {}, openings), bangs = List<Bang>()
+  for act in acts + [:tick] {
+    match act {
+      :turn(tap, opening) => room.turn(tap, opening)
+      :ease(tap, opening) => room.ease(tap, opening)
+      :tick => bangs.append(room.tick().bangs)
+    }
+  }
+
+  bangs.filter(bang => bang.struck == :snapped_tap).map(bang => Int(bang.strength))
+}
+
+// The bath steals a little from the basin, which is left with 1.00 or 0.99 L/min.
+const basin_at_a_liter: Openings = [11, 3, 0, 0, 0, 0]
+const basin_just_under: Openings = [11, 4, 0, 0, 0, 0]
+
+// The bath passes 8.22 L/min. It would pass 0.17 at 1%.
+const bath_wide_open: Openings = [0, 100, 18, 18, 0, 0]
+
+test "exactly a liter a minute is enough for a snap" {
+  expect snaps_from(basin_at_a_liter, [:turn(:basin, 0)]) == [10_000]
+  expect snaps_from(basin_just_under, [:turn(:basin, 0)]) == []
+  expect snaps_from(basin_at_a_liter, [:tick, :turn(:basin, 1), :turn(:basin, 0)]) == [10_000]
+  expect snaps_from(basin_just_under, [:tick, :turn(:basin, 1), :turn(:basin, 0)]) == []
+}
+
+test "a snap takes the greater of the flow now and the flow on the last tick" {
+  expect snaps_from(basin_at_a_liter, [:tick, :turn(:bath, 4), :turn(:basin, 0)]) == [10_000]
+  expect snaps_from(basin_just_under, [:tick, :turn(:bath, 3), :turn(:basin, 0)]) == [10_000]
+  expect snaps_from(bath_wide_open, [:tick, :turn(:bath, 50), :turn(:bath, 0)]) == [82_200]
+}
+
+test "a tap that's all but shut doesn't knock, unless it's shut before the next tick" {
+  expect snaps_from(bath_wide_open, [:tick, :turn(:bath, 1)]) == []
+  expect snaps_from(bath_wide_open, [:tick, :turn(:bath, 1), :tick, :turn(:bath, 0)]) == []
+  expect snaps_from(bath_wide_open, [:tick, :turn(:bath, 1), :turn(:bath, 0)]) == [82_200]
+}
+
+test "a flow that comes and goes between two ticks counts only if the tap is shut on it" {
+  resting = resting_openings
+  expect snaps_from(resting, [:tick, :turn(:bath, 100), :turn(:bath, 0)]) == [82_200]
+  expect snaps_from(resting, [:tick, :turn(:bath, 100), :turn(:bath, 1), :turn(:bath, 0)]) == []
+}
+
+test "the strongest of a tap's snaps within one tick is the one that's heard" {
+  (strong, weak) = ([Act.turn(:bath, 100), :turn(:bath, 0)], [Act.turn(:bath, 20), :turn(:bath, 0)])
+  expect snaps_from(resting_openings, strong[..] + weak) == [82_200]
+  expect snaps_from(resting_openings, weak[..] + strong) == [82_200]
+}
+
+test "easing a tap makes no snap and forgets its flow, but doesn't take back a snap" {
+  expect snaps_from(bath_wide_open, [:tick, :ease(:bath, 0), :turn(:bath, 0)]) == []
+  expect snaps_from(bath_wide_open, [:tick, :ease(:bath, 1), :turn(:bath, 0)]) == []
+  expect snaps_from(bath_wide_open, [:tick, :turn(:bath, 0), :ease(:bath, 0)]) == [82_200]
+}
