@@ -116,3 +116,48 @@ test "the worst din doesn't clip" {
   heard = sound_of(Beat { bangs: List.filled(60, Bang { ..at_bend, strength: 9_000_000 }) }, 0.2)
   expect peak(heard) > 0.9 and heard.all(sample => -1.0 <= sample <= 1.0)
 }
+
+test "the room rings on only briefly, once the taps have stopped" {
+  var synth = synth_with([30; 6])
+  sung = peak(listen(edit synth, 0.1))
+  synth.follow(Cue { flows: [0, 0, 0, 0, 0, 0], volume: 1.0 })
+  _ = listen(edit synth, 0.5)
+  expect peak(listen(edit synth, 0.1)) < 0.005 * sung
+}
+
+// The lowest semitone that stands out. A reedy note's octave can be louder than the note itself.
+fn lowest_note(samples: [F64]) -> Int? {
+  levels = List.filled_by(49, i => level_at(samples, 110.0 * 2.0.pow(F64(i) / 12.0)))
+  loudest = try levels.max()
+  45 + try levels.find_where(level => level > 0.5 * loudest)
+}
+
+test "each tap's flow reaches its own whistle" {
+  // A flow at 7/12 of a tap's range is the middle of its fourth note.
+  for (tap, note) in [
+    (Tap.basin, 84),
+    (:bath, 52),
+    (:hot_shower, 72),
+    (:cold_shower, 76),
+    (:bucket, 67),
+    (:cistern, 60),
+  ] {
+    var synth = synth_with([0; 6]), flows = List<Flow>.filled(6, 0)
+    flows[Int(tap)] = tap.low + (tap.high - tap.low) * 7 / 12
+    synth.follow(Cue { flows, volume: 1.0 })
+    _ = listen(edit synth, 0.2)
+    expect lowest_note(listen(edit synth, 0.15)) == note
+  }
+}
+
+test "every beat of a cue is heard at its own time, and a bang on its own side" {
+  var synth = synth_with([0; 6])
+  (left, right) = (Bang { ..at_bend, fitting: :ceiling }, Bang { ..at_bend, fitting: :cistern_arm })
+  beats = [(0.0, Beat { bangs: [right] }), (80.0, Beat { bangs: [left] })]
+  synth.follow(Cue { flows: [0, 0, 0, 0, 0, 0], volume: 1.0, beats })
+
+  // The timetable holds each back by 35 ms, and this is the left ear.
+  expect peak(listen(edit synth, 0.03)) < 1e-9
+  first = peak(listen(edit synth, 0.08))
+  expect first > 0.1 and peak(listen(edit synth, 0.02)) > 1.5 * first
+}
