@@ -25,6 +25,12 @@ pub WebAudio is Output {
 
 // Beats that come while there's no sound are dropped, and not saved up.
 fn enqueue(cue: Cue) {
+  // The synth is sent the latest flows and volume, and while there's sound no beat is lost.
+  claim @unsent is some(next) and next.flows == cue.flows and identical(next.volume, cue.volume)
+  claim if old @context is not none and not old @is_unavailable {
+    @unsent is some(next) and identical(next.beats, (old @unsent?.beats else []) + cue.beats)
+  }
+
   earlier = if @context is none or @is_unavailable { [] } else { @unsent?.beats else [] }
   @unsent = Cue { ..cue, beats: earlier + cue.beats }
 }
