@@ -1,5 +1,7 @@
 import test_tabs { open_tab, wait }
-import ./helpers { NoSound }
+import ./helpers { NoSound, shut_the_shower }
+import ./rules/bathroom { Bathroom }
+import ./rules/songbook { pieces }
 
 with test_tabs, Output = NoSound {}
 
@@ -35,4 +37,54 @@ test "the sound follows the volume, and stops while it's muted or the tab is hid
   expect last_cue().volume == 0.0
   tab.show()
   expect last_cue().volume == 1.0
+}
+
+test "the synth is sent every bang and yelp of a tune, each on its own tick" {
+  piece = pieces[2]
+  tab = open_tab("/")
+  tab.set_frame_rate(20)
+  tab.click(piece.title)
+  wait(5s)
+  sent = Output.play.calls.flat_map(call => call.args.cue.beats)
+
+  var room = Bathroom(piece.tune.pipework, piece.tune.openings)
+  beats = List.filled_by(36, step => {
+    for move in piece.tune.moves {
+      if move.step == step { room.make(move) }
+    }
+
+    room.tick()
+  })
+
+  expect beats.count(beat => beat.yelp is not none) > 1
+  expect beats.count(beat => beat.bangs.size > 0) > 5
+  expect sent[..beats.size].map(((_, beat)) => beat) == beats
+
+  // There are four ticks to each of the tune's 116 beats a minute.
+  for i in 1..beats.size { expect (sent[i].0 - sent[i - 1].0).is_near(129.31, 0.01) }
+}
+
+// When the bidet's dead end first bangs, in ticks after the bucket's snap, and how hard.
+fn bidet_bang(length: Str, cushion: Str) -> (Int, Int)? {
+  tab = open_tab("/")
+  tab.type("Length", length)
+  tab.click(cushion)
+  shut_the_shower(tab)
+  earlier = Output.play.calls.size
+  tab.type("Bucket", "50")
+  tab.click("Snap Bucket shut")
+  wait(1600ms)
+  beats = Output.play.calls[earlier..].flat_map(call => call.args.cue.beats)
+  for tick, (_, beat) in beats {
+    if beat.bangs.first_where(it => it.fitting == :bidet) is some(bang) {
+      return (tick, bang.strength)
+    }
+  }
+
+  none
+}
+
+test "the player's length and cushion decide when an echo is heard, and how hard" {
+  (length, cushion, expected) = each(("4", "Bare", (8, 8333)), ("7", "Sock", (11, 5050)))
+  expect bidet_bang(length, cushion) == expected
 }

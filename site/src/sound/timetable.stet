@@ -1,5 +1,6 @@
 // The page's beats reach the audio thread a few milliseconds early or late, as its frames do. This
 // holds each back a little, so that they're heard as evenly as they were meant. Times are in ms.
+import ../rules/bather { Yelp }
 import ../rules/bathroom { Beat }
 
 const usual_wait = 35.0
@@ -46,4 +47,12 @@ test "beats don't pile up while the audio is stopped" {
   var timetable = Timetable()
   for i in 0..100 { timetable.add(125.0 * F64(i), Beat {}) }
   expect List.filled_by(500, _ => timetable.advance(1.0)).count(it => it is not none) == 1
+}
+
+test "of the beats that a stalled page sends all at once, only the latest is heard" {
+  var timetable = Timetable()
+  latest = Beat { yelp: Yelp { cry: :oi, degree: 7 } }
+  timetable.add(9000.0, Beat {})
+  timetable.add(9125.0, latest)
+  expect List.filled_by(500, _ => timetable.advance(1.0)).filter_map(it => it) == [latest]
 }
