@@ -1,5 +1,5 @@
 // The steady flow of water. Pipes and taps resist it as resistors do a current.
-import ./plumbing { Flow, Openings, Pipe, Pipework, Tap, pipe_count }
+import ./plumbing { Flow, Openings, Pipe, Pipework, Tap, pipe_count, tap_count }
 
 pub type Flows { by_pipe: [Flow; pipe_count] }
   // At every junction, flow in equals flow out.
@@ -18,7 +18,12 @@ pub fn Flows.through(self, pipe: Pipe) -> Flow { @by_pipe[Int(pipe)] }
 pub fn Flows.out_of(self, tap: Tap) -> Flow { @through(tap.pipe) }
 
 // These are in the order of `Tap.all`.
-pub fn Flows.at_taps(self) -> List<Flow> { Tap.all.map(tap => @out_of(tap)) }
+pub fn Flows.at_taps(self) -> List<Flow> {
+  claim result.size == tap_count
+  claim every tap: Tap { result[Int(tap)] == @through(tap.pipe) }
+
+  Tap.all.map(tap => @out_of(tap))
+}
 
 // Only the taps' flows are rounded. Each pipe then carries the sum of what it feeds, so rounding
 // can't make a leak.
@@ -45,6 +50,13 @@ pub fn Flows.new(pipework: Pipework, openings: Openings) -> Flows {
   }
 
   Flows { by_pipe }
+}
+
+// The flows that the page reads balance too, at every fitting but a tap.
+pub proof fn what_goes_in_comes_out(flows: Flows, pipe: Pipe) {
+  claim pipe.end is :tap(_)
+    or flows.through(pipe)
+      == Pipe.all.sum(next => if next.feeder() == pipe { flows.through(next) } else { 0 })
 }
 
 // All that comes in from the street leaves by a tap.

@@ -32,19 +32,29 @@ pub fn Ghost.new(take moves: List<Move>) -> Ghost { Ghost { moves } }
 pub fn Ghost.knows(self, tap: Tap) -> Bool { @moves.any(move => move.tap == tap) }
 
 pub fn Ghost.play(edit self) {
+  claim @moves == old @moves and @mode is :resting | :playing
+
   @mode = if @moves.is_empty() { :resting } else { :playing }
   @step = 0
 }
 
-pub fn Ghost.rest(edit self) { @mode = :resting }
+pub fn Ghost.rest(edit self) {
+  claim @moves == old @moves and @mode == :resting
+
+  @mode = :resting
+}
 
 // The ghost plays what it already knows while it waits, so that a new part can be fitted to that.
 pub fn Ghost.begin_lesson(edit self) {
+  claim @moves == old @moves and @mode == :waiting
+
   if @mode == :resting { @step = 0 }
   @mode = :waiting
 }
 
 pub fn Ghost.end_lesson(edit self) {
+  claim @moves == old @moves and @mode is :resting | :playing
+
   @mode = if @moves.is_empty() { :resting } else { :playing }
 }
 
@@ -55,6 +65,11 @@ pub fn Ghost.watch(edit self, tap: Tap, from: Opening, to: Opening) {
   // part.
   claim if old @mode is :resting | :playing { identical(self, old self) }
   claim other_parts(@moves, tap) == other_parts(old @moves, tap)
+
+  // In a lesson, a turn does become the end of its tap's part.
+  claim if old @mode is :waiting | :learning(_) and from != to {
+    @moves.last_where(move => move.tap == tap) == Move { step: @step, tap, opening: to }
+  }
 
   if from == to { return }
   if @mode == :waiting {
@@ -89,6 +104,7 @@ fn Ghost.start_part(edit self, tap: Tap, step: Step, found: Opening) {
 // A drag makes many turns in one tick. Only the last matters, unless a snap comes between them.
 fn Ghost.learn(edit self, move: Move) {
   claim other_parts(@moves, move.tap) == other_parts(old @moves, move.tap)
+  claim @moves.last_where(other => other.tap == move.tap) == move and @step == old @step
 
   if @moves.find_last_where(other => other.tap == move.tap) is some(at) {
     last = @moves[at]
@@ -106,6 +122,20 @@ pub fn Ghost.advance(edit self) -> List<Move> {
   claim @moves == old @moves
   claim every move in result { @moves.has(move) and move.step == old @step }
   claim if old @mode == :resting { result.is_empty() }
+
+  // It makes every move that's due, in order, unless the player has taken that tap over.
+  claim if old @mode is :playing | :waiting {
+    result == @moves.filter(move => move.step == old @step)
+  }
+
+  claim if old @mode is :learning(lesson) {
+    result == @moves.filter(move => move.step == old @step and not lesson.taps.has(move.tap))
+  }
+
+  // A lesson ends when the lap comes round to its start, and time never begins one.
+  claim @step == (old @step + 1) % 64
+  claim @mode
+    == if old @mode is :learning(lesson) and lesson.start == @step { :playing } else { old @mode }
 
   due = @moves.filter(move => move.step == @step and @is_playing(move.tap))
   @step = (@step + 1) % lap
