@@ -45,6 +45,33 @@ spec fn Knocks.arrivals_before(self, end: Int, pipework: Pipework) -> [Pulse] {
     .filter(pulse => pulse.strength > 0)
 }
 
+// No pulse that's due is left out, or comes twice.
+pub proof fn each_arrives_once(knocks: Knocks, pipework: Pipework, pipe: Pipe, heading: Heading) {
+  spec due = knocks.arriving(pipe, heading, pipework)
+  claim knocks.arrivals(pipework).count(pulse => pulse == due)
+    == if due.strength > 0 { 1 } else { 0 }
+
+  arrives_once_before(lane_count, knocks, pipework, pipe, heading)
+}
+
+proof fn arrives_once_before(
+  end: Int,
+  knocks: Knocks,
+  pipework: Pipework,
+  pipe: Pipe,
+  heading: Heading,
+) {
+  require 0 <= end <= lane_count
+
+  spec due = knocks.arriving(pipe, heading, pipework)
+  claim knocks.arrivals_before(end, pipework).count(pulse => pulse == due)
+    == if due.strength > 0 and lane_number(pipe, heading) < end { 1 } else { 0 }
+
+  if end > 0 {
+    arrives_once_before(end - 1, knocks, pipework, pipe, heading)
+  }
+}
+
 spec fn unless_faint(strength: Int) -> Int {
   if strength < faintest { 0 } else { strength }
 }

@@ -66,3 +66,11 @@ test "pulses that meet at a tee echo together, along its three pipes and no othe
     (Pulse { pipe: :bidet_arm, heading: :outward, strength: 7425 }, 2),
   ]
 }
+
+test "a pulse of 900 sets off, and a fainter one dies out" {
+  for strength in [899, 900] {
+    var knocks = Knocks()
+    knocks.launch(Pulse { pipe: :bidet, heading: :outward, strength }, Pipework {})
+    expect knocks.is_quiet() == (strength == 899)
+  }
+}
