@@ -13,10 +13,11 @@ An instrument made of a dreadful old bathroom. Half-open taps whistle, slammed o
 
 Sound starts at the first press, stops while the tab is hidden, and needs https or localhost.
 
-    stet run --watch    # serves it at http://127.0.0.1:8080
-    stet prove          # proves the claims
-    stet test           # runs the tests, some of them in Chromium
-    stet release        # writes the site to site/dist
+    stet run --watch       # serves it at http://127.0.0.1:8080
+    stet prove             # proves the claims
+    stet test              # runs the tests, some of them in Chromium
+    stet test --scripts    # also listens to the built page, which needs Python 3.10
+    stet release           # writes the site to site/dist
 
 It's written in Stet, whose pages are experimental. It has been tried only in Chromium.
 
@@ -24,24 +25,30 @@ It's written in Stet, whose pages are experimental. It has been tried only in Ch
 
 These are proved for every setting of the taps and pipes. The files are in site/src/rules.
 
-| Rule | What's proved | Where |
-|-|-|-|
-| At every junction, steady flow in equals flow out. | That holds exactly at each tee and bend. A dead end or a shut tap passes nothing, and the taps' flows add up to the main's. | flow.stet |
-| A tap sings only while its flow lies within its singing range. | A tap has a note when its flow is in range, and has none otherwise. A shut tap never has one. | song.stet |
-| Each pipe delays a knock by a whole number of ticks. | A pulse or an echo starts exactly its pipe's length in ticks from the far end, and comes one tick nearer on each tick. Nothing arrives that wasn't due. That what's due is then heard is only tested. | lane.stet, knocks.stet |
-| No reflection is stronger than the pulse that caused it. | No echo is, and nor are all of a pulse's echoes together. The total in the pipes never grows without a snap, and falls whenever a pulse reaches a fitting. | echo.stet, knocks.stet |
+| Rule | What's proved | Where the proof stops | Files |
+|-|-|-|-|
+| At every junction, steady flow in equals flow out. | That holds exactly at each tee and bend. A dead end or a shut tap passes nothing, and the taps' flows add up to the main's. | How much water an open tap gets is only tested. | flow.stet |
+| A tap sings only while its flow lies within its singing range. | A tap has a note when its flow is in range, and has none otherwise. A shut tap never has one. | That the synth plays that note, and stops it in time, is only tested. | song.stet |
+| Each pipe delays a knock by a whole number of ticks. | A snap's pulse or an echo starts exactly as many ticks from the far end as the player has made its pipe long, and comes one tick nearer on each tick. It arrives once, when it's due, less what its cushion takes. It then bangs if it has met an elbow, a dead end, a shut tap or the boiler, and not otherwise. | It ends at the bangs that `Bathroom.tick` returns. How long a tick lasts, and that its bangs are drawn and sounded, are only tested. | lane.stet, knocks.stet, bathroom.stet |
+| No reflection is stronger than the pulse that caused it. | No echo is, and nor are all of a pulse's echoes together. Each is a set share of its own pulse, which at a tap depends on how far that's open, and it leaves by a pipe of the fitting that the pulse reached. Nothing else sets off but snaps. No bang is stronger than the pulse or the snap that made it. The total in the pipes never grows without a snap, and falls whenever a pulse reaches a fitting. | It's about a knock's strength. That a weaker one sounds quieter is only tested, and each kind of fitting has its own tone. | echo.stet, knocks.stet, bathroom.stet |
 
-It's also proved that recording one tap never changes the ghost's parts for the others, and that playing along outside a recording teaches it nothing.
+These are proved too:
+
+- A turn is a snap just when the rule below says so, and easing a tap never is. The next tick bangs once for it.
+- Recording one tap never changes the ghost's parts for the others, and playing along outside a recording teaches it nothing. While it plays, it makes every move that's due, except on the taps that the player has taken over in a recording.
+- While there's sound, putting a cue in the queue for the audio thread loses no beat. This one, in sound/output.stet, relies on Stet's experimental model of a page's state.
+
+The proofs take the tables in plumbing.stet as given: what's joined to what, the singing ranges, and what each cushion lets through. They also share the code's limit for the faintest pulse, which a test pins. They say nothing about a call that panics.
 
 Everything else is only tested:
 
-- how much water each tap gets, and that opening one never gives another more
-- each tap's pitches, what counts as a snap, and that the pipes fall silent in the end
-- the bather's temperature and yelps, the ghost's timing, saving and links
-- the sound, by measuring the synth's samples for pitch, silence and clipping
-- the page, by reading back its figures and drawings, and what it asks the synth to play
+- that opening one tap never gives another more, each tap's pitches, and that the pipes fall silent in the end
+- the bather's temperature and yelps, that a whole lap plays back as it was taught, saving and links
+- the synth, by measuring its samples for pitch, fading, silence and clipping
+- the page, by reading back its figures and drawings, and comparing what it sends the synth with what the rules give
+- the browser's own output. test/listen.py plays the built page in Chromium, and records what reaches the left speaker. It listens for a note, a knock, a yelp and silence, and for a held key being let go when the window loses the focus. It's the only check that the synth is plugged in, and it runs only with `--scripts`.
 
-No test listens to the browser's own output. That was recorded and inspected by hand, as a spectrogram, and nobody has yet judged it by ear. Letting go of held keys when the window loses the focus isn't tested.
+Nobody has yet judged the sound by ear.
 
 ## Where the brief was silent
 
@@ -51,7 +58,8 @@ No test listens to the browser's own output. That was recorded and inspected by 
 - A pulse keeps the delay that it set off with, if its pipe is changed on the way.
 - Pulses that meet in step add up, so an echo may be louder than the one before it, though never than what caused it. The faintest die out.
 - The loops that lengthen a pipe are smooth and don't bang. Elbows, dead ends, shut taps and the boiler do.
-- A note that leaves its range fades within a few hundredths of a second, so that it doesn't click, and the room rings on briefly.
+- A note that leaves its range fades, so that it doesn't click. It's under a hundredth of its level after 0.04 seconds and gone after 0.08, and the room rings on briefly.
+- If the page or its sound stalls, the bangs and yelps that were held up may be dropped, so that they aren't played in a rush.
 
 ## The code
 
