@@ -106,7 +106,7 @@ if chromium is None:
     pathlib.Path(os.environ["SKIP_FILE"]).write_text("It needs Chromium.")
     sys.exit(0)
 
-with open_tab(chromium) as tab, serve(os.environ["SITE"], int(os.environ["PORT"])) as address:
+with open_tab(chromium) as tab, serve(os.environ["SITE"]) as address:
     recorder = (pathlib.Path(__file__).parent / "support/recorder.js").read_text()
     tab.call("Page.addScriptToEvaluateOnNewDocument", source=recorder)
     tab.call("Page.navigate", url=address)
