@@ -95,6 +95,22 @@ test "two tabs that put tunes aside keep both" {
   expect first.value("Length") == "1" and second.value("Length") == "7"
 }
 
+test "a nudge in an older tab doesn't erase what was recorded in another" {
+  set_time_limit(120s)
+  (first, second) = (open_tab("/"), open_tab("/"))
+  compose(first)
+  first.close()
+  second.type("Tempo", "121")
+  wait(400ms)
+  expect second.is_visible("The tune from another tab is kept as No. 1.")
+
+  second.reload()
+  expect settings(second) == ["4", "121", "0", "0"]
+  second.click("No. 1")
+  wait(300ms)
+  expect settings(second) == ["7", "90", "40", "33"]
+}
+
 test "the page still plays if what's saved can't be read" {
   set_time_limit(120s)
   tab = open_tab("/")
