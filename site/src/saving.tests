@@ -1,3 +1,4 @@
+import json
 import test_tabs { BrowserTab, css, open_tab, wait }
 
 // These use the real sound. The page mutes itself as it unloads, when a fake can't be reached.
@@ -109,6 +110,46 @@ test "a nudge in an older tab doesn't erase what was recorded in another" {
   second.click("No. 1")
   wait(300ms)
   expect settings(second) == ["7", "90", "40", "33"]
+}
+
+// The length of the bidet's pipe in each tune that's in the browser's storage.
+fn saved_lengths(tab: BrowserTab) -> List<Int> {
+  shelf = json.try_decode<Shelf>(tab.stored(:local, "shower-pipes") else "") else Shelf {}
+  codes = [shelf.current] + shelf.kept.map(it => it.code)
+  codes.filter_map(code => decode(code)).map(tune => Int(tune.pipework.length(:bidet)))
+}
+
+type Deed = plumb | change_tempo | open_tap | follow_link
+type TabNumber = Int where 0 <= it < 3
+
+test "whatever several tabs do, each tune that's left in one is saved" (
+  deeds: [(TabNumber, Deed); 6],
+) {
+  set_time_limit(120s)
+  tabs = [open_tab("/"), open_tab("/"), open_tab("/")]
+  for tab in tabs { tab.set_frame_rate(4) }
+
+  // Each tune is told by its own length of pipe. There are never more than the shelf holds.
+  var own: [Int?; 3] = [none; 3], replaced = List<Int>()
+  for turn, (at, deed) in deeds {
+    length = [1, 2, 3, 5, 6, 7][turn]
+    match deed {
+      :plumb => {
+        tabs[at].type("Length", "{length}")
+        own[at] = length
+      }
+      :change_tempo => tabs[at].type("Tempo", "{100 + turn}")
+      :open_tap => tabs[at].type("Bath", "{20 + turn}")
+      :follow_link => {
+        tabs[at].visit("/#tune={encode(Tune {})}")
+        if own[at].take() is some(left) { replaced.push(left) }
+      }
+    }
+
+    wait(400ms)
+    saved = saved_lengths(tabs[0])
+    for wanted in replaced + own.filter_map(it => it) { expect saved.has(wanted) }
+  }
 }
 
 test "the page still plays if what's saved can't be read" {
