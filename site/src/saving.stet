@@ -14,18 +14,28 @@ pub live kept = @stored.value.kept
 
 var has_restored = false
 
+// The tune as this tab last read or saved it.
+var last_saved = Tune {}
+
 task restore_and_save {
   if decode(@stored.value.current) is some(tune) { player.load(tune) }
+  @last_saved = player.tune
   @has_restored = true
 
   loop {
-    saved = player.tune
-    await until player.tune != saved
+    await until player.tune != @last_saved
 
     // A drag is saved a few times a second, and not at every move.
     await sleep(300ms)
-    code = encode(player.tune)
-    @stored.change(it => it.current = code)
+    save()
+  }
+}
+
+fn save() {
+  tune = player.tune
+  earlier = replace(edit @last_saved, tune)
+  if @stored.change(it => it.save(tune, earlier)) is some(number) {
+    toasts.show("The tune from another tab is kept as No. {number}.")
   }
 }
 

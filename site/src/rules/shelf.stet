@@ -20,3 +20,12 @@ pub fn Shelf.put_aside(edit self, tune: Tune) -> Int? {
   if @kept.size > most_kept { _ = @kept.remove(0) }
   number
 }
+
+// Saves a tab's tune over `earlier`, which is the one that it last read or saved. All tabs share
+// the shelf, so if another has saved a piece of its own since, that's put aside, and this returns
+// its number.
+pub fn Shelf.save(edit self, tune: Tune, earlier: Tune) -> Int? {
+  found = try decode(replace(edit @current, encode(tune)))
+  if found.is_same_piece(earlier) or found.is_same_piece(tune) { return none }
+  @put_aside(found)
+}

@@ -22,3 +22,12 @@ test "the oldest tune makes way, and the others keep their numbers" {
   expect shelf.kept.map(it => it.number) == [2, 3, 4, 5, 6, 7]
   expect decode(shelf.kept[0].code) == tune_with_main(3)
 }
+
+test "saving puts aside another tab's piece, and not an earlier state of the same work" {
+  var shelf = Shelf {}
+  (first, second, other) = (tune_with_main(5), tune_with_main(6), tune_with_main(7))
+  expect shelf.save(first, Tune {}) is none and shelf.save(second, first) is none
+  expect shelf.save(Tune { ..second, tempo: 90 }, Tune {}) is none
+  expect shelf.save(other, Tune {}) == 1 and decode(shelf.current) == other
+  expect shelf.kept.map(it => decode(it.code)) == [some(Tune { ..second, tempo: 90 })]
+}
