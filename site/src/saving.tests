@@ -112,6 +112,24 @@ test "a nudge in an older tab doesn't erase what was recorded in another" {
   expect settings(second) == ["7", "90", "40", "33"]
 }
 
+test "the oldest kept tune isn't lost by a reload just after it's chosen" {
+  set_time_limit(120s)
+  tab = open_tab("/")
+  for length in [1, 2, 3, 5, 6, 7] {
+    tab.type("Length", "{length}")
+    tab.click("Start afresh")
+  }
+
+  // The shelf is full, so No. 1 has to leave it to make way for this tune.
+  tab.type("Length", "8")
+  wait(400ms)
+  tab.click("No. 1")
+  tab.reload()
+  expect tab.value("Length") == "1"
+  tab.click("No. 7")
+  expect tab.value("Length") == "8"
+}
+
 // The length of the bidet's pipe in each tune that's in the browser's storage.
 fn saved_lengths(tab: BrowserTab) -> List<Int> {
   shelf = json.try_decode<Shelf>(tab.stored(:local, "shower-pipes") else "") else Shelf {}
