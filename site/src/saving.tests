@@ -1,5 +1,6 @@
 import json
 import test_tabs { BrowserTab, css, open_tab, wait }
+import ./rules/plumbing { Pipe }
 
 // These use the real sound. The page mutes itself as it unloads, when a fake can't be reached.
 with test_tabs
@@ -168,6 +169,36 @@ test "whatever several tabs do, each tune that's left in one is saved" (
     saved = saved_lengths(tabs[0])
     for wanted in replaced + own.filter_map(it => it) { expect saved.has(wanted) }
   }
+}
+
+type Change = by_hand | by_link
+type Leaving = reload | close | hide
+
+test "a change is saved however soon the page is left" {
+  set_time_limit(120s)
+  change = each(Change.by_hand, Change.by_link)
+  leaving = each(Leaving.reload, Leaving.close, Leaving.hide)
+  (tab, idle) = (open_tab("/"), open_tab("/"))
+  match change {
+    :by_hand => tab.type("Length", "7")
+    :by_link => {
+      var sent = Tune {}
+      sent.pipework.lengths[Int(Pipe.bidet)] = 7
+      tab.visit("/#tune={encode(sent)}")
+    }
+  }
+
+  wait(each(0ms, 150ms, 299ms, 301ms))
+  match leaving {
+    :reload => tab.reload()
+    :close => tab.close()
+    // A phone may end a hidden page without telling it.
+    :hide => tab.hide()
+  }
+
+  // A tab in which nothing was changed has nothing to save as it goes.
+  idle.reload()
+  expect idle.value("Length") == "7" and idle.count(css(".kept button")) == 0
 }
 
 test "the page still plays if what's saved can't be read" {
