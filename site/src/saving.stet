@@ -31,8 +31,19 @@ task restore_and_save {
   }
 }
 
+// A page that's hidden or closed may never get to the end of that pause.
+task save_on_leaving {
+  run while @has_restored
+
+  loop {
+    await Window.wait_for(["visibilitychange", "pagehide"])
+    save()
+  }
+}
+
 fn save() {
   tune = player.tune
+  if tune == @last_saved { return }
   earlier = replace(edit @last_saved, tune)
   if @stored.change(it => it.save(tune, earlier)) is some(number) {
     toasts.show("The tune from another tab is kept as No. {number}.")
