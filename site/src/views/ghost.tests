@@ -79,3 +79,16 @@ test "Hush and Escape quiet every tap, even in the middle of a recording" {
   tab.press("escape")
   expect state(tab, "bath") == "shut"
 }
+
+test "a recording that opens with a flick is played back with its knock" {
+  tab = open_tab("/")
+  tab.set_frame_rate(20)
+  tab.type("Bath", "50")
+  wait(1s)
+  tab.click("Record")
+  for opening in ["20", "3", "0"] { tab.type("Bath", opening) }
+  wait(300ms)
+  expect tab.texts(css(".at-bath")) == ["BANG!"]
+  wait(8s)
+  expect tab.texts(css(".at-bath")) == ["BANG!"]
+}
