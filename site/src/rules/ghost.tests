@@ -70,3 +70,49 @@ test "the ghost's lap opens the taps just as the player's did" (turns: List<Turn
     expect room.openings.map(it => Int(it)) == openings
   }
 }
+
+// A flick takes a tap through a trickle on its way to shut.
+type Gesture = turn_to(Opening) | snap | flick | pause
+
+fn openings_in(gesture: Gesture) -> List<Opening> {
+  match gesture {
+    :turn_to(opening) => [opening]
+    :snap => [0]
+    :flick => [2, 0]
+    :pause => []
+  }
+}
+
+// Lets a tick pass, and returns the strength of each snap that's heard on it.
+fn snaps_on_tick(edit ghost: Ghost, edit room: Bathroom) -> List<Int> {
+  for move in ghost.advance() { room.make(move) }
+  room.tick().bangs.filter(bang => bang.struck == :snapped_tap).map(bang => Int(bang.strength))
+}
+
+test "the ghost's part for a tap knocks just when the player's did, and as hard" (
+  tap: Tap,
+  found: Opening,
+  is_retaught: Bool,
+  gestures: List<Gesture>,
+) {
+  var ghost = Ghost(if is_retaught { [Move { step: 40, tap, opening: 70 }] } else { [] })
+  var room = Bathroom(Pipework {}, [0, 0, 18, 18, 0, 0]), taught = List<List<Int>>()
+  room.turn(tap, found)
+  _ = room.tick()
+  ghost.begin_lesson()
+
+  // The last turn is there so that every lesson has one.
+  for gesture in gestures[..min(gestures.size, 20)] + [:turn_to(9), :turn_to(10)] {
+    if gesture == :pause and ghost.mode != :waiting {
+      taught.push(snaps_on_tick(edit ghost, edit room))
+    }
+
+    for opening in openings_in(gesture) {
+      ghost.watch(tap, room.openings[Int(tap)], opening)
+      room.turn(tap, opening)
+    }
+  }
+
+  while taught.size < lap { taught.push(snaps_on_tick(edit ghost, edit room)) }
+  expect List.filled_by(lap, _ => snaps_on_tick(edit ghost, edit room)) == taught
+}
