@@ -115,7 +115,12 @@ pub fn Bathroom.make(edit self, move: Move) {
   claim @openings[Int(move.tap)] == move.opening
   claim if move.is_gentle { @snapped == old @snapped }
 
-  if move.is_gentle { @ease(move.tap, move.opening) } else { @turn(move.tap, move.opening) }
+  if not move.is_gentle { return @turn(move.tap, move.opening) }
+  @ease(move.tap, move.opening)
+
+  // The ghost has put the tap back as its lesson found it, when it had been running for a while. So
+  // a flick that follows at once is judged by this flow.
+  @flow_at_tick[Int(move.tap)] = @flows().out_of(move.tap)
 }
 
 // A snap's pulse sets off on the tick that follows it, which keeps every bang on the beat.
