@@ -92,3 +92,22 @@ test "a recording that opens with a flick is played back with its knock" {
   wait(8s)
   expect tab.texts(css(".at-bath")) == ["BANG!"]
 }
+
+test "recording the shower again doesn't leave the bather without hot water" {
+  tab = open_tab("/")
+  tab.set_frame_rate(20)
+  tab.click("Record")
+  for opening in ["19", "18"] { tab.type("Hot shower", opening) }
+  tab.click("Finish (bar 1)")
+
+  // This time the shower isn't touched until the third bar.
+  tab.click("Record")
+  tab.type("Bucket", "1")
+  wait(2s)
+  expect tab.value("Hot shower") == "18"
+  wait(2s)
+  tab.type("Hot shower", "19")
+  wait(6s)
+  expect tab.value("Hot shower") == "18"
+    and tab.texts(css(".thermometer")) == ["38.9 °C Just right"]
+}
