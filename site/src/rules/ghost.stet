@@ -1,4 +1,5 @@
 // The ghost, who learns what the player does to the taps in one lap, and repeats it for ever.
+import ./bathroom { resting_openings }
 import ./plumbing { Opening, Tap }
 
 // A lap is four bars of sixteen ticks.
@@ -69,6 +70,11 @@ pub fn Ghost.watch(edit self, tap: Tap, from: Opening, to: Opening) {
   // In a lesson, a turn does become the end of its tap's part.
   claim if old @mode is :waiting | :learning(_) and from != to {
     @moves.last_where(move => move.tap == tap) == Move { step: @step, tap, opening: to }
+  }
+
+  // It makes up no move of its own: it only puts a tap where the player had it, or at rest.
+  claim every move in @moves {
+    (old @moves).has(move) or [from, to, resting_openings[Int(tap)]].has(move.opening)
   }
 
   if from == to { return }
