@@ -1,7 +1,9 @@
 // The bathroom as it is now, the clock that moves it, and what the player can do to it.
-import ./rules/bathroom { Bathroom, Beat, resting_openings, shower_water }
+import ./rules/bathroom { Bathroom, Beat, shower_water }
 import ./rules/ghost { Ghost, Tempo, usual_tempo }
-import ./rules/plumbing { Cushion, Length, Opening, Openings, Pipe, Pipework, Tap }
+import ./rules/plumbing {
+  Cushion, Length, Opening, Openings, Pipe, Pipework, Tap, resting_openings,
+}
 import ./rules/roll { Roll }
 import ./rules/song { opening_for_note, song }
 import ./rules/tune { Tune }

@@ -14,9 +14,6 @@ const least_snapped_flow = 100
 
 const strength_per_flow = 100
 
-// The shower starts as a dribble, which is too little to sing.
-pub const resting_openings: Openings = [0, 0, 18, 18, 0, 0]
-
 // What was struck. A pulse crosses an ordinary tee or an open tap without a sound.
 pub type Struck = snapped_tap | shut_tap | bend | dead_end | boiler
 

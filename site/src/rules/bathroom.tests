@@ -1,3 +1,5 @@
+import ./plumbing { resting_openings }
+
 fn with_cistern_running() -> Bathroom {
   var room = Bathroom(Pipework {}, [0; 6])
   room.turn(:cistern, 50)

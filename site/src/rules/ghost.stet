@@ -1,6 +1,5 @@
 // The ghost, who learns what the player does to the taps in one lap, and repeats it for ever.
-import ./bathroom { resting_openings }
-import ./plumbing { Opening, Tap }
+import ./plumbing { Opening, Tap, resting_openings }
 
 // A lap is four bars of sixteen ticks.
 pub const lap = 64
@@ -95,11 +94,11 @@ pub fn Ghost.watch(edit self, tap: Tap, from: Opening, to: Opening) {
 spec fn other_parts(moves: [Move], tap: Tap) -> [Move] { moves.filter(move => move.tap != tap) }
 
 // Each lap has to begin with the tap as the lesson found it. If the ghost was playing the tap, that
-// part is being thrown away, so it begins shut.
+// part is being thrown away, so it begins at rest.
 fn Ghost.start_part(edit self, tap: Tap, step: Step, found: Opening) {
   claim other_parts(@moves, tap) == other_parts(old @moves, tap)
 
-  opening = if @knows(tap) { 0 } else { found }
+  opening = if @knows(tap) { resting_openings[Int(tap)] } else { found }
   @moves.retain(move => move.tap != tap)
   @moves.push(Move { step, tap, opening, is_gentle: true })
   if found != opening {

@@ -99,3 +99,6 @@ pub fn Pipework.cushion(self, pipe: Pipe) -> Cushion { @cushions[Int(pipe)] }
 
 // How far each tap is open, in the order of `Tap.all`.
 pub type Openings = [Opening; tap_count]
+
+// The shower starts as a dribble, which is too little to sing.
+pub const resting_openings: Openings = [0, 0, 18, 18, 0, 0]

@@ -2,9 +2,8 @@
 //   1 to 6  sings that note              -  keeps it in tune as the other taps steal
 //   .       leaves the tap alone         W  throws it wide open
 //   x       snaps it shut                _  eases it shut
-import ./bathroom { resting_openings }
 import ./ghost { Move, Tempo, lap }
-import ./plumbing { Cushion, Length, Opening, Openings, Pipe, Pipework, Tap }
+import ./plumbing { Cushion, Length, Opening, Openings, Pipe, Pipework, Tap, resting_openings }
 import ./song { opening_for_note }
 import ./tune { Tune }
 

@@ -1,7 +1,6 @@
 // Everything that it takes to play a piece again.
-import ./bathroom { resting_openings }
 import ./ghost { Move, Tempo, usual_tempo }
-import ./plumbing { Openings, Pipework }
+import ./plumbing { Openings, Pipework, resting_openings }
 
 pub data Tune {
   tempo: Tempo = usual_tempo,
