@@ -24,3 +24,15 @@ test "one tune leaves nothing behind in the next" {
   wait(300ms)
   expect tab.texts(css(".singing h2")) == ["Basin", "Cistern"] and tab.count(css(".cushion")) == 0
 }
+
+test "a link that's been cut short is reported, and isn't opened as part of its tune" {
+  tab = open_tab("/")
+  tab.click("Rising Damp")
+  tab.click("Copy link")
+  fragment = tab.copied()?.cut('#').1 else panic("no link was copied")
+
+  // This cut falls between two of the ghost's moves.
+  friend = open_tab("/#{fragment[..fragment.size - 108]}", browser: "friend")
+  expect friend.is_visible("That link is damaged, so its tune couldn't be opened.")
+  expect friend.is_disabled("Play") and friend.is_visible("120 bpm")
+}
