@@ -6,7 +6,7 @@ import widgets/toasts
 import ./player
 import ./rules/shelf { Shelf }
 import ./rules/tune { Tune }
-import ./rules/tune_code { decode, encode }
+import ./rules/tune_code { decode, decode_from_link, encode_for_link }
 
 live stored = storage.slot("shower-pipes", Shelf {})
 
@@ -66,7 +66,7 @@ task open_links {
   restart on router.fragment()
 
   code = router.fragment().strip_prefix("tune=") else return
-  if decode(code) is some(tune) {
+  if decode_from_link(code) is some(tune) {
     switch_to(tune)
     toasts.show(
       if tune.moves.is_empty() {
@@ -86,7 +86,8 @@ task open_links {
 pub action copy_link() {
   skip if running
 
-  link = "{window.location.origin}{window.location.pathname}#tune={encode(player.tune)}"
+  code = encode_for_link(player.tune)
+  link = "{window.location.origin}{window.location.pathname}#tune={code}"
   if await Clipboard.write(link) {
     toasts.show("A link to this tune has been copied.", kind: :success)
   } else {

@@ -160,7 +160,7 @@ test "whatever several tabs do, each tune that's left in one is saved" (
       :change_tempo => tabs[at].type("Tempo", "{100 + turn}")
       :open_tap => tabs[at].type("Bath", "{20 + turn}")
       :follow_link => {
-        tabs[at].visit("/#tune={encode(Tune {})}")
+        tabs[at].visit("/#tune={encode_for_link(Tune {})}")
         if own[at].take() is some(left) { replaced.push(left) }
       }
     }
@@ -184,7 +184,7 @@ test "a change is saved however soon the page is left" {
     :by_link => {
       var sent = Tune {}
       sent.pipework.lengths[Int(Pipe.bidet)] = 7
-      tab.visit("/#tune={encode(sent)}")
+      tab.visit("/#tune={encode_for_link(sent)}")
     }
   }
 

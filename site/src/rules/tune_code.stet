@@ -53,6 +53,17 @@ fn decode_move(bytes: [u8]) -> Move? {
   }
 }
 
+// What follows "#tune=" in a link.
+pub fn encode_for_link(tune: Tune) -> Text { encode(tune) }
+
+pub fn decode_from_link(text: Str) -> Tune? { decode(text) }
+
+test "a link gives its whole tune, or nothing if it's cut anywhere" (tune: Tune) {
+  text = encode_for_link(tune)
+  expect decode_from_link(text) == tune
+  for size in 0..text.size { expect decode_from_link(text[..size]) is none }
+}
+
 test "a tune reads back as it was" (tune: Tune) { expect decode(encode(tune)) == tune }
 
 test "a damaged code is refused, or is some other tune's" (tune: Tune, at: u8, byte: u8, cut: u8) {
@@ -63,7 +74,7 @@ test "a damaged code is refused, or is some other tune's" (tune: Tune, at: u8, b
 }
 
 // Links that have been shared have to go on working.
-expect decode("AXgAABISAAABAwECAQIBAQABAQEBAAEBAQMBAQUHHg")
+expect decode_from_link("AXgAABISAAABAwECAQIBAQABAQEBAAEBAQMBAQUHHg")
   == Tune { moves: [Move { step: 5, tap: :bath, opening: 30, is_gentle: true }] }
 
 expect decode("") is none and decode("not a tune") is none
