@@ -9,7 +9,7 @@ An instrument made of a dreadful old bathroom. Half-open taps whistle, slammed o
 - **Use the keyboard.** Each tap has a column of three keys, from Q, A and Z to Y, H and N. Hold one to sing, and let go to snap. Escape quiets every tap.
 - **Do some plumbing.** Click a pipe to lengthen it, which makes its knocks later and lower, or to wrap it in a sock or a towel.
 - **Teach the ghost.** Record four bars, and it repeats them while you play along. Recording again replaces only the taps that you turn. It knows four tunes already.
-- **Keep and share.** Your tune is saved in the browser. When another takes its place, even from another tab, it's put aside, and the last six of those are kept. Copy link puts the whole tune in an address.
+- **Keep and share.** Your tune is saved in the browser. When another takes its place, even from another tab, it's put aside, and the last six of those are kept. Copy link puts the whole tune in an address, and one that's been cut short is refused.
 
 Sound starts at the first press, stops while the tab is hidden, and needs https or localhost.
 

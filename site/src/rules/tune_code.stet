@@ -25,7 +25,7 @@ pub fn encode(tune: Tune) -> Text {
   codec.base64_url(bytes)
 }
 
-// Anyone can write a link, so this gives none for a text that isn't a whole tune.
+// Anyone can write a link, so this gives none for a text that isn't a tune's code.
 pub fn decode(code: Str) -> Tune? {
   bytes = try codec.from_base64_exact(code, codec.base64_url_safe)
   if bytes.size < moves_at or bytes[0] != version { return none }
@@ -53,10 +53,18 @@ fn decode_move(bytes: [u8]) -> Move? {
   }
 }
 
-// What follows "#tune=" in a link.
-pub fn encode_for_link(tune: Tune) -> Text { encode(tune) }
+// What follows "#tune=" in a link. A code that's cut short can be some shorter tune's, so its size
+// goes before it, with a dot between them.
+pub fn encode_for_link(tune: Tune) -> Text {
+  code = encode(tune)
+  "{code.size}.{code}"
+}
 
-pub fn decode_from_link(text: Str) -> Tune? { decode(text) }
+// The first links had only a code.
+pub fn decode_from_link(text: Str) -> Tune? {
+  (size, some(code)) = text.cut('.') else return decode(text)
+  if size.to_int() == code.size { decode(code) } else { none }
+}
 
 test "a link gives its whole tune, or nothing if it's cut anywhere" (tune: Tune) {
   text = encode_for_link(tune)
@@ -75,6 +83,9 @@ test "a damaged code is refused, or is some other tune's" (tune: Tune, at: u8, b
 
 // Links that have been shared have to go on working.
 expect decode_from_link("AXgAABISAAABAwECAQIBAQABAQEBAAEBAQMBAQUHHg")
+  == Tune { moves: [Move { step: 5, tap: :bath, opening: 30, is_gentle: true }] }
+
+expect decode_from_link("42.AXgAABISAAABAwECAQIBAQABAQEBAAEBAQMBAQUHHg")
   == Tune { moves: [Move { step: 5, tap: :bath, opening: 30, is_gentle: true }] }
 
 expect decode("") is none and decode("not a tune") is none
