@@ -51,6 +51,16 @@ test "a tap in the picture is dragged open, and clicked shut" {
     and tab.count(css(".pipe-basin .water")) == 0
 }
 
+test "a wheel that's dragged down and to the right isn't snapped shut" {
+  tab = open_tab("/")
+  tab.type("Basin", "30")
+  tab.point_at(picture, 240.0, 335.0)
+  tab.pointer_down()
+  tab.point_at(picture, 300.0, 395.0)
+  tab.pointer_up()
+  expect tab.value("Basin") == "30"
+}
+
 test "a click on a shut tap sets it singing" {
   tab = open_tab("/")
   tab.click(css(".tap-bath .handle"))
