@@ -1,4 +1,4 @@
-import test_tabs { becomes_true, css, open_tab, wait }
+import test_tabs { BrowserTab, becomes_true, css, open_tab, wait }
 import ./helpers { NoSound, reading, shut_the_shower }
 
 with test_tabs, Output = NoSound {}
@@ -59,6 +59,26 @@ test "a wheel that's dragged down and to the right isn't snapped shut" {
   tab.point_at(picture, 300.0, 395.0)
   tab.pointer_up()
   expect tab.value("Basin") == "30"
+}
+
+// How far the half-open basin is left open, by a press on its wheel that moves this far.
+fn after_press(tab: BrowserTab, right: Int, up: Int) -> Int {
+  tab.type("Basin", "50")
+  tab.point_at(picture, 240.0, 335.0)
+  tab.pointer_down()
+  tab.point_at(picture, F64(240 + right), F64(335 - up))
+  tab.pointer_up()
+  tab.value("Basin").to_int() else panic("a slider has a number")
+}
+
+test "whichever way a press on a wheel strays, a wobble is a click and a drag isn't" {
+  set_time_limit(120s)
+  tab = open_tab("/")
+  for (right, up) in [(1, 0), (1, 1), (0, 1), (-1, 1), (-1, 0), (-1, -1), (0, -1), (1, -1)] {
+    expect after_press(tab, 5 * right, 5 * up) == 0
+    dragged = after_press(tab, 30 * right, 30 * up)
+    expect dragged > 0 and (dragged - 50).clamp(-1, 1) == (right + up).clamp(-1, 1)
+  }
 }
 
 test "a click on a shut tap sets it singing" {
