@@ -26,9 +26,9 @@ pub view Valve(tap: Tap) {
   fn drag(event: PointerEvent) {
     held = @grip else return
     if held.pointer != event.id { return }
-    pixels = (event.client_x - held.x) - (event.client_y - held.y)
-    if not held.has_moved and pixels.abs() <= click_slop { return }
-    turned = (F64(held.opening) + pixels / pixels_per_percent).round().to_int_clamped(0, 100)
+    (right, up) = (event.client_x - held.x, held.y - event.client_y)
+    if not held.has_moved and right.hypot(up) <= click_slop { return }
+    turned = (F64(held.opening) + (right + up) / pixels_per_percent).round().to_int_clamped(0, 100)
     @grip = Grip { ..held, has_moved: true }
     player.turn(tap, turned)
   }
