@@ -2,6 +2,15 @@
 
 An instrument made of a dreadful old bathroom. Half-open taps whistle, slammed ones send knocks round the pipes, and the man in the shower yelps along. The page synthesizes all of its sound.
 
+## Open questions for the owner
+
+1. **Should a setting of the taps count as a tune to keep?** A tune is put aside only for its pipes or its recording. So a chord that's been set up on the taps alone is lost when another tune is chosen, and so is a new tempo for a kept tune. Keeping those too would let idle playing push recordings off the shelf.
+2. **Should a recording ever be thrown away unasked?** A seventh kept tune pushes out the oldest, and six tweaks of a pipe, each followed by choosing another tune, are enough. Recording a tap again drops its old part, with no undo. The alternative is a longer shelf, from which the player removes tunes.
+3. **May an echo sound louder than its snap?** The pulse is never stronger, but each fitting has its own tone. After the Cistern is snapped, the elbow's clang peaks about a sixth higher in the left speaker than the snap did. The alternative is to level the tones by ear.
+4. **Should a fast turn to nearly shut knock?** Only shutting a tap does, so the Bath from 100% to 1% is silent, and so is shutting it a tick later. The alternative is to knock on any sudden loss of flow.
+5. **Should a bang that's held up be played late?** If the page stalls for 0.3 seconds just after a snap, its bang is dropped and only the echoes are heard. Playing it would put it off the beat.
+6. **Should a link have a limit?** One that's made by hand with 200,000 moves freezes the page for about six seconds when it's played. One with 20,000 doesn't, and a real recording has a few hundred. A limit would have to be one that no player can reach.
+
 ## Playing it
 
 - **Sing.** Ease a tap open, by its slider or by dragging its wheel, until its needle is in the gold. Each tap has an octave of A minor pentatonic. Open another, and it steals flow and bends the first one's note down.
@@ -9,7 +18,7 @@ An instrument made of a dreadful old bathroom. Half-open taps whistle, slammed o
 - **Use the keyboard.** Each tap has a column of three keys, from Q, A and Z to Y, H and N. Hold one to sing, and let go to snap. Escape quiets every tap.
 - **Do some plumbing.** Click a pipe to lengthen it, which makes its knocks later and lower, or to wrap it in a sock or a towel.
 - **Teach the ghost.** Record four bars, and it repeats them while you play along. Recording again replaces only the taps that you turn. It knows four tunes already.
-- **Keep and share.** Your tune is saved in the browser. When another takes its place, even from another tab, it's put aside, and the last six of those are kept. Copy link puts the whole tune in an address, and one that's been cut short is refused.
+- **Keep and share.** Your tune is saved in the browser. When another takes its place, even from another tab, it's put aside if its pipes or its recording are new, and the last six of those are kept. Copy link puts the whole tune in an address, and one that's been cut short is refused.
 
 Sound starts at the first press, stops while the tab is hidden, and needs https or localhost.
 
@@ -35,7 +44,8 @@ These are proved for every setting of the taps and pipes. The files are in site/
 These are proved too:
 
 - A turn is a snap just when the rule below says so, and easing a tap never is. The next tick bangs once for it.
-- Recording one tap never changes the ghost's parts for the others, and playing along outside a recording teaches it nothing. While it plays, it makes every move that's due, except on the taps that the player has taken over in a recording.
+- Recording one tap never changes the ghost's parts for the others, and playing along outside a recording teaches it nothing. It only learns to put a tap where the player had it, or at rest.
+- While the ghost plays, it picks every move that's due, except on the taps that the player has taken over in a recording. That the page then makes those moves, and that they knock as the player's did, is only tested.
 - While there's sound, putting a cue in the queue for the audio thread loses no beat. This one, in sound/output.stet, relies on Stet's experimental model of a page's state.
 
 The proofs take the tables in plumbing.stet as given: what's joined to what, the singing ranges, and what each cushion lets through. They also share the code's limit for the faintest pulse, which a test pins. They say nothing about a call that panics.
@@ -43,7 +53,8 @@ The proofs take the tables in plumbing.stet as given: what's joined to what, the
 Everything else is only tested:
 
 - that opening one tap never gives another more, each tap's pitches, and that the pipes fall silent in the end
-- the bather's temperature and yelps, that a whole lap plays back as it was taught, saving and links
+- the bather's temperature and yelps, that a whole lap plays back as it was taught, and links
+- saving, with several tabs open and with the page left at any moment
 - the synth, by measuring its samples for pitch, fading, silence and clipping
 - the page, by reading back its figures and drawings, and comparing what it sends the synth with what the rules give
 - the browser's own output. test/listen.py plays the built page in Chromium, and records what reaches the left speaker. It listens for a note, a knock, a yelp and silence, and for a held key being let go when the window loses the focus. It's the only check that the synth is plugged in, and it runs only with `--scripts`.
@@ -55,6 +66,7 @@ Nobody has yet judged the sound by ear.
 - A tick is a quarter of a beat. A snap's pulse sets off on the next tick, so every bang is on the beat.
 - A snap is turning an open tap right off while it's passing a liter a minute or more, or if it was passing that much on the last tick and hasn't been shut or eased since. The greater of those two flows gives the pulse its strength. Snapping one tap several times within a tick makes one pulse, the strongest.
 - A tap that's left open never knocks, however much flow it has lost. So turning the Bath from 100% to 1%, and shutting it after the next tick, is silent. Hush and Stop ease the taps, and don't knock.
+- When a tap is recorded again, its new part has it at rest until the player first turns it. At rest the shower dribbles, and the other taps are shut.
 - A pulse keeps the delay that it set off with, if its pipe is changed on the way.
 - Pulses that meet in step add up, so an echo may be louder than the one before it, though never than what caused it. The faintest die out.
 - The loops that lengthen a pipe are smooth and don't bang. Elbows, dead ends, shut taps and the boiler do.
