@@ -4,8 +4,8 @@ An instrument made of a dreadful old bathroom. Half-open taps whistle, slammed o
 
 ## Open questions for the owner
 
-1. **Should a setting of the taps count as a tune to keep?** A tune is put aside only for its pipes or its recording. So a chord that's been set up on the taps alone is lost when another tune is chosen, and so is a new tempo for a kept tune. Keeping those too would let idle playing push recordings off the shelf.
-2. **Should a recording ever be thrown away unasked?** A seventh kept tune pushes out the oldest, and six tweaks of a pipe, each followed by choosing another tune, are enough. Recording a tap again drops its old part, with no undo. The alternative is a longer shelf, from which the player removes tunes.
+1. **Should a setting of the taps count as a tune to keep?** A tune is put aside only for its pipes or its recording. So a chord that's been set up on the taps alone is lost when another tune is chosen, and so is a new tempo for a kept tune. Keeping those too would let idle playing push recordings out, since only six tunes are kept.
+2. **Should a recording ever be thrown away unasked?** A seventh kept tune pushes out the oldest, and six tweaks of a pipe, each followed by choosing another tune, are enough. Recording a tap again drops its old part, with no undo. The alternative is to keep them all, and let the player remove them.
 3. **May an echo sound louder than its snap?** The pulse is never stronger, but each fitting has its own tone. After the Cistern is snapped, the elbow's clang peaks about a sixth higher in the left speaker than the snap did. The alternative is to level the tones by ear.
 4. **Should a fast turn to nearly shut knock?** Only shutting a tap does, so the Bath from 100% to 1% is silent, and so is shutting it a tick later. The alternative is to knock on any sudden loss of flow.
 5. **Should a bang that's held up be played late?** If the page stalls for 0.3 seconds just after a snap, its bang is dropped and only the echoes are heard. Playing it would put it off the beat.
