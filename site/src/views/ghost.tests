@@ -111,3 +111,45 @@ test "recording the shower again doesn't leave the bather without hot water" {
   expect tab.value("Hot shower") == "18"
     and tab.texts(css(".thermometer")) == ["38.9 °C Just right"]
 }
+
+// Each snap that the synth has been sent, as its strength and its ticks since the first.
+fn snaps_heard() -> List<(Int, Int)> {
+  var snaps = List<(Int, Int)>()
+  for tick, (_, beat) in Output.play.calls.flat_map(call => call.args.cue.beats) {
+    for bang in beat.bangs {
+      if bang.struck == :snapped_tap { snaps.push((tick, bang.strength)) }
+    }
+  }
+
+  snaps.map(((tick, strength)) => (tick - snaps[0].0, strength))
+}
+
+test "a recording's first knock comes back as hard, though other taps were left open" {
+  set_time_limit(120s)
+  tab = open_tab("/")
+  tab.set_frame_rate(20)
+  tab.click("Record")
+  tab.click("Snap Hot shower shut")
+  wait(250ms)
+  expect tab.texts(css(".at-hot_shower")) == ["BANG!"]
+  wait(750ms)
+  for tap in each(["Bath", "Basin"][..], ["Bath"][..]) { tab.type(tap, "100") }
+  for _ in 0..2 {
+    wait(7250ms)
+    expect tab.texts(css(".at-hot_shower")) == ["BANG!"]
+    wait(750ms)
+  }
+
+  expect snaps_heard() == [(0, 19_900), (64, 19_900), (128, 19_900)]
+}
+
+test "a tune that was saved by an earlier version has its first knock too" {
+  set_time_limit(120s)
+
+  // This snaps the hot shower, and a second later opens the bath and the basin.
+  tab = open_tab("/#tune=AXgAABISAAABAwECAQIBAQABAQEBAAEBAQMBAQAIEgACAAAHAAgBZAAGAAgAZA")
+  tab.set_frame_rate(20)
+  tab.click("Play")
+  wait(9s)
+  expect snaps_heard() == [(0, 19_900), (64, 19_900)]
+}
