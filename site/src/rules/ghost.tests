@@ -1,5 +1,7 @@
 import ./bathroom { Bathroom }
-import ./plumbing { Pipework }
+import ./plumbing { Openings, Pipe, Pipework }
+import ./tune { Tune }
+import ./tune_code { decode, encode }
 
 fn run(edit ghost: Ghost, ticks: Int) -> List<(Int, Tap, Int)> {
   made = List.filled_by(ticks, _ => ghost.advance()).flat_map(moves => moves)
@@ -83,26 +85,29 @@ fn openings_in(gesture: Gesture) -> List<Opening> {
   }
 }
 
-// Lets a tick pass, and returns the strength of each snap that's heard on it.
-fn snaps_on_tick(edit ghost: Ghost, edit room: Bathroom) -> List<Int> {
+// The snaps that are heard on one tick, each with its tap's pipe and its strength.
+type Snaps = List<(Pipe, Int)>
+
+fn snaps_on_tick(edit ghost: Ghost, edit room: Bathroom) -> Snaps {
   for move in ghost.advance() { room.make(move) }
-  room.tick().bangs.filter(bang => bang.struck == :snapped_tap).map(bang => Int(bang.strength))
+  snaps = room.tick().bangs.filter(bang => bang.struck == :snapped_tap)
+  snaps.map(bang => (bang.fitting, Int(bang.strength)))
 }
 
-test "the ghost's part for a tap knocks just when the player's did, and as hard" (
-  tap: Tap,
-  found: Opening,
-  is_retaught: Bool,
-  gestures: List<Gesture>,
-) {
-  var ghost = Ghost(if is_retaught { [Move { step: 40, tap, opening: 70 }] } else { [] })
-  var room = Bathroom(Pipework {}, [0, 0, 18, 18, 0, 0]), taught = List<List<Int>>()
-  room.turn(tap, found)
-  _ = room.tick()
-  ghost.begin_lesson()
+fn snaps_in_lap(edit ghost: Ghost, edit room: Bathroom) -> List<Snaps> {
+  List.filled_by(lap, _ => snaps_on_tick(edit ghost, edit room))
+}
 
-  // The last turn is there so that every lesson has one.
-  for gesture in gestures[..min(gestures.size, 20)] + [:turn_to(9), :turn_to(10)] {
+// Records these gestures, and returns what the player hears on each tick of that lap.
+fn record(
+  edit ghost: Ghost,
+  edit room: Bathroom,
+  gestures: [(Tap, Gesture)],
+  is_finished_early: Bool = false,
+) -> List<Snaps> {
+  var taught = List<Snaps>()
+  ghost.begin_lesson()
+  for (tap, gesture) in gestures {
     if gesture == :pause and ghost.mode != :waiting {
       taught.push(snaps_on_tick(edit ghost, edit room))
     }
@@ -113,6 +118,50 @@ test "the ghost's part for a tap knocks just when the player's did, and as hard"
     }
   }
 
+  if is_finished_early { ghost.end_lesson() }
   while taught.size < lap { taught.push(snaps_on_tick(edit ghost, edit room)) }
-  expect List.filled_by(lap, _ => snaps_on_tick(edit ghost, edit room)) == taught
+  taught
+}
+
+test "the ghost's part for a tap knocks just when the player's did, and as hard" (
+  tap: Tap,
+  found: Opening,
+  is_retaught: Bool,
+  gestures: List<Gesture>,
+) {
+  var ghost = Ghost(if is_retaught { [Move { step: 40, tap, opening: 70 }] } else { [] })
+  var room = Bathroom(Pipework {}, [0, 0, 18, 18, 0, 0])
+  room.turn(tap, found)
+  _ = room.tick()
+
+  // The last turn is there so that every lesson has one.
+  played = gestures[..min(gestures.size, 20)] + [:turn_to(9), :turn_to(10)]
+  taught = record(edit ghost, edit room, played.map(gesture => (tap, gesture)))
+  expect snaps_in_lap(edit ghost, edit room) == taught
+}
+
+type GestureCount = Int where 0 <= it <= 24
+
+test "a recording on any taps knocks just as the player did, on every lap and once it's saved" (
+  pipework: Pipework,
+  found: Openings,
+  just_before: List<(Tap, Opening)>,
+  gestures: [(Tap, Gesture); 24],
+  count: GestureCount,
+  is_finished_early: Bool,
+) {
+  var ghost = Ghost([]), room = Bathroom(pipework, found)
+  _ = room.tick()
+
+  // These come within a tick of Record. They shut nothing, since that knock wouldn't be recorded.
+  for (tap, opening) in just_before { room.turn(tap, max(opening, 1)) }
+  taught = record(edit ghost, edit room, gestures[..count], is_finished_early)
+  for _ in 0..2 { expect snaps_in_lap(edit ghost, edit room) == taught }
+
+  var openings = room.openings
+  for move in ghost.moves { openings[Int(move.tap)] = resting_openings[Int(move.tap)] }
+  saved = decode(encode(Tune { pipework, openings, moves: ghost.moves })) else panic("it's a code")
+  (ghost, room) = (Ghost(saved.moves), Bathroom(saved.pipework, saved.openings))
+  ghost.play()
+  for _ in 0..2 { expect snaps_in_lap(edit ghost, edit room) == taught }
 }
