@@ -78,8 +78,12 @@ pub fn set_cushion(pipe: Pipe, cushion: Cushion) { @room.pipework.cushions[Int(p
 pub fn set_tempo(beats_a_minute: Tempo) { @tempo = beats_a_minute }
 
 pub fn start_ghost() { @ghost.play() }
-pub fn begin_lesson() { @ghost.begin_lesson() }
 pub fn end_lesson() { @ghost.end_lesson() }
+
+pub fn begin_lesson() {
+  @ghost.begin_lesson()
+  @room.settle()
+}
 
 // The ghost leaves its taps as they were at first, so that no note drones on.
 pub fn stop_ghost() {

@@ -115,9 +115,18 @@ pub fn Bathroom.make(edit self, move: Move) {
   if not move.is_gentle { return @turn(move.tap, move.opening) }
   @ease(move.tap, move.opening)
 
-  // The ghost has put the tap back as its lesson found it, when it had been running for a while. So
-  // a flick that follows at once is judged by this flow.
-  @flow_at_tick[Int(move.tap)] = @flows().out_of(move.tap)
+  // The ghost has put the tap back as its lesson found it, which changes every tap's flow.
+  @settle()
+}
+
+// Takes the water to have been running as it is since the last tick. A lesson and each of its laps
+// begin with this, so that a snap in them isn't judged by a flow from before they began.
+pub fn Bathroom.settle(edit self) {
+  claim every tap: Tap { @flow_at_tick[Int(tap)] == @flows().out_of(tap) }
+  claim identical(self, Bathroom { ..old self, flow_at_tick: @flow_at_tick })
+
+  flows = @flows()
+  for tap in Tap.all { @flow_at_tick[Int(tap)] = flows.out_of(tap) }
 }
 
 // A snap's pulse sets off on the tick that follows it, which keeps every bang on the beat.

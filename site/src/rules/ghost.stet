@@ -25,6 +25,8 @@ pub type Ghost {
   pub readonly moves: List<Move>,
   pub readonly mode: Mode = :resting,
   pub readonly step: Step = 0,
+  // The taps of a lesson that has just been finished, whose moves for this step have been made.
+  just_taught: List<Tap> = [],
 }
 
 pub fn Ghost.new(take moves: List<Move>) -> Ghost { Ghost { moves } }
@@ -33,15 +35,18 @@ pub fn Ghost.knows(self, tap: Tap) -> Bool { @moves.any(move => move.tap == tap)
 
 pub fn Ghost.play(edit self) {
   claim @moves == old @moves and @mode is :resting | :playing
+  claim @just_taught.is_empty()
 
   @mode = if @moves.is_empty() { :resting } else { :playing }
   @step = 0
+  @just_taught = []
 }
 
 pub fn Ghost.rest(edit self) {
   claim @moves == old @moves and @mode == :resting
 
   @mode = :resting
+  @just_taught = []
 }
 
 // The ghost plays what it already knows while it waits, so that a new part can be fitted to that.
@@ -54,7 +59,9 @@ pub fn Ghost.begin_lesson(edit self) {
 
 pub fn Ghost.end_lesson(edit self) {
   claim @moves == old @moves and @mode is :resting | :playing
+  claim @just_taught == if old @mode is :learning(lesson) { lesson.taps } else { old @just_taught }
 
+  if @mode is :learning(lesson) { @just_taught = lesson.taps }
   @mode = if @moves.is_empty() { :resting } else { :playing }
 }
 
@@ -107,13 +114,15 @@ fn Ghost.start_part(edit self, tap: Tap, step: Step, found: Opening) {
 }
 
 // A drag makes many turns in one tick. Only the last matters, unless a snap comes between them.
+// That may be any tap's, since its strength depends on how far all the others are open.
 fn Ghost.learn(edit self, move: Move) {
   claim other_parts(@moves, move.tap) == other_parts(old @moves, move.tap)
   claim @moves.last_where(other => other.tap == move.tap) == move and @step == old @step
 
   if @moves.find_last_where(other => other.tap == move.tap) is some(at) {
     last = @moves[at]
-    if last.step == move.step and last.opening > 0 and move.opening > 0 and not last.is_gentle {
+    may_have_snapped = @moves[at..].any(other => other.opening == 0 and not other.is_gentle)
+    if last.step == move.step and move.opening > 0 and not last.is_gentle and not may_have_snapped {
       @moves[at] = move
       return
     }
@@ -122,30 +131,39 @@ fn Ghost.learn(edit self, move: Move) {
   @moves.push(move)
 }
 
-// Returns the moves to make before the next tick.
+// Returns the moves to make before the next tick. The gentle ones come first, so that every tap is
+// back as its lesson found it before any is snapped.
 pub fn Ghost.advance(edit self) -> List<Move> {
   claim @moves == old @moves
   claim every move in result { @moves.has(move) and move.step == old @step }
   claim if old @mode == :resting { result.is_empty() }
 
-  // It makes every move that's due, in order, unless the player has taken that tap over.
-  claim if old @mode is :playing | :waiting {
-    result == @moves.filter(move => move.step == old @step)
+  // It makes every move that's due, unless the player has taken that tap over or has just made it.
+  spec left_to_make =
+    (old @moves).filter(move => move.step == old @step and not (old @just_taught).has(move.tap))
+  claim if old @mode is :playing | :waiting { result == gentle_first(left_to_make) }
+  claim if old @mode is :learning(lesson) {
+    result == gentle_first(left_to_make.filter(move => not lesson.taps.has(move.tap)))
   }
 
-  claim if old @mode is :learning(lesson) {
-    result == @moves.filter(move => move.step == old @step and not lesson.taps.has(move.tap))
-  }
+  claim @just_taught.is_empty()
 
   // A lesson ends when the lap comes round to its start, and time never begins one.
   claim @step == (old @step + 1) % 64
   claim @mode
     == if old @mode is :learning(lesson) and lesson.start == @step { :playing } else { old @mode }
 
-  due = @moves.filter(move => move.step == @step and @is_playing(move.tap))
+  due = @moves
+    .filter(move => move.step == @step and not @just_taught.has(move.tap))
+    .filter(move => @is_playing(move.tap))
+  @just_taught = []
   @step = (@step + 1) % lap
   if @mode is :learning(lesson) and lesson.start == @step { @mode = :playing }
-  due
+  due.filter(move => move.is_gentle) + due.filter(move => not move.is_gentle)
+}
+
+spec fn gentle_first(moves: [Move]) -> [Move] {
+  moves.filter(move => move.is_gentle) + moves.filter(move => not move.is_gentle)
 }
 
 // In a lesson, it keeps its hands off the taps that the player has taken over.

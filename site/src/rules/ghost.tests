@@ -107,6 +107,7 @@ fn record(
 ) -> List<Snaps> {
   var taught = List<Snaps>()
   ghost.begin_lesson()
+  room.settle()
   for (tap, gesture) in gestures {
     if gesture == :pause and ghost.mode != :waiting {
       taught.push(snaps_on_tick(edit ghost, edit room))
@@ -164,4 +165,21 @@ test "a recording on any taps knocks just as the player did, on every lap and on
   (ghost, room) = (Ghost(saved.moves), Bathroom(saved.pipework, saved.openings))
   ghost.play()
   for _ in 0..2 { expect snaps_in_lap(edit ghost, edit room) == taught }
+}
+
+test "a snap in the middle of another tap's drag is played back as hard" {
+  var ghost = Ghost([]), room = Bathroom(Pipework {}, resting_openings)
+  taught = record(edit ghost, edit room, [
+    (:bath, :turn_to(1)), (:basin, :turn_to(50)), (:basin, :snap), (:bath, :turn_to(100)),
+  ])
+  expect taught[0].size == 1 and snaps_in_lap(edit ghost, edit room) == taught
+}
+
+test "the ghost doesn't make a lesson's last moves again as it's finished" {
+  var ghost = Ghost([]), room = Bathroom(Pipework {}, resting_openings)
+  gestures: List<(Tap, Gesture)> = [
+    (:bath, :turn_to(1)), (:bath, :pause), (:bath, :snap), (:bath, :turn_to(50)),
+  ]
+  taught = record(edit ghost, edit room, gestures, is_finished_early: true)
+  expect taught.all(snaps => snaps.is_empty())
 }

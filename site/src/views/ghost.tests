@@ -153,3 +153,15 @@ test "a tune that was saved by an earlier version has its first knock too" {
   wait(9s)
   expect snaps_heard() == [(0, 19_900), (64, 19_900)]
 }
+
+test "a tap that's turned just before Record is the same to the player's snap and the ghost's" {
+  set_time_limit(120s)
+  tab = open_tab("/")
+  tab.set_frame_rate(20)
+  wait(1s)
+  tab.type("Bath", "100")
+  tab.click("Record")
+  tab.click("Snap Hot shower shut")
+  wait(9s)
+  expect snaps_heard() == [(0, 10_200), (64, 10_200)]
+}
