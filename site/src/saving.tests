@@ -131,6 +131,26 @@ test "the oldest kept tune isn't lost by a reload just after it's chosen" {
   expect tab.value("Length") == "8"
 }
 
+// Keeps a tune for each of these lengths of the bidet's pipe.
+fn keep_lengths(tab: BrowserTab, lengths: [Int]) {
+  for length in lengths {
+    tab.type("Length", "{length}")
+    tab.click("Start afresh")
+  }
+}
+
+fn kept_titles(tab: BrowserTab) -> List<Text> { tab.texts(css(".kept [aria-pressed]")) }
+
+test "a seventh kept tune doesn't push out the first" {
+  set_time_limit(120s)
+  tab = open_tab("/")
+  keep_lengths(tab, [1, 2, 3, 5, 6, 7, 8])
+  tab.reload()
+  expect kept_titles(tab) == ["No. 1", "No. 2", "No. 3", "No. 4", "No. 5", "No. 6", "No. 7"]
+  tab.click("No. 1")
+  expect tab.value("Length") == "1"
+}
+
 // The length of the bidet's pipe in each tune that's in the browser's storage.
 fn saved_lengths(tab: BrowserTab) -> List<Int> {
   shelf = json.try_decode<Shelf>(tab.stored(:local, "shower-pipes") else "") else Shelf {}
