@@ -121,7 +121,6 @@ test "the oldest kept tune isn't lost by a reload just after it's chosen" {
     tab.click("Start afresh")
   }
 
-  // The shelf is full, so No. 1 has to leave it to make way for this tune.
   tab.type("Length", "8")
   wait(400ms)
   tab.click("No. 1")
@@ -168,7 +167,7 @@ test "whatever several tabs do, each tune that's left in one is saved" (
   tabs = [open_tab("/"), open_tab("/"), open_tab("/")]
   for tab in tabs { tab.set_frame_rate(4) }
 
-  // Each tune is told by its own length of pipe. There are never more than the shelf holds.
+  // Each tune is told by its own length of pipe.
   var own: [Int?; 3] = [none; 3], replaced = List<Int>()
   for turn, (at, deed) in deeds {
     length = [1, 2, 3, 5, 6, 7][turn]

@@ -1,10 +1,8 @@
-// The player's own tunes: the one that's being played, and the last few that were put aside.
+// The player's own tunes: the one that's being played, and all those that were put aside.
 import json { Json }
 import ./songbook { pieces }
 import ./tune { Tune }
 import ./tune_code { decode, encode }
-
-const most_kept = 6
 
 pub data Kept is Json { key number: Int, code: Text }
 pub data Shelf is Json { current: Text = "", kept: List<Kept> = [] }
@@ -19,7 +17,6 @@ pub fn Shelf.put_aside(edit self, tune: Tune) -> Int? {
 
   number = (@kept.last()?.number else 0) + 1
   @kept.push(Kept { number, code: encode(tune) })
-  if @kept.size > most_kept { _ = @kept.remove(0) }
   number
 }
 

@@ -16,11 +16,11 @@ test "only the player's own tunes are kept, and each just once" {
   expect tunes.map(tune => shelf.put_aside(tune)) == [none, none, some(1), none, some(2)]
 }
 
-test "the oldest tune makes way, and the others keep their numbers" {
+test "no tune makes way for another, and each keeps its number" {
   var shelf = Shelf {}
   for length in [1, 3, 4, 5, 6, 7, 8] { _ = shelf.put_aside(tune_with_main(length)) }
-  expect shelf.kept.map(it => it.number) == [2, 3, 4, 5, 6, 7]
-  expect decode(shelf.kept[0].code) == tune_with_main(3)
+  expect shelf.kept.map(it => it.number) == [1, 2, 3, 4, 5, 6, 7]
+  expect decode(shelf.kept[1].code) == tune_with_main(3)
 }
 
 test "saving puts aside another tab's piece, and not an earlier state of the same work" {

@@ -1,5 +1,8 @@
-import test_tabs { css, open_tab, wait }
+import json
+import test_tabs { BrowserTab, css, open_tab, wait }
 import ../helpers { NoSound, state }
+import ../rules/shelf { Kept, Shelf }
+import ../rules/tune_code { encode }
 import ../sound/output { Output }
 
 with test_tabs, Output = NoSound {}
@@ -35,4 +38,30 @@ test "a link that's been cut short is reported, and isn't opened as part of its 
   friend = open_tab("/#{fragment[..fragment.size - 108]}", browser: "friend")
   expect friend.is_visible("That link is damaged, so its tune couldn't be opened.")
   expect friend.is_disabled("Play") and friend.is_visible("120 bpm")
+}
+
+// Fills the shelf, as another tab might.
+fn store_tunes(tab: BrowserTab, count: Int) {
+  kept = List.filled_by(count, i => {
+    var tune = Tune {}
+    (tune.pipework.lengths[0], tune.pipework.lengths[1]) = (i % 8 + 1, i / 8 % 8 + 1)
+    Kept { number: i + 1, code: encode(tune) }
+  })
+
+  tab.store(:local, "shower-pipes", json.encode(Shelf { kept }))
+}
+
+test "a long list of tunes scrolls, and doesn't push the ghost down the page" {
+  set_time_limit(120s)
+  tab = open_tab("/")
+  tab.resize(each(320, 1280), 800)
+  store_tunes(tab, 15)
+  top = tab.bounding_box("Record").y
+  store_tunes(tab, 120)
+  expect tab.count(css(".kept [aria-pressed]")) == 120 and tab.bounding_box("Record").y == top
+  expect not tab.overflows_horizontally(css("html, .panel, .kept"))
+
+  tab.click("No. 120")
+  tab.type("Pipe", "Rising main")
+  expect tab.value("Length") == "8"
 }
