@@ -1,6 +1,8 @@
+import widgets/dialog
 import widgets/toasts
 import ./keys
 import ./player
+import ./rules/shelf { Shelf }
 import ./sound/output { Output, WebAudio }
 import ./views/ghost { GhostPanel }
 import ./views/roll { PaperRoll }
@@ -11,6 +13,9 @@ import ./views/tunes { TunesPanel }
 import ./views/volume { VolumeControl }
 
 with Output = WebAudio {}
+
+// Nothing on the page removes a kept tune without asking.
+claim before Shelf.remove(_, _) { dialog.confirm returned true }
 
 view Page() {
   // A browser doesn't count a touch as a press until the finger lifts.
@@ -45,6 +50,7 @@ view Page() {
       <Toolbox/>
       <Tips/>
     </div>
+    <dialog.ConfirmDialog/>
     <toasts.ToastList/>
   </main>
 }

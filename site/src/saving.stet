@@ -2,9 +2,10 @@
 import browser
 import router
 import storage
+import widgets/dialog
 import widgets/toasts
 import ./player
-import ./rules/shelf { Shelf }
+import ./rules/shelf { Kept, Shelf }
 import ./rules/tune { Tune }
 import ./rules/tune_code { decode, decode_from_link, encode_for_link }
 
@@ -59,6 +60,19 @@ pub fn switch_to(tune: Tune) {
   }
 
   player.load(tune)
+}
+
+pub action ask_to_remove(unwanted: Kept) {
+  skip if running
+
+  is_agreed = await dialog.confirm(
+    "Remove No. {unwanted.number}?",
+    detail: "It can't be brought back.",
+    accept: "Remove",
+    decline: "Keep it",
+    is_destructive: true,
+  )
+  if is_agreed { @stored.change(it => it.remove(unwanted)) }
 }
 
 task open_links {

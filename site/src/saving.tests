@@ -43,7 +43,7 @@ test "a tune that's replaced is kept, and can be played again" {
   expect settings(tab) == ["4", "120", "0", "0"] and tab.is_disabled("Play")
 
   tab.reload()
-  expect tab.texts(css(".kept button")) == ["No. 1"]
+  expect kept_titles(tab) == ["No. 1"]
   tab.click("No. 1")
   wait(300ms)
   expect settings(tab) == ["7", "90", "40", "33"]
@@ -148,6 +148,53 @@ test "a seventh kept tune doesn't push out the first" {
   expect kept_titles(tab) == ["No. 1", "No. 2", "No. 3", "No. 4", "No. 5", "No. 6", "No. 7"]
   tab.click("No. 1")
   expect tab.value("Length") == "1"
+}
+
+test "a tune is removed only on a yes, from every tab, and its number isn't used again" {
+  set_time_limit(120s)
+  tab = open_tab("/")
+  keep_lengths(tab, [1, 2, 3, 5, 6, 7, 8])
+  tab.reload()
+  tab.click("No. 1")
+  other = open_tab("/")
+  tab.click("Remove No. 7")
+  expect tab.is_visible("Remove No. 7?")
+  tab.click("Keep it")
+  expect kept_titles(tab).size == 7 and kept_titles(other).size == 7
+
+  tab.click("Remove No. 7")
+  tab.click("Remove")
+  six: List<Text> = ["No. 1", "No. 2", "No. 3", "No. 4", "No. 5", "No. 6"]
+  expect kept_titles(tab) == six and kept_titles(other) == six
+  tab.reload()
+  expect kept_titles(tab) == six
+
+  tab.click("Start afresh")
+  tab.click("Towel")
+  tab.click("Start afresh")
+  expect kept_titles(tab) == six + ["No. 8"]
+}
+
+test "a tune is removed by keyboard, and goes on playing" {
+  set_time_limit(120s)
+  tab = open_tab("/")
+  keep_lengths(tab, [1])
+  compose(tab)
+  tab.click("Start afresh")
+  tab.click("No. 2")
+  wait(300ms)
+
+  // Escape would hush the taps, anywhere else.
+  tab.press("tab")
+  expect tab.is_focused("Remove No. 2")
+  tab.press("enter")
+  tab.press("escape")
+  expect kept_titles(tab) == ["No. 1", "No. 2"] and tab.is_focused("Remove No. 2")
+
+  tab.press("enter")
+  tab.press_in("Remove", "enter")
+  expect kept_titles(tab) == ["No. 1"] and tab.is_focused(css(".kept"))
+  expect settings(tab) == ["7", "90", "40", "33"] and tab.is_visible("Stop")
 }
 
 // The length of the bidet's pipe in each tune that's in the browser's storage.

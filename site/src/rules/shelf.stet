@@ -5,17 +5,20 @@ import ./tune { Tune }
 import ./tune_code { decode, encode }
 
 pub data Kept is Json { key number: Int, code: Text }
-pub data Shelf is Json { current: Text = "", kept: List<Kept> = [] }
+
+// `removed` has the numbers of the tunes that the player has removed, which aren't used again.
+pub data Shelf is Json { current: Text = "", kept: List<Kept> = [], removed: List<Int> = [] }
 
 // Keeps a tune that's about to be replaced, and returns its number. It gives none for one that can
 // be had again anyway.
 pub fn Shelf.put_aside(edit self, tune: Tune) -> Int? {
-  claim keeps_all(@kept, old @kept)
+  claim keeps_all(@kept, old @kept) and @removed == old @removed
+  claim if result is some(number) { not (old self).has_used(number) and @has_used(number) }
 
   known = [Tune {}] + pieces.map(piece => piece.tune) + @kept.filter_map(it => decode(it.code))
   if known.any(other => other.is_same_piece(tune)) { return none }
 
-  number = (@kept.last()?.number else 0) + 1
+  number = @next_number()
   @kept.push(Kept { number, code: encode(tune) })
   number
 }
@@ -24,11 +27,34 @@ pub fn Shelf.put_aside(edit self, tune: Tune) -> Int? {
 // the shelf, so if another has saved a piece of its own since, that's put aside, and this returns
 // its number.
 pub fn Shelf.save(edit self, tune: Tune, earlier: Tune) -> Int? {
-  claim keeps_all(@kept, old @kept)
+  claim keeps_all(@kept, old @kept) and @removed == old @removed
 
   found = try decode(replace(edit @current, encode(tune)))
   if found.is_same_piece(earlier) or found.is_same_piece(tune) { return none }
   @put_aside(found)
+}
+
+pub fn Shelf.remove(edit self, unwanted: Kept) {
+  // Just that tune goes, and its number stays used.
+  claim @kept == (old @kept).filter(it => it.number != unwanted.number or it.code != unwanted.code)
+  claim every number: Int { @has_used(number) == (old self).has_used(number) }
+  claim @current == old @current
+
+  if not @kept.any(it => it.is_entry(unwanted)) { return }
+  @kept.retain(it => not it.is_entry(unwanted))
+  @removed.push(unwanted.number)
+}
+
+fn Kept.is_entry(self, other: Kept) -> Bool { @number == other.number and @code == other.code }
+
+fn Shelf.next_number(self) -> Int {
+  claim not @has_used(result)
+
+  max(@kept.map(it => it.number).max() else 0, @removed.max() else 0) + 1
+}
+
+spec fn Shelf.has_used(self, number: Int) -> Bool {
+  @kept.any(it => it.number == number) or @removed.has(number)
 }
 
 // Whether every tune is still there, in its place and under its number.

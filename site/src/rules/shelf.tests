@@ -31,3 +31,10 @@ test "saving puts aside another tab's piece, and not an earlier state of the sam
   expect shelf.save(other, Tune {}) == 1 and decode(shelf.current) == other
   expect shelf.kept.map(it => decode(it.code)) == [some(Tune { ..second, tempo: 90 })]
 }
+
+test "a removed tune's number isn't used again, even when the shelf is left empty" {
+  var shelf = Shelf {}
+  for length in [5, 6] { _ = shelf.put_aside(tune_with_main(length)) }
+  for unwanted in shelf.kept.reversed() { shelf.remove(unwanted) }
+  expect shelf.kept.is_empty() and shelf.put_aside(tune_with_main(5)) == 3
+}

@@ -1,6 +1,7 @@
 // The tunes to choose from.
 import icons { Icon }
 import ../player
+import ../rules/shelf { Kept }
 import ../rules/songbook { pieces }
 import ../rules/tune { Tune }
 import ../rules/tune_code { decode }
@@ -13,10 +14,8 @@ pub view TunesPanel() {
       for piece in pieces { <TuneButton title={piece.title} tune={piece.tune}/> }
     </div>
     if not saving.kept.is_empty() {
-      <div class="kept" role="group" aria-label="Your tunes">
-        for kept in saving.kept {
-          if decode(kept.code) is some(tune) { <TuneButton title="No. {kept.number}" tune={tune}/> }
-        }
+      <div class="kept" role="group" aria-label="Your tunes" tabindex="-1">
+        for kept in saving.kept { <KeptTune kept={kept}/> }
       </div>
     }
     <div class="tools">
@@ -28,6 +27,22 @@ pub view TunesPanel() {
       </button>
     </div>
   </section>
+}
+
+view KeptTune(kept: Kept) {
+  tune = decode(kept.code) else return
+
+  <div class="kept-tune">
+    <TuneButton title="No. {kept.number}" tune={tune}/>
+    <button
+      class="ghost remove"
+      aria-label="Remove No. {kept.number}"
+      title="Remove"
+      on.click={saving.ask_to_remove(kept)}
+    >
+      <Icon name={icons.x}/>
+    </button>
+  </div>
 }
 
 view TuneButton(title: Str, tune: Tune) {
