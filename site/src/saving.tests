@@ -1,5 +1,6 @@
 import json
 import test_tabs { BrowserTab, css, open_tab, wait }
+import ./helpers { state }
 import ./rules/plumbing { Pipe }
 
 // These use the real sound. The page mutes itself as it unloads, when a fake can't be reached.
@@ -195,6 +196,50 @@ test "a tune is removed by keyboard, and goes on playing" {
   tab.press_in("Remove", "enter")
   expect kept_titles(tab) == ["No. 1"] and tab.is_focused(css(".kept"))
   expect settings(tab) == ["7", "90", "40", "33"] and tab.is_visible("Stop")
+}
+
+test "a chord is kept with its taps and its tempo, and just once" {
+  set_time_limit(120s)
+  tab = open_tab("/")
+  tab.type("Basin", "30")
+  tab.type("Cistern", "44")
+  tab.type("Tempo", "70")
+  expect state(tab, "basin") == "F5" and state(tab, "cistern") == "A3"
+  tab.click("Water Hammer")
+  expect kept_titles(tab) == ["No. 1"]
+
+  tab.click("No. 1")
+  expect ["Basin", "Cistern", "Tempo"].map(label => tab.value(label)) == ["30", "44", "70"]
+  tab.click("Water Hammer")
+  expect kept_titles(tab) == ["No. 1"]
+}
+
+test "one singing tap isn't kept, and nor is playing along with a built-in tune" {
+  set_time_limit(120s)
+  tab = open_tab("/")
+  tab.type("Basin", "30")
+  expect state(tab, "basin") == "G5"
+  tab.click("Water Hammer")
+  expect kept_titles(tab).is_empty()
+
+  tab.type("Tempo", "70")
+  tab.type("Basin", "30")
+  tab.type("Cistern", "44")
+  tab.click("Rising Damp")
+  tab.click("Water Hammer")
+  expect kept_titles(tab).is_empty() and tab.value("Tempo") == "132"
+}
+
+test "a kept tune remembers the tempo that it was left at" {
+  set_time_limit(120s)
+  tab = open_tab("/")
+  keep_lengths(tab, [7])
+  tab.click("No. 1")
+  tab.type("Tempo", "90")
+  tab.click(each("Water Hammer", "No. 1"))
+  tab.reload()
+  tab.click("No. 1")
+  expect tab.value("Tempo") == "90" and kept_titles(tab) == ["No. 1"]
 }
 
 // The length of the bidet's pipe in each tune that's in the browser's storage.
