@@ -1,3 +1,6 @@
+import ./ghost { Move }
+import ./plumbing { Openings }
+
 fn tune_with_main(length: Int) -> Tune {
   var tune = Tune {}
   tune.pipework.lengths[0] = length
@@ -37,4 +40,52 @@ test "a removed tune's number isn't used again, even when the shelf is left empt
   for length in [5, 6] { _ = shelf.put_aside(tune_with_main(length)) }
   for unwanted in shelf.kept.reversed() { shelf.remove(unwanted) }
   expect shelf.kept.is_empty() and shelf.put_aside(tune_with_main(5)) == 3
+}
+
+// These are few, so that the same tune often comes up again.
+table Taps | openings: Openings      | singing: Int {
+  at_rest  | [0, 0, 18, 18, 0, 0]    | 0
+  one_note | [30, 0, 18, 18, 0, 0]   | 1
+  gushing  | [30, 0, 18, 18, 0, 100] | 1
+  chord    | [30, 0, 18, 18, 0, 44]  | 2
+  bent     | [30, 0, 18, 18, 0, 45]  | 2
+  wider    | [40, 30, 18, 18, 0, 44] | 3
+}
+
+type Recording = nothing | own | built_in
+data Setting { taps: Taps, has_own_pipes: Bool, recording: Recording, is_slow: Bool }
+
+fn tune_for(setting: Setting) -> Tune {
+  var tune = if setting.recording == :built_in { pieces[1].tune } else { Tune {} }
+  if setting.recording == :own { tune.moves = [Move { step: 3, tap: :bucket, opening: 30 }] }
+  if setting.has_own_pipes { tune.pipework.lengths[0] = 3 }
+  if setting.is_slow { tune.tempo = 70 }
+  Tune { ..tune, openings: setting.taps.openings }
+}
+
+fn chord_in(setting: Setting) -> Taps? {
+  if setting.recording == :nothing and setting.taps.singing >= 2 { setting.taps } else { none }
+}
+
+test "the shelf has all that's new in each tune that's left, and nothing else" (
+  left: List<Setting>,
+) {
+  var shelf = Shelf {}, model = List<Setting>()
+  for setting in left {
+    _ = shelf.put_aside(tune_for(setting))
+
+    var is_known =
+      not setting.has_own_pipes and setting.recording != :own and chord_in(setting) is none
+    for edit kept in model {
+      if (kept.has_own_pipes, kept.recording) != (setting.has_own_pipes, setting.recording) {
+        continue
+      }
+
+      if chord_in(kept) == chord_in(setting) { kept.is_slow = setting.is_slow }
+      if chord_in(kept) == chord_in(setting) or chord_in(setting) is none { is_known = true }
+    }
+
+    if not is_known { model.push(setting) }
+    expect shelf.kept.map(it => decode(it.code)) == model.map(it => some(tune_for(it)))
+  }
 }
