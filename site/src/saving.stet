@@ -54,12 +54,18 @@ fn save() {
 // Whatever replaces the player's own tune comes through here, so that it isn't lost.
 pub fn switch_to(tune: Tune) {
   replaced = player.tune
-  if not replaced.is_same_piece(tune)
-      and @stored.change(it => it.put_aside(replaced)) is some(number) {
+  if @stored.change(it => it.put_aside(replaced, staying: [tune])) is some(number) {
     toasts.show("The tune that you had is kept as No. {number}.")
   }
 
   player.load(tune)
+}
+
+pub fn switch_to_kept(number: Int, tune: Tune) {
+  switch_to(tune)
+
+  // The tune that was left may have been this one, at a new tempo.
+  if @kept.first_where(it => it.number == number)?.tempo is some(tempo) { player.set_tempo(tempo) }
 }
 
 pub action ask_to_remove(unwanted: Kept) {

@@ -236,7 +236,9 @@ test "a kept tune remembers the tempo that it was left at" {
   keep_lengths(tab, [7])
   tab.click("No. 1")
   tab.type("Tempo", "90")
-  tab.click(each("Water Hammer", "No. 1"))
+  (next, tempo) = each(("Water Hammer", "132"), ("No. 1", "90"))
+  tab.click(next)
+  expect tab.value("Tempo") == tempo
   tab.reload()
   tab.click("No. 1")
   expect tab.value("Tempo") == "90" and kept_titles(tab) == ["No. 1"]

@@ -1,22 +1,35 @@
 // The player's own tunes: the one that's being played, and all those that were put aside.
 import json { Json }
+import ./ghost { Tempo }
 import ./songbook { pieces }
 import ./tune { Tune }
 import ./tune_code { decode, encode }
 
-pub data Kept is Json { key number: Int, code: Text }
+// The code never changes. `tempo` overrides its own, once the tune has been left at another.
+pub data Kept is Json { key number: Int, code: Text, tempo: Tempo? = none }
+
+pub fn Kept.tune(self) -> Tune? {
+  tune = try decode(@code)
+  Tune { ..tune, tempo: @tempo else tune.tempo }
+}
 
 // `removed` has the numbers of the tunes that the player has removed, which aren't used again.
 pub data Shelf is Json { current: Text = "", kept: List<Kept> = [], removed: List<Int> = [] }
 
 // Keeps a tune that's about to be replaced, and returns its number. It gives none for one that can
-// be had again anyway.
-pub fn Shelf.put_aside(edit self, tune: Tune) -> Int? {
+// be had again anyway, perhaps from one of the tunes that are `staying`. If it's kept already, that
+// remembers its tempo.
+pub fn Shelf.put_aside(edit self, tune: Tune, staying: [Tune] = []) -> Int? {
   claim keeps_all(@kept, old @kept) and @removed == old @removed
   claim if result is some(number) { not (old self).has_used(number) and @has_used(number) }
 
-  known = [Tune {}] + pieces.map(piece => piece.tune) + @kept.filter_map(it => decode(it.code))
-  if known.any(other => other.is_same_piece(tune)) { return none }
+  if @place_of(tune) is some(at) {
+    @kept[at].tempo = tune.tempo
+    return none
+  }
+
+  known = [Tune {}] + pieces.map(piece => piece.tune) + @kept.filter_map(it => it.tune()) + staying
+  if known.any(other => other.holds(tune)) { return none }
 
   number = @next_number()
   @kept.push(Kept { number, code: encode(tune) })
@@ -30,8 +43,8 @@ pub fn Shelf.save(edit self, tune: Tune, earlier: Tune) -> Int? {
   claim keeps_all(@kept, old @kept) and @removed == old @removed
 
   found = try decode(replace(edit @current, encode(tune)))
-  if found.is_same_piece(earlier) or found.is_same_piece(tune) { return none }
-  @put_aside(found)
+  if found == earlier { return none }
+  @put_aside(found, staying: [earlier, tune])
 }
 
 pub fn Shelf.remove(edit self, unwanted: Kept) {
@@ -46,6 +59,10 @@ pub fn Shelf.remove(edit self, unwanted: Kept) {
 }
 
 fn Kept.is_entry(self, other: Kept) -> Bool { @number == other.number and @code == other.code }
+
+fn Shelf.place_of(self, tune: Tune) -> Int? {
+  @kept.find_where(it => it.tune() is some(other) and other.is_same_piece(tune))
+}
 
 fn Shelf.next_number(self) -> Int {
   claim not @has_used(result)

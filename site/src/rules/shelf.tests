@@ -86,6 +86,6 @@ test "the shelf has all that's new in each tune that's left, and nothing else" (
     }
 
     if not is_known { model.push(setting) }
-    expect shelf.kept.map(it => decode(it.code)) == model.map(it => some(tune_for(it)))
+    expect shelf.kept.map(it => it.tune()) == model.map(it => some(tune_for(it)))
   }
 }

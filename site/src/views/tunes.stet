@@ -4,14 +4,13 @@ import ../player
 import ../rules/shelf { Kept }
 import ../rules/songbook { pieces }
 import ../rules/tune { Tune }
-import ../rules/tune_code { decode }
 import ../saving
 
 pub view TunesPanel() {
   <section class="panel" aria-label="Tunes">
     <h2>"Hear a tune"</h2>
     <div class="pieces">
-      for piece in pieces { <TuneButton title={piece.title} tune={piece.tune}/> }
+      for piece in pieces { <TuneButton title={piece.title} tune={piece.tune} on.choose={saving.switch_to(piece.tune)}/> }
     </div>
     if not saving.kept.is_empty() {
       <div class="kept" role="group" aria-label="Your tunes" tabindex="-1">
@@ -30,10 +29,10 @@ pub view TunesPanel() {
 }
 
 view KeptTune(kept: Kept) {
-  tune = decode(kept.code) else return
+  tune = kept.tune() else return
 
   <div class="kept-tune">
-    <TuneButton title="No. {kept.number}" tune={tune}/>
+    <TuneButton title="No. {kept.number}" tune={tune} on.choose={saving.switch_to_kept(kept.number, tune)}/>
     <button
       class="ghost remove"
       aria-label="Remove No. {kept.number}"
@@ -45,12 +44,12 @@ view KeptTune(kept: Kept) {
   </div>
 }
 
-view TuneButton(title: Str, tune: Tune) {
+view TuneButton(title: Str, tune: Tune, on.choose) {
   live is_playing = player.ghost.mode != :resting and player.tune.is_same_piece(tune)
 
   fn toggle() {
     if @is_playing { return player.stop_ghost() }
-    saving.switch_to(tune)
+    on.choose()
     player.start_ghost()
   }
 
