@@ -244,6 +244,52 @@ test "a kept tune remembers the tempo that it was left at" {
   expect tab.value("Tempo") == "90" and kept_titles(tab) == ["No. 1"]
 }
 
+test "a tab that's still at a kept tune's old tempo doesn't undo the new one" {
+  set_time_limit(120s)
+  first = open_tab("/")
+  keep_lengths(first, [7])
+  first.click("No. 1")
+  wait(400ms)
+  second = open_tab("/")
+  first.type("Tempo", "90")
+  if each(true, false) { first.click("Water Hammer") }
+  first.close()
+
+  second.type("Basin", "5")
+  wait(400ms)
+  if each(true, false) { second.reload() }
+  second.click("Start afresh")
+  second.click("No. 1")
+  expect second.value("Tempo") == "90" and kept_titles(second) == ["No. 1"]
+}
+
+test "a tune that's removed while it's playing comes back only if it's changed" {
+  set_time_limit(120s)
+  tab = open_tab("/")
+  keep_lengths(tab, [7])
+  tab.click("No. 1")
+  wait(400ms)
+  other = open_tab("/")
+  tab.click("Remove No. 1")
+  tab.click("Remove")
+  if each(true, false) { tab.reload() }
+  tab.type("Tempo", "90")
+  wait(400ms)
+  expect tab.value("Length") == "7"
+  other.click("Start afresh")
+  wait(400ms)
+  expect kept_titles(tab).is_empty()
+
+  is_changed = each(true, false)
+  if is_changed { tab.click("Sock") }
+  tab.click("Start afresh")
+  expect kept_titles(tab).size == if is_changed { 1 } else { 0 }
+
+  // One that's made again from nothing is new.
+  keep_lengths(tab, [7])
+  expect kept_titles(tab).last() == if is_changed { "No. 3" } else { "No. 2" }
+}
+
 // The length of the bidet's pipe in each tune that's in the browser's storage.
 fn saved_lengths(tab: BrowserTab) -> List<Int> {
   shelf = json.try_decode<Shelf>(tab.stored(:local, "shower-pipes") else "") else Shelf {}
