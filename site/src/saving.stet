@@ -18,8 +18,21 @@ var has_restored = false
 // The tune as this tab last read or saved it.
 var last_saved = Tune {}
 
+// The kept tune that the player's own came from, or has become.
+var source: Kept? = none
+
+fn update_source() { @source = @stored.value.source_of(player.tune, @source) }
+
+task follow_shelf {
+  run while @has_restored
+  restart on @kept
+
+  update_source()
+}
+
 task restore_and_save {
   if decode(@stored.value.current) is some(tune) { player.load(tune) }
+  @source = @stored.value.source
   @last_saved = player.tune
   @has_restored = true
 
@@ -45,20 +58,23 @@ task save_on_leaving {
 fn save() {
   tune = player.tune
   if tune == @last_saved { return }
-  earlier = replace(edit @last_saved, tune)
-  if @stored.change(it => it.save(tune, earlier)) is some(number) {
+  update_source()
+  (earlier, its_source) = (replace(edit @last_saved, tune), @source)
+  if @stored.change(it => it.save(tune, earlier, source: its_source)) is some(number) {
     toasts.show("The tune from another tab is kept as No. {number}.")
   }
 }
 
 // Whatever replaces the player's own tune comes through here, so that it isn't lost.
 pub fn switch_to(tune: Tune) {
-  replaced = player.tune
-  if @stored.change(it => it.put_aside(replaced, staying: [tune])) is some(number) {
+  (replaced, its_source) = (player.tune, @source.take())
+  if @stored.change(it => it.put_aside(replaced, source: its_source, staying: [tune]))
+      is some(number) {
     toasts.show("The tune that you had is kept as No. {number}.")
   }
 
   player.load(tune)
+  update_source()
 }
 
 pub fn switch_to_kept(number: Int, tune: Tune) {

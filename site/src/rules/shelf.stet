@@ -13,20 +13,41 @@ pub fn Kept.tune(self) -> Tune? {
   Tune { ..tune, tempo: @tempo else tune.tempo }
 }
 
-// `removed` has the numbers of the tunes that the player has removed, which aren't used again.
-pub data Shelf is Json { current: Text = "", kept: List<Kept> = [], removed: List<Int> = [] }
+fn Kept.is_piece(self, tune: Tune) -> Bool { @tune() is some(own) and own.is_same_piece(tune) }
+
+pub data Shelf is Json {
+  current: Text = "",
+  // The current tune's source, as `source_of` gives it.
+  source: Kept? = none,
+  kept: List<Kept> = [],
+  // The numbers of the tunes that the player has removed, which aren't used again.
+  removed: List<Int> = [],
+}
+
+// A tune's source is the kept tune that it's the same piece as, as that was when the two last had
+// the same tempo. It shows whether it's the player or the shelf that has changed since.
+pub fn Shelf.source_of(self, tune: Tune, earlier_source: Kept?) -> Kept? {
+  now = @kept.first_where(it => it.is_piece(tune))
+  is_still_source = earlier_source?.is_piece(tune) == true and now?.tune()?.tempo != tune.tempo
+  if is_still_source { earlier_source } else { now }
+}
 
 // Keeps a tune that's about to be replaced, and returns its number. It gives none for one that can
 // be had again anyway, perhaps from one of the tunes that are `staying`. If it's kept already, that
 // remembers its tempo.
-pub fn Shelf.put_aside(edit self, tune: Tune, staying: [Tune] = []) -> Int? {
+pub fn Shelf.put_aside(edit self, tune: Tune, source: Kept? = none, staying: [Tune] = []) -> Int? {
   claim keeps_all(@kept, old @kept) and @removed == old @removed
   claim if result is some(number) { not (old self).has_used(number) and @has_used(number) }
 
-  if @place_of(tune) is some(at) {
-    @kept[at].tempo = tune.tempo
+  taken = if source?.is_piece(tune) == true { source } else { none }
+  if @kept.find_where(it => it.is_piece(tune)) is some(at) {
+    // A tempo that the player hasn't changed mustn't undo a newer one from another tab.
+    if taken?.tune()?.tempo != tune.tempo { @kept[at].tempo = tune.tempo }
     return none
   }
+
+  // A tune that's removed while it's playing stays removed.
+  if taken is some(it) and @removed.has(it.number) { return none }
 
   known = [Tune {}] + pieces.map(piece => piece.tune) + @kept.filter_map(it => it.tune()) + staying
   if known.any(other => other.holds(tune)) { return none }
@@ -39,12 +60,13 @@ pub fn Shelf.put_aside(edit self, tune: Tune, staying: [Tune] = []) -> Int? {
 // Saves a tab's tune over `earlier`, which is the one that it last read or saved. All tabs share
 // the shelf, so if another has saved a piece of its own since, that's put aside, and this returns
 // its number.
-pub fn Shelf.save(edit self, tune: Tune, earlier: Tune) -> Int? {
+pub fn Shelf.save(edit self, tune: Tune, earlier: Tune, source: Kept? = none) -> Int? {
   claim keeps_all(@kept, old @kept) and @removed == old @removed
 
+  found_source = replace(edit @source, source)
   found = try decode(replace(edit @current, encode(tune)))
   if found == earlier { return none }
-  @put_aside(found, staying: [earlier, tune])
+  @put_aside(found, source: found_source, staying: [earlier, tune])
 }
 
 pub fn Shelf.remove(edit self, unwanted: Kept) {
@@ -54,15 +76,12 @@ pub fn Shelf.remove(edit self, unwanted: Kept) {
   claim @current == old @current
 
   if not @kept.any(it => it.is_entry(unwanted)) { return }
+  if decode(@current) is some(tune) and unwanted.is_piece(tune) { @source = unwanted }
   @kept.retain(it => not it.is_entry(unwanted))
   @removed.push(unwanted.number)
 }
 
 fn Kept.is_entry(self, other: Kept) -> Bool { @number == other.number and @code == other.code }
-
-fn Shelf.place_of(self, tune: Tune) -> Int? {
-  @kept.find_where(it => it.tune() is some(other) and other.is_same_piece(tune))
-}
 
 fn Shelf.next_number(self) -> Int {
   claim not @has_used(result)

@@ -16,7 +16,9 @@ pub fn Tune.is_same_piece(self, other: Tune) -> Bool { @holds(other) and other.h
 
 // Whether this has all that's worth keeping in the other: its pipes, its recording and any chord.
 pub fn Tune.holds(self, other: Tune) -> Bool {
-  @pipework == other.pipework and @moves == other.moves and (@openings == other.openings or not other.is_chord())
+  @pipework == other.pipework
+    and @moves == other.moves
+    and (@openings == other.openings or not other.is_chord())
 }
 
 fn Tune.is_chord(self) -> Bool {

@@ -10,7 +10,9 @@ pub view TunesPanel() {
   <section class="panel" aria-label="Tunes">
     <h2>"Hear a tune"</h2>
     <div class="pieces">
-      for piece in pieces { <TuneButton title={piece.title} tune={piece.tune} on.choose={saving.switch_to(piece.tune)}/> }
+      for piece in pieces {
+        <TuneButton title={piece.title} tune={piece.tune} on.choose={saving.switch_to(piece.tune)}/>
+      }
     </div>
     if not saving.kept.is_empty() {
       <div class="kept" role="group" aria-label="Your tunes" tabindex="-1">
@@ -32,7 +34,11 @@ view KeptTune(kept: Kept) {
   tune = kept.tune() else return
 
   <div class="kept-tune">
-    <TuneButton title="No. {kept.number}" tune={tune} on.choose={saving.switch_to_kept(kept.number, tune)}/>
+    <TuneButton
+      title="No. {kept.number}"
+      tune={tune}
+      on.choose={saving.switch_to_kept(kept.number, tune)}
+    />
     <button
       class="ghost remove"
       aria-label="Remove No. {kept.number}"
