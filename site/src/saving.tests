@@ -297,6 +297,37 @@ fn saved_lengths(tab: BrowserTab) -> List<Int> {
   codes.filter_map(code => decode(code)).map(tune => Int(tune.pipework.length(:bidet)))
 }
 
+type Replacing = by_button | by_link | by_saving
+
+test "with no room to save, the page says so, and drops nothing that's kept" {
+  set_time_limit(120s)
+  tab = open_tab("/")
+  tab.set_frame_rate(4)
+  keep_lengths(tab, [1, 2])
+  replacing = each(Replacing.by_button, Replacing.by_link, Replacing.by_saving)
+  plumber = if replacing == :by_saving { open_tab("/") } else { tab }
+  plumber.type("Length", "7")
+  wait(400ms)
+  tab.set_storage_full(true)
+  match replacing {
+    :by_button => tab.click("Start afresh")
+    :by_link => tab.visit("/#tune={encode_for_link(Tune {})}")
+    :by_saving => tab.type("Tempo", "90")
+  }
+
+  wait(400ms)
+  expect not tab.texts(css(".toast")).any(it => it.contains("is kept as No. 3"))
+  expect tab.has_text(css(".toast[data-kind=error]"), "There's no room")
+  expect saved_lengths(tab) == [7, 1, 2]
+
+  // It's saved as soon as there's room.
+  tab.set_storage_full(false)
+  tab.click("Remove No. 1")
+  tab.click("Remove")
+  tab.reload()
+  expect kept_titles(tab) == ["No. 2", "No. 3"] and saved_lengths(tab)[1..] == [2, 7]
+}
+
 type Deed = plumb | change_tempo | open_tap | follow_link
 type TabNumber = Int where 0 <= it < 3
 
