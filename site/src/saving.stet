@@ -61,8 +61,18 @@ fn save() {
   update_source()
   (earlier, its_source) = (replace(edit @last_saved, tune), @source)
   if @stored.change(it => it.save(tune, earlier, source: its_source)) is some(number) {
-    toasts.show("The tune from another tab is kept as No. {number}.")
+    report_kept("The tune from another tab", number)
   }
+}
+
+// What can't be saved stays in the slot's value, and is saved with the next change that fits.
+fn report_kept(which: Str, number: Int) {
+  if not @stored.has_failed { return toasts.show("{which} is kept as No. {number}.") }
+  toasts.show(
+    "{which} is No. {number} for now. There's no room to save it, so remove another before you leave.",
+    kind: :error,
+    duration: 15s,
+  )
 }
 
 // Whatever replaces the player's own tune comes through here, so that it isn't lost.
@@ -70,7 +80,7 @@ pub fn switch_to(tune: Tune) {
   (replaced, its_source) = (player.tune, @source.take())
   if @stored.change(it => it.put_aside(replaced, source: its_source, staying: [tune]))
       is some(number) {
-    toasts.show("The tune that you had is kept as No. {number}.")
+    report_kept("The tune that you had", number)
   }
 
   player.load(tune)

@@ -328,6 +328,18 @@ test "with no room to save, the page says so, and drops nothing that's kept" {
   expect kept_titles(tab) == ["No. 2", "No. 3"] and saved_lengths(tab)[1..] == [2, 7]
 }
 
+test "a tab that couldn't save doesn't later erase what another has kept" {
+  set_time_limit(120s)
+  (first, second) = (open_tab("/"), open_tab("/"))
+  first.set_storage_full(true)
+  keep_lengths(first, [1])
+  first.set_storage_full(false)
+  keep_lengths(second, [2])
+  keep_lengths(first, [3])
+  expect saved_lengths(first) == [2]
+  expect first.has_text(css("body"), "Your changes couldn't be saved on this device.")
+}
+
 type Deed = plumb | change_tempo | open_tap | follow_link
 type TabNumber = Int where 0 <= it < 3
 
