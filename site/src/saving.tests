@@ -340,6 +340,25 @@ test "a tab that couldn't save doesn't later erase what another has kept" {
   expect first.has_text(css("body"), "Your changes couldn't be saved on this device.")
 }
 
+test "a kept tune outlasts a save that another tab makes at the same moment" {
+  set_time_limit(120s)
+  tab = open_tab("/")
+  keep_lengths(tab, [1])
+  var theirs = json.decode<Shelf>(tab.stored(:local, "shower-pipes") else "")
+  keep_lengths(tab, [2])
+
+  // The browser has no lock, so the other tab changes the shelf as it was before No. 2.
+  var tune = Tune {}
+  tune.pipework.lengths[Int(Pipe.bidet)] = 7
+  is_kept_too = each(false, true)
+  _ = if is_kept_too { theirs.put_aside(tune) } else { theirs.save(tune, Tune {}) }
+  tab.store(:local, "shower-pipes", json.encode(theirs))
+  wait(100ms)
+  tab.reload()
+  expect saved_lengths(tab) == if is_kept_too { [1, 7, 2] } else { [7, 1, 2] }
+  expect kept_titles(tab).last() == if is_kept_too { "No. 3" } else { "No. 2" }
+}
+
 type Deed = plumb | change_tempo | open_tap | follow_link
 type TabNumber = Int where 0 <= it < 3
 
