@@ -30,6 +30,20 @@ task follow_shelf {
   update_source()
 }
 
+// The browser has no lock on its storage, so a tab that saves within a few milliseconds of this one
+// may write over a tune that has just been kept.
+task put_back_lost_tunes {
+  loop {
+    seen = copy @kept
+    await until @kept != seen
+
+    // If nothing's saved at all, the player has cleared the site's data.
+    if @stored.found is some(shelf) and not shelf.lost(seen).is_empty() {
+      @stored.change(it => it.put_back(seen))
+    }
+  }
+}
+
 task restore_and_save {
   if decode(@stored.value.current) is some(tune) { player.load(tune) }
   @source = @stored.value.source

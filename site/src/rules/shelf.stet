@@ -36,8 +36,8 @@ pub fn Shelf.source_of(self, tune: Tune, earlier_source: Kept?) -> Kept? {
 // be had again anyway, perhaps from one of the tunes that are `staying`. If it's kept already, that
 // remembers its tempo.
 pub fn Shelf.put_aside(edit self, tune: Tune, source: Kept? = none, staying: [Tune] = []) -> Int? {
-  claim keeps_all(@kept, old @kept) and @removed == old @removed
-  claim if result is some(number) { not (old self).has_used(number) and @has_used(number) }
+  claim only_adds(self, old self)
+  claim if result is some(number) { @kept.last()?.number == number }
 
   taken = if source?.is_piece(tune) == true { source } else { none }
   if @kept.find_where(it => it.is_piece(tune)) is some(at) {
@@ -61,12 +61,30 @@ pub fn Shelf.put_aside(edit self, tune: Tune, source: Kept? = none, staying: [Tu
 // the shelf, so if another has saved a piece of its own since, that's put aside, and this returns
 // its number.
 pub fn Shelf.save(edit self, tune: Tune, earlier: Tune, source: Kept? = none) -> Int? {
-  claim keeps_all(@kept, old @kept) and @removed == old @removed
+  claim only_adds(self, old self)
 
   found_source = replace(edit @source, source)
   found = try decode(replace(edit @current, encode(tune)))
   if found == earlier { return none }
   @put_aside(found, source: found_source, staying: [earlier, tune])
+}
+
+// Of some tunes that were seen on the shelf, those that have gone though nobody removed them.
+pub fn Shelf.lost(self, seen: [Kept]) -> List<Kept> {
+  claim result == seen.filter(it => not @removed.has(it.number) and not @has_code(it.code))
+
+  seen.filter(it => not @has_code(it.code) and not @removed.has(it.number))
+}
+
+// Each has its own number again, unless another tune has taken that.
+pub fn Shelf.put_back(edit self, seen: [Kept]) {
+  claim only_adds(self, old self)
+  claim every it in seen { @removed.has(it.number) or @has_code(it.code) }
+
+  for it in @lost(seen) {
+    number = if @has_used(it.number) { @next_number() } else { it.number }
+    @kept.push(Kept { ..it, number })
+  }
 }
 
 pub fn Shelf.remove(edit self, unwanted: Kept) {
@@ -89,12 +107,22 @@ fn Shelf.next_number(self) -> Int {
   max(@kept.map(it => it.number).max() else 0, @removed.max() else 0) + 1
 }
 
-spec fn Shelf.has_used(self, number: Int) -> Bool {
+fn Shelf.has_code(self, code: Str) -> Bool { @kept.any(it => it.code == code) }
+
+fn Shelf.has_used(self, number: Int) -> Bool {
   @kept.any(it => it.number == number) or @removed.has(number)
 }
 
-// Whether every tune is still there, in its place and under its number.
-spec fn keeps_all(later: [Kept], earlier: [Kept]) -> Bool {
-  later.size >= earlier.size
-    and every i, it in earlier { later[i].number == it.number and later[i].code == it.code }
+// Whether every tune is still there, in its place and under its number, and each new one has a
+// number that has never been used.
+spec fn only_adds(later: Shelf, earlier: Shelf) -> Bool {
+  later.removed == earlier.removed
+    and later.kept.size >= earlier.kept.size
+    and every i, it in later.kept {
+      if i < earlier.kept.size {
+        it.number == earlier.kept[i].number and it.code == earlier.kept[i].code
+      } else {
+        not earlier.removed.has(it.number) and every j in 0..i { later.kept[j].number != it.number }
+      }
+    }
 }
