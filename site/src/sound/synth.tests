@@ -1,8 +1,8 @@
 import math { tau }
 import ../rules/bather { Cry, Yelp }
-import ../rules/bathroom { Bang }
+import ../rules/bathroom { Bang, Bathroom }
 import ../rules/flow { Flows }
-import ../rules/plumbing { Openings, Pipework }
+import ../rules/plumbing { Openings, Pipework, resting_openings }
 
 const rate = 24_000.0
 
@@ -160,4 +160,28 @@ test "every beat of a cue is heard at its own time, and a bang on its own side" 
   expect peak(listen(edit synth, 0.03)) < 1e-9
   first = peak(listen(edit synth, 0.08))
   expect first > 0.1 and peak(listen(edit synth, 0.02)) > 1.5 * first
+}
+
+// The peak of a bang that's heard alone, at full volume, in whichever speaker is louder. Its click
+// is noise, of which `noise_skipped` picks another stretch.
+fn peak_alone(bang: Bang, sample_rate: F64 = 48_000.0, noise_skipped: u8 = 0) -> F64 {
+  var synth = Synth(sample_rate)
+  var block = List.filled(2 * (0.06 * sample_rate).to_int_clamped(0), F32(0.0))
+  (synth.wanted_volume, synth.volume) = (1.0, 1.0)
+  for _ in 0..noise_skipped { _ = synth.noise.next() }
+  synth.strike(Beat { bangs: [bang] })
+  synth.fill(edit block)
+  peak(block.map(sample => F64(sample)))
+}
+
+test "an elbow's clang is no louder than its snap, and is still easy to hear" {
+  (tap, delay) = each((Tap.hot_shower, 2), (Tap.cistern, 2), (Tap.cold_shower, 1))
+  var room = Bathroom(Pipework {}, resting_openings)
+  room.turn(tap, 50)
+  _ = room.tick()
+  room.turn(tap, 0)
+  heard = List.filled_by(delay + 1, _ => room.tick().bangs)
+  (snap, clang) = (heard[0][0], heard[delay][0])
+  expect snap.struck == :snapped_tap and clang.struck == :bend
+  expect 0.6 * peak_alone(snap) < peak_alone(clang) <= peak_alone(snap)
 }
