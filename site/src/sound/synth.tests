@@ -2,7 +2,7 @@ import math { tau }
 import ../rules/bather { Cry, Yelp }
 import ../rules/bathroom { Bang, Bathroom }
 import ../rules/flow { Flows }
-import ../rules/plumbing { Openings, Pipework, resting_openings }
+import ../rules/plumbing { Cushion, Openings, Pipework, resting_openings }
 
 const rate = 24_000.0
 
@@ -184,4 +184,50 @@ test "an elbow's clang is no louder than its snap, and is still easy to hear" {
   (snap, clang) = (heard[0][0], heard[delay][0])
   expect snap.struck == :snapped_tap and clang.struck == :bend
   expect 0.6 * peak_alone(snap) < peak_alone(clang) <= peak_alone(snap)
+}
+
+// Snaps a tap, and refits the pipes as its pulse sets off. It returns the snap's bang, and then the
+// strongest of each sound that comes of it.
+fn bangs_from(tap: Tap, openings: Openings, pipework: Pipework, refitted: Pipework) -> List<Bang> {
+  var room = Bathroom(pipework, openings), strongest = Map<Bang, Int>()
+  room.turn(tap, 0)
+  loop {
+    for bang in room.tick().bangs {
+      edit strength = strongest.get_or_insert(Bang { ..bang, strength: 0 }, 0)
+      strength = max(strength, bang.strength)
+    }
+
+    if room.knocks.is_quiet() {
+      return strongest.map((bang, strength) => Bang { ..bang, strength })
+    }
+
+    room.pipework = refitted
+  }
+}
+
+test "no bang is louder than the snap that it came from, whatever the taps and the pipes" (
+  tap: Tap,
+  openings: Openings,
+  pipework: Pipework,
+  refitted: Pipework?,
+  is_cd_rate: Bool,
+  noise_skipped: u8,
+) {
+  sample_rate = if is_cd_rate { 44_100.0 } else { 48_000.0 }
+  bangs = bangs_from(tap, openings, pipework, refitted else pipework)
+  snap = peak_alone(bangs.first() else return, sample_rate)
+  for echo in bangs[1..] { expect peak_alone(echo, sample_rate, noise_skipped) <= snap }
+}
+
+// The echoes are at their strongest here, since bare pipes of one length keep the pulses in step.
+test "no bang is louder than a cushioned snap, even if the cushion is pulled off behind it" {
+  (tap, length, cushion) = (each(Tap.all), each(1, 2, 5, 8), each(Cushion.all))
+  var openings: Openings = [0; 6], bare = Pipework { lengths: [length; 20] }
+  openings[Int(tap)] = 100
+  var cushioned = copy bare
+  cushioned.cushions[Int(tap.pipe)] = cushion
+  bangs = bangs_from(tap, openings, cushioned, bare)
+  expect bangs.size > 3
+  snap = peak_alone(bangs[0])
+  for echo in bangs[1..] { expect peak_alone(echo) <= snap }
 }
