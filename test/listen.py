@@ -84,7 +84,7 @@ def play(tab):
     # Snap on a shut tap lets no water run, so all that's heard is the tap's A3 and the elbow's E5.
     expect_beat(
         tab, "a snap and its clang", lambda: tab.click("Snap Cistern shut"),
-        lambda heard: level_of(tab, 57, heard) > 0.05 and level_of(tab, 76, heard) > 0.05,
+        lambda heard: level_of(tab, 57, heard) > 0.05 and level_of(tab, 76, heard) > 0.03,
     )
 
     # This dribble scalds, but it's too little to sing or to knock, and hisses at under 0.005.

@@ -17,6 +17,17 @@ table metal_of(struck: Struck) -> Metal {
   :boiler      => Metal { degree: 6, seconds: 0.4, overtones: [1.5, 2.44, 4.02], thump: 0.5 }
 }
 
+// No echo may peak above its snap, even if that was in a cushion that has since been pulled off. So
+// a cushioned snap gets back some of what its dullness costs it, and the fittings that a strong
+// pulse can reach are turned down. The dead ends and the boiler are beyond a tee, and get little.
+table loudness_of(struck: Struck, cushion: Cushion) -> F64 {
+  :snapped_tap         | :bare => 1.0
+  :snapped_tap         | _     => 1.3
+  :bend                | _     => 0.59
+  :shut_tap            | _     => 0.8
+  :dead_end or :boiler | _     => 1.0
+}
+
 // A cushion dulls a bang and cuts it short, as well as weakening it.
 table brightness_in(cushion: Cushion) -> F64 {
   :bare  => 1.0
@@ -28,7 +39,8 @@ pub type Clang { rings: List<Ring>, click: F64, pan: F64, samples_left: Int }
 
 pub fn Clang.new(bang: Bang, pan: F64, rate: F64) -> Clang {
   (metal, brightness) = (metal_of(bang.struck), brightness_in(bang.cushion))
-  (level, seconds) = (0.34 * heft(bang.strength), metal.seconds * brightness)
+  level = 0.34 * loudness_of(bang.struck, bang.cushion) * heft(bang.strength)
+  seconds = metal.seconds * brightness
   lowest = hertz(scale_pitch(metal.degree + 1 - bang.length))
   var rings: List<Ring> = [
     Ring(lowest, seconds, level, rate),

@@ -1,6 +1,6 @@
 import math { tau }
 import ../rules/bather { Cry, Yelp }
-import ../rules/bathroom { Bang, Bathroom }
+import ../rules/bathroom { Bang, Bathroom, Struck }
 import ../rules/flow { Flows }
 import ../rules/plumbing { Cushion, Openings, Pipework, resting_openings }
 
@@ -230,4 +230,14 @@ test "no bang is louder than a cushioned snap, even if the cushion is pulled off
   expect bangs.size > 3
   snap = peak_alone(bangs[0])
   for echo in bangs[1..] { expect peak_alone(echo) <= snap }
+}
+
+test "a middling knock at any fitting is well above a tap's hiss" {
+  bang = Bang { ..at_bend, struck: each(Struck.all), strength: 10_000, length: each(1..=8) }
+  expect peak_alone(bang) > 0.15
+}
+
+test "a cushioned snap is quieter than a bare one" {
+  bare = Bang { ..at_bend, struck: :snapped_tap, length: each(1..=8) }
+  expect peak_alone(Bang { ..bare, cushion: each(Cushion.sock, Cushion.towel) }) < peak_alone(bare)
 }
