@@ -1,6 +1,7 @@
 import json
 import test_tabs { BrowserTab, css, open_tab, wait }
 import ./helpers { state }
+import ./rules/ghost { Move }
 import ./rules/plumbing { Pipe }
 
 // These use the real sound. The page mutes itself as it unloads, when a fake can't be reached.
@@ -83,6 +84,26 @@ test "a damaged link is reported, and changes nothing" {
   tab.visit("/#tune=AXgAABISAAAB")
   expect tab.is_visible("That link is damaged, so its tune couldn't be opened.")
   expect tab.value("Length") == "7"
+}
+
+fn link_with_moves(count: Int) -> Text {
+  moves = List.filled_by(count, i => Move { step: i % 64, tap: :bath, opening: i % 101 })
+  "/#tune={encode_for_link(Tune { tempo: 150, moves })}"
+}
+
+test "a link with 20,000 moves opens, and one with more is refused and changes nothing" {
+  set_time_limit(120s)
+  tab = open_tab("/")
+  keep_lengths(tab, [1])
+  compose(tab)
+  before = tab.stored(:local, "shower-pipes")
+  tab.visit(link_with_moves(20_001))
+  wait(400ms)
+  expect tab.is_visible("That link is too long, so its tune couldn't be opened.")
+  expect settings(tab) == ["7", "90", "40", "33"] and tab.stored(:local, "shower-pipes") == before
+
+  tab.visit(link_with_moves(20_000))
+  expect tab.is_visible("Someone has sent you a tune. Press Play.") and tab.value("Tempo") == "150"
 }
 
 test "two tabs that put tunes aside keep both" {
