@@ -62,6 +62,8 @@ pub fn encode_for_link(tune: Tune) -> Text {
 
 // The first links had only a code.
 pub fn decode_from_link(text: Str) -> Tune? {
+  claim if succeeds and result is some(tune) { tune.moves.size <= 20_000 }
+
   (size, some(code)) = text.cut('.') else return decode(text)
   if size.to_int() == code.size { decode(code) } else { none }
 }
