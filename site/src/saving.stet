@@ -7,7 +7,7 @@ import widgets/toasts
 import ./player
 import ./rules/shelf { Kept, Shelf }
 import ./rules/tune { Tune }
-import ./rules/tune_code { decode, decode_from_link, encode_for_link }
+import ./rules/tune_code { TooLong, decode, decode_from_link, encode_for_link }
 
 live stored = storage.slot("shower-pipes", Shelf {})
 
@@ -126,21 +126,27 @@ task open_links {
   restart on router.fragment()
 
   code = router.fragment().strip_prefix("tune=") else return
-  if decode_from_link(code) is some(tune) {
-    switch_to(tune)
-    toasts.show(
-      if tune.moves.is_empty() {
-        "Someone has sent you their bathroom."
-      } else {
-        "Someone has sent you a tune. Press Play."
-      }
-    )
-  } else {
-    toasts.show("That link is damaged, so its tune couldn't be opened.", kind: :error)
-  }
+  open_link(code)
 
   // Otherwise a reload would bring the link's tune back over any changes.
   router.replace("#")
+}
+
+fn open_link(code: Str) {
+  found = decode_from_link(code) catch TooLong(_) { return refuse_link("too long") }
+  tune = found else return refuse_link("damaged")
+  switch_to(tune)
+  toasts.show(
+    if tune.moves.is_empty() {
+      "Someone has sent you their bathroom."
+    } else {
+      "Someone has sent you a tune. Press Play."
+    }
+  )
+}
+
+fn refuse_link(fault: Str) {
+  toasts.show("That link is {fault}, so its tune couldn't be opened.", kind: :error)
 }
 
 pub action copy_link() {

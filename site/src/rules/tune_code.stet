@@ -60,12 +60,23 @@ pub fn encode_for_link(tune: Tune) -> Text {
   "{code.size}.{code}"
 }
 
-// The first links had only a code.
+// Many more moves than this would freeze the page. It isn't a limit on the tunes that are saved.
+const most_moves_in_link = 20_000
+
+pub data TooLong {}
+
 pub fn decode_from_link(text: Str) -> Tune? {
   claim if succeeds and result is some(tune) { tune.moves.size <= 20_000 }
 
-  (size, some(code)) = text.cut('.') else return decode(text)
-  if size.to_int() == code.size { decode(code) } else { none }
+  tune = try decode(try code_in_link(text))
+  if tune.moves.size > most_moves_in_link { fail TooLong {} }
+  tune
+}
+
+// The first links had only a code.
+fn code_in_link(text: Str) -> Str? {
+  (size, some(code)) = text.cut('.') else return text
+  if size.to_int() == code.size { code } else { none }
 }
 
 test "a link gives its whole tune, or nothing if it's cut anywhere" (tune: Tune) {
@@ -91,3 +102,9 @@ expect decode_from_link("42.AXgAABISAAABAwECAQIBAQABAQEBAAEBAQMBAQUHHg")
   == Tune { moves: [Move { step: 5, tap: :bath, opening: 30, is_gentle: true }] }
 
 expect decode("") is none and decode("not a tune") is none
+
+test "a link of the first kind has the limit too, and a saved tune doesn't" {
+  code = encode(Tune { moves: List.filled(20_001, Move { step: 0, tap: :bath, opening: 9 }) })
+  expect decode_from_link(code) fails TooLong {}
+  expect decode(code)?.moves.size == 20_001
+}
