@@ -450,3 +450,14 @@ test "the page still plays if what's saved can't be read" {
   tab.reload()
   expect settings(tab) == ["4", "120", "0", "0"] and tab.count(css(".kept button")) == 0
 }
+
+test "a shelf that an earlier version saved still opens, and its numbers go on" {
+  set_time_limit(120s)
+  tab = open_tab("/")
+  code = "AXgAABISAAABAwECAQIBAQABAQEBAAEBAQYBAQ"
+  tab.store(:local, "shower-pipes", `{"current":"","kept":[{"number":9,"code":"` + code + `"}]}`)
+  tab.reload()
+  tab.type("Length", "1")
+  tab.click("No. 9")
+  expect settings(tab) == ["7", "120", "0", "0"] and kept_titles(tab) == ["No. 9", "No. 10"]
+}

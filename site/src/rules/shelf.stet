@@ -71,8 +71,6 @@ pub fn Shelf.save(edit self, tune: Tune, earlier: Tune, source: Kept? = none) ->
 
 // Of some tunes that were seen on the shelf, those that have gone though nobody removed them.
 pub fn Shelf.lost(self, seen: [Kept]) -> List<Kept> {
-  claim result == seen.filter(it => not @removed.has(it.number) and not @has_code(it.code))
-
   seen.filter(it => not @has_code(it.code) and not @removed.has(it.number))
 }
 
