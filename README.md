@@ -2,15 +2,6 @@
 
 An instrument made of a dreadful old bathroom. Half-open taps whistle, slammed ones send knocks round the pipes, and the man in the shower yelps along. The page synthesizes all of its sound.
 
-## Open questions for the owner
-
-1. **Should a setting of the taps count as a tune to keep?** A tune is put aside only for its pipes or its recording. So a chord that's been set up on the taps alone is lost when another tune is chosen, and so is a new tempo for a kept tune. Keeping those too would let idle playing push recordings out, since only six tunes are kept.
-2. **Should a recording ever be thrown away unasked?** A seventh kept tune pushes out the oldest, and six tweaks of a pipe, each followed by choosing another tune, are enough. Recording a tap again drops its old part, with no undo. The alternative is to keep them all, and let the player remove them.
-3. **May an echo sound louder than its snap?** The pulse is never stronger, but each fitting has its own tone. After the Cistern is snapped, the elbow's clang peaks about a sixth higher in the left speaker than the snap did. The alternative is to level the tones by ear.
-4. **Should a fast turn to nearly shut knock?** Only shutting a tap does, so the Bath from 100% to 1% is silent, and so is shutting it a tick later. The alternative is to knock on any sudden loss of flow.
-5. **Should a bang that's held up be played late?** If the page stalls for 0.3 seconds just after a snap, its bang is dropped and only the echoes are heard. Playing it would put it off the beat.
-6. **Should a link have a limit?** One that's made by hand with 200,000 moves freezes the page for about six seconds when it's played. One with 20,000 doesn't, and a real recording has a few hundred. A limit would have to be one that no player can reach.
-
 ## Playing it
 
 - **Sing.** Ease a tap open, by its slider or by dragging its wheel, until its needle is in the gold. Each tap has an octave of A minor pentatonic. Open another, and it steals flow and bends the first one's note down.
@@ -18,7 +9,7 @@ An instrument made of a dreadful old bathroom. Half-open taps whistle, slammed o
 - **Use the keyboard.** Each tap has a column of three keys, from Q, A and Z to Y, H and N. Hold one to sing, and let go to snap. Escape quiets every tap.
 - **Do some plumbing.** Click a pipe to lengthen it, which makes its knocks later and lower, or to wrap it in a sock or a towel.
 - **Teach the ghost.** Record four bars, and it repeats them while you play along. Recording again replaces only the taps that you turn. It knows four tunes already.
-- **Keep and share.** Your tune is saved in the browser. When another takes its place, even from another tab, it's put aside if its pipes or its recording are new, and the last six of those are kept. Copy link puts the whole tune in an address, and one that's been cut short is refused.
+- **Keep and share.** Your tune is saved in the browser. When another takes its place, even from another tab, it's put aside under a number if its pipes, its recording or its chord are new. It stays until you remove it, with the × beside it. Copy link puts the whole tune in an address.
 
 Sound starts at the first press, stops while the tab is hidden, and needs https or localhost.
 
@@ -39,13 +30,15 @@ These are proved for every setting of the taps and pipes. The files are in site/
 | At every junction, steady flow in equals flow out. | That holds exactly at each tee and bend. A dead end or a shut tap passes nothing, and the taps' flows add up to the main's. | How much water an open tap gets is only tested. | flow.stet |
 | A tap sings only while its flow lies within its singing range. | A tap has a note when its flow is in range, and has none otherwise. A shut tap never has one. | That the synth plays that note, and stops it in time, is only tested. | song.stet |
 | Each pipe delays a knock by a whole number of ticks. | A snap's pulse or an echo starts exactly as many ticks from the far end as the player has made its pipe long, and comes one tick nearer on each tick. It arrives once, when it's due, less what its cushion takes. It then bangs if it has met an elbow, a dead end, a shut tap or the boiler, and not otherwise. | It ends at the bangs that `Bathroom.tick` returns. How long a tick lasts, and that its bangs are drawn and sounded, are only tested. | lane.stet, knocks.stet, bathroom.stet |
-| No reflection is stronger than the pulse that caused it. | No echo is, and nor are all of a pulse's echoes together. Each is a set share of its own pulse, which at a tap depends on how far that's open, and it leaves by a pipe of the fitting that the pulse reached. Nothing else sets off but snaps. No bang is stronger than the pulse or the snap that made it. The total in the pipes never grows without a snap, and falls whenever a pulse reaches a fitting. | It's about a knock's strength. That a weaker one sounds quieter is only tested, and each kind of fitting has its own tone. | echo.stet, knocks.stet, bathroom.stet |
+| No reflection is stronger than the pulse that caused it. | No echo is, and nor are all of a pulse's echoes together. Each is a set share of its own pulse, which at a tap depends on how far that's open, and it leaves by a pipe of the fitting that the pulse reached. Nothing else sets off but snaps. No bang is stronger than the pulse or the snap that made it. The total in the pipes never grows without a snap, and falls whenever a pulse reaches a fitting. | It's about a knock's strength. That a weaker one sounds quieter, and that no bang peaks above its snap, are only tested. | echo.stet, knocks.stet, bathroom.stet |
 
 These are proved too:
 
 - A turn is a snap just when the rule below says so, and easing a tap never is. The next tick bangs once for it.
 - Recording one tap never changes the ghost's parts for the others, and playing along outside a recording teaches it nothing. It only learns to put a tap where the player had it, or at rest.
-- While the ghost plays, it picks every move that's due, except on the taps that the player has taken over in a recording. That the page then makes those moves, and that they knock as the player's did, is only tested.
+- While the ghost plays, it picks every move that's due, except on the taps that the player has taken over in a recording, and those that the player has just made in one. That the page then makes those moves, and that they knock as the player's did, is only tested.
+- Keeping a tune, saving and putting back a lost tune each leave every kept tune under its number, and give a new one a number that has never been used. A removal takes only its own tune, and the page makes one only after a yes. That the browser stores all this, and which tunes are worth keeping, are only tested.
+- No link gives a tune of more than 20,000 moves. That one of 20,000 opens is only tested.
 - While there's sound, putting a cue in the queue for the audio thread loses no beat. This one, in sound/output.stet, relies on Stet's experimental model of a page's state.
 
 The proofs take the tables in plumbing.stet as given: what's joined to what, the singing ranges, and what each cushion lets through. They also share the code's limit for the faintest pulse, which a test pins. They say nothing about a call that panics.
@@ -53,9 +46,9 @@ The proofs take the tables in plumbing.stet as given: what's joined to what, the
 Everything else is only tested:
 
 - that opening one tap never gives another more, each tap's pitches, and that the pipes fall silent in the end
-- the bather's temperature and yelps, that a whole lap plays back as it was taught, and links
-- saving, with several tabs open and with the page left at any moment
-- the synth, by measuring its samples for pitch, fading, silence and clipping
+- the bather's temperature and yelps, that a whole lap plays back as it was taught, on all the taps together, and links
+- saving, with several tabs open, with no room, and with the page left at any moment
+- the synth, by measuring its samples for pitch, fading, silence and clipping, and each echo's peak against its snap's
 - the page, by reading back its figures and drawings, and comparing what it sends the synth with what the rules give
 - the browser's own output. test/listen.py plays the built page in Chromium, and records what reaches the left speaker. It listens for a note, a knock, a yelp and silence, and for a held key being let go when the window loses the focus. It's the only check that the synth is plugged in, and it runs only with `--scripts`.
 
@@ -63,18 +56,36 @@ Nobody has yet judged the sound by ear.
 
 ## Where the brief was silent
 
+### Knocks and the ghost
+
 - A tick is a quarter of a beat. A snap's pulse sets off on the next tick, so every bang is on the beat.
 - A snap is turning an open tap right off while it's passing a liter a minute or more, or if it was passing that much on the last tick and hasn't been shut or eased since. The greater of those two flows gives the pulse its strength. Snapping one tap several times within a tick makes one pulse, the strongest.
-- A tap that's left open never knocks, however much flow it has lost. So turning the Bath from 100% to 1%, and shutting it after the next tick, is silent. Hush and Stop ease the taps, and don't knock.
-- When a tap is recorded again, its new part has it at rest until the player first turns it. At rest the shower dribbles, and the other taps are shut.
+- Only shutting a tap knocks. One that's left open never does, however much flow it has lost. So turning the Bath from 100% to 1%, and shutting it after the next tick, is silent. Hush and Stop ease the taps, and don't knock.
+- **The ghost knocks just as the player did.** A recording that's made in one go, on any number of taps, snaps on the same ticks of every lap and as hard, and so does a saved one. That lasts while the pipes, and the taps that it doesn't play, stay as they were. A part that's recorded over the ghost shares the water with its other parts, so their knocks may change.
+- Each lap begins with all its taps as the recording found them. That, and pressing Record, count as a tick in the rule for a snap, so no flow from before them is used.
+- Recording a tap again replaces its part, with no undo. The new part has it at rest until the player first turns it. At rest the shower dribbles, and the other taps are shut.
 - A pulse keeps the delay that it set off with, if its pipe is changed on the way.
 - Pulses that meet in step add up, so an echo may be louder than the one before it, though never than what caused it. The faintest die out.
 - The loops that lengthen a pipe are smooth and don't bang. Elbows, dead ends, shut taps and the boiler do.
+
+### Sound
+
+- **No bang sounds louder than the snap that it came from.** Heard alone, in the louder speaker, it peaks no higher, for any lengths and cushions, even if they're changed on the way. Where the pulses of several snaps meet in step, their bang is of them all, and may be louder than any one.
 - A note that leaves its range fades, so that it doesn't click. It's under a hundredth of its level after 0.04 seconds and gone after 0.08, and the room rings on briefly.
-- If the page or its sound stalls, the bangs and yelps that were held up may be dropped, so that they aren't played in a rush.
+- If the page or its sound stalls, the bangs and yelps that were held up may be dropped. They're never played off the beat.
+
+### Kept tunes and links
+
+- **A tune that's been kept is there until the player removes it,** in every tab. The page asks first, and a number is never used twice. A long list scrolls.
+- Removing a tune doesn't change what's playing. If that's the removed tune, it isn't kept again when it's left, unless its pipes, its recording or its chord have been changed.
+- With no recording, two or more singing taps are a chord. It's kept with its taps, pipes and tempo, unless one with the same taps and pipes is kept already. Fewer singing taps are no reason to keep a tune, and nor is playing along with a recording. Pipes that a kept chord already has aren't new.
+- A kept tune that's left at a new tempo, and is otherwise the same, remembers that tempo under its own number. Pressing its own button counts as leaving it. A tab that hasn't changed the tempo doesn't put an older one back. The four built-in tunes always come back at their own.
+- If the browser has no room to save, the page says so, and drops nothing that's kept. The new tune is listed until the page is left, and is saved once removing another makes room. If another tab saves meanwhile, this one can save nothing more until it's reloaded.
+- A browser has no lock on its storage, so two tabs that save within a few milliseconds can write over a tune that has just been kept. Any open tab that saw it then puts it back, under a new number if its own was taken.
+- A link that's been cut short, or has more than 20,000 moves, is refused with a notice, and changes nothing. A tune that's saved in the browser has no such limit.
 
 ## The code
 
 site/src/rules has the bathroom as plain values and functions, sound has the synth, and views has the drawing and the controls. player.stet holds the state and the clock.
 
-Of Stet's parts it uses the look, icons and toasts. It leaves widgets/shortcuts, which runs a command on a press, since these keys are held and let go. It leaves extra/undo, since a replaced tune is kept instead, which outlasts a reload.
+Of Stet's parts it uses the look, icons, toasts and dialog. It leaves widgets/shortcuts, which runs a command on a press, since these keys are held and let go. It leaves extra/undo, since a replaced tune is kept instead, which outlasts a reload.
