@@ -79,6 +79,9 @@ h1, h2 { color: var(--cream) }
 .setting > .segmented { grid-column: span 2 }
 .setting > .segmented > * { flex: 1 }
 
+/* Stet's notice that a save has failed is at the bottom too, and would cover the toasts. */
+:root:has([role="alert"]:not(:empty)) .toasts { --toasts-inset: auto 1rem 5.5rem auto }
+
 @media (hover: none) {
   .for-keyboard { display: none }
 }
