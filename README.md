@@ -37,7 +37,7 @@ These are proved too:
 - A turn is a snap just when the rule below says so, and easing a tap never is. The next tick bangs once for it.
 - Recording one tap never changes the ghost's parts for the others, and playing along outside a recording teaches it nothing. It only learns to put a tap where the player had it, or at rest.
 - While the ghost plays, it picks every move that's due, except on the taps that the player has taken over in a recording, and those that the player has just made in one. That the page then makes those moves, and that they knock as the player's did, is only tested.
-- Keeping a tune, saving and putting back a lost tune each leave every kept tune under its number, and give a new one a number that has never been used. A removal takes only its own tune, and the page makes one only after a yes. That the browser stores all this, and which tunes are worth keeping, are only tested.
+- Keeping a tune, saving and putting back a lost tune each leave every kept tune under its number, and give a new one a number that has never been used. A removal takes only its own tune, and the page makes one only after a yes, which relies on Stet's experimental model of a page. That the browser stores all this, and which tunes are worth keeping, are only tested.
 - No link gives a tune of more than 20,000 moves. That one of 20,000 opens is only tested.
 - While there's sound, putting a cue in the queue for the audio thread loses no beat. This one, in sound/output.stet, relies on Stet's experimental model of a page's state.
 
@@ -61,7 +61,7 @@ Nobody has yet judged the sound by ear.
 - A tick is a quarter of a beat. A snap's pulse sets off on the next tick, so every bang is on the beat.
 - A snap is turning an open tap right off while it's passing a liter a minute or more, or if it was passing that much on the last tick and hasn't been shut or eased since. The greater of those two flows gives the pulse its strength. Snapping one tap several times within a tick makes one pulse, the strongest.
 - Only shutting a tap knocks. One that's left open never does, however much flow it has lost. So turning the Bath from 100% to 1%, and shutting it after the next tick, is silent. Hush and Stop ease the taps, and don't knock.
-- **The ghost knocks just as the player did.** A recording that's made in one go, on any number of taps, snaps on the same ticks of every lap and as hard, and so does a saved one. That lasts while the pipes, and the taps that it doesn't play, stay as they were. A part that's recorded over the ghost shares the water with its other parts, so their knocks may change.
+- **The ghost knocks just as the player did.** A recording that's made in one go, on any number of taps, snaps on the same ticks of every lap and as hard, and so does a saved one. That lasts while the pipes, and the taps that it doesn't play, stay as they were. A part that's recorded over the ghost shares the water with its other parts, so their knocks may change. So may a snap that an earlier version recorded in the middle of another tap's drag, since it didn't save where that tap was.
 - Each lap begins with all its taps as the recording found them. That, and pressing Record, count as a tick in the rule for a snap, so no flow from before them is used.
 - Recording a tap again replaces its part, with no undo. The new part has it at rest until the player first turns it. At rest the shower dribbles, and the other taps are shut.
 - A pulse keeps the delay that it set off with, if its pipe is changed on the way.
@@ -79,7 +79,7 @@ Nobody has yet judged the sound by ear.
 - **A tune that's been kept is there until the player removes it,** in every tab. The page asks first, and a number is never used twice. A long list scrolls.
 - Removing a tune doesn't change what's playing. If that's the removed tune, it isn't kept again when it's left, unless its pipes, its recording or its chord have been changed.
 - With no recording, two or more singing taps are a chord. It's kept with its taps, pipes and tempo, unless one with the same taps and pipes is kept already. Fewer singing taps are no reason to keep a tune, and nor is playing along with a recording. Pipes that a kept chord already has aren't new.
-- A kept tune that's left at a new tempo, and is otherwise the same, remembers that tempo under its own number. Pressing its own button counts as leaving it. A tab that hasn't changed the tempo doesn't put an older one back. The four built-in tunes always come back at their own.
+- A kept tune that's left at a new tempo, and is otherwise the same, remembers that tempo under its own number. Choosing it again counts as leaving it. A tab that hasn't changed the tempo doesn't put an older one back. The four built-in tunes always come back at their own.
 - If the browser has no room to save, the page says so, and drops nothing that's kept. The new tune is listed until the page is left, and is saved once removing another makes room. If another tab saves meanwhile, this one can save nothing more until it's reloaded.
 - A browser has no lock on its storage, so two tabs that save within a few milliseconds can write over a tune that has just been kept. Any open tab that saw it then puts it back, under a new number if its own was taken.
 - A link that's been cut short, or has more than 20,000 moves, is refused with a notice, and changes nothing. A tune that's saved in the browser has no such limit.
