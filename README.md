@@ -63,10 +63,28 @@ Nobody has yet judged the sound by ear.
 - Only shutting a tap knocks. One that's left open never does, however much flow it has lost. So turning the Bath from 100% to 1%, and shutting it after the next tick, is silent. Hush and Stop ease the taps, and don't knock.
 - **The ghost knocks just as the player did.** A recording that's made in one go, on any number of taps, snaps on the same ticks of every lap and as hard, and so does a saved one. That lasts while the pipes, and the taps that it doesn't play, stay as they were. A part that's recorded over the ghost shares the water with its other parts, so their knocks may change. So may a snap that an earlier version recorded in the middle of another tap's drag, since it didn't save where that tap was.
 - Each lap begins with all its taps as the recording found them. That, and pressing Record, count as a tick in the rule for a snap, so no flow from before them is used.
-- Recording a tap again replaces its part, with no undo. The new part has it at rest until the player first turns it. At rest the shower dribbles, and the other taps are shut.
+- Recording a tap again replaces its part. The new part has it at rest until the player first turns it. At rest the shower dribbles, and the other taps are shut.
 - A pulse keeps the delay that it set off with, if its pipe is changed on the way.
 - Pulses that meet in step add up, so an echo may be louder than the one before it, though never than what caused it. The faintest die out.
 - The loops that lengthen a pipe are smooth and don't bang. Elbows, dead ends, shut taps and the boiler do.
+
+### Writing on the roll
+
+Three rules always hold:
+
+- **An edit changes only its own tap, on its own ticks.** Every other opening and knock stays, though the taps share the water, so notes bend and knocks get harder or softer. A recorded snap that an edit leaves with too little water is flung open first from then on, and a tap that was eased shut stays silent.
+- **Undo gives back exactly the parts that there were, and Redo exactly those that were undone.**
+- **Left alone, the ghost plays what the roll shows,** as the lap repeats. A part that's been written on has the roll's openings from the first lap. One that was recorded begins its first lap as it always did, with its tap as it stands, so a note or a snap that's carried over from tick 64 is first heard on the second.
+
+And these are the details:
+
+- A written note has the opening that its key would find on each tick, given the other parts, muted or not, and the remaining taps as they stand. Short of water, it's wide open. The openings are then fixed. Knocks stay, and a note ends without one.
+- A knock snaps its tap on the flow from before that tick, and the tap goes straight to that tick's opening. If that's under a liter a minute, it's flung open first, as by Snap.
+- A tap with no part gets one, at rest on the other ticks. A part that an edit leaves at rest throughout, with no knocks, is removed. With no parts left the ghost rests, and it waits for Play even if Undo brings one back.
+- A drag takes effect when it's let go. It's heard from the next tick, and the lap goes on. There's no editing from when Record is pressed until the recording ends.
+- When an edit, Undo or Redo changes a part's openings, its tap is eased to where the part now has it, or to rest if the ghost isn't playing it. A muted tap is left alone.
+- A muted part's tap is eased to rest, and is then the player's. The roll shows the other parts with the water that this gives them, and the muted one in gray, as it would sound. Muting isn't saved or undone, and outlasts the removal of its part. Recording that tap, or choosing a tune, ends it.
+- An edit or a recording that changes something is a step, and the last 200 are remembered until a tune is chosen or the page is reloaded. Undo during a recording abandons it, even before its first turn. That isn't a step, so Redo can't bring it back, and still has what it had.
 
 ### Sound
 
