@@ -5,14 +5,13 @@ import ./rules/plumbing {
   Cushion, Length, Opening, Openings, Pipe, Pipework, Tap, resting_openings,
 }
 import ./rules/roll { Roll }
-import ./rules/song { opening_for_note, song }
+import ./rules/song { middle_note, opening_for_note, song }
 import ./rules/tune { Tune }
 
 // What was heard on a tick. `time` is in milliseconds, on the clock of the page's frames.
 pub data Played { key tick: Int, time: F64, beat: Beat }
 
 const ticks_remembered = 6
-const middle_note = 3
 
 pub var room = Bathroom(Pipework {}, resting_openings)
 pub var ghost = Ghost([])
@@ -121,10 +120,9 @@ task keep_time {
 
 fn tick(time: F64) {
   step = @ghost.step
-  for move in @ghost.advance() {
-    @room.make(move)
-    @haunted_tap = move.tap
-  }
+  moves = @ghost.advance()
+  @room.make_all(moves)
+  if moves.last() is some(move) { @haunted_tap = move.tap }
 
   beat = @room.tick()
   @roll.mark(step, @songs, beat)

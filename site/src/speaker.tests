@@ -49,10 +49,7 @@ test "the synth is sent every bang and yelp of a tune, each on its own tick" {
 
   var room = Bathroom(piece.tune.pipework, piece.tune.openings)
   beats = List.filled_by(36, step => {
-    for move in piece.tune.moves {
-      if move.step == step { room.make(move) }
-    }
-
+    room.make_all(piece.tune.moves.filter(move => move.step == step))
     room.tick()
   })
 

@@ -8,6 +8,7 @@ import ./lane { Strength }
 import ./plumbing {
   Cushion, Flow, Length, Opening, Openings, Pipe, Pipework, Tap, longest, tap_count,
 }
+import ./song { middle_note, opening_for_note }
 
 // Shutting a tap on less than a liter a minute is easing it shut, and doesn't knock.
 const least_snapped_flow = 100
@@ -108,15 +109,37 @@ pub fn Bathroom.ease(edit self, tap: Tap, opening: Opening) {
   @flow_at_tick[Int(tap)] = 0
 }
 
-pub fn Bathroom.make(edit self, move: Move) {
-  claim @openings[Int(move.tap)] == move.opening
-  claim if move.is_gentle { @snapped == old @snapped }
+// Makes the ghost's moves for one step. The knocks come first, while their taps are still as the
+// last tick left them.
+pub fn Bathroom.make_all(edit self, moves: [Move]) {
+  for move in moves {
+    if move.manner == :knock { @knock(move.tap) }
+  }
 
-  if not move.is_gentle { return @turn(move.tap, move.opening) }
+  for move in moves { @make(move) }
+}
+
+fn Bathroom.make(edit self, move: Move) {
+  claim @openings[Int(move.tap)] == move.opening
+  claim if move.manner != :turn { @snapped == old @snapped }
+
+  if move.manner == :turn { return @turn(move.tap, move.opening) }
   @ease(move.tap, move.opening)
 
   // The ghost has put the tap back as its lesson found it, which changes every tap's flow.
-  @settle()
+  if move.is_gentle() { @settle() }
+}
+
+// Snaps a tap, and has it back where it was before any other feels it. One that's passing too
+// little is flung open first.
+fn Bathroom.knock(edit self, tap: Tap) {
+  var room = copy self
+  if max(@flow_at_tick[Int(tap)], @flows().out_of(tap)) < least_snapped_flow {
+    room.turn(tap, opening_for_note(@pipework, @openings, tap, middle_note))
+  }
+
+  room.turn(tap, 0)
+  @snapped = room.snapped
 }
 
 // Takes the water to have been running as it is since the last tick. A lesson and each of its laps

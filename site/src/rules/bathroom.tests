@@ -189,3 +189,45 @@ test "easing a tap makes no snap and forgets its flow, but doesn't take back a s
   expect snaps_from(bath_wide_open, [:tick, :ease(:bath, 1), :turn(:bath, 0)]) == []
   expect snaps_from(bath_wide_open, [:tick, :turn(:bath, 0), :ease(:bath, 0)]) == [82_200]
 }
+
+fn knock_on(tap: Tap, opening: Opening) -> Move { Move { step: 0, tap, opening, manner: :knock } }
+
+test "a written knock snaps the flow that there was, and leaves the tap at its new opening" {
+  var room = with_cistern_running()
+  room.make_all([
+    Move { step: 0, tap: :cistern, opening: 0, manner: :gentle },
+    knock_on(:cistern, 30),
+  ])
+  expect bangs_of(edit room) == [(:snapped_tap, :cistern, 55_200)]
+  expect room.openings == [0, 0, 0, 0, 0, 30]
+}
+
+test "a quiet move shuts a tap without a knock" {
+  var room = with_cistern_running()
+  room.make_all([Move { step: 0, tap: :cistern, opening: 0, manner: :quiet }])
+  expect bangs_of(edit room) == [] and room.openings == [0; 6]
+}
+
+test "a written knock on a trickle is flung open first" {
+  var room = Bathroom(Pipework {}, [0, 0, 18, 18, 0, each(0, 5)])
+  room.make_all([knock_on(:cistern, 0)])
+  expect bangs_of(edit room) == [(:snapped_tap, :cistern, 49_000)]
+}
+
+fn has_knock(pipework: Pipework, openings: Openings, tap: Tap) -> Bool {
+  var room = Bathroom(pipework, openings)
+  room.make_all([knock_on(tap, 0)])
+  bangs_of(edit room).map(((struck, pipe, _)) => (struck, pipe)) == [(:snapped_tap, tap.pipe)]
+}
+
+test "a written knock is always heard" (pipework: Pipework, openings: Openings, tap: Tap) {
+  expect has_knock(pipework, openings, tap)
+}
+
+test "a written knock is heard with the least water that a tap can have" {
+  for tap in Tap.all {
+    var openings: Openings = [100; 6]
+    openings[Int(tap)] = 0
+    expect has_knock(Pipework { lengths: [8; 20] }, openings, tap)
+  }
+}

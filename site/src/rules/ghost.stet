@@ -11,8 +11,21 @@ pub type Tempo = Int where 60 <= it <= 180
 
 pub const usual_tempo = 120
 
-// A move is made just before the tick that has its step. A gentle one never knocks.
-pub data Move { step: Step, tap: Tap, opening: Opening, is_gentle: Bool = false }
+// How a move is made. Links and saved tunes rely on this order.
+pub type Manner =
+  // As the player turned the tap, so it knocks if it shuts off enough water.
+  | turn
+  // Before the turns, and without a knock. Their snaps are judged by the flows that it leaves.
+  | gentle
+  // In its place among the turns, and without a knock.
+  | quiet
+  // As a quiet one, but the tap is snapped before any move on that step, however little it passes.
+  | knock
+
+// A move is made just before the tick that has its step.
+pub data Move { step: Step, tap: Tap, opening: Opening, manner: Manner = :turn }
+
+pub fn Move.is_gentle(self) -> Bool { @manner == :gentle }
 
 // A lesson begins at the player's first move, and lasts for one lap. `taps` are those that the
 // player has touched in it.
@@ -107,9 +120,9 @@ fn Ghost.start_part(edit self, tap: Tap, step: Step, found: Opening) {
 
   opening = if @knows(tap) { resting_openings[Int(tap)] } else { found }
   @moves.retain(move => move.tap != tap)
-  @moves.push(Move { step, tap, opening, is_gentle: true })
+  @moves.push(Move { step, tap, opening, manner: :gentle })
   if found != opening {
-    @moves.push(Move { step: @step, tap, opening: found, is_gentle: true })
+    @moves.push(Move { step: @step, tap, opening: found, manner: :gentle })
   }
 }
 
@@ -121,8 +134,11 @@ fn Ghost.learn(edit self, move: Move) {
 
   if @moves.find_last_where(other => other.tap == move.tap) is some(at) {
     last = @moves[at]
-    may_have_snapped = @moves[at..].any(other => other.opening == 0 and not other.is_gentle)
-    if last.step == move.step and move.opening > 0 and not last.is_gentle and not may_have_snapped {
+    may_have_snapped = @moves[at..].any(other => other.opening == 0 and other.manner == :turn)
+    if last.step == move.step
+        and move.opening > 0
+        and last.manner == :turn
+        and not may_have_snapped {
       @moves[at] = move
       return
     }
@@ -159,11 +175,11 @@ pub fn Ghost.advance(edit self) -> List<Move> {
   @just_taught = []
   @step = (@step + 1) % lap
   if @mode is :learning(lesson) and lesson.start == @step { @mode = :playing }
-  due.filter(move => move.is_gentle) + due.filter(move => not move.is_gentle)
+  due.filter(move => move.is_gentle()) + due.filter(move => not move.is_gentle())
 }
 
 spec fn gentle_first(moves: [Move]) -> [Move] {
-  moves.filter(move => move.is_gentle) + moves.filter(move => not move.is_gentle)
+  moves.filter(move => move.is_gentle()) + moves.filter(move => not move.is_gentle())
 }
 
 // In a lesson, it keeps its hands off the taps that the player has taken over.

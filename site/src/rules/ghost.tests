@@ -68,7 +68,7 @@ test "the ghost's lap opens the taps just as the player's did" (turns: List<Turn
 
   _ = run(edit ghost, lap - taught.size)
   for openings in taught + [room.openings.map(it => Int(it))] {
-    for move in ghost.advance() { room.make(move) }
+    room.make_all(ghost.advance())
     expect room.openings.map(it => Int(it)) == openings
   }
 }
@@ -89,7 +89,7 @@ fn openings_in(gesture: Gesture) -> List<Opening> {
 type Snaps = List<(Pipe, Int)>
 
 fn snaps_on_tick(edit ghost: Ghost, edit room: Bathroom) -> Snaps {
-  for move in ghost.advance() { room.make(move) }
+  room.make_all(ghost.advance())
   snaps = room.tick().bangs.filter(bang => bang.struck == :snapped_tap)
   snaps.map(bang => (bang.fitting, Int(bang.strength)))
 }

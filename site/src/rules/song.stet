@@ -14,6 +14,7 @@ pub fn scale_pitch(degree: Int) -> F64 {
 }
 
 pub const notes_per_tap = 6
+pub const middle_note = 3
 
 table lowest_degree(tap: Tap) -> Int {
   :bath        => 0

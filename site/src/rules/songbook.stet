@@ -82,7 +82,7 @@ fn arrange(tempo: Tempo, pipework: Pipework, parts: [(Tap, Str)]) -> Tune {
     for (tap, mark) in marks {
       opening = openings[Int(tap)]
       if opening != before[Int(tap)] or mark == 'x' {
-        moves.push(Move { step, tap, opening, is_gentle: mark == '_' })
+        moves.push(Move { step, tap, opening, manner: if mark == '_' { :gentle } else { :turn } })
       }
     }
   }

@@ -7,7 +7,7 @@ fn perform(tune: Tune) -> List<(Beat, List<Text>)> {
   var room = Bathroom(tune.pipework, tune.openings), ghost = Ghost(tune.moves)
   ghost.play()
   heard = List.filled_by(2 * lap, _ => {
-    for move in ghost.advance() { room.make(move) }
+    room.make_all(ghost.advance())
     notes =
       Tap.all.map(tap => song(tap, room.flows().out_of(tap)).map(it => note_name(it.pitch)) else "")
     (room.tick(), notes)

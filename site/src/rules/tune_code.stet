@@ -1,7 +1,7 @@
 // A tune as a short text, for a link or the browser's storage. It's base64 of these bytes: the
 // format's version, the tempo, each tap's opening, each pipe, and then three for each move.
 import codec
-import ./ghost { Move, Step, Tempo }
+import ./ghost { Manner, Move, Step, Tempo }
 import ./plumbing { Cushion, Opening, Tap, longest, pipe_count, tap_count }
 import ./tune { Tune }
 
@@ -18,8 +18,8 @@ pub fn encode(tune: Tune) -> Text {
   }
 
   for move in tune.moves {
-    manner = if move.is_gentle { tap_count } else { 0 }
-    bytes.extend([u8(move.step), u8(Int(move.tap) + manner), u8(move.opening)])
+    who = Int(move.tap) + tap_count * Int(move.manner)
+    bytes.extend([u8(move.step), u8(who), u8(move.opening)])
   }
 
   codec.base64_url(bytes)
@@ -44,12 +44,11 @@ pub fn decode(code: Str) -> Tune? {
 
 fn decode_move(bytes: [u8]) -> Move? {
   [step, who, opening] = bytes else return none
-  if who >= 2 * tap_count { return none }
   Move {
     step: try Step.of(step),
     tap: Tap.all[who % tap_count],
     opening: try Opening.of(opening),
-    is_gentle: who >= tap_count,
+    manner: try Manner.all.get(who / tap_count),
   }
 }
 
@@ -96,10 +95,15 @@ test "a damaged code is refused, or is some other tune's" (tune: Tune, at: u8, b
 
 // Links that have been shared have to go on working.
 expect decode_from_link("AXgAABISAAABAwECAQIBAQABAQEBAAEBAQMBAQUHHg")
-  == Tune { moves: [Move { step: 5, tap: :bath, opening: 30, is_gentle: true }] }
+  == Tune { moves: [Move { step: 5, tap: :bath, opening: 30, manner: :gentle }] }
 
 expect decode_from_link("42.AXgAABISAAABAwECAQIBAQABAQEBAAEBAQMBAQUHHg")
-  == Tune { moves: [Move { step: 5, tap: :bath, opening: 30, is_gentle: true }] }
+  == Tune { moves: [Move { step: 5, tap: :bath, opening: 30, manner: :gentle }] }
+
+expect decode("AXgAABISAAABAwECAQIBAQABAQEBAAEBAQMBAQQQMAgWAA")?.moves == [
+  Move { step: 4, tap: :bucket, opening: 48, manner: :quiet },
+  Move { step: 8, tap: :bucket, opening: 0, manner: :knock },
+]
 
 expect decode("") is none and decode("not a tune") is none
 
