@@ -59,6 +59,9 @@ pub fn Bathroom.new(pipework: Pipework, openings: Openings) -> Bathroom {
 
 pub fn Bathroom.flows(self) -> Flows { Flows(@pipework, @openings) }
 
+// Whether a tap's snap is waiting for the next tick.
+pub fn Bathroom.is_snapped(self, tap: Tap) -> Bool { @snapped[Int(tap)] > 0 }
+
 pub fn shower_water(flows: Flows) -> Temperature? {
   mixed(flows.out_of(:hot_shower), flows.out_of(:cold_shower))
 }

@@ -27,6 +27,25 @@ pub data Move { step: Step, tap: Tap, opening: Opening, manner: Manner = :turn }
 
 pub fn Move.is_gentle(self) -> Bool { @manner == :gentle }
 
+// Where a step's moves leave a tap, if they move it.
+pub fn opening_set(moves: [Move], tap: Tap, step: Step) -> Opening? {
+  due = moves.filter(move => move.tap == tap and move.step == step)
+  (due.last_where(move => not move.is_gentle()) else try due.last()).opening
+}
+
+// A tap's opening on each tick as the lap repeats, if it has a part.
+pub fn openings_in_lap(moves: [Move], tap: Tap) -> [Opening; lap]? {
+  part = moves.filter(move => move.tap == tap)
+  var opening = try opening_set(part, tap, try part.map(move => move.step).max())
+  var openings: [Opening; lap] = [0; lap]
+  for step in 0..lap {
+    opening = opening_set(part, tap, step) else opening
+    openings[step] = opening
+  }
+
+  openings
+}
+
 // A lesson begins at the player's first move, and lasts for one lap. `taps` are those that the
 // player has touched in it.
 pub data Lesson { start: Step, taps: List<Tap> = [] }

@@ -82,4 +82,25 @@ pub fn note_name(pitch: F64) -> Text {
   "{note_names[note.floor_mod(12)]}{note.floor_div(12) - 1}"
 }
 
+// What a tap is doing. A note is its pitch to the nearest semitone.
+pub type Sound = shut | dribbling | note(F64) | gushing
+
+pub fn sound(tap: Tap, opening: Opening, flow: Flow) -> Sound {
+  match song(tap, flow) {
+    some(sung) => :note(sung.pitch.round())
+    none if opening == 0 => :shut
+    none if flow < tap.low => :dribbling
+    none => :gushing
+  }
+}
+
+pub fn Sound.word(self) -> Text {
+  match self {
+    :shut => "shut"
+    :dribbling => "dribbling"
+    :note(pitch) => note_name(pitch)
+    :gushing => "gushing"
+  }
+}
+
 pub fn hertz(pitch: F64) -> F64 { 440.0 * ((pitch - 69.0) / 12.0).exp2() }

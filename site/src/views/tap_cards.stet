@@ -2,7 +2,7 @@
 import ../keys
 import ../player
 import ../rules/plumbing { Flow, Tap }
-import ../rules/song { note_name }
+import ../rules/song { sound }
 import ./figures { liters }
 
 pub view TapCards() {
@@ -15,12 +15,7 @@ view TapCard(tap: Tap) {
   live opening = player.room.openings[Int(tap)]
   live flow = player.flows.out_of(tap)
   live song = player.songs[Int(tap)]
-  live state = match @song {
-    some(sung) => note_name(sung.pitch)
-    none if @opening == 0 => "shut"
-    none if @flow < tap.low => "dribbling"
-    none => "gushing"
-  }
+  live state = sound(tap, @opening, @flow).word()
 
   <div
     class="tap-card tap-{tap.name}"

@@ -1,0 +1,59 @@
+import ./plumbing { Opening, resting_openings }
+import ./songbook { pieces }
+
+fn runs_of(score: Score, tap: Tap) -> List<Text> {
+  score.runs(tap).map(run => "{run.stretch.first + 1}-{run.stretch.last + 1} {run.sound.word()}")
+}
+
+test "a score has a tune's notes and knocks" {
+  tune = pieces[0].tune
+  score = Score(tune.pipework, tune.openings, tune.moves)
+  expect runs_of(score, :bath) == ["1-8 A2", "17-24 C3", "33-40 D3", "49-52 E3", "53-56 C3"]
+  expect List.filled_by(lap, step => step).filter(step => score.has_knock(:bath, step))
+    == [8, 24, 40, 56]
+  expect runs_of(score, :hot_shower) == ["1-64 dribbling"] and runs_of(score, :cistern) == []
+}
+
+test "a note that's held over the end of the lap is there at its start" {
+  score = Score(Pipework {}, resting_openings, [
+    Move { step: 60, tap: :bucket, opening: 48 },
+    Move { step: 2, tap: :bucket, opening: 100 },
+    Move { step: 3, tap: :bucket, opening: 0 },
+  ])
+  expect runs_of(score, :bucket) == ["1-2 G4", "3-3 gushing", "61-64 G4"]
+}
+
+// The steps and openings are few, so that moves often meet, and snaps are often borderline.
+pub data Scribble { step: u8, tap: Tap, opening: u8, manner: ghost.Manner }
+
+pub fn moves_from(scribbles: [Scribble]) -> List<Move> {
+  openings: [Opening] = [0, 0, 0, 7, 12, 14, 18, 45, 100]
+  scribbles.map(it => Move {
+    step: (Int(it.step % 6) + 62) % lap,
+    tap: it.tap,
+    opening: openings[it.opening % 9],
+    manner: it.manner,
+  })
+}
+
+// What's really played in a tune's first laps, by a ghost that's left alone.
+pub fn perform(pipework: Pipework, standing: Openings, moves: [Move], laps: Int) -> List<Tick> {
+  var room = Bathroom(pipework, standing), ghost = Ghost(moves)
+  ghost.play()
+  List.filled_by(laps * lap, _ => {
+    room.make_all(ghost.advance())
+    snaps = room.tick().bangs.filter(bang => bang.struck == :snapped_tap)
+    snapped = Tap.all.filter(tap => snaps.any(bang => bang.fitting == tap.pipe))
+    Tick { openings: room.openings, flows: room.flows(), snapped }
+  })
+}
+
+test "every lap after the first is played as the score has it" (
+  pipework: Pipework,
+  standing: Openings,
+  scribbles: List<Scribble>,
+) {
+  moves = moves_from(scribbles)
+  ticks = Score(pipework, standing, moves).ticks
+  expect perform(pipework, standing, moves, 3)[lap..] == ticks + ticks
+}
