@@ -41,20 +41,21 @@ h1, h2 { color: var(--cream) }
   grid-template-columns: minmax(0, 1fr) 290px;
   gap: 8px 14px;
 
-  /* On a low screen the page narrows, so that the picture and the taps still show together. */
-  max-width: clamp(1200px, 197dvh - 330px, 1700px);
+  /* On a low screen the page narrows, so that the picture, the taps and the roll still show together. */
+  max-width: clamp(1130px, 197dvh - 446px, 1700px);
   margin: 0 auto;
   padding: 8px 16px 10px;
 }
 
 .page > header { grid-column: 1 / -1; display: flex; align-items: center; gap: 0 20px }
-.page > header > p { flex: 1; color: var(--muted-foreground) }
+.page > header > p { flex: 1; color: var(--muted-foreground); line-height: 1.2 }
 .hush { margin-inline-start: auto }
 .page h1 { font-size: 1.9rem; font-style: italic; font-weight: 600 }
 
 .page :is(h1, h2, p) { margin: 0 }
 
 .instrument, .panels { display: flex; flex-direction: column; gap: 8px; min-width: 0 }
+.instrument { gap: 6px }
 
 .panel {
   display: grid;

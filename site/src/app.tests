@@ -90,6 +90,9 @@ test "a click on a shut tap sets it singing" {
 
 test "two fingers turn two taps, and an interrupted touch is no click" {
   tab = open_tab("/")
+
+  // A turn takes 250 pixels, which the picture has room for in a window this high.
+  tab.resize(1280, 900)
   tab.finger_down(picture, 240.0, 335.0, finger: 1)
   tab.finger_down(picture, 842.0, 445.0, finger: 2)
   tab.finger_down(picture, 505.0, 325.0, finger: 3)

@@ -25,3 +25,6 @@ pub fn shut_the_shower(tab: BrowserTab) {
 
 // A tap's note, or its word for why it has none.
 pub fn state(tab: BrowserTab, tap: Str) -> Text { tab.texts(css(".tap-{tap} .state")).join("") }
+
+// What the roll shows of the chosen part, as in "Ticks 5 to 8: G4". The knocks come last.
+pub fn marks(tab: BrowserTab) -> List<Text> { tab.texts(css(".mark")) }

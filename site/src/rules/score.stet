@@ -36,6 +36,15 @@ pub fn Score.new(pipework: Pipework, standing: Openings, moves: [Move]) -> Score
 
 pub fn Score.has_knock(self, tap: Tap, step: Step) -> Bool { @ticks[step].snapped.has(tap) }
 
+pub fn Score.knocks(self, tap: Tap) -> List<Step> {
+  var steps = List<Step>()
+  for step in 0..lap {
+    if @has_knock(tap, step) { steps.push(step) }
+  }
+
+  steps
+}
+
 // One or more ticks in a row.
 pub data Stretch { first: Step, last: Step } where first <= last
 

@@ -9,8 +9,7 @@ test "a score has a tune's notes and knocks" {
   tune = pieces[0].tune
   score = Score(tune.pipework, tune.openings, tune.moves)
   expect runs_of(score, :bath) == ["1-8 A2", "17-24 C3", "33-40 D3", "49-52 E3", "53-56 C3"]
-  expect List.filled_by(lap, step => step).filter(step => score.has_knock(:bath, step))
-    == [8, 24, 40, 56]
+  expect score.knocks(:bath) == [8, 24, 40, 56]
   expect runs_of(score, :hot_shower) == ["1-64 dribbling"] and runs_of(score, :cistern) == []
 }
 

@@ -25,6 +25,19 @@ table lowest_degree(tap: Tap) -> Int {
   :basin       => 13
 }
 
+pub fn pitch_of_note(tap: Tap, note: Int) -> F64 { scale_pitch(lowest_degree(tap) + note) }
+
+// Where a pitch that a tap sings lies among its notes, so that 1.5 is halfway from note 1 to 2.
+pub fn place_among_notes(tap: Tap, pitch: F64) -> F64 {
+  var below = -1
+  while pitch_of_note(tap, below + 1) <= pitch { below += 1 }
+  (low, high) = (pitch_of_note(tap, below), pitch_of_note(tap, below + 1))
+  F64(below) + (pitch - low) / (high - low)
+}
+
+expect [60.0, 61.0, 67.0, 72.0].map(pitch => place_among_notes(:bucket, pitch))
+  == [0.0, 0.5, 3.0, 5.0]
+
 // `loudness` is at most 1.
 pub data Song { pitch: F64, loudness: F64 }
 

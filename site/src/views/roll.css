@@ -1,4 +1,15 @@
-.roll { --paper: #f6eed9; display: flex; flex: 1; min-height: 104px; max-height: 150px; padding-block: 3px }
+.roll { display: grid; grid-template-columns: minmax(0, 1fr); gap: 2px }
+
+.toolbar { display: flex; flex-wrap: wrap; align-items: center; gap: 4px 6px }
+.choices { flex: 1; gap: 0; margin: 0; border: 0 }
+.choices :global([role="tab"]) { min-height: 26px; padding: 0 6px; font-size: 0.9rem }
+
+/* A tap's dot is filled in if it has a part. */
+.part-name::before { content: ""; display: inline-block; width: 8px; height: 8px; margin-right: 4px; border: 1px solid var(--tap); border-radius: 50% }
+.known::before { background: var(--tap) }
+
+/* Its height is its own, however long the panels beside it are. */
+.paper { --paper: #f6eed9; display: flex; min-height: 162px; margin: 0; padding: 3px 0 }
 .recording { --paper: #fbd9cf }
 
 .legend {
@@ -24,11 +35,17 @@ path { vector-effect: non-scaling-stroke }
 .playhead { stroke: #b07a10; stroke-width: 2 }
 
 .tube {
-  width: 38px;
+  width: 26px;
   margin-block: -3px;
   border-radius: 50% / 7px;
   background:
-    radial-gradient(7px 2.5px at 50% 6px, #6b4a26 90%, transparent),
-    radial-gradient(19px 6px at 50% 6px, #fffdf6 92%, transparent),
+    radial-gradient(5px 2.5px at 50% 6px, #6b4a26 90%, transparent),
+    radial-gradient(13px 6px at 50% 6px, #fffdf6 92%, transparent),
     linear-gradient(to right, #c9bc9b, #fffaea 45%, #b8aa88);
+}
+
+@media (max-width: 600px) {
+  .choices { flex-basis: 100%; flex-wrap: wrap; min-width: 0; box-shadow: none }
+  .choices :global([role="tab"]) { flex: 1 0 22%; min-height: 36px; padding: 0 2px }
+  .tube { display: none }
 }

@@ -1,45 +1,75 @@
-// The last four bars, printed on the only roll of paper that's to hand.
+// The last four bars or one of the ghost's parts, on the only roll of paper that's to hand.
+import widgets/tabs
 import ../player
 import ../rules/ghost { lap }
 import ../rules/plumbing { Tap }
 import ../rules/roll { Column }
+import ./part { PartSheet }
+
+// The tap whose part is shown. With none, the roll shows what's been heard.
+var chosen: Tap? = none
+
+const choices: List<Tap?> = [none] + Tap.all.map(tap => some(tap))
+
+pub view PaperRoll() {
+  <section class="roll" aria-label="The roll">
+    <div class="toolbar">
+      <tabs.Tabs
+        id="roll"
+        class="choices"
+        aria-label="Show on the roll"
+        items={choices}
+        selected={@chosen}
+        on.select={@chosen = value}
+      >
+        view label(choice) {
+          if choice is some(tap) { <PartName tap={tap}/> } else { "Heard" }
+        }
+      </tabs.Tabs>
+    </div>
+    <tabs.Panel id="roll" class="paper" class.recording={player.ghost.mode is :learning(_)}>
+      if @chosen is some(tap) { <PartSheet tap={tap}/> } else { <Heard/> }
+      <div class="tube"></div>
+    </tabs.Panel>
+  </section>
+}
+
+view PartName(tap: Tap) {
+  <span class="part-name tap-{tap.name}" class.known={player.ghost.knows(tap)}>
+    {tap.label}<span class="sr-only">" part"</span>
+  </span>
+}
 
 // The picture is one unit wide for each step, and 100 high.
-pub view PaperRoll() {
+view Heard() {
   live columns = player.roll.columns
 
-  <div class="roll" class.recording={player.ghost.mode is :learning(_)}>
-    <p class="legend" aria-hidden="true">
-      <span>"yelps"</span><span>"notes"</span><span>"knocks"</span>
-    </p>
-    <svg
-      viewBox="0 0 {lap} 100"
-      preserveAspectRatio="none"
-      role="img"
-      aria-label="The notes, knocks and yelps of the last four bars"
-    >
-      for step in 0..lap by 4 {
-        <path class="beat" class.bar={step % 16 == 0} d="M {step} 0 V 100"/>
-      }
-      <path class="knocks" d={strokes(@columns, column => knock_stroke(column))}/>
-      <path
-        class="yelps"
-        d={strokes(@columns, column => if column.has_yelp {
-          "m 0.5 4 v 8 m 0 5 v 0.5"
-        } else {
-          none
-        })}
-      />
-      for tap in Tap.all {
-        <path
-          class="sung tap-{tap.name}"
-          d={strokes(@columns, column => note_stroke(column, tap))}
-        />
-      }
-      <path class="playhead" d="M {player.ghost.step} 0 V 100"/>
-    </svg>
-    <div class="tube"></div>
-  </div>
+  <p class="legend" aria-hidden="true">
+    <span>"yelps"</span><span>"notes"</span><span>"knocks"</span>
+  </p>
+  <svg
+    viewBox="0 0 {lap} 100"
+    preserveAspectRatio="none"
+    role="img"
+    aria-label="The notes, knocks and yelps of the last four bars"
+  >
+    for step in 0..lap by 4 {
+      <path class="beat" class.bar={step % 16 == 0} d="M {step} 0 V 100"/>
+    }
+    <path class="knocks" d={strokes(@columns, column => knock_stroke(column))}/>
+    <path
+      class="yelps"
+      d={strokes(@columns, column => if column.has_yelp {
+        "m 0.5 4 v 8 m 0 5 v 0.5"
+      } else {
+        none
+      })}
+    />
+    for tap in Tap.all {
+      <path class="sung tap-{tap.name}" d={strokes(@columns, column => note_stroke(column, tap))}/>
+    }
+    <path class="playhead" d="M {player.ghost.step} 0 V 100"/>
+  </svg>
 }
 
 // Joins the columns' strokes into one path. Each starts from the top left corner of its column.

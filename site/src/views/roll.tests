@@ -4,7 +4,7 @@ import ../sound/output { Output }
 
 with test_tabs, Output = NoSound {}
 
-fn drawn(tab: BrowserTab, part: Str) -> Text { tab.attribute(css(".roll {part}"), "d") else "" }
+fn drawn(tab: BrowserTab, part: Str) -> Text { tab.attribute(css(".paper {part}"), "d") else "" }
 
 test "the roll shows each note, knock and yelp at its step, for one lap" {
   tab = open_tab("/")

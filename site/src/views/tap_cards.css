@@ -3,10 +3,10 @@
 .tap-card {
   --primary: var(--tap);
   display: grid;
-  grid-template: "name name" "dial reading" "slider slider" "snap keys" / minmax(0, 1fr) 63px;
+  grid-template: "name name" "dial reading" "slider slider" "snap keys" / minmax(0, 1fr) 61px;
   align-items: center;
-  gap: 4px 6px;
-  padding: 6px 8px 8px;
+  gap: 4px;
+  padding: 6px 6px 8px;
   border: 1px solid var(--border);
   border-top: 3px solid var(--tap);
   border-radius: var(--radius);
@@ -20,7 +20,7 @@ h2 { grid-area: name; font-size: 1rem; white-space: nowrap }
 input { grid-area: slider; width: 100%; min-width: 0; touch-action: pan-y }
 button { grid-area: snap; padding-inline: 0; touch-action: manipulation }
 
-.keys { grid-area: keys; display: flex; justify-content: end; gap: 3px }
+.keys { grid-area: keys; display: flex; justify-content: end; gap: 2px }
 kbd { width: 19px; border-color: #ffffff38; padding: 0; text-align: center }
 
 .reading { grid-area: reading; display: grid; text-align: right; white-space: nowrap }
@@ -45,7 +45,7 @@ kbd { width: 19px; border-color: #ffffff38; padding: 0; text-align: center }
 
 @media (max-width: 500px) {
   .cards { gap: 6px }
-  .tap-card { padding-inline: 6px; column-gap: 2px; grid-template-columns: minmax(0, 1fr) 56px }
+  .tap-card { column-gap: 2px; grid-template-columns: minmax(0, 1fr) 56px }
   .state { font-size: 0.85rem }
   .rate { font-size: 0.7rem }
 }

@@ -65,3 +65,15 @@ test "a long list of tunes scrolls, and doesn't push the ghost down the page" {
   tab.type("Pipe", "Rising main")
   expect tab.value("Length") == "8"
 }
+
+test "the whole roll is in view at 1280 by 800, however many tunes are kept" {
+  set_time_limit(120s)
+  tab = open_tab("/")
+  tab.resize(1280, 800)
+  store_tunes(tab, each(0, 7, 120))
+  for choice in ["Heard", "Bucket part"] {
+    tab.click(choice)
+    (scene, roll) = (tab.bounding_box(css(".scene")), tab.bounding_box(css(".roll")))
+    expect scene.y > 0.0 and roll.y + roll.height <= 800.0
+  }
+}

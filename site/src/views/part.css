@@ -1,0 +1,29 @@
+.part { --row: 14px; flex: 1; display: grid; grid-template-columns: auto minmax(0, 1fr); min-width: 0; background: var(--paper); color: var(--ink) }
+
+.row-names { display: grid; grid-auto-rows: var(--row); padding-inline: 6px; color: #6a5a48; font-size: 11px; line-height: var(--row); text-align: right }
+
+.sheet { position: relative; height: calc(10 * var(--row)); user-select: none }
+svg { display: block; width: 100%; height: 100%; fill: none }
+path { vector-effect: non-scaling-stroke }
+
+.lane { fill: #2a1d160f }
+.line { stroke: #2a1d160f }
+.beat { stroke: #2a1d162a }
+.bar { stroke: #2a1d1680 }
+.other { stroke: color-mix(in oklab, var(--tap) 82%, black); stroke-width: 3; opacity: 0.4 }
+.playhead { stroke: #b07a10; stroke-width: 2 }
+
+.number, .mark { position: absolute; pointer-events: none }
+.number { top: 0; padding-left: 2px; color: #6a5a48; font-size: 10px; line-height: var(--row) }
+
+.mark { container-type: inline-size; display: flex; align-items: center; height: var(--row); border-radius: 3px; font-size: 10px; font-weight: 700; line-height: 1 }
+.run { background: var(--tap); box-shadow: inset 0 0 0 1px #2a1d16a0 }
+.bent { background: repeating-linear-gradient(135deg, var(--tap) 0 3px, #fffdf6 3px 5px) }
+.unsung { background: color-mix(in oklab, var(--tap) 35%, var(--paper)); box-shadow: none; font-weight: 400; font-style: italic }
+.knock { background: var(--ink); scale: 0.7 0.9 }
+
+/* A word that doesn't fit is left to the row's name, and to screen readers. */
+.word { padding-left: 1px; white-space: nowrap }
+.knock .word { font-size: 0 }
+@container (max-width: 19px) { .word { font-size: 0 } }
+@container (max-width: 46px) { .unsung .word { font-size: 0 } }
