@@ -28,3 +28,57 @@ pub fn state(tab: BrowserTab, tap: Str) -> Text { tab.texts(css(".tap-{tap} .sta
 
 // What the roll shows of the chosen part, as in "Ticks 5 to 8: G4". The knocks come last.
 pub fn marks(tab: BrowserTab) -> List<Text> { tab.texts(css(".mark")) }
+
+pub const sheet = css(".sheet svg")
+
+// How far down the sheet the middle of a row is, by its name.
+pub fn row_named(tab: BrowserTab, name: Str) -> F64 {
+  F64(tab.texts(css(".row-names span")).find(name) else panic("there's no such row")) + 0.5
+}
+
+// Drags along a row of the chosen part, from one tick to another.
+pub fn drag_along(tab: BrowserTab, row: Str, from: Int, to: Int) {
+  y = row_named(tab, row)
+  tab.point_at(sheet, F64(from) - 0.5, y)
+  tab.pointer_down()
+  tab.point_at(sheet, F64(to) - 0.5, y)
+  tab.pointer_up()
+}
+
+pub fn write(tab: BrowserTab, tap: Str, row: Str, from: Int, to: Int) {
+  tab.click("{tap} part")
+  tab.click("Write")
+  drag_along(tab, row, from, to)
+}
+
+pub fn rub_out(tab: BrowserTab, from: Int, to: Int) {
+  tab.click("Rub out")
+  drag_along(tab, "knocks", from, to)
+}
+
+// What the roll says of each of these ticks, as in "G4 at 48%".
+pub fn readings(tab: BrowserTab, from: Int, to: Int) -> List<Text> {
+  List.filled_by(to + 1 - from, i => {
+    tab.point_at(sheet, F64(from + i) - 0.5, 0.5)
+    line = tab.texts(css(".readout [role=status]")).join("")
+    Text(line.strip_prefix("Tick {from + i}: ") else panic("it's of another tick"))
+  })
+}
+
+// Waits until the ghost has just played this tick. It needs a part to be shown.
+pub fn wait_for_tick(tab: BrowserTab, tick: Int) {
+  line = "M {tick % 64} 0 V 10"
+  expect test_tabs.becomes_true(10s, () => tab.attribute(css(".playhead"), "d") == line)
+}
+
+// Each snap that the synth has been sent, as its ticks since the first and its strength.
+pub fn snaps_heard() -> List<(Int, Int)> {
+  var snaps = List<(Int, Int)>()
+  for tick, (_, beat) in Output.play.calls.flat_map(call => call.args.cue.beats) {
+    for bang in beat.bangs {
+      if bang.struck == :snapped_tap { snaps.push((tick, bang.strength)) }
+    }
+  }
+
+  snaps.map(((tick, strength)) => (tick - snaps[0].0, strength))
+}

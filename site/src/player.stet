@@ -1,6 +1,7 @@
 // The bathroom as it is now, the clock that moves it, and what the player can do to it.
 import ./rules/bathroom { Bathroom, Beat, shower_water }
-import ./rules/ghost { Ghost, Tempo, usual_tempo }
+import ./rules/editing { Edit }
+import ./rules/ghost { Ghost, Move, Tempo, usual_tempo }
 import ./rules/plumbing {
   Cushion, Length, Opening, Openings, Pipe, Pipework, Tap, resting_openings,
 }
@@ -84,6 +85,22 @@ pub fn begin_lesson() {
   @room.settle()
 }
 
+pub fn edit_part(wanted: Edit) {
+  if @ghost.is_in_lesson() { return }
+  replace_moves(wanted.moves_for(@tune))
+}
+
+fn replace_moves(take moves: List<Move>) {
+  for tap in @ghost.replace_moves(moves) { put_at_rest(tap) }
+  if @ghost.mode == :resting { @haunted_tap = none }
+}
+
+// The other taps' next snaps are judged by the water that this leaves them, as on the roll.
+fn put_at_rest(tap: Tap) {
+  @room.ease(tap, resting_openings[Int(tap)])
+  @room.settle()
+}
+
 // The ghost leaves its taps as they were at first, so that no note drones on.
 pub fn stop_ghost() {
   for tap in Tap.all {
@@ -120,6 +137,7 @@ task keep_time {
 
 fn tick(time: F64) {
   step = @ghost.step
+  @room.make_all(@ghost.catch_up())
   moves = @ghost.advance()
   @room.make_all(moves)
   if moves.last() is some(move) { @haunted_tap = move.tap }

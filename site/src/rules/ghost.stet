@@ -59,11 +59,15 @@ pub type Ghost {
   pub readonly step: Step = 0,
   // The taps of a lesson that has just been finished, whose moves for this step have been made.
   just_taught: List<Tap> = [],
+  // The taps that may not be where their parts have them, since those changed after the last tick.
+  astray: List<Tap> = [],
 }
 
 pub fn Ghost.new(take moves: List<Move>) -> Ghost { Ghost { moves } }
 
 pub fn Ghost.knows(self, tap: Tap) -> Bool { @moves.any(move => move.tap == tap) }
+
+pub fn Ghost.is_in_lesson(self) -> Bool { @mode is :waiting | :learning(_) }
 
 pub fn Ghost.play(edit self) {
   claim @moves == old @moves and @mode is :resting | :playing
@@ -72,6 +76,7 @@ pub fn Ghost.play(edit self) {
   @mode = if @moves.is_empty() { :resting } else { :playing }
   @step = 0
   @just_taught = []
+  @astray = []
 }
 
 pub fn Ghost.rest(edit self) {
@@ -164,6 +169,30 @@ fn Ghost.learn(edit self, move: Move) {
   }
 
   @moves.push(move)
+}
+
+// Gives the ghost other parts, without losing its place in the lap. Any lesson is abandoned. Returns
+// the taps whose openings have changed and that it isn't playing, which should be put at rest.
+pub fn Ghost.replace_moves(edit self, take moves: List<Move>) -> List<Tap> {
+  changed = Tap.all.filter(tap => {
+    is_being_taught = @mode is :learning(lesson) and lesson.taps.has(tap)
+    is_being_taught or openings_in_lap(moves, tap) != openings_in_lap(@moves, tap)
+  })
+
+  @mode = if moves.is_empty() or @mode == :resting { :resting } else { :playing }
+  @moves = moves
+  @just_taught.retain(tap => not changed.has(tap))
+  @astray.extend(changed)
+  changed.filter(tap => not @is_playing(tap))
+}
+
+// Returns the moves that put stray taps where the last tick would have left them. They come before
+// those of `advance`.
+pub fn Ghost.catch_up(edit self) -> List<Move> {
+  step = (@step + lap - 1) % lap
+  replace(edit @astray, []).filter(tap => @is_playing(tap)).filter_map(tap => {
+    Move { step, tap, opening: (try openings_in_lap(@moves, tap))[step], manner: :gentle }
+  })
 }
 
 // Returns the moves to make before the next tick. The gentle ones come first, so that every tap is

@@ -52,7 +52,7 @@ pub fn Stretch.between(one: Step, other: Step) -> Stretch {
   Stretch { first: min(one, other), last: max(one, other) }
 }
 
-pub fn Stretch.has(self, step: Int) -> Bool { @first <= step <= @last }
+pub fn Stretch.size(self) -> Int { @last + 1 - @first }
 
 pub data Run { stretch: Stretch, sound: Sound }
 

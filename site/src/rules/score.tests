@@ -39,12 +39,15 @@ pub fn moves_from(scribbles: [Scribble]) -> List<Move> {
 pub fn perform(pipework: Pipework, standing: Openings, moves: [Move], laps: Int) -> List<Tick> {
   var room = Bathroom(pipework, standing), ghost = Ghost(moves)
   ghost.play()
-  List.filled_by(laps * lap, _ => {
-    room.make_all(ghost.advance())
-    snaps = room.tick().bangs.filter(bang => bang.struck == :snapped_tap)
-    snapped = Tap.all.filter(tap => snaps.any(bang => bang.fitting == tap.pipe))
-    Tick { openings: room.openings, flows: room.flows(), snapped }
-  })
+  List.filled_by(laps * lap, _ => play_tick(edit ghost, edit room))
+}
+
+fn play_tick(edit ghost: Ghost, edit room: Bathroom) -> Tick {
+  room.make_all(ghost.catch_up())
+  room.make_all(ghost.advance())
+  snaps = room.tick().bangs.filter(bang => bang.struck == :snapped_tap)
+  snapped = Tap.all.filter(tap => snaps.any(bang => bang.fitting == tap.pipe))
+  Tick { openings: room.openings, flows: room.flows(), snapped }
 }
 
 test "every lap after the first is played as the score has it" (
@@ -55,4 +58,26 @@ test "every lap after the first is played as the score has it" (
   moves = moves_from(scribbles)
   ticks = Score(pipework, standing, moves).ticks
   expect perform(pipework, standing, moves, 3)[lap..] == ticks + ticks
+}
+
+test "parts that are replaced in the middle of a lap are played from the next tick" (
+  scribbles: List<Scribble>,
+  others: List<Scribble>,
+  ticks_in: u8,
+) {
+  var room = Bathroom(Pipework {}, resting_openings), ghost = Ghost(moves_from(scribbles))
+  if ghost.moves.is_empty() { return }
+  ghost.play()
+  start = lap + 61 + Int(ticks_in % 8)
+  for _ in 0..start { _ = play_tick(edit ghost, edit room) }
+
+  for tap in ghost.replace_moves(moves_from(others)) {
+    room.ease(tap, resting_openings[Int(tap)])
+    room.settle()
+  }
+
+  score = Score(Pipework {}, resting_openings, ghost.moves)
+  for at in start..start + lap {
+    expect play_tick(edit ghost, edit room) == score.ticks[at % lap]
+  }
 }

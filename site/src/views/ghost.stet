@@ -4,7 +4,7 @@ import ../player
 import ../rules/ghost { Mode, lap }
 import ../rules/layout
 
-live is_in_lesson = player.ghost.mode is :waiting | :learning(_)
+live is_in_lesson = player.ghost.is_in_lesson()
 
 pub view GhostPanel() {
   <section class="panel" aria-label="The ghost">

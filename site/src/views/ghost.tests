@@ -1,5 +1,5 @@
 import test_tabs { BrowserTab, becomes_true, css, open_tab, wait }
-import ../helpers { NoSound, state }
+import ../helpers { NoSound, snaps_heard, state }
 import ../sound/output { Output }
 
 with test_tabs, Output = NoSound {}
@@ -110,18 +110,6 @@ test "recording the shower again doesn't leave the bather without hot water" {
   wait(6s)
   expect tab.value("Hot shower") == "18"
     and tab.texts(css(".thermometer")) == ["38.9 °C Just right"]
-}
-
-// Each snap that the synth has been sent, as its strength and its ticks since the first.
-fn snaps_heard() -> List<(Int, Int)> {
-  var snaps = List<(Int, Int)>()
-  for tick, (_, beat) in Output.play.calls.flat_map(call => call.args.cue.beats) {
-    for bang in beat.bangs {
-      if bang.struck == :snapped_tap { snaps.push((tick, bang.strength)) }
-    }
-  }
-
-  snaps.map(((tick, strength)) => (tick - snaps[0].0, strength))
 }
 
 test "a recording's first knock comes back as hard, though other taps were left open" {

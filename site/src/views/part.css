@@ -3,7 +3,8 @@
 .row-names { display: grid; grid-auto-rows: var(--row); padding-inline: 6px; color: #6a5a48; font-size: 11px; line-height: var(--row); text-align: right }
 
 .sheet { position: relative; height: calc(10 * var(--row)); user-select: none }
-svg { display: block; width: 100%; height: 100%; fill: none }
+svg { display: block; width: 100%; height: 100%; fill: none; cursor: crosshair; touch-action: pan-y pinch-zoom }
+.locked svg { cursor: not-allowed }
 path { vector-effect: non-scaling-stroke }
 
 .lane { fill: #2a1d160f }
@@ -13,7 +14,7 @@ path { vector-effect: non-scaling-stroke }
 .other { stroke: color-mix(in oklab, var(--tap) 82%, black); stroke-width: 3; opacity: 0.4 }
 .playhead { stroke: #b07a10; stroke-width: 2 }
 
-.number, .mark { position: absolute; pointer-events: none }
+.number, .mark, .cursor { position: absolute; pointer-events: none }
 .number { top: 0; padding-left: 2px; color: #6a5a48; font-size: 10px; line-height: var(--row) }
 
 .mark { container-type: inline-size; display: flex; align-items: center; height: var(--row); border-radius: 3px; font-size: 10px; font-weight: 700; line-height: 1 }
@@ -21,6 +22,15 @@ path { vector-effect: non-scaling-stroke }
 .bent { background: repeating-linear-gradient(135deg, var(--tap) 0 3px, #fffdf6 3px 5px) }
 .unsung { background: color-mix(in oklab, var(--tap) 35%, var(--paper)); box-shadow: none; font-weight: 400; font-style: italic }
 .knock { background: var(--ink); scale: 0.7 0.9 }
+
+/* The cursor shows only while it's in use. */
+.cursor { visibility: hidden; border-radius: 3px; outline: 2px solid var(--ink); background: #2a1d1626 }
+.dragging .cursor { visibility: visible }
+@media (hover: hover) { .part:not(.locked) .sheet:hover .cursor { visibility: visible } }
+
+.readout { grid-column: 2; display: flex; justify-content: space-between; gap: 0 12px; padding-right: 6px; font-size: 11px; line-height: 16px }
+.readout [role="status"] { font-weight: 600; white-space: nowrap }
+.advice { color: #6a5a48 }
 
 /* A word that doesn't fit is left to the row's name, and to screen readers. */
 .word { padding-left: 1px; white-space: nowrap }

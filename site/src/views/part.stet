@@ -1,10 +1,10 @@
 // One tap's part, on the roll.
 import ../player
-import ../rules/editing { Note }
-import ../rules/ghost { lap }
+import ../rules/editing { Change, Edit, Note }
+import ../rules/ghost { Step, lap }
 import ../rules/plumbing { Tap }
 import ../rules/score { Run, Score, Stretch }
-import ../rules/song { Sound, note_name, notes_per_tap, pitch_of_note, place_among_notes }
+import ../rules/song { Sound, middle_note, note_name, pitch_of_note, place_among_notes }
 
 type Row = ticks | gushes | note(Note) | dribbles | knocks
 
@@ -40,16 +40,78 @@ fn ticks_in(stretch: Stretch) -> Text {
 }
 
 fn percent_across(ticks: Int) -> F64 { 100.0 * F64(ticks) / F64(lap) }
+fn percent_down(height: F64) -> F64 { (100.0 * height / F64(rows.size)).round_to(2) }
 
-pub view PartSheet(tap: Tap) {
+// The ticks from `anchor` to `step`, on one row.
+data Cursor { row: Row, anchor: Step, step: Step }
+
+fn Cursor.stretch(self) -> Stretch { Stretch.between(@anchor, @step) }
+
+fn cursor_at(event: PointerEvent) -> Cursor {
+  step = (F64(lap) * event.x / event.width).floor().to_int_clamped(0, lap - 1)
+  top = (F64(rows.size) * event.y / event.height).floor().to_int_clamped(0, rows.size - 1)
+  Cursor { row: rows[top], anchor: step, step }
+}
+
+pub table Tool | label: Str {
+  write        | "Write"
+  rub_out      | "Rub out"
+}
+
+pub view PartSheet(tap: Tap, tool: Tool) {
+  var cursor = Cursor { row: :note(middle_note), anchor: 0, step: 0 }
+
+  // The pointer that's dragging out a stretch.
+  var pointer: Int? = none
+
   live score = Score(player.tune.pipework, player.tune.openings, player.tune.moves)
+  live is_locked = player.ghost.is_in_lesson()
 
-  <div class="part tap-{tap.name}">
+  // What the tool would do at the cursor. A stretch of knocks goes the same way as its first.
+  live change: Change? = match @cursor.row {
+    :ticks => none
+    _ if tool == :rub_out => :rub_out
+    :note(note) => :write(note)
+    :knocks => if @score.has_knock(tap, @cursor.anchor) { :take_knock } else { :put_knock }
+    :gushes | :dribbles => none
+  }
+
+  fn make(chosen: Change?) {
+    player.edit_part(Edit { tap, stretch: @cursor.stretch(), change: chosen else return })
+  }
+
+  fn take_hold(event: PointerEvent) {
+    if event.button != 0 or @pointer is not none { return }
+    @cursor = cursor_at(event)
+    if not @is_locked { @pointer = event.id }
+  }
+
+  fn drag(event: PointerEvent) {
+    if @pointer == event.id { @cursor.step = cursor_at(event).step }
+    if @pointer is none and not event.touch { @cursor = cursor_at(event) }
+  }
+
+  fn let_go(event: PointerEvent, is_canceled: Bool = false) {
+    if @pointer != event.id { return }
+    if not is_canceled { make(@change) }
+    @pointer = none
+    @cursor.anchor = @cursor.step
+  }
+
+  <div class="part tap-{tap.name}" class.locked={@is_locked} class.dragging={@pointer is not none}>
     <p class="row-names" aria-hidden="true">
       for top, row in rows key top { <span>{name_of(row, tap)}</span> }
     </p>
     <div class="sheet">
-      <svg viewBox="0 0 {lap} {rows.size}" preserveAspectRatio="none" aria-hidden="true">
+      <svg
+        viewBox="0 0 {lap} {rows.size}"
+        preserveAspectRatio="none"
+        aria-hidden="true"
+        on.pointerdown={take_hold(event)}
+        on.pointermove={drag(event)}
+        on.pointerup={let_go(event)}
+        on.pointercancel={let_go(event, is_canceled: true)}
+      >
         <Ruling/>
         for other in Tap.all {
           if other != tap and player.ghost.knows(other) {
@@ -64,8 +126,47 @@ pub view PartSheet(tap: Tap) {
         </span>
       }
       if player.ghost.knows(tap) { <Marks score={@score} tap={tap}/> }
+      <Highlight cursor={@cursor} is_whole_height={@change == :rub_out}/>
     </div>
+    <p class="readout">
+      <span role="status">{readout(@score, tap, @cursor)}</span>
+      <span class="advice">
+        if @is_locked { "There's no editing during a recording." } else { {advice(tap, @change)} }
+      </span>
+    </p>
   </div>
+}
+
+fn readout(score: Score, tap: Tap, cursor: Cursor) -> Text {
+  ticks = ticks_in(cursor.stretch())
+  if cursor.anchor != cursor.step { return ticks }
+  if not player.ghost.knows(tap) { return "{ticks}: no part yet" }
+  tick = score.ticks[cursor.step]
+  knock = if score.has_knock(tap, cursor.step) { "a knock, then " } else { "" }
+  "{ticks}: {knock}{tick.sound(tap).word()} at {tick.openings[Int(tap)]}%"
+}
+
+fn advice(tap: Tap, change: Change?) -> Text {
+  chosen = change else return "Drag along a note's row to write it."
+  match chosen {
+    :write(note) => "Drag to write {name_of(:note(note), tap)}."
+    :put_knock => "Press to put a knock."
+    :take_knock => "Press to take the knock off."
+    :rub_out => "Drag to rub out."
+  }
+}
+
+view Highlight(cursor: Cursor, is_whole_height: Bool) {
+  live stretch = cursor.stretch()
+  live top = if is_whole_height { 1 } else { top_of(cursor.row) }
+
+  <div
+    class="cursor"
+    style.left="{percent_across(@stretch.first)}%"
+    style.width="{percent_across(@stretch.size())}%"
+    style.top="{percent_down(F64(@top))}%"
+    style.height="{percent_down(F64(if is_whole_height { rows.size - 1 } else { 1 }))}%"
+  ></div>
 }
 
 view Ruling() {
@@ -127,8 +228,8 @@ view Mark(stretch: Stretch, top: F64, word: Str, ...div) {
   <div
     class="mark"
     style.left="{percent_across(stretch.first)}%"
-    style.width="{percent_across(stretch.last + 1 - stretch.first)}%"
-    style.top="{(100.0 * top / F64(rows.size)).round_to(2)}%"
+    style.width="{percent_across(stretch.size())}%"
+    style.top="{percent_down(top)}%"
     ...
   >
     <span class="sr-only">"{ticks_in(stretch)}: "</span>

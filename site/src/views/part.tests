@@ -1,5 +1,8 @@
 import test_tabs { BrowserTab, css, open_tab, wait }
-import ../helpers { NoSound, marks }
+import ../helpers {
+  NoSound, drag_along, marks, reading, readings, row_named, rub_out, sheet, snaps_heard,
+  wait_for_tick, write,
+}
 import ../sound/output { Output }
 
 with test_tabs, Output = NoSound {}
@@ -37,11 +40,10 @@ test "a note is drawn on its row and over its ticks" {
   tab = open_tab("/")
   tab.click("Rising Damp")
   tab.click("Bath part")
-  (sheet, name) =
-    (tab.bounding_box(css(".sheet svg")), tab.bounding_box(css(".row-names span", text: "D3")))
+  (paper, name) = (tab.bounding_box(sheet), tab.bounding_box(css(".row-names span", text: "D3")))
   mark = tab.bounding_boxes(css(".run"))[2]
-  expect (mark.y - name.y).abs() < 1.0 and (mark.x - sheet.x - sheet.width / 2.0).abs() < 1.0
-  expect (mark.width - sheet.width / 8.0).abs() < 1.0
+  expect (mark.y - name.y).abs() < 1.0 and (mark.x - paper.x - paper.width / 2.0).abs() < 1.0
+  expect (mark.width - paper.width / 8.0).abs() < 1.0
 }
 
 test "what's been heard is still there after a look at a part" {
@@ -51,4 +53,112 @@ test "what's been heard is still there after a look at a part" {
   wait(200ms)
   tab.click("Heard")
   expect tab.attribute(css(".roll .knocks"), "d")?.starts_with("M 0 0 m 0.5 100") == true
+}
+
+fn open_slowly() -> BrowserTab {
+  tab = open_tab("/")
+  tab.set_frame_rate(10)
+  tab
+}
+
+test "a written note is shown before Play, and sung on every lap, with a knock if one's put" {
+  set_time_limit(120s)
+  tab = open_slowly()
+  write(tab, "Bucket", "G4", 5, 8)
+  expect marks(tab) == ["Ticks 5 to 8: G4"]
+  tab.click("Play")
+  for _ in 0..2 {
+    for tick in [4, 5, 8, 9] {
+      wait_for_tick(tab, tick)
+      expect (tab.value("Bucket"), reading(tab, "bucket"))
+        == if tick is 5 | 8 { ("48", "G4 3.57 L/min") } else { ("0", "shut 0.00 L/min") }
+    }
+  }
+
+  drag_along(tab, "knocks", 9, 9)
+  expect marks(tab) == ["Ticks 5 to 8: G4", "Tick 9: knock"]
+  wait_for_tick(tab, 8)
+  expect snaps_heard() == []
+  wait(8500ms)
+  expect snaps_heard() == [(0, 35_700), (64, 35_700)]
+  drag_along(tab, "knocks", 9, 9)
+  expect marks(tab) == ["Ticks 5 to 8: G4"]
+}
+
+test "a second part bends the first, and the roll shows that" {
+  set_time_limit(120s)
+  tab = open_slowly()
+  write(tab, "Bucket", "G4", 5, 8)
+  write(tab, "Cistern", "C4", 12, 7)
+  expect readings(tab, 6, 9) == ["shut at 0%", "C4 at 64%", "C4 at 64%", "C4 at 49%"]
+  tab.click("Bucket part")
+  expect marks(tab) == ["Ticks 5 to 6: G4", "Ticks 7 to 8: C♯4"]
+  expect readings(tab, 6, 7) == ["G4 at 48%", "C♯4 at 48%"] and tab.count(css(".bent")) == 1
+}
+
+test "a note that's short of water shows what it really sings" {
+  set_time_limit(120s)
+  tab = open_slowly()
+  tab.type("Cistern", "100")
+  write(tab, "Bucket", "C5", 1, 4)
+  expect marks(tab) == ["Ticks 1 to 4: G4"] and readings(tab, 1, 1) == ["G4 at 100%"]
+  expect tab.value("Cistern") == "100"
+}
+
+test "a rub is heard from the next tick, with no bang, and the lap goes on" {
+  set_time_limit(120s)
+  tab = open_slowly()
+  write(tab, "Hot shower", "A4", 1, 64)
+  tab.click("Play")
+  wait_for_tick(tab, 30)
+  expect tab.value("Hot shower") == "36"
+  rub_out(tab, 17, 64)
+  wait(200ms)
+  expect tab.value("Hot shower") == "18" and reading(tab, "hot_shower") == "dribbling 1.99 L/min"
+  expect marks(tab) == ["Ticks 1 to 16: A4", "Ticks 17 to 64: dribbling"]
+  expect tab.attribute(css(".playhead"), "d") is some("M 31 0 V 10" | "M 32 0 V 10")
+  wait_for_tick(tab, 1)
+  expect tab.value("Hot shower") == "36" and snaps_heard() == []
+}
+
+test "rubbing out the last part rests the ghost, and quiets its tap" {
+  set_time_limit(120s)
+  tab = open_slowly()
+  write(tab, "Bath", "E3", 1, 64)
+  tab.click("Play")
+  wait_for_tick(tab, 2)
+  rub_out(tab, 1, 64)
+  wait(200ms)
+  expect tab.is_disabled("Play") and tab.value("Bath") == "0" and snaps_heard() == []
+}
+
+test "there's no editing during a recording" {
+  set_time_limit(120s)
+  tab = open_slowly()
+  tab.click("Bucket part")
+  tab.click("Record")
+  drag_along(tab, "G4", 5, 8)
+  tab.type("Basin", "30")
+  drag_along(tab, "knocks", 9, 9)
+  expect marks(tab) == [] and tab.is_visible("There's no editing during a recording.")
+  tab.click("Finish (bar 1)")
+  drag_along(tab, "knocks", 9, 9)
+  expect marks(tab) == ["Tick 9: knock"]
+}
+
+test "a drag may stray off its row and the sheet, and one that's interrupted does nothing" {
+  set_time_limit(120s)
+  tab = open_slowly()
+  tab.click("Bucket part")
+  tab.finger_down(sheet, 60.5, row_named(tab, "G4"))
+  tab.finger_move(sheet, 50.5, row_named(tab, "G4"))
+  expect tab.is_visible("Ticks 51 to 61")
+  tab.cancel_touch()
+  expect marks(tab) == []
+
+  tab.point_at(sheet, 60.5, row_named(tab, "G4"))
+  tab.pointer_down()
+  tab.point_at(sheet, 70.0, -2.0)
+  tab.pointer_up()
+  expect marks(tab) == ["Ticks 61 to 64: G4"]
 }

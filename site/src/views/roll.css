@@ -3,6 +3,9 @@
 .toolbar { display: flex; flex-wrap: wrap; align-items: center; gap: 4px 6px }
 .choices { flex: 1; gap: 0; margin: 0; border: 0 }
 .choices :global([role="tab"]) { min-height: 26px; padding: 0 6px; font-size: 0.9rem }
+.toolbar > button { min-height: 26px; padding: 0 7px }
+.segmented { min-height: 0; padding: 2px }
+.segmented button { min-height: 22px; padding: 0 7px }
 
 /* A tap's dot is filled in if it has a part. */
 .part-name::before { content: ""; display: inline-block; width: 8px; height: 8px; margin-right: 4px; border: 1px solid var(--tap); border-radius: 50% }

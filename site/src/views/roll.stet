@@ -4,10 +4,11 @@ import ../player
 import ../rules/ghost { lap }
 import ../rules/plumbing { Tap }
 import ../rules/roll { Column }
-import ./part { PartSheet }
+import ./part { PartSheet, Tool }
 
 // The tap whose part is shown. With none, the roll shows what's been heard.
 var chosen: Tap? = none
+var tool = Tool.write
 
 const choices: List<Tap?> = [none] + Tap.all.map(tap => some(tap))
 
@@ -26,12 +27,28 @@ pub view PaperRoll() {
           if choice is some(tap) { <PartName tap={tap}/> } else { "Heard" }
         }
       </tabs.Tabs>
+      if @chosen is not none { <Tools/> }
     </div>
     <tabs.Panel id="roll" class="paper" class.recording={player.ghost.mode is :learning(_)}>
-      if @chosen is some(tap) { <PartSheet tap={tap}/> } else { <Heard/> }
+      if @chosen is some(tap) { <PartSheet tap={tap} tool={@tool}/> } else { <Heard/> }
       <div class="tube"></div>
     </tabs.Panel>
   </section>
+}
+
+view Tools() {
+  <div class="segmented" role="group" aria-label="Tool">
+    for choice in Tool.all {
+      <button
+        class="small"
+        aria-pressed={choice == @tool}
+        disabled={player.ghost.is_in_lesson()}
+        on.click={@tool = choice}
+      >
+        {choice.label}
+      </button>
+    }
+  </div>
 }
 
 view PartName(tap: Tap) {
