@@ -29,7 +29,7 @@ pub fn state(tab: BrowserTab, tap: Str) -> Text { tab.texts(css(".tap-{tap} .sta
 // What the roll shows of the chosen part, as in "Ticks 5 to 8: G4". The knocks come last.
 pub fn marks(tab: BrowserTab) -> List<Text> { tab.texts(css(".mark")) }
 
-pub const sheet = css(".sheet svg")
+pub const sheet = css(".stave svg")
 
 // How far down the sheet the middle of a row is, by its name.
 pub fn row_named(tab: BrowserTab, name: Str) -> F64 {
@@ -60,7 +60,7 @@ pub fn rub_out(tab: BrowserTab, from: Int, to: Int) {
 pub fn readings(tab: BrowserTab, from: Int, to: Int) -> List<Text> {
   List.filled_by(to + 1 - from, i => {
     tab.point_at(sheet, F64(from + i) - 0.5, 0.5)
-    line = tab.texts(css(".readout [role=status]")).join("")
+    line = tab.texts(css(".readout .reading")).join("")
     Text(line.strip_prefix("Tick {from + i}: ") else panic("it's of another tick"))
   })
 }

@@ -2,7 +2,7 @@
 
 .row-names { display: grid; grid-auto-rows: var(--row); padding-inline: 6px; color: #6a5a48; font-size: 11px; line-height: var(--row); text-align: right }
 
-.sheet { position: relative; height: calc(10 * var(--row)); user-select: none }
+.stave { position: relative; height: calc(10 * var(--row)); user-select: none }
 svg { display: block; width: 100%; height: 100%; fill: none; cursor: crosshair; touch-action: pan-y pinch-zoom }
 .locked svg { cursor: not-allowed }
 path { vector-effect: non-scaling-stroke }
@@ -25,12 +25,14 @@ path { vector-effect: non-scaling-stroke }
 
 /* The cursor shows only while it's in use. */
 .cursor { visibility: hidden; border-radius: 3px; outline: 2px solid var(--ink); background: #2a1d1626 }
-.dragging .cursor { visibility: visible }
-@media (hover: hover) { .part:not(.locked) .sheet:hover .cursor { visibility: visible } }
+.dragging .cursor, .stave:focus-visible .cursor { visibility: visible }
+@media (hover: hover) { .part:not(.locked) .stave:hover .cursor { visibility: visible } }
 
 .readout { grid-column: 2; display: flex; justify-content: space-between; gap: 0 12px; padding-right: 6px; font-size: 11px; line-height: 16px }
 .readout [role="status"] { font-weight: 600; white-space: nowrap }
 .advice { color: #6a5a48 }
+.stave:focus-visible { outline: 2px solid #b07a10; outline-offset: 0 }
+.stave:focus-visible + .readout .for-pointer, .stave:not(:focus-visible) + .readout .for-keys { display: none }
 
 /* A word that doesn't fit is left to the row's name, and to screen readers. */
 .word { padding-left: 1px; white-space: nowrap }

@@ -6,6 +6,8 @@ import ../rules/plumbing { Tap }
 import ../rules/score { Run, Score, Stretch }
 import ../rules/song { Sound, middle_note, note_name, pitch_of_note, place_among_notes }
 
+const bar = 16
+
 type Row = ticks | gushes | note(Note) | dribbles | knocks
 
 // The sheet is one unit wide for each tick, and one high for each of these.
@@ -53,6 +55,28 @@ fn cursor_at(event: PointerEvent) -> Cursor {
   Cursor { row: rows[top], anchor: step, step }
 }
 
+// Where a key takes the cursor, if it's one that does. With Shift, it makes a stretch.
+fn Cursor.moved(self, event: KeyEvent) -> Cursor? {
+  step = match event.key {
+    "ArrowUp" => return Cursor { ..self, row: row_above(@row) }
+    "ArrowDown" => return Cursor { ..self, row: row_below(@row) }
+    "ArrowLeft" => @step - 1
+    "ArrowRight" => @step + 1
+    "PageUp" => @step - bar
+    "PageDown" => @step + bar
+    "Home" => 0
+    "End" => lap - 1
+    else => return none
+  }
+
+  on_sheet = step.clamp(0, lap - 1)
+  Cursor { row: @row, anchor: if event.shift { @anchor } else { on_sheet }, step: on_sheet }
+}
+
+fn is_written_on(row: Row) -> Bool { row is :note(_) | :knocks }
+fn row_above(row: Row) -> Row { rows[..top_of(row)].last_where(is_written_on) else row }
+fn row_below(row: Row) -> Row { rows[top_of(row) + 1..].first_where(is_written_on) else row }
+
 pub table Tool | label: Str {
   write        | "Write"
   rub_out      | "Rub out"
@@ -98,11 +122,29 @@ pub view PartSheet(tap: Tap, tool: Tool) {
     @cursor.anchor = @cursor.step
   }
 
+  fn press(event: KeyEvent) {
+    if event.ctrl or event.meta or event.alt { return }
+    match event.key {
+      "Enter" | " " => if not event.repeat { make(@change) }
+      "Delete" | "Backspace" => make(:rub_out)
+      else => @cursor = @cursor.moved(event) else return
+    }
+
+    event.prevent_default()
+  }
+
   <div class="part tap-{tap.name}" class.locked={@is_locked} class.dragging={@pointer is not none}>
     <p class="row-names" aria-hidden="true">
       for top, row in rows key top { <span>{name_of(row, tap)}</span> }
     </p>
-    <div class="sheet">
+    <div
+      class="stave"
+      role="application"
+      tabindex="0"
+      aria-label="Edit the {tap.label}'s part"
+      aria-describedby="sheet-keys"
+      on.keydown={press(event)}
+    >
       <svg
         viewBox="0 0 {lap} {rows.size}"
         preserveAspectRatio="none"
@@ -129,10 +171,18 @@ pub view PartSheet(tap: Tap, tool: Tool) {
       <Highlight cursor={@cursor} is_whole_height={@change == :rub_out}/>
     </div>
     <p class="readout">
-      <span role="status">{readout(@score, tap, @cursor)}</span>
-      <span class="advice">
-        if @is_locked { "There's no editing during a recording." } else { {advice(tap, @change)} }
+      <span role="status">
+        <span class="reading">{readout(@score, tap, @cursor)}</span>
+        <span class="sr-only">", on the row for {name_of(@cursor.row, tap)}"</span>
       </span>
+      if @is_locked {
+        <span class="advice">"There's no editing during a recording."</span>
+      } else {
+        <span class="advice for-pointer">{advice(tap, @change)}</span>
+        <span class="advice for-keys" id="sheet-keys">
+          "Arrows, Page Up/Down, Home and End move. Shift stretches. Enter {if tool == :write { "writes" } else { "rubs out" }}. Delete rubs out."
+        </span>
+      }
     </p>
   </div>
 }
@@ -171,7 +221,7 @@ view Highlight(cursor: Cursor, is_whole_height: Bool) {
 
 view Ruling() {
   for top, row in rows key top {
-    if row is :note(_) | :knocks {
+    if is_written_on(row) {
       <rect class="lane" y={F64(top) + 0.06} width={lap} height="0.88"/>
     }
   }
@@ -179,7 +229,7 @@ view Ruling() {
     <path
       class="line"
       class.beat={step % 4 == 0}
-      class.bar={step % 16 == 0}
+      class.bar={step % bar == 0}
       d="M {step} {if step % 4 == 0 { 0 } else { 1 }} V {rows.size}"
     />
   }

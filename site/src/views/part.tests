@@ -162,3 +162,45 @@ test "a drag may stray off its row and the sheet, and one that's interrupted doe
   tab.pointer_up()
   expect marks(tab) == ["Ticks 61 to 64: G4"]
 }
+
+fn press_all(tab: BrowserTab, keys: Str) {
+  for key in keys.split(' ') { tab.press(key) }
+}
+
+test "a part is chosen, written and rubbed out by keyboard alone" {
+  set_time_limit(120s)
+  tab = open_slowly()
+  tab.focus("Heard")
+  press_all(tab, "right right right")
+  for _ in 0..8 {
+    if not tab.is_focused(css(".stave")) { tab.press("tab") }
+  }
+
+  press_all(tab, "down shift+end enter")
+  expect marks(tab) == ["Ticks 1 to 64: A4"]
+  tab.press_in("Play", "enter")
+  wait_for_tick(tab, 30)
+  expect tab.value("Hot shower") == "36"
+  tab.focus(css(".stave"))
+  press_all(tab, "home pagedown shift+end delete")
+  wait(200ms)
+  expect marks(tab) == ["Ticks 1 to 16: A4", "Ticks 17 to 64: dribbling"]
+  expect tab.value("Hot shower") == "18" and snaps_heard() == []
+  expect tab.attribute(css(".playhead"), "d") is some("M 31 0 V 10" | "M 32 0 V 10")
+}
+
+test "the keys reach the top note and the knocks, and stop at the sheet's edges" {
+  tab = open_slowly()
+  tab.click("Bucket part")
+  tab.focus(css(".stave"))
+  press_all(tab, "left up up up shift+right space")
+  press_all(tab, "end right down down down down down down down enter")
+  expect marks(tab) == ["Ticks 1 to 2: C5", "Tick 64: knock"]
+  expect tab.texts(css(".readout .reading")) == ["Tick 64: a knock, then shut at 0%"]
+  press_all(tab, "enter pageup pageup pageup pageup backspace")
+  expect marks(tab) == ["Tick 2: C5"]
+
+  tab.click("Record")
+  tab.press_in(css(".stave"), "enter")
+  expect marks(tab) == ["Tick 2: C5"]
+}
