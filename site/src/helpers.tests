@@ -1,4 +1,4 @@
-import test_tabs { BrowserTab, css }
+import test_tabs { BrowserTab, css, open_tab }
 import ./sound/output { Output }
 import ./sound/synth { Cue }
 
@@ -7,6 +7,13 @@ pub data NoSound {}
 pub NoSound is Output {
   fn wake(self) {}
   fn play(self, _cue: Cue) {}
+}
+
+// With so few frames, a long wait is quicker to test.
+pub fn open_slowly() -> BrowserTab {
+  tab = open_tab("/")
+  tab.set_frame_rate(10)
+  tab
 }
 
 // What a tap's card says, as in "A4 3.10 L/min".

@@ -1,5 +1,6 @@
 // Playing from the keyboard. Each tap has a column of three keys, for a high, a middle and a low
 // note. Holding one opens the tap, and letting go snaps it shut.
+import widgets/shortcuts
 import ./player
 import ./rules/plumbing { Tap }
 
@@ -10,6 +11,15 @@ data Key { tap: Tap, note: Int }
 
 // These are in the order that they were pressed.
 var held: List<Key> = []
+
+type Shortcut = undo | redo
+
+const commands = [
+  shortcuts.Command { id: Shortcut.undo, label: "Undo", keys: "mod+z" },
+  shortcuts.Command { id: Shortcut.redo, label: "Redo", keys: "mod+shift+z" },
+]
+
+var listener = shortcuts.Listener()
 
 pub fn letters_for(tap: Tap) -> List<Char> { rows.map(((letters, _)) => Char(letters[Int(tap)])) }
 
@@ -26,6 +36,12 @@ fn key_for(code: Str) -> Key? {
 pub fn press(event: KeyEvent) {
   // A Mac doesn't report the keys that are let go while Command is down.
   if event.meta { release_all() }
+  match @listener.press(event, commands) {
+    some(:undo) => player.undo()
+    some(:redo) => player.redo()
+    none => {}
+  }
+
   if event.ctrl or event.meta or event.alt { return }
   if event.key == "Escape" { player.hush() }
   key = key_for(event.code) else return

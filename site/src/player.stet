@@ -1,12 +1,13 @@
 // The bathroom as it is now, the clock that moves it, and what the player can do to it.
 import ./rules/bathroom { Bathroom, Beat, shower_water }
 import ./rules/editing { Edit }
-import ./rules/ghost { Ghost, Move, Tempo, usual_tempo }
+import ./rules/ghost { Ghost, Tempo, usual_tempo }
 import ./rules/plumbing {
   Cushion, Length, Opening, Openings, Pipe, Pipework, Tap, resting_openings,
 }
 import ./rules/roll { Roll }
 import ./rules/song { middle_note, opening_for_note, song }
+import ./rules/steps { Steps }
 import ./rules/tune { Tune }
 
 // What was heard on a tick. `time` is in milliseconds, on the clock of the page's frames.
@@ -16,6 +17,7 @@ const ticks_remembered = 6
 
 pub var room = Bathroom(Pipework {}, resting_openings)
 pub var ghost = Ghost([])
+var steps = Steps([])
 pub var tempo: Tempo = usual_tempo
 pub var roll = Roll()
 pub var ticks = 0
@@ -32,6 +34,9 @@ pub var haunted_tap: Tap? = none
 pub live flows = @room.flows()
 pub live songs = Tap.all.map(tap => song(tap, @flows.out_of(tap)))
 pub live water = shower_water(@flows)
+
+pub live can_undo = @ghost.is_in_lesson() or @steps.can_undo()
+pub live can_redo = not @ghost.is_in_lesson() and @steps.can_redo()
 
 pub live tune = Tune {
   tempo: @tempo,
@@ -53,6 +58,7 @@ fn own_openings() -> Openings {
 pub fn load(chosen: Tune) {
   @room = Bathroom(chosen.pipework, chosen.openings)
   @ghost = Ghost(chosen.moves)
+  @steps = Steps(chosen.moves)
   @tempo = chosen.tempo
   @roll = Roll()
   @haunted_tap = none
@@ -78,7 +84,11 @@ pub fn set_cushion(pipe: Pipe, cushion: Cushion) { @room.pipework.cushions[Int(p
 pub fn set_tempo(beats_a_minute: Tempo) { @tempo = beats_a_minute }
 
 pub fn start_ghost() { @ghost.play() }
-pub fn end_lesson() { @ghost.end_lesson() }
+
+pub fn end_lesson() {
+  @ghost.end_lesson()
+  @steps.add(@ghost.moves)
+}
 
 pub fn begin_lesson() {
   @ghost.begin_lesson()
@@ -87,11 +97,25 @@ pub fn begin_lesson() {
 
 pub fn edit_part(wanted: Edit) {
   if @ghost.is_in_lesson() { return }
-  replace_moves(wanted.moves_for(@tune))
+  @steps.add(wanted.moves_for(@tune))
+  follow_steps()
 }
 
-fn replace_moves(take moves: List<Move>) {
-  for tap in @ghost.replace_moves(moves) { put_at_rest(tap) }
+// A recording isn't a step until it ends, so one that's under way is just dropped.
+pub fn undo() {
+  if not @can_undo { return }
+  if not @ghost.is_in_lesson() { @steps.undo() }
+  follow_steps()
+}
+
+pub fn redo() {
+  if not @can_redo { return }
+  @steps.redo()
+  follow_steps()
+}
+
+fn follow_steps() {
+  for tap in @ghost.replace_moves(@steps.parts) { put_at_rest(tap) }
   if @ghost.mode == :resting { @haunted_tap = none }
 }
 
@@ -108,6 +132,7 @@ pub fn stop_ghost() {
   }
 
   @ghost.rest()
+  @steps.add(@ghost.moves)
   @haunted_tap = none
 }
 
@@ -136,11 +161,12 @@ task keep_time {
 }
 
 fn tick(time: F64) {
-  step = @ghost.step
+  (step, was_in_lesson) = (@ghost.step, @ghost.is_in_lesson())
   @room.make_all(@ghost.catch_up())
   moves = @ghost.advance()
   @room.make_all(moves)
   if moves.last() is some(move) { @haunted_tap = move.tap }
+  if was_in_lesson and not @ghost.is_in_lesson() { @steps.add(@ghost.moves) }
 
   beat = @room.tick()
   @roll.mark(step, @songs, beat)

@@ -1,6 +1,6 @@
 import test_tabs { BrowserTab, css, open_tab, wait }
 import ../helpers {
-  NoSound, drag_along, marks, reading, readings, row_named, rub_out, sheet, snaps_heard,
+  NoSound, drag_along, marks, open_slowly, reading, readings, row_named, rub_out, sheet, snaps_heard,
   wait_for_tick, write,
 }
 import ../sound/output { Output }
@@ -53,12 +53,6 @@ test "what's been heard is still there after a look at a part" {
   wait(200ms)
   tab.click("Heard")
   expect tab.attribute(css(".roll .knocks"), "d")?.starts_with("M 0 0 m 0.5 100") == true
-}
-
-fn open_slowly() -> BrowserTab {
-  tab = open_tab("/")
-  tab.set_frame_rate(10)
-  tab
 }
 
 test "a written note is shown before Play, and sung on every lap, with a knock if one's put" {

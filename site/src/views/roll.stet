@@ -1,4 +1,5 @@
 // The last four bars or one of the ghost's parts, on the only roll of paper that's to hand.
+import icons { Icon }
 import widgets/tabs
 import ../player
 import ../rules/ghost { lap }
@@ -28,6 +29,12 @@ pub view PaperRoll() {
         }
       </tabs.Tabs>
       if @chosen is not none { <Tools/> }
+      <button class="small" aria-label="Undo" title="Undo (Ctrl+Z or ⌘Z)" disabled={not player.can_undo} on.click={player.undo()}>
+        <Icon name={icons.undo_2}/>
+      </button>
+      <button class="small" aria-label="Redo" title="Redo (Ctrl+Shift+Z or ⇧⌘Z)" disabled={not player.can_redo} on.click={player.redo()}>
+        <Icon name={icons.redo_2}/>
+      </button>
     </div>
     <tabs.Panel id="roll" class="paper" class.recording={player.ghost.mode is :learning(_)}>
       if @chosen is some(tap) { <PartSheet tap={tap} tool={@tool}/> } else { <Heard/> }

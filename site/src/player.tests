@@ -1,0 +1,114 @@
+import test_tabs { BrowserTab, css, open_tab, wait }
+import ./helpers {
+  NoSound, marks, open_slowly, readings, rub_out, snaps_heard, state, wait_for_tick, write,
+}
+import ./sound/output { Output }
+
+with test_tabs, Output = NoSound {}
+
+fn record(tab: BrowserTab, tap: Str, opening: Str) {
+  tab.click("Record")
+  tab.type(tap, opening)
+  tab.click("Finish (bar 1)")
+  wait(300ms)
+}
+
+fn can_step(tab: BrowserTab) -> (Bool, Bool) { (tab.is_enabled("Undo"), tab.is_enabled("Redo")) }
+
+test "each recording is a step, and Undo abandons one that's under way" {
+  tab = open_slowly()
+  expect can_step(tab) == (false, false)
+  for opening in ["33", "50"] { record(tab, "Basin", opening) }
+  modifier = each("ctrl", "meta")
+  tab.press("{modifier}+z")
+  wait(200ms)
+  expect tab.value("Basin") == "33" and can_step(tab) == (true, true)
+  tab.press("{modifier}+shift+z")
+  wait(200ms)
+  expect tab.value("Basin") == "50" and can_step(tab) == (true, false) and snaps_heard() == []
+
+  tab.click("Record")
+  tab.click("Snap Basin shut")
+  wait(300ms)
+  tab.click("Undo")
+  wait(200ms)
+  expect tab.is_visible("Record") and tab.value("Basin") == "50" and can_step(tab) == (true, false)
+  wait(9s)
+  expect tab.value("Basin") == "50" and snaps_heard().size == 1
+}
+
+type Ending = finish | whole_lap | stop | hush | undo
+
+test "however a recording ends, undoing it leaves no tap droning, and doesn't knock" {
+  tab = open_slowly()
+  tab.type("Cistern", "30")
+  tab.click("Record")
+  tab.type("Basin", "33")
+  wait(300ms)
+  ending = each(Ending.all)
+  match ending {
+    :finish => tab.click("Finish (bar 1)")
+    :whole_lap => wait(8s)
+    :stop => tab.click("Stop")
+    :hush => tab.click("Hush")
+    :undo => {}
+  }
+
+  tab.type("Length", "7")
+  tab.type("Tempo", "90")
+  tab.click("Undo")
+  wait(400ms)
+  expect tab.value("Basin") == "0" and tab.is_disabled("Play") and snaps_heard() == []
+  expect tab.value("Cistern") == if ending == :hush { "0" } else { "30" }
+  expect tab.value("Length") == "7" and tab.value("Tempo") == "90"
+  expect can_step(tab) == (false, ending != :undo)
+}
+
+test "what changes nothing is no step, and leaves Redo, which a new step ends" {
+  tab = open_slowly()
+  tab.click("Bucket part")
+  stave = css(".stave")
+  for key in ["enter", "enter", "right", "enter", "ctrl+z"] { tab.press_in(stave, key) }
+  tab.press_in(stave, "delete")
+  tab.click("Record")
+  expect can_step(tab) == (true, false)
+  tab.click(each("Cancel", "Undo"))
+  expect marks(tab) == ["Tick 1: G4"] and can_step(tab) == (true, true) and tab.is_visible("Record")
+
+  for key in ["up", "enter"] { tab.press_in(stave, key) }
+  expect can_step(tab) == (true, false)
+  for _ in 0..2 { tab.click("Undo") }
+  expect marks(tab) == [] and can_step(tab) == (false, true)
+}
+
+test "Undo brings back a part that was rubbed out, and its knock is on the first lap too" {
+  set_time_limit(120s)
+  tab = open_slowly()
+  write(tab, "Cistern", "knocks", 1, 1)
+  tab.click("Play")
+  wait(8400ms)
+  expect snaps_heard() == [(0, 49_000), (64, 49_000)]
+  expect Output.play.calls.all(call => call.args.cue.flows[5] == 0)
+  rub_out(tab, 1, 64)
+  expect tab.is_disabled("Play") and marks(tab) == []
+  tab.click("Undo")
+  expect tab.is_enabled("Play") and marks(tab) == ["Tick 1: knock"]
+}
+
+test "the shortcuts go on working when Undo has lost the focus by being disabled" {
+  set_time_limit(120s)
+  tab = open_slowly()
+  write(tab, "Bucket", "G4", 5, 8)
+  tab.click("Undo")
+  expect marks(tab) == []
+  tab.press("ctrl+shift+z")
+  expect marks(tab) == ["Ticks 5 to 8: G4"]
+}
+
+test "choosing another tune forgets the steps" {
+  tab = open_slowly()
+  for opening in ["33", "50"] { record(tab, "Basin", opening) }
+  tab.click("Undo")
+  tab.click("Water Hammer")
+  expect can_step(tab) == (false, false)
+}
