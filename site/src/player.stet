@@ -41,18 +41,26 @@ pub live can_redo = not @ghost.is_in_lesson() and @steps.can_redo()
 pub live tune = Tune {
   tempo: @tempo,
   pipework: @room.pipework,
-  openings: own_openings(),
+  openings: own_openings([]),
   moves: @ghost.moves,
 }
 
 // The ghost's taps are always on the move, so a tune has those at rest.
-fn own_openings() -> Openings {
+fn own_openings(left_alone: [Tap]) -> Openings {
   var openings = @room.openings
   for tap in Tap.all {
-    if @ghost.knows(tap) { openings[Int(tap)] = resting_openings[Int(tap)] }
+    if @ghost.knows(tap) and not left_alone.has(tap) {
+      openings[Int(tap)] = resting_openings[Int(tap)]
+    }
   }
 
   openings
+}
+
+// The tune as it sounds with some parts muted, whose taps are then the player's.
+pub fn tune_without(muted: [Tap]) -> Tune {
+  moves = @ghost.moves.filter(move => not muted.has(move.tap))
+  Tune { ..@tune, openings: own_openings(muted), moves }
 }
 
 pub fn load(chosen: Tune) {
@@ -117,6 +125,11 @@ pub fn redo() {
 fn follow_steps() {
   for tap in @ghost.replace_moves(@steps.parts) { put_at_rest(tap) }
   if @ghost.mode == :resting { @haunted_tap = none }
+}
+
+pub fn toggle_mute(tap: Tap) {
+  if @ghost.is_playing(tap) { put_at_rest(tap) }
+  @ghost.toggle_mute(tap)
 }
 
 // The other taps' next snaps are judged by the water that this leaves them, as on the roll.

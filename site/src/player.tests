@@ -112,3 +112,56 @@ test "choosing another tune forgets the steps" {
   tab.click("Water Hammer")
   expect can_step(tab) == (false, false)
 }
+
+const mute_cistern = "Mute the Cistern's part"
+
+fn is_cistern_muted(tab: BrowserTab) -> Bool {
+  tab.click("Cistern part")
+  tab.attribute(mute_cistern, "aria-pressed") == "true"
+}
+
+// Has the ghost hold the cistern's C4 for the whole lap, and mutes that.
+fn mute_a_drone(tab: BrowserTab) {
+  tab.click("Cistern part")
+  expect tab.is_disabled(mute_cistern)
+  for key in ["shift+end", "enter"] { tab.press_in(css(".stave"), key) }
+  tab.click("Play")
+  wait(300ms)
+  expect tab.value("Cistern") == "49"
+  tab.click(mute_cistern)
+  expect tab.value("Cistern") == "0"
+}
+
+test "a muted tap is the player's, and is the ghost's again from the next tick" {
+  tab = open_slowly()
+  mute_a_drone(tab)
+  tab.type("Cistern", "30")
+  wait(9s)
+  expect tab.value("Cistern") == "30"
+  tab.click(mute_cistern)
+  wait(200ms)
+  expect tab.value("Cistern") == "49" and snaps_heard() == []
+}
+
+test "editing ignores muting, and Undo leaves it" {
+  tab = open_slowly()
+  mute_a_drone(tab)
+  tab.click("Bucket part")
+  for key in ["home", "enter"] { tab.press_in(css(".stave"), key) }
+
+  // Its G4 takes 48% with the cistern shut, and 72% with that at 49%.
+  expect tab.texts(css(".readout .reading")) == ["Tick 1: gushing at 72%"]
+  for step in ["Undo", "Undo", "Redo"] { tab.click(step) }
+  tab.click("Play")
+  wait(300ms)
+  expect is_cistern_muted(tab) and tab.value("Cistern") == "0"
+}
+
+test "recording a tap ends its muting, and so does choosing a tune" {
+  tab = open_slowly()
+  mute_a_drone(tab)
+  record(tab, "Basin", "33")
+  expect is_cistern_muted(tab)
+  if each(true, false) { record(tab, "Cistern", "30") } else { tab.click("Three A.M.") }
+  expect not is_cistern_muted(tab)
+}

@@ -1,6 +1,6 @@
 import json
 import test_tabs { BrowserTab, css, open_tab, wait }
-import ./helpers { state }
+import ./helpers { marks, open_slowly, readings, state, wait_for_tick, write }
 import ./rules/ghost { Move }
 import ./rules/plumbing { Pipe }
 
@@ -460,4 +460,35 @@ test "a shelf that an earlier version saved still opens, and its numbers go on" 
   tab.type("Length", "1")
   tab.click("No. 9")
   expect settings(tab) == ["7", "120", "0", "0"] and kept_titles(tab) == ["No. 9", "No. 10"]
+}
+
+test "a muted part gives up its water, until a reload, which also forgets the steps" {
+  set_time_limit(120s)
+  tab = open_slowly()
+  write(tab, "Bucket", "G4", 5, 8)
+  write(tab, "Cistern", "C4", 7, 12)
+  expect tab.attribute(css(".other"), "d") == "M 4 4.5 H 6 M 6 7 H 8 "
+  tab.click("Mute the Cistern's part")
+  expect marks(tab) == ["Ticks 7 to 12: C4"] and readings(tab, 7, 7) == ["C4 at 64% (muted)"]
+  expect tab.attribute(css(".other"), "d") == "M 4 4.5 H 8 "
+  tab.click("Bucket part")
+  expect marks(tab) == ["Ticks 5 to 8: G4"] and tab.count(css(".other")) == 0
+  tab.click("Play")
+  wait_for_tick(tab, 7)
+  expect state(tab, "bucket") == "G4" and state(tab, "cistern") == "shut"
+
+  tab.reload()
+  tab.click("Bucket part")
+  tab.click("Play")
+  wait_for_tick(tab, 7)
+  expect state(tab, "bucket") == "C♯4" and state(tab, "cistern") == "C4"
+
+  write(tab, "Bucket", "G4", 5, 8)
+  expect readings(tab, 5, 8) == ["G4 at 48%", "G4 at 48%", "G4 at 78%", "G4 at 78%"]
+  tab.click("Cistern part")
+  expect readings(tab, 7, 8) == ["A3 at 64%", "A3 at 64%"]
+  tab.click("Undo")
+  tab.click("Bucket part")
+  expect readings(tab, 5, 8) == ["G4 at 48%", "G4 at 48%", "C♯4 at 48%", "C♯4 at 48%"]
+  expect tab.is_disabled("Undo")
 }

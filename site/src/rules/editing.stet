@@ -19,7 +19,7 @@ type Part = [Cell; lap]
 
 // The tune's moves once the edit has been made. They're the same ones if it changes nothing.
 pub fn Edit.moves_for(self, tune: Tune) -> List<Move> {
-  score = Score(tune.pipework, tune.openings, tune.moves)
+  score = Score(tune)
   blank: Part = [Cell { opening: resting_openings[Int(@tap)] }; lap]
   found = part_of(tune, score, @tap)
   wanted = @applied_to(found else blank, score, tune.pipework)
@@ -104,7 +104,7 @@ fn what_stays(move: Move, found: Cell, wanted: Cell) -> Move? {
 // Whether a recorded turn knocks depends on the water, which an edit changes for every tap. So this
 // mends each tick that has gained or lost a knock since `before`, or that the edited tap wants to.
 fn with_knocks(tune: Tune, before: Score, edited: Tap, wanted: Part) -> List<Move> {
-  now = Score(tune.pipework, tune.openings, tune.moves)
+  now = Score(tune)
   var moves = tune.moves.map(move => {
     is_unwanted =
       now.has_knock(move.tap, move.step) and not is_due(before, edited, wanted, move.tap, move.step)

@@ -57,6 +57,8 @@ pub type Ghost {
   pub readonly moves: List<Move>,
   pub readonly mode: Mode = :resting,
   pub readonly step: Step = 0,
+  // The taps whose parts it leaves out.
+  pub readonly muted: List<Tap> = [],
   // The taps of a lesson that has just been finished, whose moves for this step have been made.
   just_taught: List<Tap> = [],
   // The taps that may not be where their parts have them, since those changed after the last tick.
@@ -68,6 +70,22 @@ pub fn Ghost.new(take moves: List<Move>) -> Ghost { Ghost { moves } }
 pub fn Ghost.knows(self, tap: Tap) -> Bool { @moves.any(move => move.tap == tap) }
 
 pub fn Ghost.is_in_lesson(self) -> Bool { @mode is :waiting | :learning(_) }
+
+pub fn Ghost.is_learning(self, tap: Tap) -> Bool {
+  @mode is :learning(lesson) and lesson.taps.has(tap)
+}
+
+// A part that's being recorded can't be muted.
+pub fn Ghost.toggle_mute(edit self, tap: Tap) {
+  claim @moves == old @moves and @mode == old @mode and @step == old @step
+
+  if @muted.has(tap) {
+    @muted.retain(other => other != tap)
+    @astray.push(tap)
+  } else if not @is_learning(tap) {
+    @muted.push(tap)
+  }
+}
 
 pub fn Ghost.play(edit self) {
   claim @moves == old @moves and @mode is :resting | :playing
@@ -129,6 +147,7 @@ pub fn Ghost.watch(edit self, tap: Tap, from: Opening, to: Opening) {
   :learning(lesson) = copy @mode else return
   if not lesson.taps.has(tap) {
     @start_part(tap, lesson.start, from)
+    @muted.retain(other => other != tap)
     @mode = :learning(Lesson { ..lesson, taps: lesson.taps + [tap] })
   }
 
@@ -171,19 +190,19 @@ fn Ghost.learn(edit self, move: Move) {
   @moves.push(move)
 }
 
-// Gives the ghost other parts, without losing its place in the lap. Any lesson is abandoned. Returns
-// the taps whose openings have changed and that it isn't playing, which should be put at rest.
+// Gives the ghost other parts, without losing its place in the lap. Any lesson is abandoned.
+// Returns the taps whose openings have changed and that it isn't playing, which should be put at
+// rest.
 pub fn Ghost.replace_moves(edit self, take moves: List<Move>) -> List<Tap> {
   changed = Tap.all.filter(tap => {
-    is_being_taught = @mode is :learning(lesson) and lesson.taps.has(tap)
-    is_being_taught or openings_in_lap(moves, tap) != openings_in_lap(@moves, tap)
+    @is_learning(tap) or openings_in_lap(moves, tap) != openings_in_lap(@moves, tap)
   })
 
   @mode = if moves.is_empty() or @mode == :resting { :resting } else { :playing }
   @moves = moves
   @just_taught.retain(tap => not changed.has(tap))
   @astray.extend(changed)
-  changed.filter(tap => not @is_playing(tap))
+  changed.filter(tap => not @is_playing(tap) and not @muted.has(tap))
 }
 
 // Returns the moves that put stray taps where the last tick would have left them. They come before
@@ -198,13 +217,15 @@ pub fn Ghost.catch_up(edit self) -> List<Move> {
 // Returns the moves to make before the next tick. The gentle ones come first, so that every tap is
 // back as its lesson found it before any is snapped.
 pub fn Ghost.advance(edit self) -> List<Move> {
-  claim @moves == old @moves
+  claim @moves == old @moves and @muted == old @muted
   claim every move in result { @moves.has(move) and move.step == old @step }
   claim if old @mode == :resting { result.is_empty() }
 
-  // It makes every move that's due, unless the player has taken that tap over or has just made it.
-  spec left_to_make =
-    (old @moves).filter(move => move.step == old @step and not (old @just_taught).has(move.tap))
+  // It makes every move that's due, unless it's muted, or the player has taken that tap over or has
+  // just made it.
+  spec left_to_make = (old @moves)
+    .filter(move => move.step == old @step and not (old @just_taught).has(move.tap))
+    .filter(move => not (old @muted).has(move.tap))
   claim if old @mode is :playing | :waiting { result == gentle_first(left_to_make) }
   claim if old @mode is :learning(lesson) {
     result == gentle_first(left_to_make.filter(move => not lesson.taps.has(move.tap)))
@@ -230,11 +251,7 @@ spec fn gentle_first(moves: [Move]) -> [Move] {
   moves.filter(move => move.is_gentle()) + moves.filter(move => not move.is_gentle())
 }
 
-// In a lesson, it keeps its hands off the taps that the player has taken over.
+// It keeps its hands off the taps that are muted, and those that the player has taken over.
 pub fn Ghost.is_playing(self, tap: Tap) -> Bool {
-  match @mode {
-    :resting => false
-    :playing | :waiting => @knows(tap)
-    :learning(lesson) => @knows(tap) and not lesson.taps.has(tap)
-  }
+  @mode != :resting and not @muted.has(tap) and not @is_learning(tap) and @knows(tap)
 }

@@ -1,9 +1,10 @@
 // What the ghost's parts do on each tick, once the lap is repeating.
 import ./bathroom { Bathroom }
 import ./flow { Flows }
-import ./ghost { Ghost, Move, Step, lap, openings_in_lap }
-import ./plumbing { Openings, Pipework, Tap }
+import ./ghost { Ghost, Step, lap, openings_in_lap }
+import ./plumbing { Openings, Tap }
 import ./song { Sound, sound }
+import ./tune { Tune }
 
 // `snapped` are the taps that knock on this tick.
 pub data Tick { openings: Openings, flows: Flows, snapped: List<Tap> }
@@ -14,14 +15,14 @@ pub type Score { pub readonly ticks: List<Tick> }
   claim @ticks.size == lap
 
 // Has a ghost play one lap in a bathroom of its own, which begins as the lap before would leave it.
-// The taps that have no part stay as they're `standing`.
-pub fn Score.new(pipework: Pipework, standing: Openings, moves: [Move]) -> Score {
-  var openings = standing
+// The taps that have no part stay as the tune has them.
+pub fn Score.new(tune: Tune) -> Score {
+  var openings = tune.openings
   for tap in Tap.all {
-    if openings_in_lap(moves, tap) is some(part) { openings[Int(tap)] = part[lap - 1] }
+    if openings_in_lap(tune.moves, tap) is some(part) { openings[Int(tap)] = part[lap - 1] }
   }
 
-  var room = Bathroom(pipework, openings), ghost = Ghost(moves), ticks = List<Tick>()
+  var room = Bathroom(tune.pipework, openings), ghost = Ghost(tune.moves), ticks = List<Tick>()
   room.settle()
   ghost.play()
   for _ in 0..lap {

@@ -1,4 +1,5 @@
-import ./plumbing { Opening, resting_openings }
+import ./ghost { Move }
+import ./plumbing { Opening, Pipework, resting_openings }
 import ./songbook { pieces }
 
 fn runs_of(score: Score, tap: Tap) -> List<Text> {
@@ -6,19 +7,21 @@ fn runs_of(score: Score, tap: Tap) -> List<Text> {
 }
 
 test "a score has a tune's notes and knocks" {
-  tune = pieces[0].tune
-  score = Score(tune.pipework, tune.openings, tune.moves)
+  score = Score(pieces[0].tune)
   expect runs_of(score, :bath) == ["1-8 A2", "17-24 C3", "33-40 D3", "49-52 E3", "53-56 C3"]
   expect score.knocks(:bath) == [8, 24, 40, 56]
   expect runs_of(score, :hot_shower) == ["1-64 dribbling"] and runs_of(score, :cistern) == []
 }
 
 test "a note that's held over the end of the lap is there at its start" {
-  score = Score(Pipework {}, resting_openings, [
-    Move { step: 60, tap: :bucket, opening: 48 },
-    Move { step: 2, tap: :bucket, opening: 100 },
-    Move { step: 3, tap: :bucket, opening: 0 },
-  ])
+  score = Score(Tune {
+    moves: [
+      Move { step: 60, tap: :bucket, opening: 48 },
+      Move { step: 2, tap: :bucket, opening: 100 },
+      Move { step: 3, tap: :bucket, opening: 0 },
+    ],
+  })
+
   expect runs_of(score, :bucket) == ["1-2 G4", "3-3 gushing", "61-64 G4"]
 }
 
@@ -56,7 +59,7 @@ test "every lap after the first is played as the score has it" (
   scribbles: List<Scribble>,
 ) {
   moves = moves_from(scribbles)
-  ticks = Score(pipework, standing, moves).ticks
+  ticks = Score(Tune { pipework, openings: standing, moves }).ticks
   expect perform(pipework, standing, moves, 3)[lap..] == ticks + ticks
 }
 
@@ -76,8 +79,28 @@ test "parts that are replaced in the middle of a lap are played from the next ti
     room.settle()
   }
 
-  score = Score(Pipework {}, resting_openings, ghost.moves)
+  score = Score(Tune { moves: ghost.moves })
   for at in start..start + lap {
     expect play_tick(edit ghost, edit room) == score.ticks[at % lap]
+  }
+}
+
+test "a muted part is left out from the next tick, and comes back as promptly" (
+  scribbles: [Scribble; 12],
+  tap: Tap,
+  ticks_in: u8,
+) {
+  moves = moves_from(scribbles)
+  var room = Bathroom(Pipework {}, resting_openings), ghost = Ghost(moves)
+  ghost.play()
+  start = lap + 61 + Int(ticks_in % 8)
+  for _ in 0..start { _ = play_tick(edit ghost, edit room) }
+
+  room.ease(tap, resting_openings[Int(tap)])
+  room.settle()
+  for heard in [moves.filter(move => move.tap != tap), moves] {
+    ghost.toggle_mute(tap)
+    ticks = Score(Tune { moves: heard }).ticks
+    for at in start..start + lap { expect play_tick(edit ghost, edit room) == ticks[at % lap] }
   }
 }

@@ -21,6 +21,7 @@ path { vector-effect: non-scaling-stroke }
 .run { background: var(--tap); box-shadow: inset 0 0 0 1px #2a1d16a0 }
 .bent { background: repeating-linear-gradient(135deg, var(--tap) 0 3px, #fffdf6 3px 5px) }
 .unsung { background: color-mix(in oklab, var(--tap) 35%, var(--paper)); box-shadow: none; font-weight: 400; font-style: italic }
+.silenced .mark { --tap: #c4bca9; opacity: 0.6 }
 .knock { background: var(--ink); scale: 0.7 0.9 }
 
 /* The cursor shows only while it's in use. */

@@ -88,7 +88,13 @@ pub view PartSheet(tap: Tap, tool: Tool) {
   // The pointer that's dragging out a stretch.
   var pointer: Int? = none
 
-  live score = Score(player.tune.pipework, player.tune.openings, player.tune.moves)
+  // A muted part is shown as it would sound, though the others are shown with its water. The tunes
+  // are live values so that a tick, which changes the ghost, doesn't work the scores out again.
+  live is_muted = player.ghost.muted.has(tap)
+  live heard_tune = player.tune_without(player.ghost.muted)
+  live own_tune = player.tune_without(player.ghost.muted.filter(other => other != tap))
+  live heard = Score(@heard_tune)
+  live score = if @is_muted { Score(@own_tune) } else { @heard }
   live is_locked = player.ghost.is_in_lesson()
 
   // What the tool would do at the cursor. A stretch of knocks goes the same way as its first.
@@ -133,7 +139,7 @@ pub view PartSheet(tap: Tap, tool: Tool) {
     event.prevent_default()
   }
 
-  <div class="part tap-{tap.name}" class.locked={@is_locked} class.dragging={@pointer is not none}>
+  <div class="part tap-{tap.name}" class.locked={@is_locked} class.silenced={@is_muted} class.dragging={@pointer is not none}>
     <p class="row-names" aria-hidden="true">
       for top, row in rows key top { <span>{name_of(row, tap)}</span> }
     </p>
@@ -155,11 +161,7 @@ pub view PartSheet(tap: Tap, tool: Tool) {
         on.pointercancel={let_go(event, is_canceled: true)}
       >
         <Ruling/>
-        for other in Tap.all {
-          if other != tap and player.ghost.knows(other) {
-            <path class="other tap-{other.name}" d={outline(@score, other)}/>
-          }
-        }
+        <Others score={@heard} tap={tap}/>
         <Playhead/>
       </svg>
       for step in 0..lap by 4 {
@@ -193,7 +195,8 @@ fn readout(score: Score, tap: Tap, cursor: Cursor) -> Text {
   if not player.ghost.knows(tap) { return "{ticks}: no part yet" }
   tick = score.ticks[cursor.step]
   knock = if score.has_knock(tap, cursor.step) { "a knock, then " } else { "" }
-  "{ticks}: {knock}{tick.sound(tap).word()} at {tick.openings[Int(tap)]}%"
+  muted = if player.ghost.muted.has(tap) { " (muted)" } else { "" }
+  "{ticks}: {knock}{tick.sound(tap).word()} at {tick.openings[Int(tap)]}%{muted}"
 }
 
 fn advice(tap: Tap, change: Change?) -> Text {
@@ -238,6 +241,14 @@ view Ruling() {
 view Playhead() {
   if player.ghost.mode != :resting {
     <path class="playhead" d="M {player.ghost.step} 0 V {rows.size}"/>
+  }
+}
+
+view Others(score: Score, tap: Tap) {
+  for other in Tap.all {
+    if other != tap and player.ghost.knows(other) and not player.ghost.muted.has(other) {
+      <path class="other tap-{other.name}" d={outline(score, other)}/>
+    }
   }
 }
 

@@ -4,12 +4,14 @@
 .choices { flex: 1; gap: 0; margin: 0; border: 0 }
 .choices :global([role="tab"]) { min-height: 26px; padding: 0 6px; font-size: 0.9rem }
 .toolbar > button { min-height: 26px; padding: 0 7px }
+.toolbar > button[aria-pressed="true"] { background: var(--gold); color: var(--ink) }
 .segmented { min-height: 0; padding: 2px }
 .segmented button { min-height: 22px; padding: 0 7px }
 
 /* A tap's dot is filled in if it has a part. */
 .part-name::before { content: ""; display: inline-block; width: 8px; height: 8px; margin-right: 4px; border: 1px solid var(--tap); border-radius: 50% }
 .known::before { background: var(--tap) }
+.silenced { --tap: #8a9693; text-decoration: line-through }
 
 /* Its height is its own, however long the panels beside it are. */
 .paper { --paper: #f6eed9; display: flex; min-height: 162px; margin: 0; padding: 3px 0 }

@@ -28,7 +28,10 @@ pub view PaperRoll() {
           if choice is some(tap) { <PartName tap={tap}/> } else { "Heard" }
         }
       </tabs.Tabs>
-      if @chosen is not none { <Tools/> }
+      if @chosen is some(tap) {
+        <Tools/>
+        <MuteButton tap={tap}/>
+      }
       <button class="small" aria-label="Undo" title="Undo (Ctrl+Z or ⌘Z)" disabled={not player.can_undo} on.click={player.undo()}>
         <Icon name={icons.undo_2}/>
       </button>
@@ -58,8 +61,23 @@ view Tools() {
   </div>
 }
 
+view MuteButton(tap: Tap) {
+  live is_muted = player.ghost.muted.has(tap)
+  live has_part = player.ghost.knows(tap) and not player.ghost.is_learning(tap)
+
+  <button
+    class="small"
+    aria-label="Mute the {tap.label}'s part"
+    aria-pressed={@is_muted}
+    disabled={not @is_muted and not @has_part}
+    on.click={player.toggle_mute(tap)}
+  >
+    "Mute"
+  </button>
+}
+
 view PartName(tap: Tap) {
-  <span class="part-name tap-{tap.name}" class.known={player.ghost.knows(tap)}>
+  <span class="part-name tap-{tap.name}" class.known={player.ghost.knows(tap)} class.silenced={player.ghost.muted.has(tap)}>
     {tap.label}<span class="sr-only">" part"</span>
   </span>
 }
