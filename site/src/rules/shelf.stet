@@ -25,11 +25,12 @@ pub data Shelf is Json {
 }
 
 // A tune's source is the kept tune that it's the same piece as, as that was when the two last had
-// the same tempo. It shows whether it's the player or the shelf that has changed since.
+// the same tempo. It shows whether it's the player or the shelf that has changed since. A tune
+// that has become no kept one remembers its source, since Undo may take it back there.
 pub fn Shelf.source_of(self, tune: Tune, earlier_source: Kept?) -> Kept? {
   now = @kept.first_where(it => it.is_piece(tune))
   is_still_source = earlier_source?.is_piece(tune) == true and now?.tune()?.tempo != tune.tempo
-  if is_still_source { earlier_source } else { now }
+  if is_still_source or now is none { earlier_source } else { now }
 }
 
 // Keeps a tune that's about to be replaced, and returns its number. It gives none for one that can
