@@ -193,3 +193,17 @@ test "a knock waits while the tab is hidden, and then goes on" {
   tab.show()
   expect becomes_true(300ms, () => tab.texts(css(".at-cistern_arm")) == ["clang"])
 }
+
+test "the speech bubble hides no pipe, no wheel, and not the ghost" {
+  set_time_limit(120s)
+  tab = open_tab("/")
+  tab.set_reduced_motion(true)
+  tab.click("Bucket part")
+  tab.press_in(css(".stave"), "enter")
+  tab.click("Play")
+  wait(2s)
+  tab.type("Cistern", "100")
+  wait(200ms)
+  bubble = tab.bounding_box(css(".outcry"))
+  expect tab.bounding_boxes(css(".pipe, .rim-outline, .apparition")).all(box => not box.overlaps(bubble))
+}

@@ -45,7 +45,7 @@
 
 .outcry { animation: pop 140ms ease-out; pointer-events: none }
 .outcry path { fill: white; stroke: var(--ink); stroke-width: 3; stroke-linejoin: round }
-.outcry text { fill: var(--ink); font: italic 700 28px var(--font-heading); text-anchor: middle }
+.outcry text { fill: var(--ink); font: italic 700 26px var(--font-heading); text-anchor: middle }
 @keyframes pop { from { scale: 0.4 } }
 
 /* This sits on the side of the bath, and stays readable when the picture is small. */

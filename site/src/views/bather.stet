@@ -114,13 +114,13 @@ view Spray() {
   }
 }
 
-// This is drawn last, so that it's in front of the pipes.
+// This is drawn last. It's in the one gap near the bather that has no pipe, tap or ghost.
 pub view Outcry() {
   if @outcry is some(played) and played.beat.yelp is some(yelp) {
-    <g transform="translate(660 385)">
+    <g transform="translate(562 378)">
       <g class="outcry" key={played.tick}>
-        <path d="M -14 -10 L 30 -4 Q 34 -14 50 -14 H 160 Q 180 -14 180 16 T 160 46 H 50 Q 28 46 28 14 Z"/>
-        <text x="105" y="26">{yelp.cry.words}</text>
+        <path d="M 6 -6 L -17 -4 Q -20 -15 -36 -15 H -136 Q -156 -15 -156 9 T -136 33 H -36 Q -16 33 -16 11 Z"/>
+        <text x="-86" y="18">{yelp.cry.words}</text>
       </g>
     </g>
   }
