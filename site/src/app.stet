@@ -60,5 +60,6 @@ view Tips() {
     <li>"Drag a wheel to turn it, or just click it."</li>
     <li class="for-keyboard">"Hold a tap's key to sing. Let go to snap."</li>
     <li>"Each tap steals from the rest, so open two and hear them bend."</li>
+    <li>"Choose a tap above the roll, and write its part for the ghost."</li>
   </ul>
 }

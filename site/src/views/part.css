@@ -2,7 +2,8 @@
 
 .row-names { display: grid; grid-auto-rows: var(--row); padding-inline: 6px; color: #6a5a48; font-size: 11px; line-height: var(--row); text-align: right }
 
-.stave { position: relative; height: calc(10 * var(--row)); user-select: none }
+.stave { height: calc(10 * var(--row)); overflow: clip; user-select: none }
+.whole-lap { position: relative; height: 100% }
 svg { display: block; width: 100%; height: 100%; fill: none; cursor: crosshair; touch-action: pan-y pinch-zoom }
 .locked svg { cursor: not-allowed }
 path { vector-effect: non-scaling-stroke }
@@ -19,8 +20,8 @@ path { vector-effect: non-scaling-stroke }
 
 .mark { container-type: inline-size; display: flex; align-items: center; height: var(--row); border-radius: 3px; font-size: 10px; font-weight: 700; line-height: 1 }
 .run { background: var(--tap); box-shadow: inset 0 0 0 1px #2a1d16a0 }
-.bent { background: repeating-linear-gradient(135deg, var(--tap) 0 3px, #fffdf6 3px 5px) }
-.unsung { background: color-mix(in oklab, var(--tap) 35%, var(--paper)); box-shadow: none; font-weight: 400; font-style: italic }
+.bent { background: color-mix(in oklab, var(--tap) 45%, white); box-shadow: none; outline: 1px dashed var(--ink); outline-offset: -1px }
+.unsung { background: color-mix(in oklab, var(--tap) 45%, var(--paper)); box-shadow: inset 0 0 0 1px #2a1d1650; font-weight: 400; font-style: italic }
 .silenced .mark { --tap: #c4bca9; opacity: 0.6 }
 .knock { background: var(--ink); scale: 0.7 0.9 }
 
@@ -40,3 +41,20 @@ path { vector-effect: non-scaling-stroke }
 .knock .word { font-size: 0 }
 @container (max-width: 19px) { .word { font-size: 0 } }
 @container (max-width: 46px) { .unsung .word { font-size: 0 } }
+
+.zoom { display: none; grid-column: 1 / -1; grid-template-columns: repeat(5, 1fr); gap: 4px; padding: 4px 6px 6px }
+.zoom.in-use { display: grid }
+.zoom button { min-height: 36px; padding-inline: 0; background: #2a1d161a; color: var(--ink) }
+.zoom button[aria-pressed="true"] { background: var(--ink); color: var(--cream) }
+
+@media (max-width: 700px), (pointer: coarse) {
+  .part { --row: 24px }
+  .zoom { display: grid }
+  .readout { grid-column: 1 / -1; flex-wrap: wrap; min-height: 20px; padding: 2px 6px }
+  .row-names { padding-inline: 3px }
+}
+
+/* The advice has a line of its own, so that nothing moves as its words change. */
+@media (max-width: 700px) {
+  .advice { flex-basis: 100% }
+}

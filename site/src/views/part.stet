@@ -85,6 +85,9 @@ pub table Tool | label: Str {
 pub view PartSheet(tap: Tap, tool: Tool) {
   var cursor = Cursor { row: :note(middle_note), anchor: 0, step: 0 }
 
+  // The one bar that's shown, on a screen where the whole lap's ticks are too narrow for a finger.
+  var zoomed: Int? = none
+
   // The pointer that's dragging out a stretch.
   var pointer: Int? = none
 
@@ -136,10 +139,16 @@ pub view PartSheet(tap: Tap, tool: Tool) {
       else => @cursor = @cursor.moved(event) else return
     }
 
+    if @zoomed is not none { @zoomed = @cursor.step / bar }
     event.prevent_default()
   }
 
-  <div class="part tap-{tap.name}" class.locked={@is_locked} class.silenced={@is_muted} class.dragging={@pointer is not none}>
+  <div
+    class="part tap-{tap.name}"
+    class.locked={@is_locked}
+    class.silenced={@is_muted}
+    class.dragging={@pointer is not none}
+  >
     <p class="row-names" aria-hidden="true">
       for top, row in rows key top { <span>{name_of(row, tap)}</span> }
     </p>
@@ -151,26 +160,32 @@ pub view PartSheet(tap: Tap, tool: Tool) {
       aria-describedby="sheet-keys"
       on.keydown={press(event)}
     >
-      <svg
-        viewBox="0 0 {lap} {rows.size}"
-        preserveAspectRatio="none"
-        aria-hidden="true"
-        on.pointerdown={take_hold(event)}
-        on.pointermove={drag(event)}
-        on.pointerup={let_go(event)}
-        on.pointercancel={let_go(event, is_canceled: true)}
+      <div
+        class="whole-lap"
+        style.width="{if @zoomed is none { 100 } else { 100 * lap / bar }}%"
+        style.left="{-100 * (@zoomed else 0)}%"
       >
-        <Ruling/>
-        <Others score={@heard} tap={tap}/>
-        <Playhead/>
-      </svg>
-      for step in 0..lap by 4 {
-        <span class="number" aria-hidden="true" style.left="{percent_across(step)}%">
-          "{step + 1}"
-        </span>
-      }
-      if player.ghost.knows(tap) { <Marks score={@score} tap={tap}/> }
-      <Highlight cursor={@cursor} is_whole_height={@change == :rub_out}/>
+        <svg
+          viewBox="0 0 {lap} {rows.size}"
+          preserveAspectRatio="none"
+          aria-hidden="true"
+          on.pointerdown={take_hold(event)}
+          on.pointermove={drag(event)}
+          on.pointerup={let_go(event)}
+          on.pointercancel={let_go(event, is_canceled: true)}
+        >
+          <Ruling/>
+          <Others score={@heard} tap={tap}/>
+          <Playhead/>
+        </svg>
+        for step in 0..lap by 4 {
+          <span class="number" aria-hidden="true" style.left="{percent_across(step)}%">
+            "{step + 1}"
+          </span>
+        }
+        if player.ghost.knows(tap) { <Marks score={@score} tap={tap}/> }
+        <Highlight cursor={@cursor} is_whole_height={@change == :rub_out}/>
+      </div>
     </div>
     <p class="readout">
       <span role="status">
@@ -186,6 +201,18 @@ pub view PartSheet(tap: Tap, tool: Tool) {
         </span>
       }
     </p>
+    <Zoom zoomed={edit @zoomed}/>
+  </div>
+}
+
+view Zoom(edit zoomed: Int?) {
+  <div class="zoom" class.in-use={@zoomed is not none} role="group" aria-label="Zoom">
+    <button class="small" aria-pressed={@zoomed is none} on.click={@zoomed = none}>"All"</button>
+    for at in 0..lap / bar {
+      <button class="small" aria-pressed={@zoomed == at} on.click={@zoomed = at}>
+        "Bar {at + 1}"
+      </button>
+    }
   </div>
 }
 

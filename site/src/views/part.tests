@@ -1,7 +1,7 @@
-import test_tabs { BrowserTab, css, open_tab, wait }
+import test_tabs { BrowserTab, css, open_blank_tab, open_tab, wait }
 import ../helpers {
-  NoSound, drag_along, marks, open_slowly, reading, readings, row_named, rub_out, sheet, snaps_heard,
-  wait_for_tick, write,
+  NoSound, drag_along, marks, open_slowly, reading, readings, row_named, rub_out, sheet,
+  snaps_heard, wait_for_tick, write,
 }
 import ../sound/output { Output }
 
@@ -197,4 +197,48 @@ test "the keys reach the top note and the knocks, and stop at the sheet's edges"
   tab.click("Record")
   tab.press_in(css(".stave"), "enter")
   expect marks(tab) == ["Tick 2: C5"]
+}
+
+fn open_phone() -> BrowserTab {
+  tab = open_blank_tab()
+  tab.add_touch_screen()
+  tab.resize(390, 800)
+  tab.visit("/")
+  tab.set_frame_rate(10)
+  tab
+}
+
+fn swipe(tab: BrowserTab, row: Str, from: Int, to: Int) {
+  tab.finger_down(sheet, F64(from) - 0.5, row_named(tab, row))
+  tab.finger_move(sheet, F64(to) - 0.5, row_named(tab, row))
+  tab.finger_up()
+}
+
+test "a part is written and rubbed out by touch, on a screen 390 wide" {
+  set_time_limit(120s)
+  tab = open_phone()
+  tab.tap("Hot shower part")
+  expect not tab.overflows_horizontally(css("html, .roll"))
+  swipe(tab, "A4", 1, 64)
+  tab.tap("Play")
+  tab.tap("Rub out")
+  wait_for_tick(tab, 30)
+  expect tab.value("Hot shower") == "36"
+  swipe(tab, "A4", 17, 64)
+  wait(200ms)
+  expect marks(tab) == ["Ticks 1 to 16: A4", "Ticks 17 to 64: dribbling"]
+  expect tab.value("Hot shower") == "18" and snaps_heard() == []
+}
+
+test "one bar fills a phone's roll, so that a finger can hit one tick" {
+  set_time_limit(120s)
+  tab = open_phone()
+  tab.tap("Bucket part")
+  tab.tap("Bar 3")
+  swipe(tab, "G4", 34, 35)
+  swipe(tab, "knocks", 48, 48)
+  expect marks(tab) == ["Ticks 34 to 35: G4", "Tick 48: knock"]
+  run = tab.bounding_box(css(".run"))
+  expect run.width > 40.0 and run.height >= 24.0 and 0.0 < run.x < 100.0
+  expect not tab.overflows_horizontally(css("html"))
 }

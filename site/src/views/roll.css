@@ -1,7 +1,7 @@
 .roll { display: grid; grid-template-columns: minmax(0, 1fr); gap: 2px }
 
 .toolbar { display: flex; flex-wrap: wrap; align-items: center; gap: 4px 6px }
-.choices { flex: 1; gap: 0; margin: 0; border: 0 }
+.choices { flex: 1; min-width: 0; gap: 0; margin: 0; border: 0 }
 .choices :global([role="tab"]) { min-height: 26px; padding: 0 6px; font-size: 0.9rem }
 .toolbar > button { min-height: 26px; padding: 0 7px }
 .toolbar > button[aria-pressed="true"] { background: var(--gold); color: var(--ink) }
@@ -49,8 +49,13 @@ path { vector-effect: non-scaling-stroke }
     linear-gradient(to right, #c9bc9b, #fffaea 45%, #b8aa88);
 }
 
-@media (max-width: 600px) {
-  .choices { flex-basis: 100%; flex-wrap: wrap; min-width: 0; box-shadow: none }
-  .choices :global([role="tab"]) { flex: 1 0 22%; min-height: 36px; padding: 0 2px }
+@media (max-width: 800px) {
+  .choices { flex-basis: 100%; flex-wrap: wrap; box-shadow: none }
+  .choices :global([role="tab"]) { flex: 1 0 84px; min-height: 36px; padding: 0 2px }
+  .toolbar { justify-content: end }
+  .toolbar > button { min-width: 44px; min-height: 36px }
+  .segmented { margin-inline-end: auto }
+  .segmented button { min-height: 32px; padding: 0 10px }
+  .paper { min-height: 104px }
   .tube { display: none }
 }
