@@ -115,8 +115,8 @@ pub fn Bathroom.ease(edit self, tap: Tap, opening: Opening) {
 // Makes the ghost's moves for one step. The knocks come first, while their taps are still as the
 // last tick left them.
 pub fn Bathroom.make_all(edit self, moves: [Move]) {
-  for move in moves {
-    if move.manner == :knock { @knock(move.tap) }
+  for tap in Tap.all {
+    if moves.any(move => move.tap == tap and move.manner == :knock) { @knock(tap) }
   }
 
   for move in moves { @make(move) }
