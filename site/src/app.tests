@@ -205,5 +205,6 @@ test "the speech bubble hides no pipe, no wheel, and not the ghost" {
   tab.type("Cistern", "100")
   wait(200ms)
   bubble = tab.bounding_box(css(".outcry"))
-  expect tab.bounding_boxes(css(".pipe, .rim-outline, .apparition")).all(box => not box.overlaps(bubble))
+  expect tab.bounding_boxes(css(".pipe, .rim-outline, .apparition"))
+    .all(box => not box.overlaps(bubble))
 }

@@ -115,6 +115,15 @@ pub fn Bathroom.ease(edit self, tap: Tap, opening: Opening) {
 // Makes the ghost's moves for one step. The knocks come first, while their taps are still as the
 // last tick left them.
 pub fn Bathroom.make_all(edit self, moves: [Move]) {
+  // Each tap ends where its last move puts it, and only a turn or a knock can snap it.
+  claim every tap: Tap {
+    @openings[Int(tap)]
+      == (moves.last_where(move => move.tap == tap)?.opening else old @openings[Int(tap)])
+  }
+
+  claim if moves.all(move => move.manner is :gentle | :quiet) { @snapped == old @snapped }
+  claim @pipework == old @pipework and @knocks == old @knocks
+
   for tap in Tap.all {
     if moves.any(move => move.tap == tap and move.manner == :knock) { @knock(tap) }
   }
@@ -136,6 +145,11 @@ fn Bathroom.make(edit self, move: Move) {
 // Snaps a tap, and has it back where it was before any other feels it. One that's passing too
 // little is flung open first.
 fn Bathroom.knock(edit self, tap: Tap) {
+  claim identical(self, Bathroom { ..old self, snapped: @snapped })
+  claim every other: Tap {
+    other == tap or @snapped[Int(other)] == old @snapped[Int(other)]
+  }
+
   var room = copy self
   if max(@flow_at_tick[Int(tap)], @flows().out_of(tap)) < least_snapped_flow {
     room.turn(tap, opening_for_note(@pipework, @openings, tap, middle_note))

@@ -154,7 +154,7 @@ pub fn Ghost.watch(edit self, tap: Tap, from: Opening, to: Opening) {
   @learn(Move { step: @step, tap, opening: to })
 }
 
-spec fn other_parts(moves: [Move], tap: Tap) -> [Move] { moves.filter(move => move.tap != tap) }
+pub spec fn other_parts(moves: [Move], tap: Tap) -> [Move] { moves.filter(move => move.tap != tap) }
 
 // Each lap has to begin with the tap as the lesson found it. If the ghost was playing the tap, that
 // part is being thrown away, so it begins at rest.
@@ -194,6 +194,9 @@ fn Ghost.learn(edit self, move: Move) {
 // Returns the taps whose openings have changed and that it isn't playing, which should be put at
 // rest.
 pub fn Ghost.replace_moves(edit self, take moves: List<Move>) -> List<Tap> {
+  claim @moves == old moves and @step == old @step and @muted == old @muted
+  claim @mode == if old @mode == :resting or @moves.is_empty() { :resting } else { :playing }
+
   changed = Tap.all.filter(tap => {
     @is_learning(tap) or openings_in_lap(moves, tap) != openings_in_lap(@moves, tap)
   })
@@ -208,6 +211,9 @@ pub fn Ghost.replace_moves(edit self, take moves: List<Move>) -> List<Tap> {
 // Returns the moves that put stray taps where the last tick would have left them. They come before
 // those of `advance`.
 pub fn Ghost.catch_up(edit self) -> List<Move> {
+  claim @moves == old @moves and @step == old @step and @mode == old @mode
+  claim every move in result { move.manner == :gentle and @is_playing(move.tap) }
+
   step = (@step + lap - 1) % lap
   replace(edit @astray, []).filter(tap => @is_playing(tap)).filter_map(tap => {
     Move { step, tap, opening: (try openings_in_lap(@moves, tap))[step], manner: :gentle }
@@ -220,15 +226,20 @@ pub fn Ghost.advance(edit self) -> List<Move> {
   claim @moves == old @moves and @muted == old @muted
   claim every move in result { @moves.has(move) and move.step == old @step }
   claim if old @mode == :resting { result.is_empty() }
+  claim every move in result { not @muted.has(move.tap) }
 
   // It makes every move that's due, unless it's muted, or the player has taken that tap over or has
   // just made it.
-  spec left_to_make = (old @moves)
-    .filter(move => move.step == old @step and not (old @just_taught).has(move.tap))
-    .filter(move => not (old @muted).has(move.tap))
-  claim if old @mode is :playing | :waiting { result == gentle_first(left_to_make) }
+  spec left_to_make =
+    (old @moves).filter(move => move.step == old @step and not (old @just_taught).has(move.tap))
+  claim if old @mode is :playing | :waiting {
+    result == gentle_first(left_to_make.filter(move => not @muted.has(move.tap)))
+  }
+
   claim if old @mode is :learning(lesson) {
-    result == gentle_first(left_to_make.filter(move => not lesson.taps.has(move.tap)))
+    result == gentle_first(
+      left_to_make.filter(move => not @muted.has(move.tap) and not lesson.taps.has(move.tap))
+    )
   }
 
   claim @just_taught.is_empty()

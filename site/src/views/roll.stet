@@ -32,10 +32,22 @@ pub view PaperRoll() {
         <Tools/>
         <MuteButton tap={tap}/>
       }
-      <button class="small" aria-label="Undo" title="Undo (Ctrl+Z or ⌘Z)" disabled={not player.can_undo} on.click={player.undo()}>
+      <button
+        class="small"
+        aria-label="Undo"
+        title="Undo (Ctrl+Z or ⌘Z)"
+        disabled={not player.can_undo}
+        on.click={player.undo()}
+      >
         <Icon name={icons.undo_2}/>
       </button>
-      <button class="small" aria-label="Redo" title="Redo (Ctrl+Shift+Z or ⇧⌘Z)" disabled={not player.can_redo} on.click={player.redo()}>
+      <button
+        class="small"
+        aria-label="Redo"
+        title="Redo (Ctrl+Shift+Z or ⇧⌘Z)"
+        disabled={not player.can_redo}
+        on.click={player.redo()}
+      >
         <Icon name={icons.redo_2}/>
       </button>
     </div>
@@ -77,7 +89,11 @@ view MuteButton(tap: Tap) {
 }
 
 view PartName(tap: Tap) {
-  <span class="part-name tap-{tap.name}" class.known={player.ghost.knows(tap)} class.silenced={player.ghost.muted.has(tap)}>
+  <span
+    class="part-name tap-{tap.name}"
+    class.known={player.ghost.knows(tap)}
+    class.silenced={player.ghost.muted.has(tap)}
+  >
     {tap.label}<span class="sr-only">" part"</span>
   </span>
 }
