@@ -105,7 +105,6 @@ fn with_openings(moves: [Move], tap: Tap, found: Part?, wanted: Part) -> List<Mo
   needs_start = found?.map(cell => cell.opening) != wanted.map(cell => cell.opening)
     or kept.all(move => move.tap != tap)
   for step, cell in wanted {
-    invariant other_parts(kept, tap) == other_parts(moves, tap)
     invariant (needs_start and step == 0) or kept.any(move => move.tap == tap)
     invariant every done in 0..step { is_set(kept, tap, done, wanted) }
 
