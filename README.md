@@ -2,6 +2,10 @@
 
 An instrument made of a dreadful old bathroom. Half-open taps whistle, slammed ones send knocks round the pipes, and the man in the shower yelps along. The page synthesizes all of its sound.
 
+## An open question
+
+Should Play begin a recorded part as the roll shows it? The roll shows the lap as it repeats, and old tunes have to play as before. So a recorded note or snap that's carried over from tick 64 is still first heard on the second lap, as Water Hammer's first knock is after Stop and Play. Written notes and knocks are there from the first.
+
 ## Playing it
 
 - **Sing.** Ease a tap open, by its slider or by dragging its wheel, until its needle is in the gold. Each tap has an octave of A minor pentatonic. Open another, and it steals flow and bends the first one's note down.
@@ -9,6 +13,9 @@ An instrument made of a dreadful old bathroom. Half-open taps whistle, slammed o
 - **Use the keyboard.** Each tap has a column of three keys, from Q, A and Z to Y, H and N. Hold one to sing, and let go to snap. Escape quiets every tap.
 - **Do some plumbing.** Click a pipe to lengthen it, which makes its knocks later and lower, or to wrap it in a sock or a towel.
 - **Teach the ghost.** Record four bars, and it repeats them while you play along. Recording again replaces only the taps that you turn. It knows four tunes already.
+- **Write on the roll.** Choose a tap above the roll to see its part, or Heard for what's been played. Drag along a note's row to write it, press in the bottom row to put a knock or take it off, or choose Rub out and drag. A bent note lies between two rows, and the line underneath reads out the tick that you point at. On a phone, a bar can fill the roll.
+- **Write by keyboard.** With the focus on the roll, the arrows, Page Up, Page Down, Home and End move, and with Shift they make a stretch. Enter or Space uses the tool, and Delete or Backspace rubs out.
+- **Mute a part, or take it back.** Undo and Redo are beside Mute, and are Ctrl+Z and Ctrl+Shift+Z, or Command on a Mac.
 - **Keep and share.** Your tune is saved in the browser. When another takes its place, even from another tab, it's put aside under a number if its pipes, its recording or its chord are new. It stays until you remove it, with the × beside it. Copy link puts the whole tune in an address.
 
 Sound starts at the first press, stops while the tab is hidden, and needs https or localhost.
@@ -36,7 +43,10 @@ These are proved too:
 
 - A turn is a snap just when the rule below says so, and easing a tap never is. The next tick bangs once for it.
 - Recording one tap never changes the ghost's parts for the others, and playing along outside a recording teaches it nothing. It only learns to put a tap where the player had it, or at rest.
-- While the ghost plays, it picks every move that's due, except on the taps that the player has taken over in a recording, and those that the player has just made in one. That the page then makes those moves, and that they knock as the player's did, is only tested.
+- While the ghost plays, it picks every move that's due, except on the taps that the player has taken over in a recording, and those that the player has just made in one. It picks none of a muted part's. That the page then makes those moves, and that they knock as the player's did, is only tested.
+- An edit leaves every move of the other taps, in order, with its tick and its opening. It may add knocks, or make a recorded turn quiet. That those keep every knock where it was is only tested, and so is the edited tap's whole part as it's played, though the steps that change just the stretch and give each tick its opening are proved.
+- After a new step, Undo gives back exactly the parts from before it, and there's nothing to redo. Redo gives back exactly those that were undone. Parts that are unchanged make no step. That the page makes a step of each edit and recording, and that a long run of steps comes back in order, are only tested.
+- Giving the ghost other parts keeps its place in the lap, and the moves by which it catches up never knock. That they put each tap where the roll has it is only tested.
 - Keeping a tune, saving and putting back a lost tune each leave every kept tune under its number, and give a new one a number that has never been used. A removal takes only its own tune, and the page makes one only after a yes, which relies on Stet's experimental model of a page. That the browser stores all this, and which tunes are worth keeping, are only tested.
 - No link gives a tune of more than 20,000 moves. That one of 20,000 opens is only tested.
 - While there's sound, putting a cue in the queue for the audio thread loses no beat. This one, in sound/output.stet, relies on Stet's experimental model of a page's state.
@@ -47,6 +57,8 @@ Everything else is only tested:
 
 - that opening one tap never gives another more, each tap's pitches, and that the pipes fall silent in the end
 - the bather's temperature and yelps, that a whole lap plays back as it was taught, on all the taps together, and links
+- that the ghost plays what the roll shows, also just after an edit, an undo or a mute, and that a written knock is always heard
+- edits, by playing generated and built-in tunes before and after, and comparing every tap on every tick
 - saving, with several tabs open, with no room, and with the page left at any moment
 - the synth, by measuring its samples for pitch, fading, silence and clipping, and each echo's peak against its snap's
 - the page, by reading back its figures and drawings, and comparing what it sends the synth with what the rules give
@@ -74,14 +86,15 @@ Three rules always hold:
 
 - **An edit changes only its own tap, on its own ticks.** Every other opening and knock stays, though the taps share the water, so notes bend and knocks get harder or softer. A recorded snap that an edit leaves with too little water is flung open first from then on, and a tap that was eased shut stays silent.
 - **Undo gives back exactly the parts that there were, and Redo exactly those that were undone.**
-- **Left alone, the ghost plays what the roll shows,** as the lap repeats. A part that's been written on has the roll's openings from the first lap. One that was recorded begins its first lap as it always did, with its tap as it stands, so a note or a snap that's carried over from tick 64 is first heard on the second.
+- **Left alone, the ghost plays what the roll shows,** as the lap repeats. A part whose openings have been edited has them from the first lap, and a knock that's been put is heard on it. Any other part begins its first lap as it always did, with its tap as it stands.
 
 And these are the details:
 
 - A written note has the opening that its key would find on each tick, given the other parts, muted or not, and the remaining taps as they stand. Short of water, it's wide open. The openings are then fixed. Knocks stay, and a note ends without one.
 - A knock snaps its tap on the flow from before that tick, and the tap goes straight to that tick's opening. If that's under a liter a minute, it's flung open first, as by Snap.
 - A tap with no part gets one, at rest on the other ticks. A part that an edit leaves at rest throughout, with no knocks, is removed. With no parts left the ghost rests, and it waits for Play even if Undo brings one back.
-- A drag takes effect when it's let go. It's heard from the next tick, and the lap goes on. There's no editing from when Record is pressed until the recording ends.
+- A drag along the knocks puts one on every tick, or takes them all off if it began on one.
+- A drag takes effect when it's let go, and does nothing if it's interrupted. It's heard from the next tick, and the lap goes on. There's no editing from when Record is pressed until the recording ends.
 - When an edit, Undo or Redo changes a part's openings, its tap is eased to where the part now has it, or to rest if the ghost isn't playing it. A muted tap is left alone.
 - A muted part's tap is eased to rest, and is then the player's. The roll shows the other parts with the water that this gives them, and the muted one in gray, as it would sound. Muting isn't saved or undone, and outlasts the removal of its part. Recording that tap, or choosing a tune, ends it.
 - An edit or a recording that changes something is a step, and the last 200 are remembered until a tune is chosen or the page is reloaded. Undo during a recording abandons it, even before its first turn. That isn't a step, so Redo can't bring it back, and still has what it had.
@@ -95,7 +108,7 @@ And these are the details:
 ### Kept tunes and links
 
 - **A tune that's been kept is there until the player removes it,** in every tab. The page asks first, and a number is never used twice. A long list scrolls.
-- Removing a tune doesn't change what's playing. If that's the removed tune, it isn't kept again when it's left, unless its pipes, its recording or its chord have been changed.
+- Removing a tune doesn't change what's playing. If that's the removed tune, it isn't kept again when it's left, unless its pipes, its parts or its chord are different by then.
 - With no recording, two or more singing taps are a chord. It's kept with its taps, pipes and tempo, unless one with the same taps and pipes is kept already. Fewer singing taps are no reason to keep a tune, and nor is playing along with a recording. Pipes that a kept chord already has aren't new.
 - A kept tune that's left at a new tempo, and is otherwise the same, remembers that tempo under its own number. Choosing it again counts as leaving it. A tab that hasn't changed the tempo doesn't put an older one back. The four built-in tunes always come back at their own.
 - If the browser has no room to save, the page says so, and drops nothing that's kept. The new tune is listed until the page is left, and is saved once removing another makes room. If another tab saves meanwhile, this one can save nothing more until it's reloaded.
@@ -104,6 +117,6 @@ And these are the details:
 
 ## The code
 
-site/src/rules has the bathroom as plain values and functions, sound has the synth, and views has the drawing and the controls. player.stet holds the state and the clock.
+site/src/rules has the bathroom as plain values and functions, sound has the synth, and views has the drawing and the controls. player.stet holds the state and the clock. In rules, score.stet works out what the roll shows, and editing.stet turns an edit into moves.
 
-Of Stet's parts it uses the look, icons, toasts and dialog. It leaves widgets/shortcuts, which runs a command on a press, since these keys are held and let go. It leaves extra/undo, since a replaced tune is kept instead, which outlasts a reload.
+Of Stet's parts it uses the look, icons, toasts, dialog, tabs, extra/undo, and widgets/shortcuts for Undo and Redo. The taps' keys don't use shortcuts, since they're held and let go. The roll doesn't use extra/data_table's grid, whose rows are records with fields to type in, or extra/zoomable, which takes the drags and the arrows that the roll writes with. Nor does it use widgets/list_keys, since its cursor moves two ways and makes stretches.
