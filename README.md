@@ -44,7 +44,7 @@ These are proved too:
 - A turn is a snap just when the rule below says so, and easing a tap never is. The next tick bangs once for it.
 - Recording one tap never changes the ghost's parts for the others, and playing along outside a recording teaches it nothing. It only learns to put a tap where the player had it, or at rest.
 - While the ghost plays, it picks every move that's due, except on the taps that the player has taken over in a recording, and those that the player has just made in one. It picks none of a muted part's. That the page then makes those moves, and that they knock as the player's did, is only tested.
-- An edit leaves every move of the other taps, in order, with its tick and its opening. It may add knocks, or make a recorded turn quiet. That those keep every knock where it was is only tested, and so is the edited tap's whole part as it's played, though the steps that change just the stretch and give each tick its opening are proved.
+- An edit leaves the other taps' moves in order, each with its tick and its opening, and gives them no new ones. That leaves out written knocks, and whether a move knocks, so it's only tested that every knock stays. For the edited tap, it's proved that only the stretch is changed, and that each tick is then given its opening. Reading its part beforehand, and playing it afterward, are only tested.
 - After a new step, Undo gives back exactly the parts from before it, and there's nothing to redo. Redo gives back exactly those that were undone. Parts that are unchanged make no step. That the page makes a step of each edit and recording, and that a long run of steps comes back in order, are only tested.
 - Giving the ghost other parts keeps its place in the lap, and the moves by which it catches up never knock. That they put each tap where the roll has it is only tested.
 - Keeping a tune, saving and putting back a lost tune each leave every kept tune under its number, and give a new one a number that has never been used. A removal takes only its own tune, and the page makes one only after a yes, which relies on Stet's experimental model of a page. That the browser stores all this, and which tunes are worth keeping, are only tested.
