@@ -4,14 +4,14 @@ An instrument made of a dreadful old bathroom. Half-open taps whistle, slammed o
 
 ## An open question
 
-Should Play begin a recorded part as the roll shows it? The roll shows the lap as it repeats, and old tunes have to play as before. So a recorded note or snap that's carried over from tick 64 is still first heard on the second lap, as Water Hammer's first knock is after Stop and Play. Written notes and knocks are there from the first.
+May a loose pipe bang louder than the snap that it came from? Loose asks for twice the peak, but it's a standing rule that no bang is louder than its snap. That rule is kept, so a loose bang stops just under its snap. Faint thunks double, but the elbow next to a snapped tap gains only a little.
 
 ## Playing it
 
 - **Sing.** Ease a tap open, by its slider or by dragging its wheel, until its needle is in the gold. Each tap has an octave of A minor pentatonic. Open another, and it steals flow and bends the first one's note down.
 - **Knock.** Press Snap, click an open wheel, or flick a tap shut. The pulse clangs at bends and comes back from dead ends. A tap that's eased shut makes no knock.
 - **Use the keyboard.** Each tap has a column of three keys, from Q, A and Z to Y, H and N. Hold one to sing, and let go to snap. Escape quiets every tap.
-- **Do some plumbing.** Click a pipe to lengthen it, which makes its knocks later and lower, or to wrap it in a sock or a towel.
+- **Do some plumbing.** Click a pipe to lengthen it, which makes its knocks later and lower, to wrap it in a sock or a towel, or to let it hang loose, which makes its knocks bang louder.
 - **Teach the ghost.** Record four bars, and it repeats them while you play along. Recording again replaces only the taps that you turn. It knows four tunes already.
 - **Write on the roll.** Choose a tap above the roll to see its part, or Heard for what's been played. Drag along a note's row to write it, press in the bottom row to put a knock or take it off, or choose Rub out and drag. A bent note lies between two rows, and the line underneath reads out the tick that you point at. On a phone, a bar can fill the roll.
 - **Write by keyboard.** With the focus on the roll, the arrows, Page Up, Page Down, Home and End move, and with Shift they make a stretch. Enter or Space uses the tool, and Delete or Backspace rubs out.
@@ -74,6 +74,7 @@ Nobody has yet judged the sound by ear.
 - A snap is turning an open tap right off while it's passing a liter a minute or more, or if it was passing that much on the last tick and hasn't been shut or eased since. The greater of those two flows gives the pulse its strength. Snapping one tap several times within a tick makes one pulse, the strongest.
 - Only shutting a tap knocks. One that's left open never does, however much flow it has lost. So turning the Bath from 100% to 1%, and shutting it after the next tick, is silent. Hush and Stop ease the taps, and don't knock.
 - **The ghost knocks just as the player did.** A recording that's made in one go, on any number of taps, snaps on the same ticks of every lap and as hard, and so does a saved one. That lasts while the pipes, and the taps that it doesn't play, stay as they were. A part that's recorded over the ghost shares the water with its other parts, so their knocks may change. So may a snap that an earlier version recorded in the middle of another tap's drag, since it didn't save where that tap was.
+- **The first lap is like the rest,** for old tunes too. When the ghost starts from rest, by Play, by Record or with a chosen tune, the taps that it plays are eased to where tick 64 leaves them, just before tick 1. So a note or a snap that's carried over is heard, and starting makes no other knock.
 - Each lap begins with all its taps as the recording found them. That, and pressing Record, count as a tick in the rule for a snap, so no flow from before them is used.
 - Recording a tap again replaces its part. The new part has it at rest until the player first turns it. At rest the shower dribbles, and the other taps are shut.
 - A pulse keeps the delay that it set off with, if its pipe is changed on the way.
@@ -86,7 +87,7 @@ Three rules always hold:
 
 - **An edit changes only its own tap, on its own ticks.** Every other opening and knock stays, though the taps share the water, so notes bend and knocks get harder or softer. A recorded snap that an edit leaves with too little water is flung open first from then on, and a tap that was eased shut stays silent.
 - **Undo gives back exactly the parts that there were, and Redo exactly those that were undone.**
-- **Left alone, the ghost plays what the roll shows,** as the lap repeats. A part whose openings have been edited has them from the first lap, and a knock that's been put is heard on it. Any other part begins its first lap as it always did, with its tap as it stands.
+- **Left alone, the ghost plays what the roll shows,** from the first lap on.
 
 And these are the details:
 
@@ -101,9 +102,23 @@ And these are the details:
 
 ### Sound
 
-- **No bang sounds louder than the snap that it came from.** Heard alone, in the louder speaker, it peaks no higher, for any lengths and cushions, even if they're changed on the way. Where the pulses of several snaps meet in step, their bang is of them all, and may be louder than any one.
+- **No bang sounds louder than the snap that it came from.** Heard alone, in the louder speaker, it peaks no higher, for any lengths, cushions and loose pipes, even if they're changed on the way. Where the pulses of several snaps meet in step, their bang is of them all, and may be louder than any one.
 - A note that leaves its range fades, so that it doesn't click. It's under a hundredth of its level after 0.04 seconds and gone after 0.08, and the room rings on briefly.
 - If the page or its sound stalls, the bangs and yelps that were held up may be dropped. They're never played off the beat.
+
+### Loose pipes
+
+Two rules always hold:
+
+- **Making a bare pipe loose changes no flow, no note, and no knock's tick or strength.**
+- **No bang is quieter on a loose pipe than on a bare one.**
+
+And these are the details:
+
+- A loose pipe has no cushion, and is saved, kept and linked as a cushion is.
+- A knock that arrives along a pipe that's loose by then bangs at about twice the peak, and at the same pitch. A snap's own bang is as on a bare pipe.
+- Where twice would be louder than the knock's snap, it stops just under that. If the pulses of several snaps have met, the limit is the snap that gave the most, made stronger in proportion to what the others added.
+- A bang's flash, and its mark under Heard, are those of a knock that would be as loud on a bare pipe.
 
 ### Kept tunes and links
 
