@@ -101,7 +101,7 @@ fn with_openings(moves: [Move], tap: Tap, found: Part?, wanted: Part) -> List<Mo
     }
   }
 
-  // With a move on the first step, the first lap is like the rest, wherever the tap was left.
+  // With a move on the first step, each lap is as written, wherever the player has left the tap.
   needs_start = found?.map(cell => cell.opening) != wanted.map(cell => cell.opening)
     or kept.all(move => move.tap != tap)
   for step, cell in wanted {

@@ -61,7 +61,8 @@ pub type Ghost {
   pub readonly muted: List<Tap> = [],
   // The taps of a lesson that has just been finished, whose moves for this step have been made.
   just_taught: List<Tap> = [],
-  // The taps that may not be where their parts have them, since those changed after the last tick.
+  // The taps that may not be where their parts have them, since those have changed or the ghost has
+  // started after the last tick.
   astray: List<Tap> = [],
 }
 
@@ -92,9 +93,14 @@ pub fn Ghost.play(edit self) {
   claim @just_taught.is_empty()
 
   @mode = if @moves.is_empty() { :resting } else { :playing }
+  @rewind()
+}
+
+// The first lap follows on from the last tick of the parts, as every other does.
+fn Ghost.rewind(edit self) {
   @step = 0
   @just_taught = []
-  @astray = []
+  @astray = Tap.all.filter(tap => @knows(tap))
 }
 
 pub fn Ghost.rest(edit self) {
@@ -108,7 +114,7 @@ pub fn Ghost.rest(edit self) {
 pub fn Ghost.begin_lesson(edit self) {
   claim @moves == old @moves and @mode == :waiting
 
-  if @mode == :resting { @step = 0 }
+  if @mode == :resting { @rewind() }
   @mode = :waiting
 }
 

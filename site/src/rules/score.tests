@@ -53,14 +53,36 @@ fn play_tick(edit ghost: Ghost, edit room: Bathroom) -> Tick {
   Tick { openings: room.openings, flows: room.flows(), snapped }
 }
 
-test "every lap after the first is played as the score has it" (
+test "every lap is played as the score has it" (
   pipework: Pipework,
   standing: Openings,
   scribbles: List<Scribble>,
 ) {
   moves = moves_from(scribbles)
   ticks = Score(Tune { pipework, openings: standing, moves }).ticks
-  expect perform(pipework, standing, moves, 3)[lap..] == ticks + ticks
+  expect perform(pipework, standing, moves, 3) == ticks + ticks + ticks
+}
+
+test "from rest, the first lap snaps as hard as the next, wherever the taps were left" (
+  pipework: Pipework,
+  standing: Openings,
+  scribbles: [Scribble; 12],
+  muted: Tap?,
+  ticks_in: u8,
+  is_by_record: Bool,
+) {
+  var room = Bathroom(pipework, standing), ghost = Ghost(moves_from(scribbles))
+  if muted is some(tap) { ghost.toggle_mute(tap) }
+  for _ in 0..ticks_in % 4 { _ = play_tick(edit ghost, edit room) }
+  if is_by_record { ghost.begin_lesson() } else { ghost.play() }
+  heard = List.filled_by(2 * lap, _ => {
+    room.make_all(ghost.catch_up())
+    room.make_all(ghost.advance())
+    (room.tick().bangs.filter(bang => bang.struck == :snapped_tap), room.openings)
+  })
+
+  expect heard[..lap] == heard[lap..]
+  if muted is some(tap) { expect room.openings[Int(tap)] == standing[Int(tap)] }
 }
 
 test "parts that are replaced in the middle of a lap are played from the next tick" (

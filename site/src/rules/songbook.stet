@@ -27,14 +27,11 @@ fn rising_damp() -> Tune {
 fn water_hammer() -> Tune {
   pipework =
     refit([(:ceiling, 4, :towel), (:cistern, 3, :bare), (:bucket, 1, :sock), (:bidet, 6, :bare)])
-  tune = arrange(132, pipework, [
+  arrange(132, pipework, [
     (:cistern, "x......3 x......3 x......3 x..5x..2"),
     (:bath, "...1x... ...1x... ...2x... ......4x"),
     (:bucket, "........ .5_4_... ........ 65_....."),
   ])
-
-  // The cistern starts open, so that the first lap begins with a bang too.
-  Tune { ..tune, openings: [0, 0, 18, 18, 0, 40] }
 }
 
 fn who_flushed() -> Tune {

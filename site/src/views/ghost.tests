@@ -1,5 +1,5 @@
 import test_tabs { BrowserTab, becomes_true, css, open_tab, wait }
-import ../helpers { NoSound, snaps_heard, state }
+import ../helpers { NoSound, marks, open_slowly, snaps_heard, state, wait_for_tick }
 import ../sound/output { Output }
 
 with test_tabs, Output = NoSound {}
@@ -152,4 +152,60 @@ test "a tap that's turned just before Record is the same to the player's snap an
   tab.click("Snap Hot shower shut")
   wait(9s)
   expect snaps_heard() == [(0, 10_200), (64, 10_200)]
+}
+
+// Presses a button, and gives the tick of the lap and the strength of each of the cistern's snaps
+// for this long.
+fn cistern_snaps_after(tab: BrowserTab, button: Str, time: Duration) -> List<(Int, Int)> {
+  earlier = Output.play.calls.size
+  tab.click(button)
+  wait(time)
+  var snaps = List<(Int, Int)>()
+  for at, (_, beat) in Output.play.calls[earlier..].flat_map(call => call.args.cue.beats) {
+    for bang in beat.bangs {
+      if bang.struck == :snapped_tap and bang.fitting == :cistern {
+        snaps.push((at % lap + 1, bang.strength))
+      }
+    }
+  }
+
+  snaps
+}
+
+test "Water Hammer's first snap is on the first lap, however the ghost starts" {
+  set_time_limit(120s)
+  tab = open_slowly()
+  snaps = cistern_snaps_after(tab, "Water Hammer", 8s)
+  expect snaps.filter(snap => snap.0 == 1) == [(1, 37_300), (1, 37_300)]
+  for button in ["Play", "Record"] {
+    tab.click("Stop")
+    wait(300ms)
+    expect cistern_snaps_after(tab, button, 500ms) == [(1, 37_300)]
+  }
+
+  tab.click("Stop")
+  tab.type("Cistern", "100")
+  wait(300ms)
+  expect cistern_snaps_after(tab, "Play", 500ms) == [(1, 37_300)]
+}
+
+test "a note that's carried over from tick 64 is sung from tick 1 of the first lap" {
+  set_time_limit(120s)
+  tab = open_slowly()
+  tab.click("Bucket part")
+  for _ in 0..5 { tab.press_in(css(".stave"), "down") }
+  tab.press_in(css(".stave"), "enter")
+  expect marks(tab) == ["Tick 1: knock"]
+  tab.click("Record")
+  wait_for_tick(tab, 32)
+  tab.type("Basin", "33")
+  wait(8500ms)
+  tab.click("Basin part")
+  expect marks(tab) == ["Ticks 1 to 64: G5"]
+
+  tab.click("Stop")
+  expect state(tab, "basin") == "shut"
+  tab.click("Play")
+  wait_for_tick(tab, 1)
+  expect state(tab, "basin") == "G5"
 }
