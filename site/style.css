@@ -78,7 +78,7 @@ h1, h2 { color: var(--cream) }
 .setting > * { grid-column: auto }
 .setting > span { text-align: right; font-variant-numeric: tabular-nums; white-space: nowrap }
 .setting > .segmented { grid-column: span 2 }
-.setting > .segmented > * { flex: 1 }
+.setting > .segmented > * { flex: 1; min-width: 0; padding-inline: 0 }
 
 /* Stet's notice that a save has failed is at the bottom too, and would cover the toasts. */
 :root:has([role="alert"]:not(:empty)) .toasts { --toasts-inset: auto 1rem 5.5rem auto }

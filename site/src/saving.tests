@@ -552,3 +552,33 @@ test "a removed tune that's edited comes back, unless the edit is undone" {
   tab.click("Start afresh")
   expect kept_titles(tab) == if is_undone { [] } else { ["No. 2"] }
 }
+
+// The radiator pipe's choice in the panel, and how many loose and cushioned pipes are drawn for it.
+fn radiator(tab: BrowserTab) -> (Text, Int, Int) {
+  tab.type("Pipe", "Old radiator pipe")
+  (
+    tab.texts(css(".setting [aria-pressed=true]")).join(" "),
+    tab.count(css(".pipe-radiator .loose")),
+    tab.count(css(".pipe-radiator .cushion")),
+  )
+}
+
+test "a loose pipe is saved, linked and kept, until it's given a cushion" {
+  set_time_limit(120s)
+  tab = open_slowly()
+  expect radiator(tab) == ("Bare", 0, 0)
+  tab.click("Loose")
+  tab.reload()
+  expect radiator(tab) == ("Loose", 1, 0) and tab.count(css(".loose")) == 1
+
+  tab.click("Copy link")
+  fragment = tab.copied()?.cut('#').1 else panic("no link was copied")
+  expect radiator(open_tab("/#{fragment}", browser: "friend")) == ("Loose", 1, 0)
+
+  for (button, shown) in [
+    ("Rising Damp", ("Bare", 0, 0)), ("No. 1", ("Loose", 1, 0)), ("Sock", ("Sock", 0, 1)),
+  ] {
+    tab.click(button)
+    expect radiator(tab) == shown
+  }
+}

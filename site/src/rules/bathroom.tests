@@ -231,3 +231,23 @@ test "a written knock is heard with the least water that a tap can have" {
     expect has_knock(Pipework { lengths: [8; 20] }, openings, tap)
   }
 }
+
+test "making bare pipes loose changes no flow, and no knock's tick or strength" (
+  pipework: Pipework,
+  openings: Openings,
+  turns: [(Tap, Opening, Pipe); 12],
+) {
+  var tight = Bathroom(pipework, openings), loosened = Bathroom(pipework, openings)
+  for at in 0..40 {
+    if turns.get(at) is some((tap, opening, pipe)) {
+      for next in [0, opening] {
+        tight.turn(tap, next)
+        loosened.turn(tap, next)
+      }
+
+      if pipework.cushion(pipe) == :bare { loosened.pipework.cushions[Int(pipe)] = :loose }
+    }
+
+    expect bangs_of(edit loosened) == bangs_of(edit tight) and loosened.flows() == tight.flows()
+  }
+}

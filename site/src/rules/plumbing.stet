@@ -81,11 +81,13 @@ pub type Length = Int where 1 <= it <= longest
 // How far a tap is open, in percent.
 pub type Opening = Int where 0 <= it <= 100
 
-// `passes` is the percentage of a knock that's left when it has crossed the pipe.
+// `passes` is the percentage of a knock that's left when it has crossed the pipe. A loose pipe is
+// out of its clips, and has no cushion. Links and saved tunes rely on this order.
 pub table Cushion | label: Str | passes: Int {
   bare            | "Bare"     | 99
   sock            | "Sock"     | 60
   towel           | "Towel"    | 15
+  loose           | "Loose"    | 99
 }
 
 // What the player has done to the pipes, in the order of `Pipe.all`.

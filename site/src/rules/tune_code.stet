@@ -105,6 +105,9 @@ expect decode("AXgAABISAAABAwECAQIBAQABAQEBAAEBAQMBAQQQMAgWAA")?.moves == [
   Move { step: 8, tap: :bucket, opening: 0, manner: :knock },
 ]
 
+expect decode("AXgAABISAAABCxEaAQIBAQABAQEBAAEBAQMBAQ") is some(tune)
+  and tune.pipework.cushions[..4] == [:bare, :sock, :towel, :loose]
+
 expect decode("") is none and decode("not a tune") is none
 
 test "a link of the first kind has the limit too, and a saved tune doesn't" {

@@ -21,18 +21,18 @@ table metal_of(struck: Struck) -> Metal {
 // a cushioned snap gets back some of what its dullness costs it, and the fittings that a strong
 // pulse can reach are turned down. The dead ends and the boiler are beyond a tee, and get little.
 table loudness_of(struck: Struck, cushion: Cushion) -> F64 {
-  :snapped_tap         | :bare => 1.0
-  :snapped_tap         | _     => 1.3
-  :bend                | _     => 0.59
-  :shut_tap            | _     => 0.8
-  :dead_end or :boiler | _     => 1.0
+  :snapped_tap         | :bare or :loose => 1.0
+  :snapped_tap         | _               => 1.3
+  :bend                | _               => 0.59
+  :shut_tap            | _               => 0.8
+  :dead_end or :boiler | _               => 1.0
 }
 
 // A cushion dulls a bang and cuts it short, as well as weakening it.
 table brightness_in(cushion: Cushion) -> F64 {
-  :bare  => 1.0
-  :sock  => 0.5
-  :towel => 0.25
+  :bare or :loose => 1.0
+  :sock           => 0.5
+  :towel          => 0.25
 }
 
 pub type Clang { rings: List<Ring>, click: F64, pan: F64, samples_left: Int }

@@ -241,3 +241,9 @@ test "a cushioned snap is quieter than a bare one" {
   bare = Bang { ..at_bend, struck: :snapped_tap, length: each(1..=8) }
   expect peak_alone(Bang { ..bare, cushion: each(Cushion.sock, Cushion.towel) }) < peak_alone(bare)
 }
+
+test "a snap on a loose pipe sounds just as on a bare one" {
+  bare = Bang { ..at_bend, struck: :snapped_tap, length: each(1..=8) }
+  expect sound_of(Beat { bangs: [Bang { ..bare, cushion: :loose }] }, 0.1)
+    == sound_of(Beat { bangs: [bare] }, 0.1)
+}

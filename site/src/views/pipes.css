@@ -19,6 +19,10 @@
 .sock { --thickness: 16px; stroke: url(#sock) }
 .towel { --thickness: 25px; stroke: url(#towel) }
 
+.loose { stroke-linecap: round; pointer-events: none }
+.shake-edge { stroke: var(--ink); stroke-width: 8 }
+.shake { stroke: var(--cream); stroke-width: 4.5 }
+
 .fitting { stroke: var(--ink); stroke-width: 2.5; stroke-linejoin: round; pointer-events: none }
 .brass { fill: #cfa246 }
 .bolt { fill: #8d6a25; stroke-width: 1.5 }

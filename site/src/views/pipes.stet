@@ -39,18 +39,34 @@ view PipeRun(pipe: Pipe) {
     on.click={toolbox.choose(pipe)}
   >
     <path class="halo" d={@path}/>
+    if @cushion == :loose { <Rattle span={layout.span(pipe)}/> }
     <path class="outline" d={@path}/>
     <path class="metal" d={@path}/>
     if @flow > 0 {
       <path class="water" d={@path} stroke-width={min(1.5 + F64(@flow) / 250.0, 5.0)}/>
     }
-    if @cushion != :bare {
+    if @cushion is :sock | :towel {
       <g class="cushion {@cushion.name}">
         <path class="hem" d={@path} pathLength="100"/>
         <path class="cloth" d={@path} pathLength="100"/>
       </g>
     }
     <Bulges pipe={pipe} path={@path}/>
+  </g>
+}
+
+// A loose pipe is drawn shaking, in lines that show even while nothing moves.
+view Rattle(span: F64) {
+  count = (span / 200.0).ceil().to_int() else panic("a span is finite")
+  lines = "M -30 -27 q 30 -11 60 0 M -18 -38 q 18 -6 36 0 M -30 27 q 30 11 60 0 M -18 38 q 18 6 36 0"
+
+  <g class="loose">
+    for at in 0..count {
+      <g transform="translate({span * (F64(at) + 0.5) / F64(count)} 0)">
+        <path class="shake-edge" d={lines}/>
+        <path class="shake" d={lines}/>
+      </g>
+    }
   </g>
 }
 

@@ -1,4 +1,4 @@
-// The panel in which a pipe is lengthened and cushioned.
+// The panel in which a pipe is lengthened, and cushioned or let loose.
 import ../player
 import ../rules/flow { Flows }
 import ../rules/plumbing { Cushion, Pipe, longest }
@@ -14,7 +14,7 @@ pub view Toolbox() {
 
   <section class="panel" aria-label="Pipework">
     <h2>"Pipework"</h2>
-    <p class="hint">"Click a pipe. A longer one knocks later and lower."</p>
+    <p class="hint">"Click a pipe. A longer one knocks later and lower, and a loose one louder."</p>
     <select aria-label="Pipe" value={edit @chosen}>
       for pipe in Pipe.all { <option value={pipe.name}>{pipe.label}</option> }
     </select>

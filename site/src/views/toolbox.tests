@@ -42,3 +42,20 @@ test "the flows at a junction add up on the screen" {
   tab.type("Pipe", "Cold drop")
   expect tab.texts(css(".carries")) == ["Carries 8.37 L/min, which splits into 1.06 and 7.31."]
 }
+
+test "the four choices fit in their panel" {
+  set_time_limit(120s)
+  tab = open_tab("/")
+  width = each(320, 390, 600, 1280)
+  tab.resize(width, 800)
+  group = tab.bounding_box(css(".setting > .segmented"))
+  var right = group.x
+  for label in ["Bare", "Sock", "Towel", "Loose"] {
+    box = tab.bounding_box(label)
+    expect box.x >= right and (width < 1280 or box.y + box.height <= 800.0)
+    right = box.x + box.width
+  }
+
+  expect right <= group.x + group.width
+  expect not tab.overflows_horizontally(css("html, .panel, .setting button"))
+}
