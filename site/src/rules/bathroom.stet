@@ -9,6 +9,7 @@ import ./plumbing {
   Cushion, Flow, Length, Opening, Openings, Pipe, Pipework, Tap, longest, tap_count,
 }
 import ./song { middle_note, opening_for_note }
+import ./source { Snap, Source }
 
 // Shutting a tap on less than a liter a minute is easing it shut, and doesn't knock.
 const least_snapped_flow = 100
@@ -19,13 +20,14 @@ const strength_per_flow = 100
 pub type Struck = snapped_tap | shut_tap | bend | dead_end | boiler
 
 // `fitting` is the pipe that ends where the bang is. The length and the cushion, which give it its
-// tone, are those of the pipe that the pulse came by.
+// tone, are those of the pipe that the pulse came by. A snap's own bang has no source.
 pub data Bang {
   struck: Struck,
   fitting: Pipe,
   strength: Strength,
   length: Length,
   cushion: Cushion,
+  source: Source? = none,
 }
 
 // What's heard on one tick.
@@ -36,6 +38,7 @@ pub type Bathroom {
   pub readonly openings: Openings,
   pub readonly knocks: Knocks,
   bather: Bather,
+  ticks: Int = 0,
   // A quick drag shuts a tap in several small turns, so a snap is judged by the last tick's flow.
   flow_at_tick: [Flow; tap_count] = [0; tap_count],
   // The flow that each tap has been snapped shut on, since the last tick.
@@ -208,6 +211,7 @@ pub fn Bathroom.tick(edit self) -> Beat {
   // Each of these has its own pulse as its cause.
   prove every bang in bangs { has_cause(bang, old @knocks, old @snapped) }
   bangs.append(@launch_snaps())
+  @ticks += 1
   flows = @flows()
   for tap in Tap.all { @flow_at_tick[Int(tap)] = flows.out_of(tap) }
   Beat { bangs, yelp: @bather.feel(shower_water(flows)) }
@@ -233,8 +237,17 @@ fn Bathroom.launch_snaps(edit self) -> List<Bang> {
     strength = strength_per_flow * replace(edit @snapped[Int(tap)], 0)
     if strength == 0 { continue }
     pulse = Pulse { pipe: tap.pipe, heading: :streetward, strength }
-    @knocks.launch(pulse, @pipework)
-    bangs.push(@bang(:snapped_tap, tap.pipe, pulse))
+    bang = @bang(:snapped_tap, tap.pipe, pulse)
+    snap = Snap {
+      tick: @ticks,
+      pipe: tap.pipe,
+      strength,
+      length: bang.length,
+      cushion: bang.cushion,
+    }
+
+    @knocks.launch(Pulse { ..pulse, source: Source { snap } }, @pipework)
+    bangs.push(bang)
   }
 
   bangs
@@ -257,7 +270,7 @@ fn Bathroom.bang_of(self, pulse: Pulse) -> Bang? {
 
 fn Bathroom.bang(self, struck: Struck, fitting: Pipe, pulse: Pulse) -> Bang {
   (length, cushion) = (@pipework.length(pulse.pipe), @pipework.cushion(pulse.pipe))
-  Bang { struck, fitting, strength: pulse.strength, length, cushion }
+  Bang { struck, fitting, strength: pulse.strength, length, cushion, source: pulse.source }
 }
 
 // The pulse that a snap sends one way along a pipe, which is from its tap toward the street.
@@ -277,7 +290,7 @@ spec fn heard(pulse: Pulse, pipework: Pipework, openings: Openings) -> Bang? {
   fitting = end_of_way(pulse.pipe, pulse.heading) else return none
   struck = struck_at(fitting, openings) else return none
   (length, cushion) = (pipework.lengths[Int(pulse.pipe)], pipework.cushions[Int(pulse.pipe)])
-  Bang { struck, fitting, strength: pulse.strength, length, cushion }
+  Bang { struck, fitting, strength: pulse.strength, length, cushion, source: pulse.source }
 }
 
 spec fn snaps_heard(taps: [Tap], snapped: [Flow; tap_count], pipework: Pipework) -> [Bang] {

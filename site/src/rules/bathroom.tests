@@ -251,3 +251,46 @@ test "making bare pipes loose changes no flow, and no knock's tick or strength" 
     expect bangs_of(edit loosened) == bangs_of(edit tight) and loosened.flows() == tight.flows()
   }
 }
+
+test "every echo knows its snap as that was heard, and nothing of one that has died away" (
+  pipework: Pipework,
+  refitted: Pipework,
+  taps: [Tap; 2],
+) {
+  var room = Bathroom(pipework, [100; 6])
+  for tap in taps {
+    room.turn(tap, 100)
+    room.turn(tap, 0)
+    tick = room.ticks
+    [bang] = room.tick().bangs[..] else panic("a wide open tap knocks")
+    snap = Snap {
+      tick,
+      pipe: tap.pipe,
+      strength: bang.strength,
+      length: bang.length,
+      cushion: bang.cushion,
+    }
+
+    room.pipework = refitted
+    while not room.knocks.is_quiet() {
+      expect room.tick().bangs.all(echo => echo.source == Source { snap })
+    }
+  }
+}
+
+test "snaps that share a pipe keep their own sources, unless they're in step" {
+  var room = Bathroom(Pipework {}, [0; 6]), sources = List<(Int, Int)>()
+  for opening in [50, 10, 0, 0, 10, 0, 0] {
+    room.turn(:cistern, opening)
+    room.turn(:cistern, 0)
+    for bang in room.tick().bangs {
+      if bang.struck == :bend and bang.source is some(it) {
+        sources.push((it.snap.tick, it.percent))
+      }
+    }
+  }
+
+  // The first snap clangs again on its way back from the tee. Another of its echoes leaves the tap
+  // just as the third snap does.
+  expect sources == [(0, 100), (1, 100), (0, 100), (4, 85)]
+}

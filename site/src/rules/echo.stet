@@ -1,6 +1,7 @@
 // What becomes of a pressure pulse when it reaches the end of a pipe.
 import ./lane { Strength }
 import ./plumbing { Openings, Pipe }
+import ./source { Source }
 
 type Percent = Int where 0 <= it <= 100
 
@@ -10,7 +11,7 @@ pub fn Heading.reversed(self) -> Heading {
   if self == :outward { :streetward } else { :outward }
 }
 
-pub data Pulse { pipe: Pipe, heading: Heading, strength: Strength }
+pub data Pulse { pipe: Pipe, heading: Heading, strength: Strength, source: Source? = none }
 
 // A fitting is named by the pipe that feeds it. This is none if the pulse is leaving for the
 // street.
@@ -109,7 +110,7 @@ fn reflection(pulse: Pulse, percent: Percent) -> Pulse {
 
 fn passed_on(pulse: Pulse, fitting: Pipe, pipe: Pipe, percent: Percent) -> Pulse {
   heading: Heading = if pipe == fitting { :streetward } else { :outward }
-  Pulse { pipe, heading, strength: pulse.strength * percent / 100 }
+  Pulse { ..pulse, pipe, heading, strength: pulse.strength * percent / 100 }
 }
 
 test "a tee passes a pulse to its two other pipes, whichever it came by" {

@@ -29,7 +29,7 @@ pub spec fn Knocks.due_in(self, pipe: Pipe, heading: Heading, ticks: Int) -> Int
 // What the pipe's cushion leaves of the pulse that's due on the next tick.
 pub spec fn Knocks.arriving(self, pipe: Pipe, heading: Heading, pipework: Pipework) -> Pulse {
   strength = @due_in(pipe, heading, 1) * pipework.cushions[Int(pipe)].passes / 100
-  Pulse { pipe, heading, strength }
+  Pulse { pipe, heading, strength, source: @lanes[2 * Int(pipe) + Int(heading)].next_source() }
 }
 
 // The pulses that will reach a fitting on the next tick.
@@ -131,7 +131,8 @@ pub fn Knocks.launch(edit self, pulse: Pulse, pipework: Pipework) {
   claim @total() <= old @total() + pulse.strength
 
   if pulse.strength < faintest { return }
-  @lanes[lane_number(pulse.pipe, pulse.heading)].send(pulse.strength, pipework.length(pulse.pipe))
+  length = pipework.length(pulse.pipe)
+  @lanes[lane_number(pulse.pipe, pulse.heading)].send(pulse.strength, pulse.source, length)
 }
 
 // Lets one tick pass, and returns the pulses that reached a fitting.
@@ -225,8 +226,9 @@ fn Knocks.collect_arrivals(edit self, pipework: Pipework) -> List<Pulse> {
     invariant arrivals == old @arrivals_before(number, pipework)
 
     (pipe, heading) = (Pipe.all[number / 2], Heading.all[number % 2])
+    source = @lanes[number].next_source()
     strength = @lanes[number].advance() * pipework.cushion(pipe).passes / 100
-    if strength > 0 { arrivals.push(Pulse { pipe, heading, strength }) }
+    if strength > 0 { arrivals.push(Pulse { pipe, heading, strength, source }) }
   }
 
   arrivals
