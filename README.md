@@ -117,7 +117,7 @@ And these are the details:
 
 - A loose pipe has no cushion, and is saved, kept and linked as a cushion is.
 - A knock that arrives along a pipe that's loose by then bangs at about twice the peak, and at the same pitch. A snap's own bang is as on a bare pipe.
-- Where twice would be louder than the knock's snap, it stops just under that. If the pulses of several snaps have met, the limit is the snap that gave the most, made stronger in proportion to what the others added.
+- Where twice would be louder than the knock's snap, it stops just under that. If the pulses of several snaps have met, the limit is the two strongest together, with their energies added.
 - A bang's flash, and its mark under Heard, are those of a knock that would be as loud on a bare pipe.
 
 ### Kept tunes and links

@@ -279,18 +279,18 @@ test "every echo knows its snap as that was heard, and nothing of one that has d
 }
 
 test "snaps that share a pipe keep their own sources, unless they're in step" {
-  var room = Bathroom(Pipework {}, [0; 6]), sources = List<(Int, Int)>()
+  var room = Bathroom(Pipework {}, [0; 6]), sources = List<(Int, Int?)>()
   for opening in [50, 10, 0, 0, 10, 0, 0] {
     room.turn(:cistern, opening)
     room.turn(:cistern, 0)
     for bang in room.tick().bangs {
       if bang.struck == :bend and bang.source is some(it) {
-        sources.push((it.snap.tick, it.percent))
+        sources.push((it.snap.tick, it.second?.tick))
       }
     }
   }
 
   // The first snap clangs again on its way back from the tee. Another of its echoes leaves the tap
   // just as the third snap does.
-  expect sources == [(0, 100), (1, 100), (0, 100), (4, 85)]
+  expect sources == [(0, none), (1, none), (0, none), (0, 4)]
 }

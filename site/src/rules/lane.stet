@@ -29,9 +29,8 @@ pub fn Lane.send(edit self, strength: Strength, source: Source?, length: Length)
 
   claim @total() == old @total() + strength
 
-  place = length - 1
-  @sources[place] = joined((@sources[place], @waiting[place]), (source, strength))
-  @waiting[place] += strength
+  @waiting[length - 1] += strength
+  @sources[length - 1] = joined(@sources[length - 1], source)
 }
 
 // Lets one tick pass, and returns what has reached the end.
