@@ -1,7 +1,8 @@
 // The sound of one bang: a few overtones of struck metal, a thump and a click.
 import ../rules/bathroom { Bang, Struck }
 import ../rules/lane { heft }
-import ../rules/plumbing { Cushion }
+import ../rules/layout
+import ../rules/plumbing { Cushion, Length, longest }
 import ../rules/song { hertz, scale_pitch }
 import ./parts { Noise, Ring, Stereo }
 
@@ -37,9 +38,15 @@ table brightness_in(cushion: Cushion) -> F64 {
 
 pub type Clang { rings: List<Ring>, click: F64, pan: F64, samples_left: Int }
 
-pub fn Clang.new(bang: Bang, pan: F64, rate: F64) -> Clang {
+fn level_of(bang: Bang) -> F64 {
+  0.34 * loudness_of(bang.struck, bang.cushion) * heft(bang.strength)
+}
+
+fn pan_of(bang: Bang) -> F64 { F64(layout.end_of(bang.fitting).x) / layout.width }
+
+pub fn Clang.new(bang: Bang, gain: F64, rate: F64) -> Clang {
   (metal, brightness) = (metal_of(bang.struck), brightness_in(bang.cushion))
-  level = 0.34 * loudness_of(bang.struck, bang.cushion) * heft(bang.strength)
+  (level, pan) = (gain * level_of(bang), pan_of(bang))
   seconds = metal.seconds * brightness
   lowest = hertz(scale_pitch(metal.degree + 1 - bang.length))
   var rings: List<Ring> = [
@@ -57,8 +64,10 @@ pub fn Clang.new(bang: Bang, pan: F64, rate: F64) -> Clang {
 
 pub fn Clang.is_over(self) -> Bool { @samples_left <= 0 }
 
+fn click_kept_at(rate: F64) -> F64 { 1.0 - 300.0 / rate }
+
 pub fn Clang.play(edit self, edit out: [Stereo], edit noise: Noise, rate: F64) {
-  click_kept = 1.0 - 300.0 / rate
+  click_kept = click_kept_at(rate)
   for edit frame in out {
     var sample = @click * noise.next()
     @click *= click_kept
@@ -68,4 +77,52 @@ pub fn Clang.play(edit self, edit out: [Stereo], edit noise: Noise, rate: F64) {
 
   if @click < 0.000_001 { @click = 0.0 }
   @samples_left -= out.size
+}
+
+// A bang's click is noise, so its peak differs a little each time.
+pub data Peak { least: F64, most: F64 }
+
+// A bang's peak in the louder side of the mix, at a gain of 1.
+pub fn peak_of(bang: Bang) -> Peak {
+  var sides = Stereo {}
+  sides.add(level_of(bang), pan_of(bang))
+  level = max(sides.left, sides.right)
+  unit = unit_peaks[Int(bang.struck)][Int(bang.cushion)][bang.length - 1]
+  Peak { least: level * unit.least, most: level * unit.most }
+}
+
+// These are measured as the page is built, since the audio thread has no time for that.
+const unit_peaks: List<List<List<Peak>>> = Struck.all.map(struck => {
+  Cushion.all.map(cushion => List.filled_by(longest, i => unit_peak(struck, cushion, i + 1)))
+})
+
+// The peak at a level of 1. It comes in the first 16 ms, before the room's first echo.
+fn unit_peak(struck: Struck, cushion: Cushion, length: Length) -> Peak {
+  bang = Bang { struck, cushion, length, fitting: :rising_main, strength: 1 }
+  rate = 48_000.0
+  var clang = Clang(bang, 1.0 / level_of(bang), rate), rings_alone = 0.0, most = 0.0
+  for _ in 0..16 * 48 {
+    var sample = 0.0
+    for edit ring in clang.rings { sample += ring.next() }
+    rings_alone = max(rings_alone, sample.abs())
+    most = max(most, sample.abs() + clang.click)
+    clang.click *= click_kept_at(rate)
+  }
+
+  // The click nearly always adds to the rings. No snap in 100,000 was under either of these shares.
+  Peak { least: max(0.96 * rings_alone, 0.78 * most), most }
+}
+
+test "a snap peaks within its range, whatever its click" {
+  set_time_limit(120s)
+  (cushion, length, rate) = (each(Cushion.all), each(1..=8), each(44_100.0, 48_000.0))
+  bang = Bang { struck: :snapped_tap, fitting: :cistern, strength: 30_000, length, cushion }
+  range = peak_of(bang)
+  var noise = Noise()
+  for _ in 0..200 {
+    var frames = List.filled(800, Stereo {}), clang = Clang(bang, 1.0, rate)
+    clang.play(edit frames, edit noise, rate)
+    peak = frames.map(frame => frame.right.abs()).max() else panic("there are frames")
+    expect range.least <= peak <= 1.001 * range.most
+  }
 }

@@ -9,6 +9,19 @@ pub fn Stereo.add(edit self, sample: F64, pan: F64) {
   @right += sample * (0.3 + 0.7 * pan)
 }
 
+const boost = 1.7
+
+// What a sample of the mix is at the speaker. A quiet one is just boosted, and any is kept between
+// -1 and 1.
+pub fn limited(sample: F64) -> F64 {
+  boosted = boost * sample
+  boosted / (1.0 + boosted * boosted).sqrt()
+}
+
+pub fn unlimited(heard: F64) -> F64 { heard / (1.0 - heard * heard).sqrt() / boost }
+
+expect unlimited(limited(0.8)).is_near(0.8, 1e-9)
+
 // White noise from -1 to 1, by a generator that's cheap enough to run for every sample.
 pub type Noise { state: u32 = 1 }
 

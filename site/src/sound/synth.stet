@@ -1,9 +1,9 @@
 // Makes all the page's sound, a sample at a time. It runs on the browser's audio thread.
 import ../rules/bathroom { Beat }
 import ../rules/plumbing { Flow, Tap }
-import ../rules/layout
 import ./clang { Clang }
-import ./parts { Noise, Stereo }
+import ./loose { gain_of }
+import ./parts { Noise, Stereo, limited }
 import ./reverb { Reverb }
 import ./timetable { Timetable }
 import ./voice { Voice }
@@ -15,8 +15,6 @@ pub data Cue { flows: List<Flow>, volume: F64, beats: List<(F64, Beat)> = [] }
 
 // Past this many, the oldest bang makes way for a new one.
 const most_clangs = 24
-
-const boost = 1.7
 
 pub type Synth {
   rate: F64,
@@ -45,7 +43,7 @@ fn Synth.strike(edit self, beat: Beat) {
   if beat.yelp is some(yelp) { @voices.push(Voice(yelp)) }
   for bang in beat.bangs {
     if @clangs.size == most_clangs { _ = @clangs.remove(0) }
-    @clangs.push(Clang(bang, F64(layout.end_of(bang.fitting).x) / layout.width, @rate))
+    @clangs.push(Clang(bang, gain_of(bang), @rate))
   }
 }
 
@@ -67,12 +65,9 @@ pub fn Synth.fill(edit self, edit block: [F32]) {
   @mix(frame_count)
   for i, frame in @frames {
     @volume += (@wanted_volume - @volume) * 50.0 / @rate
-    block[2 * i] = F32(limited(boost * frame.left) * @volume)
-    block[2 * i + 1] = F32(limited(boost * frame.right) * @volume)
+    block[2 * i] = F32(limited(frame.left) * @volume)
+    block[2 * i + 1] = F32(limited(frame.right) * @volume)
   }
 
   if @volume < 0.000_001 { @volume = 0.0 }
 }
-
-// Leaves a quiet sample nearly as it is, and keeps any sample between -1 and 1.
-fn limited(sample: F64) -> F64 { sample / (1.0 + sample * sample).sqrt() }

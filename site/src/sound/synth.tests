@@ -2,7 +2,7 @@ import math { tau }
 import ../rules/bather { Cry, Yelp }
 import ../rules/bathroom { Bang, Bathroom, Struck }
 import ../rules/flow { Flows }
-import ../rules/plumbing { Cushion, Openings, Pipework, resting_openings }
+import ../rules/plumbing { Cushion, Length, Opening, Openings, Pipe, Pipework, resting_openings }
 
 const rate = 24_000.0
 
@@ -246,4 +246,122 @@ test "a snap on a loose pipe sounds just as on a bare one" {
   bare = Bang { ..at_bend, struck: :snapped_tap, length: each(1..=8) }
   expect sound_of(Beat { bangs: [Bang { ..bare, cushion: :loose }] }, 0.1)
     == sound_of(Beat { bangs: [bare] }, 0.1)
+}
+
+// Snaps a tap on a fresh page, and makes a pipe loose after some ticks. It returns each tick's
+// bangs, from the snap's on.
+fn loosened_after(ticks: Int, pipe: Pipe, tap: Tap, opening: Opening) -> List<List<Bang>> {
+  var room = Bathroom(Pipework {}, resting_openings)
+  room.turn(tap, opening)
+  room.turn(tap, 0)
+  List.filled_by(12, tick => {
+    if tick == ticks { room.pipework.cushions[Int(pipe)] = :loose }
+    room.tick().bangs
+  })
+}
+
+fn expect_bang(bangs: [Bang], struck: Struck, strength: Int, wanted_peak: F64) {
+  bang = bangs.first_where(it => it.struck == struck and it.strength == strength)
+    else panic("there's no such bang")
+  expect (peak_alone(bang) - wanted_peak).abs() < 0.06 * wanted_peak
+}
+
+test "a loose radiator pipe doubles its own thunk and bong, and not the hot run's" {
+  (ticks, thunk, bong) = each((0, 0.44, 0.42), (12, 0.22, 0.21))
+  heard = loosened_after(ticks, :radiator, :basin, 41)
+  expect heard[0][0].strength == 29_500
+  expect_bang(heard[8], :dead_end, 1513, thunk)
+  expect_bang(heard[11], :boiler, 1452, bong)
+  expect_bang(heard[11], :boiler, 3117, 0.29)
+}
+
+test "a loose bidet arm doubles its elbow's clang, and not the thunk beyond" {
+  (ticks, clang) = each((0, 0.52), (12, 0.26))
+  heard = loosened_after(ticks, :bidet_arm, :bucket, 48)
+  expect_bang(heard[4], :bend, 8046, clang)
+  expect (peak_alone(heard[8].filter(it => it.struck == :dead_end)[0]) - 0.40).abs() < 0.01
+}
+
+test "a pipe that's made loose while a knock is on its way doubles that" {
+  (ticks, thunk) = each((10, 0.39), (12, 0.19))
+  expect_bang(loosened_after(ticks, :bidet, :cold_shower, 40)[11], :dead_end, 1501, thunk)
+}
+
+test "a loose pipe bangs at the same pitch" {
+  loose = loosened_after(0, :bidet_arm, :bucket, 48)[4].filter(it => it.struck == :bend)[0]
+  expect loose.cushion == :loose and loudest_note(sound_of(Beat { bangs: [loose] }, 0.2)) == 76
+}
+
+// Each echo lies between its bare peak and its snap's, whatever their clicks. How near it comes to
+// double, or to its snap, is judged on one stretch of noise.
+fn expect_doubled_under(
+  snap: Bang,
+  echoes: [Bang],
+  sample_rate: F64 = 48_000.0,
+  noise_skipped: (u8, u8) = (0, 0),
+) {
+  (ceiling, usual_ceiling) = (peak_alone(snap, sample_rate, noise_skipped.0), peak_alone(snap))
+  for loose in echoes {
+    bare = Bang { ..loose, cushion: :bare }
+    peaks = [bare, loose].map(bang => peak_alone(bang, sample_rate, noise_skipped.1))
+    expect peaks[0] <= peaks[1] <= ceiling
+    twice = 2.0 * peak_alone(bare)
+    expect min(0.95 * twice, 0.72 * usual_ceiling) < peak_alone(loose) < 1.06 * twice
+  }
+}
+
+test "a loose pipe doubles a bang, or else takes it to just under its snap" (
+  tap: Tap,
+  openings: Openings,
+  pipework: Pipework,
+  lengths: [Length; 20],
+  is_cd_rate: Bool,
+  noise_skipped: (u8, u8),
+) {
+  set_time_limit(120s)
+  sample_rate = if is_cd_rate { 44_100.0 } else { 48_000.0 }
+  bangs = bangs_from(tap, openings, pipework, Pipework { lengths, cushions: [Cushion.loose; 20] })
+  expect_doubled_under(bangs.first() else return, bangs[1..], sample_rate, noise_skipped)
+}
+
+test "so it does with the pulses in step, and a cushion pulled off behind the snap" {
+  set_time_limit(120s)
+  (tap, length, cushion) = (each(Tap.all), each(1, 2, 5, 8), each(Cushion.all))
+  var openings: Openings = [0; 6]
+  openings[Int(tap)] = 100
+  loose = Pipework { lengths: [length; 20], cushions: [Cushion.loose; 20] }
+  bangs = bangs_from(tap, openings, Pipework { ..loose, cushions: [cushion; 20] }, loose)
+  expect_doubled_under(bangs[0], bangs[1..])
+}
+
+test "the elbow next to a snap is louder on a loose pipe, though it can't be doubled" {
+  heard = loosened_after(0, :cistern, :cistern, 50)
+  (snap, clang) = (peak_alone(heard[0][0]), heard[2][0])
+  bare = peak_alone(Bang { ..clang, cushion: :bare })
+  expect 1.1 * bare < peak_alone(clang) <= snap < 2.0 * bare
+}
+
+test "snaps that meet in step on a loose pipe may bang louder than either, but not than both" {
+  var room = Bathroom(Pipework { cushions: [Cushion.loose; 20] }, [0; 6])
+  heard = List.filled_by(7, tick => {
+    room.turn(:cistern, if tick % 4 == 0 { 30 } else { 0 })
+    room.turn(:cistern, 0)
+    room.tick().bangs
+  })
+
+  snap = peak_alone(heard[0][0])
+  clang = heard[6].map(bang => peak_alone(bang)).max() else panic("the elbow clangs")
+  expect snap < clang < 1.2 * snap
+}
+
+test "a faint snap's loose clang stays under it, between two hard snaps" {
+  var room = Bathroom(Pipework { cushions: [Cushion.loose; 20] }, [0; 6])
+  openings: [Opening] = [100, 7, 100, 0]
+  heard = openings.map(opening => {
+    room.turn(:cistern, opening)
+    room.turn(:cistern, 0)
+    room.tick().bangs
+  })
+
+  for at in 0..2 { expect_doubled_under(heard[at][0], heard[at + 2][..1]) }
 }
