@@ -1,10 +1,10 @@
 // A record of the last lap, like a player piano's roll. Each step has a column.
+import ../sound/loose { size_of }
 import ./bathroom { Beat }
 import ./ghost { Step, lap }
-import ./lane { heft }
 import ./song { Song }
 
-// `pitches` has each tap's, and `knock` is the heft of the loudest bang.
+// `pitches` has each tap's, and `knock` is the size of the loudest bang.
 pub data Column { pitches: List<F64?> = [], knock: F64 = 0.0, has_yelp: Bool = false }
 
 pub type Roll { pub readonly columns: List<Column> }
@@ -15,7 +15,7 @@ pub fn Roll.new() -> Roll { Roll { columns: List.filled(lap, Column {}) } }
 pub fn Roll.mark(edit self, step: Step, songs: [Song?], beat: Beat) {
   @columns[step] = Column {
     pitches: songs.map(song => song?.pitch),
-    knock: beat.bangs.map(bang => heft(bang.strength)).max() else 0.0,
+    knock: beat.bangs.map(bang => size_of(bang)).max() else 0.0,
     has_yelp: beat.yelp is not none,
   }
 }

@@ -5,6 +5,7 @@ import ../rules/echo { Heading }
 import ../rules/lane { heft }
 import ../rules/plumbing { Length, Pipe }
 import ../rules/layout
+import ../sound/loose { size_of }
 
 // Each bulge is one round dash of the pipe's own path, so it follows the loops.
 pub view Bulges(pipe: Pipe, path: Str) {
@@ -47,7 +48,7 @@ pub view Flashes() {
 
 view Flash(bang: Bang) {
   live at = layout.end_of(bang.fitting)
-  live size = heft(bang.strength)
+  live size = size_of(bang)
 
   <g class="flash at-{bang.fitting.name}" transform="translate({@at.x} {@at.y})">
     <circle r={20.0 + 36.0 * @size} pathLength="20" stroke-width={4.0 + 18.0 * @size}/>

@@ -59,3 +59,18 @@ test "the four choices fit in their panel" {
   expect right <= group.x + group.width
   expect not tab.overflows_horizontally(css("html, .panel, .setting button"))
 }
+
+test "a loose pipe's thunk has a bigger flash, and a longer mark under Heard" {
+  // The knock's heft is 0.147, and 2.16 times that doubles its peak at the speaker.
+  (choice, radius, mark) = each(("Bare", 25.3, "-4.4"), ("Loose", 31.4, "-9.5"))
+  tab = open_tab("/")
+  tab.type("Pipe", "Old radiator pipe")
+  tab.click(choice)
+  tab.type("Pipe", "Hot link")
+  tab.click("Towel")
+  tab.type("Basin", "41")
+  tab.click("Snap Basin shut")
+  expect becomes_true(2s, () => tab.count(css(".at-radiator")) == 1)
+  expect tab.attribute(css(".at-radiator circle"), "r")?.to_float()?.round_to(1) == radius
+  expect tab.attribute(css(".paper .knocks"), "d")?.ends_with("M 8 0 m 0.5 100 v {mark} ") == true
+}
