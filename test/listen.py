@@ -44,10 +44,10 @@ def expect_silence(tab, when):
     expect_soon(tab, f"silence {when}", lambda it: peak(it) < 1e-4 and peak(listen(tab, 1)) < 1e-4)
 
 
-def expect_beat(tab, what, action, is_right, undo=lambda: None):
+def expect_beat(tab, what, action, is_right, undo=lambda: None, seconds=1):
     # The page drops a beat that a stalled machine has made late, so this has a few tries.
     for _ in range(4):
-        was_right = is_right(listen(tab, 1, action))
+        was_right = is_right(listen(tab, seconds, action))
         undo()
         expect_silence(tab, f"after {what}")
         if was_right:
@@ -85,6 +85,14 @@ def play(tab):
     expect_beat(
         tab, "a snap and its clang", lambda: tab.click("Snap Cistern shut"),
         lambda heard: level_of(tab, 57, heard) > 0.05 and level_of(tab, 76, heard) > 0.03,
+    )
+
+    # The bidet's pipe is the chosen one. Its dead end thunks an A3 a second after the snap, which
+    # on a bare pipe is under 0.04.
+    tab.run(f"{control('Cushion')}.lastElementChild.click()")
+    expect_beat(
+        tab, "a loose pipe's thunk", lambda: tab.click("Snap Bucket shut"),
+        lambda heard: level_of(tab, 57, heard[-tab.run("recording.rate"):]) > 0.05, seconds=1.6,
     )
 
     # This dribble scalds, but it's too little to sing or to knock, and hisses at under 0.005.
