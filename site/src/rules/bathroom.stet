@@ -217,6 +217,35 @@ pub fn Bathroom.tick(edit self) -> Beat {
   Beat { bangs, yelp: @bather.feel(shower_water(flows)) }
 }
 
+// Making bare pipes loose changes no flow, and no knock's tick or strength.
+pub proof fn loose_pipes_knock_as_bare_ones(room: Bathroom, loosened: Pipework) {
+  require loosened.lengths == room.pipework.lengths
+  require every pipe: Pipe {
+    (was, now) = (room.pipework.cushion(pipe), loosened.cushion(pipe))
+    now == was or (was == :bare and now == :loose)
+  }
+
+  claim Flows(loosened, room.openings) == room.flows()
+  claim room.knocks.arrivals(loosened) == room.knocks.arrivals(room.pipework)
+  claim if knocks_after_tick(room, room.pipework) is some(tight)
+      and knocks_after_tick(room, loosened) is some(loose) {
+    every pipe: Pipe {
+      every heading: Heading {
+        every ticks in 1..=longest {
+          loose.due_in(pipe, heading, ticks) == tight.due_in(pipe, heading, ticks)
+        }
+      }
+    }
+  }
+}
+
+// It's optional so that a claim can be about just the ticks that return.
+fn knocks_after_tick(room: Bathroom, pipework: Pipework) -> Knocks? {
+  var next = Bathroom { ..room, pipework }
+  _ = next.tick()
+  next.knocks
+}
+
 // Starts a pulse from each tap that's been snapped, and returns their bangs.
 fn Bathroom.launch_snaps(edit self) -> List<Bang> {
   claim have_set_off(tap_count, old @snapped, old @knocks, @knocks, @pipework)

@@ -75,6 +75,8 @@ pub fn echoes(pulse: Pulse, openings: Openings) -> List<Pulse> {
     echo.strength == echo_along(echo.pipe, echo.heading, pulse, openings)
   }
 
+  claim every echo in result { echo.source == pulse.source }
+
   // A dead end sends nearly all of it back.
   claim if pulse.heading == :outward and pulse.pipe.end == :dead_end {
     result[0].strength > pulse.strength * 9 / 10 or pulse.strength < 20

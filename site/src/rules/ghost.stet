@@ -90,7 +90,7 @@ pub fn Ghost.toggle_mute(edit self, tap: Tap) {
 
 pub fn Ghost.play(edit self) {
   claim @moves == old @moves and @mode is :resting | :playing
-  claim @just_taught.is_empty()
+  claim @just_taught.is_empty() and @is_rewound()
 
   @mode = if @moves.is_empty() { :resting } else { :playing }
   @rewind()
@@ -103,6 +103,10 @@ fn Ghost.rewind(edit self) {
   @astray = Tap.all.filter(tap => @knows(tap))
 }
 
+spec fn Ghost.is_rewound(self) -> Bool {
+  @step == 0 and every move in @moves { @astray.has(move.tap) }
+}
+
 pub fn Ghost.rest(edit self) {
   claim @moves == old @moves and @mode == :resting
 
@@ -113,6 +117,7 @@ pub fn Ghost.rest(edit self) {
 // The ghost plays what it already knows while it waits, so that a new part can be fitted to that.
 pub fn Ghost.begin_lesson(edit self) {
   claim @moves == old @moves and @mode == :waiting
+  claim if old @mode == :resting { @is_rewound() }
 
   if @mode == :resting { @rewind() }
   @mode = :waiting
@@ -219,6 +224,11 @@ pub fn Ghost.replace_moves(edit self, take moves: List<Move>) -> List<Tap> {
 pub fn Ghost.catch_up(edit self) -> List<Move> {
   claim @moves == old @moves and @step == old @step and @mode == old @mode
   claim every move in result { move.manner == :gentle and @is_playing(move.tap) }
+  claim every tap in old @astray {
+    if @is_playing(tap) and openings_in_lap(@moves, tap) is some(part) {
+      result.any(move => move.tap == tap and move.opening == part[(@step + 63) % 64])
+    }
+  }
 
   step = (@step + lap - 1) % lap
   replace(edit @astray, []).filter(tap => @is_playing(tap)).filter_map(tap => {

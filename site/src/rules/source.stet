@@ -10,6 +10,10 @@ pub data Source { snap: Snap, second: Snap? = none }
 
 // The source of two knocks that meet in step.
 pub fn joined(one: Source?, other: Source?) -> Source? {
+  // A snap's echoes that meet each other are still of that snap alone.
+  claim if one == other and one?.second is none { result == one }
+  claim (result is none) == (one is none and other is none)
+
   added = other else return one
   both = (one else return other).including(added.snap)
   both.including(added.second else return both)

@@ -11,6 +11,9 @@ const usual_share = 0.96
 // What a bang's samples are multiplied by. That doubles its peak at the speaker, unless it could
 // then be louder than its snap.
 pub fn gain_of(bang: Bang) -> F64 {
+  claim result >= 1.0
+  claim if bang.cushion != :loose or bang.source is none { result == 1.0 }
+
   if bang.cushion != :loose { return 1.0 }
   source = bang.source else return 1.0
   most = peak_of(bang).most

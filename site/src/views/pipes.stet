@@ -58,7 +58,8 @@ view PipeRun(pipe: Pipe) {
 // A loose pipe is drawn shaking, in lines that show even while nothing moves.
 view Rattle(span: F64) {
   count = (span / 200.0).ceil().to_int() else panic("a span is finite")
-  lines = "M -30 -27 q 30 -11 60 0 M -18 -38 q 18 -6 36 0 M -30 27 q 30 11 60 0 M -18 38 q 18 6 36 0"
+  lines =
+    "M -30 -27 q 30 -11 60 0 M -18 -38 q 18 -6 36 0 M -30 27 q 30 11 60 0 M -18 38 q 18 6 36 0"
 
   <g class="loose">
     for at in 0..count {
