@@ -4,7 +4,7 @@ An instrument made of a dreadful old bathroom. Half-open taps whistle, slammed o
 
 ## An open question
 
-May a loose pipe bang louder than the snap that it came from? Loose asks for twice the peak, but it's a standing rule that no bang is louder than its snap. That rule is kept, so a loose bang stops just under its snap. Faint thunks double, but the elbow next to a snapped tap gains only a little.
+May a loose pipe bang louder than the snap that it came from? Loose asks for twice the peak, but it's a standing rule that no bang is louder than its snap. That rule is kept, so a loose bang stops a little under its snap. Faint thunks double, but the elbow next to a snapped tap gains only a little.
 
 ## Playing it
 
@@ -47,6 +47,8 @@ These are proved too:
 - An edit leaves the other taps' moves in order, each with its tick and its opening, and gives them no new ones. That leaves out written knocks, and whether a move knocks, so it's only tested that every knock stays. For the edited tap, it's proved that only the stretch is changed, and that each tick is then given its opening. Reading its part beforehand, and playing it afterward, are only tested.
 - After a new step, Undo gives back exactly the parts from before it, and there's nothing to redo. Redo gives back exactly those that were undone. Parts that are unchanged make no step. That the page makes a step of each edit and recording, and that a long run of steps comes back in order, are only tested.
 - Giving the ghost other parts keeps its place in the lap, and the moves by which it catches up never knock. That they put each tap where the roll has it is only tested.
+- Play, and Record from rest, take the ghost to tick 1 with every part to catch up on. It then picks a move to tick 64's opening for each part that it's playing. Finding that opening, and that the first lap's notes and snaps are the same as the next one's, are only tested.
+- Making bare pipes loose changes no flow, and so no note. On any tick, the same pulses arrive, and the same are left on their way. A loose pipe never turns a bang down, and no other pipe turns one up, which is in sound/loose.stet. That the synth uses that gain, and that it doubles the peak or stays under the snap, are only tested. So is following a knock back to its snap, apart from the echo at each fitting.
 - Keeping a tune, saving and putting back a lost tune each leave every kept tune under its number, and give a new one a number that has never been used. A removal takes only its own tune, and the page makes one only after a yes, which relies on Stet's experimental model of a page. That the browser stores all this, and which tunes are worth keeping, are only tested.
 - No link gives a tune of more than 20,000 moves. That one of 20,000 opens is only tested.
 - While there's sound, putting a cue in the queue for the audio thread loses no beat. This one, in sound/output.stet, relies on Stet's experimental model of a page's state.
@@ -62,7 +64,7 @@ Everything else is only tested:
 - saving, with several tabs open, with no room, and with the page left at any moment
 - the synth, by measuring its samples for pitch, fading, silence and clipping, and each echo's peak against its snap's
 - the page, by reading back its figures and drawings, and comparing what it sends the synth with what the rules give
-- the browser's own output. test/listen.py plays the built page in Chromium, and records what reaches the left speaker. It listens for a note, a knock, a yelp and silence, and for a held key being let go when the window loses the focus. It's the only check that the synth is plugged in, and it runs only with `--scripts`.
+- the browser's own output. test/listen.py plays the built page in Chromium, and records what reaches the left speaker. It listens for a note, a knock, a loose pipe's thunk, a yelp and silence, and for a held key being let go when the window loses the focus. It's the only check that the synth is plugged in, and it runs only with `--scripts`.
 
 Nobody has yet judged the sound by ear.
 
@@ -117,8 +119,8 @@ And these are the details:
 
 - A loose pipe has no cushion, and is saved, kept and linked as a cushion is.
 - A knock that arrives along a pipe that's loose by then bangs at about twice the peak, and at the same pitch. A snap's own bang is as on a bare pipe.
-- Where twice would be louder than the knock's snap, it stops just under that. If the pulses of several snaps have met, the limit is the two strongest together, with their energies added.
-- A bang's flash, and its mark under Heard, are those of a knock that would be as loud on a bare pipe.
+- Where twice would be louder than the knock's snap, it stops a little under that, usually by a tenth or a fifth. The gap allows for a bang's click, which is noise, and moves its peak each time. If the pulses of several snaps have met, the limit is the two strongest together, with their energies added, however faint one's echo was.
+- A bang's flash, and its mark under Heard, are sized by its strength and by how far its sound was turned up. Its bulge in the pipe is as on a bare one.
 
 ### Kept tunes and links
 
@@ -132,6 +134,6 @@ And these are the details:
 
 ## The code
 
-site/src/rules has the bathroom as plain values and functions, sound has the synth, and views has the drawing and the controls. player.stet holds the state and the clock. In rules, score.stet works out what the roll shows, and editing.stet turns an edit into moves.
+site/src/rules has the bathroom as plain values and functions, sound has the synth, and views has the drawing and the controls. player.stet holds the state and the clock. In rules, score.stet works out what the roll shows, and editing.stet turns an edit into moves. source.stet has the snap that each knock remembers, by which sound/loose.stet limits a loose bang.
 
 Of Stet's parts it uses the look, icons, toasts, dialog, tabs, extra/undo, and widgets/shortcuts for Undo and Redo. The taps' keys don't use shortcuts, since they're held and let go. The roll doesn't use extra/data_table's grid, whose rows are records with fields to type in, or extra/zoomable, which takes the drags and the arrows that the roll writes with. Nor does it use widgets/list_keys, since its cursor moves two ways and makes stretches.
