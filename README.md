@@ -32,28 +32,30 @@ It's written in Stet, whose pages are experimental. It has been tried only in Ch
 
 These are proved for every setting of the taps and pipes. The files are in site/src/rules.
 
+The proofs stop where a note, a bang or a move has been worked out. That the page then makes the move, draws it and sounds it on time is only tested, and REVIEWS.md has cases where a bang is late or missing.
+
 | Rule | What's proved | Where the proof stops | Files |
 |-|-|-|-|
 | At every junction, steady flow in equals flow out. | That holds exactly at each tee and bend. A dead end or a shut tap passes nothing, and the taps' flows add up to the main's. | How much water an open tap gets is only tested. | flow.stet |
-| A tap sings only while its flow lies within its singing range. | A tap has a note when its flow is in range, and has none otherwise. A shut tap never has one. | That the synth plays that note, and stops it in time, is only tested. | song.stet |
-| Each pipe delays a knock by a whole number of ticks. | A snap's pulse or an echo starts exactly as many ticks from the far end as the player has made its pipe long, and comes one tick nearer on each tick. It arrives once, when it's due, less what its cushion takes. It then bangs if it has met an elbow, a dead end, a shut tap or the boiler, and not otherwise. | It ends at the bangs that `Bathroom.tick` returns. How long a tick lasts, and that its bangs are drawn and sounded, are only tested. | lane.stet, knocks.stet, bathroom.stet |
-| No reflection is stronger than the pulse that caused it. | No echo is, and nor are all of a pulse's echoes together. Each is a set share of its own pulse, which at a tap depends on how far that's open, and it leaves by a pipe of the fitting that the pulse reached. Nothing else sets off but snaps. No bang is stronger than the pulse or the snap that made it. The total in the pipes never grows without a snap, and falls whenever a pulse reaches a fitting. | It's about a knock's strength. That a weaker one sounds quieter, and that no bang peaks above its snap, are only tested. | echo.stet, knocks.stet, bathroom.stet |
+| A tap sings only while its flow lies within its singing range. | A tap has a note when its flow is in range, and has none otherwise. A shut tap never has one. | Its pitch, and how soon it fades, are only tested. | song.stet |
+| Each pipe delays a knock by a whole number of ticks. | A snap's pulse or an echo starts exactly as many ticks from the far end as the player has made its pipe long, and comes one tick nearer on each tick. It arrives once, when it's due, less what its cushion takes. It then bangs if it has met an elbow, a dead end, a shut tap or the boiler, and not otherwise. | How long a tick lasts is only tested. | lane.stet, knocks.stet, bathroom.stet |
+| No reflection is stronger than the pulse that caused it. | No echo is, and nor are all of a pulse's echoes together. Each is a set share of its own pulse, which at a tap depends on how far that's open, and it leaves by a pipe of the fitting that the pulse reached. Nothing else sets off but snaps. No bang is stronger than the pulse that made it, though pulses that meet in step add up. The total in the pipes never grows without a snap, and falls whenever a pulse reaches a fitting. | It's about a knock's strength. That a weaker one sounds quieter, and that no bang peaks above its snap, are only tested. | echo.stet, knocks.stet, bathroom.stet |
 
 These are proved too:
 
-- A turn is a snap just when the rule below says so, and easing a tap never is. The next tick bangs once for it.
-- Recording one tap never changes the ghost's parts for the others, and playing along outside a recording teaches it nothing. It only learns to put a tap where the player had it, or at rest.
-- While the ghost plays, it picks every move that's due, except on the taps that the player has taken over in a recording, and those that the player has just made in one. It picks none of a muted part's. That the page then makes those moves, and that they knock as the player's did, is only tested.
-- An edit leaves the other taps' moves in order, each with its tick and its opening, and gives them no new ones. That leaves out written knocks, and whether a move knocks, so it's only tested that every knock stays. For the edited tap, it's proved that only the stretch is changed, and that each tick is then given its opening. Reading its part beforehand, and playing it afterward, are only tested.
-- After a new step, Undo gives back exactly the parts from before it, and there's nothing to redo. Redo gives back exactly those that were undone. Parts that are unchanged make no step. That the page makes a step of each edit and recording, and that a long run of steps comes back in order, are only tested.
-- Giving the ghost other parts keeps its place in the lap, and the moves by which it catches up never knock. That they put each tap where the roll has it is only tested.
-- Play, and Record from rest, take the ghost to tick 1 with every part to catch up on. It then picks a move to tick 64's opening for each part that it's playing. Finding that opening, and that the first lap's notes and snaps are the same as the next one's, are only tested.
-- Making bare pipes loose changes no flow, and so no note. On any tick, the same pulses arrive, and the same are left on their way. A loose pipe never turns a bang down, and no other pipe turns one up, which is in sound/loose.stet. That the synth uses that gain, and that it doubles the peak or stays under the snap, are only tested. So is following a knock back to its snap, apart from the echo at each fitting.
-- Keeping a tune, saving and putting back a lost tune each leave every kept tune under its number, and give a new one a number that has never been used. A removal takes only its own tune, and the page makes one only after a yes, which relies on Stet's experimental model of a page. That the browser stores all this, and which tunes are worth keeping, are only tested.
-- No link gives a tune of more than 20,000 moves. That one of 20,000 opens is only tested.
-- While there's sound, putting a cue in the queue for the audio thread loses no beat. This one, in sound/output.stet, relies on Stet's experimental model of a page's state.
+- **Snaps.** Turning a tap is a snap just when the rule under "Knocks and the ghost" says so, and easing one never is. The next tick bangs once for each snap.
+- **Recording.** Recording one tap never changes the ghost's parts for the others, and playing along outside a recording teaches it nothing. It only learns to put a tap where the player had it, or at rest. That it learns all that's played is only tested.
+- **Playing back.** The ghost picks every move that's due, except a muted part's, those of a tap that's being recorded, and any that the player has just made in a recording. That its moves knock as the player's did is only tested.
+- **Editing.** An edit keeps the other taps' moves in order, apart from written knocks, and plans no change to its own tap outside the chosen ticks. It then adds or silences knocks, which can also move a tap, and that isn't proved. So it's only tested that every tap ends up with the right opening and knock on every tick.
+- **Undo.** After an edit or a recording, Undo gives back exactly the parts from before it, and there's nothing to redo. Redo gives back exactly those that were undone. If the parts haven't changed, nothing is added to undo. That the page remembers each edit and recording, and that a long run of them comes back in order, are only tested.
+- **Changing parts while it plays.** The ghost keeps its place in the lap, and makes no knock as it moves the taps to suit. That they end up where the roll has them is only tested.
+- **The first lap.** Play, and Record from rest, take the ghost to tick 1, and it first moves each tap that it plays to tick 64's opening. Finding that opening, and that the first lap's notes and snaps are the same as the next one's, are only tested.
+- **Loose pipes.** Making bare pipes loose changes no flow, no note, and no knock's tick or strength. The boost that sound/loose.stet works out never turns a bang down, and applies only on a loose pipe. What's heard is only tested: that a loose bang is never quieter, is about twice as loud, and stays under its snap.
+- **Kept tunes.** Keeping a tune, saving and putting back a lost tune each leave every kept tune under its number, and give a new one a number that has never been used. A removal takes only its own tune, and only after a yes. Which tunes get kept, and that the browser stores them and gives them back as they were, are only tested.
+- **Links.** No link gives a tune of more than 20,000 moves. That one of 20,000 opens is only tested.
+- **The way to the synth.** While there's sound, queuing new bangs and yelps for the synth loses none that are waiting (sound/output.stet). The synth may still drop them once it has them.
 
-The proofs take the tables in plumbing.stet as given: what's joined to what, the singing ranges, and what each cushion lets through. They also share the code's limit for the faintest pulse, which a test pins. They say nothing about a call that panics.
+The proofs take the tables in plumbing.stet as given: what's joined to what, the singing ranges, and what each cushion lets through. They also share the code's limit for the faintest pulse, which a test pins. They say nothing about a call that panics. The yes before a removal, and the synth's queue, rely on Stet's experimental model of a page.
 
 Everything else is only tested:
 
