@@ -51,3 +51,54 @@ README.md allows each of these. I tried them, and they could hurt a player.
 - **Snap is silent on a tap that's barely open,** such as the Bath at 5%, though it bangs on one that's shut.
 - **The elbow next to a snap gains little from Loose.** With the Cistern snapped from 45%, it goes from 0.57 to 0.65, where the ticket asks for about twice. This is README.md's open question.
 - **If what's saved is cut short, every kept tune vanishes with no notice.** The text is left under `shower-pipes.unread`, which the page never offers. I could cause this only by hand.
+
+## 2027-01-09, of 4ee9763
+
+A second review of the same code, which looks where the first didn't. Its bugs aren't repeated here. I played the built page in headless Chromium and recorded both speakers. Touch was emulated, and nothing was judged by ear.
+
+I tried several fingers, scrolling and pinching, ten screen sizes, keys held through the pipe list and the Remove dialog, and changes of tempo. These went well:
+
+- all 18 keys' notes, Undo with the focus on a slider, the list or the roll, and reaching every pipe in the picture
+- links opened twice or with text added, Back and Forward, a tab hidden during a recording, and blocked storage
+- 1,000 kept tunes, 30 frames a second, a processor four times slower, and sample rates from 16 to 96 kHz
+- three minutes of six knocks a tick on loose pipes, which didn't clip
+
+### Bugs, worst first
+
+Each begins on a fresh page.
+
+1. **On a phone, scrolling from a slider changes the tune.**
+   - Input: at 390 by 844, go to the foot of the page. Put a finger near the right end of Length, and swipe straight down to scroll back.
+   - Right: the page scrolls and nothing else changes, as when a swipe starts on the roll.
+   - Seen: it scrolls, and the Old bidet pipe goes from 4 ticks to 8. That's saved, and can't be undone.
+   - The taps' sliders do it too. Press Rising Damp and Record, and scroll back toward the taps with a swipe that starts on the Bucket's slider. That starts the recording, and replaces the Bucket's melody with one turn to 83%.
+
+2. **Snap does nothing while another finger is on the screen.**
+   - Input: at 390 by 844, hold the Cistern's slider or wheel with one finger, and tap the Basin's Snap with another. Or drum on the Basin's and the Bath's Snap, so that the two touches overlap.
+   - Right: each press knocks. The instrument is for playing several taps at once, and two sliders do work together.
+   - Seen: no knock. Five overlapping pairs made none at all, and both pressed together put nothing in a recording. One finger alone works.
+
+3. **On a phone that's held sideways, the picture traps the page.**
+   - Input: at 844 by 390, swipe up on the wall or the floor of the picture, to reach the controls.
+   - Right: the page scrolls, since the swipe isn't on a wheel, and the sliders, the tunes and Record are all below.
+   - Seen: it doesn't move. The picture is 413 high, so it fills the screen once the heading has gone by. Then none of 14 swipes across it, up or down, moved the page. Only the 16 pixels at each side still scroll it.
+
+4. **A key that's let go while the list of pipes is open stays held.**
+   - Input: hold A, click the list under Pipework, let go of A, and choose a pipe.
+   - Right: the Basin snaps shut, as it does if the key is let go in the Remove dialog, or if the window loses the focus.
+   - Seen: C6 drones on, in 3 of 3 tries. Hush stops it, but the next press of A is silent. If Z is tapped instead, letting it go brings the C6 back, with no key down.
+
+5. **A jump in tempo drops bangs.**
+   - Input: put the Basin's knock on every tick, with a towel on every pipe and the shower shut. Play it at 60 bpm, and click the far end of Tempo.
+   - Right: every snap sounds. README.md lets a bang be dropped only in a stall.
+   - Seen: in 9 of 16 tries, one or two snaps flashed in the picture and never reached the speakers. Without the click, none was missing in 3 tries. The first review's bug 2 is like it, but this needs no change of tune.
+
+### For the owner to decide
+
+README.md doesn't rule these out. I tried them, and they could hurt or surprise a player.
+
+- **One snap's echoes can together be louder than the snap.** README.md's limit is for a bang that's heard alone, but several often land on one tick. With every pipe Loose, at full volume, the Bucket snapped from 48% peaks at about 0.65, and tick 8 peaks at 0.83. With bare pipes, tick 8 peaks at 0.63. Should the limit be on what's heard?
+- **An edit in a second tab can lose the tune that the first still shows.** Write a Basin part, open the page in another tab, rub the part out there, and close that tab. The first tab still has the part, but a reload loses it, and nothing is kept.
+- **A recording that's been undone is lost when a tune is chosen.** Record, press Undo, and press Rising Damp. Redo is gone and nothing is kept, with no notice.
+- **Escape doesn't cancel a drag on the roll.** The note is still written when the mouse is let go, though README.md says that an interrupted drag does nothing. Should Escape count?
+- **With reduced motion, no bang's flash is ever shown,** so the picture doesn't show which fitting banged, or that Loose made it louder.
