@@ -1,5 +1,5 @@
-import test_tabs { becomes_true, css, open_tab }
-import ./helpers { NoSound, state }
+import test_tabs { BrowserTab, becomes_true, css, open_tab, wait }
+import ./helpers { NoSound, marks, snaps_heard, state }
 import ./sound/output { Output }
 
 with test_tabs, Output = NoSound {}
@@ -35,4 +35,70 @@ test "the browser's own shortcuts leave the taps alone, and Command lets go of h
   tab.key_down("s")
   tab.press("meta+k")
   expect state(tab, "bath") == "shut"
+}
+
+// It has a frame for each tick, so that lengths come out exactly.
+fn open_in_step(address: Str = "/") -> BrowserTab {
+  tab = open_tab(address)
+  tab.set_frame_rate(8)
+  wait(300ms)
+  tab
+}
+
+fn is_recording(tab: BrowserTab) -> Bool { tab.has_text(css(".story"), "Recording") }
+
+test "a second take has the note that was held, and not the ghost's old knock" {
+  tab = open_in_step()
+  tab.click("Basin part")
+  first = each(24, 8)
+  for take_number, ticks in [first, 16] {
+    tab.click("Record")
+    wait(125ms * take_number)
+    knocks = snaps_heard().size
+    tab.key_down("a")
+    expect is_recording(tab)
+    wait(125ms * ticks)
+    expect state(tab, "basin") == "C6" and snaps_heard().size == knocks
+    tab.key_up("a")
+    wait(125ms * (64 - ticks))
+    expect not is_recording(tab)
+    tab.click("Stop")
+    wait(125ms)
+  }
+
+  expect marks(tab) == ["Ticks 2 to 17: C6", "Tick 18: knock"]
+  tab.click("Undo")
+  expect marks(tab) == ["Ticks 1 to {first}: C6", "Tick {first + 1}: knock"]
+}
+
+fn write_a_drone(tab: BrowserTab) {
+  tab.click("Basin part")
+  for key in ["shift+end", "enter"] { tab.press_in(css(".stave"), key) }
+  expect marks(tab) == ["Ticks 1 to 64: C6"]
+}
+
+test "a key takes its tap from the ghost in a recording that another tap began" {
+  tab = open_in_step()
+  write_a_drone(tab)
+  tab.click("Record")
+  tab.click("Snap Cistern shut")
+  wait(500ms)
+  tab.key_down("a")
+  wait(1s)
+  tab.key_up("a")
+  tab.click("Finish (bar 1)")
+  expect marks(tab) == ["Ticks 5 to 12: C6", "Tick 13: knock"]
+  tab.click("Cistern part")
+  expect marks(tab) == ["Tick 1: knock"]
+}
+
+test "a key that's down already when Record is pressed is recorded from then" {
+  tab = open_in_step()
+  write_a_drone(tab)
+  tab.key_down("a")
+  tab.click("Record")
+  wait(1s)
+  tab.key_up("a")
+  tab.click("Finish (bar 1)")
+  expect marks(tab) == ["Ticks 1 to 8: C6", "Tick 9: knock"]
 }
