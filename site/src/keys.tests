@@ -38,8 +38,8 @@ test "the browser's own shortcuts leave the taps alone, and Command lets go of h
 }
 
 // It has a frame for each tick, so that lengths come out exactly.
-fn open_in_step(address: Str = "/") -> BrowserTab {
-  tab = open_tab(address)
+fn open_in_step() -> BrowserTab {
+  tab = open_tab("/")
   tab.set_frame_rate(8)
   wait(300ms)
   tab
@@ -101,4 +101,60 @@ test "a key that's down already when Record is pressed is recorded from then" {
   tab.key_up("a")
   tab.click("Finish (bar 1)")
   expect marks(tab) == ["Ticks 1 to 8: C6", "Tick 9: knock"]
+}
+
+table BasinKey | letter: Str | sung: Str {
+  high         | "q"         | "E6"
+  middle       | "a"         | "C6"
+  low          | "z"         | "G5"
+}
+
+// Presses a key, or lets go of it if it's down.
+fn toggle(tab: BrowserTab, edit down: List<BasinKey>, key: BasinKey) {
+  if down.has(key) {
+    down.retain(other => other != key)
+    tab.key_up(key.letter)
+  } else {
+    down.push(key)
+    tab.key_down(key.letter)
+  }
+}
+
+// Records a tick for each of `toggled`, and checks that the part has each note that was held.
+fn expect_take(tab: BrowserTab, down_first: BasinKey?, toggled: [BasinKey?]) {
+  var down = List<BasinKey>(), played = List<BasinKey?>()
+  if down_first is some(key) { toggle(tab, edit down, key) }
+  tab.click("Record")
+  for next in toggled {
+    if next is some(key) { toggle(tab, edit down, key) }
+    played.push(down.last())
+    wait(125ms)
+    if down.last() is some(key) { expect is_recording(tab) and state(tab, "basin") == key.sung }
+  }
+
+  for key in down { tab.key_up(key.letter) }
+  tab.click("Stop")
+  tab.press_in(css(".stave"), "home")
+  for wanted in played {
+    if wanted is some(key) {
+      expect tab.has_text(css(".readout .reading"), "{key.sung} at")
+    }
+
+    tab.press("right")
+  }
+}
+
+test "the notes that are held in a recording are in the new part, whatever the ghost was doing" (
+  first_note: BasinKey,
+  first_take: [BasinKey?; 3],
+  is_muted: Bool,
+  down_first: BasinKey?,
+  second_take: [BasinKey?; 5],
+) {
+  set_time_limit(120s)
+  tab = open_in_step()
+  tab.click("Basin part")
+  expect_take(tab, none, [some(first_note)] + first_take)
+  if is_muted { tab.click("Mute the Basin's part") }
+  expect_take(tab, down_first, second_take)
 }
