@@ -80,6 +80,7 @@ Nobody has yet judged the sound by ear.
 - **The ghost knocks just as the player did.** A recording that's made in one go, on any number of taps, snaps on the same ticks of every lap and as hard, and so does a saved one. That lasts while the pipes, and the taps that it doesn't play, stay as they were. A part that's recorded over the ghost shares the water with its other parts, so their knocks may change. So may a snap that an earlier version recorded in the middle of another tap's drag, since it didn't save where that tap was.
 - **The first lap is like the rest,** for old tunes too. When the ghost starts from rest, by Play, by Record or with a chosen tune, the taps that it plays are eased to where tick 64 leaves them, just before tick 1. So a note or a snap that's carried over is heard, and starting makes no other knock.
 - Each lap begins with all its taps as the recording found them. That, and pressing Record, count as a tick in the rule for a snap, so no flow from before them is used.
+- **A note that's held during a recording is in the new part, whatever the ghost was doing with that tap.** Pressing a key counts as turning its tap, even if it's on that note already. A key that's down when Record is pressed counts as pressed then, so it starts the recording.
 - Recording a tap again replaces its part. The new part has it at rest until the player first turns it. At rest the shower dribbles, and the other taps are shut.
 - A pulse keeps the delay that it set off with, if its pipe is changed on the way.
 - Pulses that meet in step add up, so an echo may be louder than the one before it, though never than what caused it. The faintest die out.

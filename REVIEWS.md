@@ -10,7 +10,7 @@ I found no breach of SPEC.md's four rules. In 257 random sessions of recording, 
 
 Each begins on a fresh page.
 
-1. **A second take loses a held note, if the ghost is already singing it.**
+1. **A second take loses a held note, if the ghost is already singing it.** Fixed.
    - Input: press Record, hold the A key for 3 s, and let the recording run out. The Basin has C6 on ticks 1 to 24, and a knock. Press Stop and then Record, hold A for 2 s, and let go.
    - Right: the new part has 2 s of C6 and then a knock. Holding a key sings, and recording a tap again replaces its part with what was played.
    - Seen: C6 sounds while the key is down, but the panel still says "The ghost is watching". The new part is one knock and no note, and has replaced the old one. If the first note was only 1 s long, the ghost shuts the tap under the held key, and nothing is recorded at all. The note is also lost in a recording that another tap has already begun.

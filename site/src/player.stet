@@ -13,6 +13,9 @@ import ./rules/tune { Tune }
 // What was heard on a tick. `time` is in milliseconds, on the clock of the page's frames.
 pub data Played { key tick: Int, time: F64, beat: Beat }
 
+// One of a tap's keys on the keyboard.
+pub data Key { tap: Tap, note: Int }
+
 const ticks_remembered = 6
 
 pub var room = Bathroom(Pipework {}, resting_openings)
@@ -30,6 +33,9 @@ pub var history: List<Played> = []
 
 // The tap that the ghost last had its hands on.
 pub var haunted_tap: Tap? = none
+
+// The keys that are holding their taps open, in the order that they were pressed.
+var held: List<Key> = []
 
 pub live flows = @room.flows()
 pub live songs = Tap.all.map(tap => song(tap, @flows.out_of(tap)))
@@ -72,13 +78,36 @@ pub fn load(chosen: Tune) {
   @haunted_tap = none
 }
 
-pub fn turn(tap: Tap, opening: Opening) {
-  @ghost.watch(tap, @room.openings[Int(tap)], opening)
+pub fn turn(tap: Tap, opening: Opening, is_held: Bool = false) {
+  @ghost.watch(tap, @room.openings[Int(tap)], opening, is_held)
   @room.turn(tap, opening)
 }
 
-pub fn find_note(tap: Tap, note: Int = middle_note) {
-  turn(tap, opening_for_note(@room.pipework, @room.openings, tap, note))
+pub fn find_note(tap: Tap) {
+  turn(tap, opening_for_note(@room.pipework, @room.openings, tap, middle_note))
+}
+
+fn sing(key: Key) {
+  turn(key.tap, opening_for_note(@room.pipework, @room.openings, key.tap, key.note), is_held: true)
+}
+
+pub fn hold_key(key: Key) {
+  if @held.has(key) { return }
+  @held.push(key)
+  sing(key)
+}
+
+pub fn release_key(key: Key) {
+  if not @held.has(key) { return }
+  @held.retain(other => other != key)
+  match @held.last_where(other => other.tap == key.tap) {
+    some(other) => sing(other)
+    none => turn(key.tap, 0)
+  }
+}
+
+pub fn release_keys() {
+  for key in replace(edit @held, []) { turn(key.tap, 0) }
 }
 
 // A tap that's shut already is flung open first, so that it can be played like a drum.
@@ -98,9 +127,11 @@ pub fn end_lesson() {
   @steps.add(@ghost.moves)
 }
 
+// A key that's down already counts as pressed now, so that its note is recorded.
 pub fn begin_lesson() {
   @ghost.begin_lesson()
   @room.settle()
+  for key in copy @held { sing(key) }
 }
 
 pub fn edit_part(wanted: Edit) {

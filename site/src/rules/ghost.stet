@@ -132,16 +132,18 @@ pub fn Ghost.end_lesson(edit self) {
 }
 
 // Shows the ghost that the player has turned a tap. In a lesson, that replaces its part for the
-// tap.
-pub fn Ghost.watch(edit self, tap: Tap, from: Opening, to: Opening) {
+// tap. Holding a tap's key counts as a turn, even if the tap was on that note already.
+pub fn Ghost.watch(edit self, tap: Tap, from: Opening, to: Opening, is_held: Bool = false) {
   // Playing along outside a lesson teaches it nothing, and a lesson never spoils another tap's
   // part.
   claim if old @mode is :resting | :playing { identical(self, old self) }
   claim other_parts(@moves, tap) == other_parts(old @moves, tap)
 
-  // In a lesson, a turn does become the end of its tap's part.
-  claim if old @mode is :waiting | :learning(_) and from != to {
+  // In a lesson, a turn does become the end of its tap's part, and the ghost lets go of that tap.
+  claim if old @mode is :waiting | :learning(_) and (from != to or is_held) {
     @moves.last_where(move => move.tap == tap) == Move { step: @step, tap, opening: to }
+      and @mode is :learning(now)
+      and now.taps.has(tap)
   }
 
   // It makes up no move of its own: it only puts a tap where the player had it, or at rest.
@@ -149,7 +151,7 @@ pub fn Ghost.watch(edit self, tap: Tap, from: Opening, to: Opening) {
     (old @moves).has(move) or [from, to, resting_openings[Int(tap)]].has(move.opening)
   }
 
-  if from == to { return }
+  if from == to and not is_held { return }
   if @mode == :waiting {
     if @moves.is_empty() { @step = 0 }
     @mode = :learning(Lesson { start: @step })
