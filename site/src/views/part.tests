@@ -1,6 +1,6 @@
-import test_tabs { BrowserTab, css, open_blank_tab, open_tab, wait }
+import test_tabs { BrowserTab, css, open_tab, wait }
 import ../helpers {
-  NoSound, drag_along, marks, open_slowly, reading, readings, row_named, rub_out, sheet,
+  NoSound, drag_along, marks, open_phone, open_slowly, reading, readings, row_named, rub_out, sheet,
   snaps_heard, wait_for_tick, write,
 }
 import ../sound/output { Output }
@@ -197,15 +197,6 @@ test "the keys reach the top note and the knocks, and stop at the sheet's edges"
   tab.click("Record")
   tab.press_in(css(".stave"), "enter")
   expect marks(tab) == ["Tick 2: C5"]
-}
-
-fn open_phone() -> BrowserTab {
-  tab = open_blank_tab()
-  tab.add_touch_screen()
-  tab.resize(390, 800)
-  tab.visit("/")
-  tab.set_frame_rate(10)
-  tab
 }
 
 fn swipe(tab: BrowserTab, row: Str, from: Int, to: Int) {

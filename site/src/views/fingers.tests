@@ -1,0 +1,76 @@
+import test_tabs { BrowserTab, css }
+import ../helpers { NoSound, marks, open_phone }
+import ../rules/plumbing { Tap }
+import ../sound/output { Output }
+
+with test_tabs, Output = NoSound {}
+
+// Puts a finger down this share of the way across a control.
+fn touch(tab: BrowserTab, target: Str, across: F64 = 0.5, finger: Int = 1) {
+  box = tab.bounding_box(target)
+  tab.finger_down(target, across * box.width, box.height / 2.0, finger)
+}
+
+fn slide(tab: BrowserTab, target: Str, across: F64, finger: Int = 1) {
+  box = tab.bounding_box(target)
+  tab.finger_move(target, across * box.width, box.height / 2.0, finger)
+}
+
+fn scrolled(tab: BrowserTab) -> F64 { -tab.bounding_box(css(".page")).y }
+
+// Swipes up or down from a control, whichever way has room, and expects the page to scroll.
+fn scroll_from(tab: BrowserTab, target: Str, across: F64) {
+  tab.scroll_by(css(".scene"), 0.0, tab.bounding_box(target).y - 400.0)
+  touch(tab, target, across)
+  (box, before) = (tab.bounding_box(target), scrolled(tab))
+  tab.finger_move(target, across * box.width, if before > 100.0 { 200.0 } else { -200.0 })
+  tab.finger_up()
+  expect (scrolled(tab) - before).abs() > 50.0
+}
+
+test "a swipe from a slider only scrolls, and a tap or a sideways drag sets it" {
+  set_time_limit(120s)
+  tab = open_phone()
+  for (slider, value) in [("Length", "4"), ("Tempo", "120"), ("Hot shower", "18")] {
+    scroll_from(tab, slider, 0.95)
+    expect tab.value(slider) == value
+  }
+
+  touch(tab, "Length", 0.95)
+  tab.finger_up()
+  expect tab.texts(css(".length")) == ["8 ticks"] and tab.value("Length") == "8"
+  touch(tab, "Length", 0.95)
+  slide(tab, "Length", 0.0)
+  expect tab.texts(css(".length")) == ["1 tick"]
+  tab.finger_up()
+  expect tab.texts(css(".length")) == ["1 tick"] and tab.value("Length") == "1"
+}
+
+fn parts(tab: BrowserTab) -> List<List<Text>> {
+  Tap.all.map(tap => {
+    tab.tap("{tap.label} part")
+    marks(tab)
+  })
+}
+
+test "scrolling from a slider or from Snap starts no recording, and leaves every part" {
+  set_time_limit(120s)
+  tab = open_phone()
+  tab.tap("Rising Damp")
+  before = parts(tab)
+  tab.tap("Record")
+  for target in ["Bucket", "Snap Basin shut"] { scroll_from(tab, target, 0.8) }
+  expect tab.has_text(css(".story"), "The ghost is watching") and parts(tab) == before
+}
+
+test "two fingers work two sliders together" {
+  set_time_limit(120s)
+  tab = open_phone()
+  touch(tab, "Basin", 0.1, finger: 1)
+  touch(tab, "Cistern", 0.1, finger: 2)
+  slide(tab, "Basin", 1.0, finger: 1)
+  slide(tab, "Cistern", 0.5, finger: 2)
+  expect tab.value("Basin") == "100" and tab.value("Cistern") == "50"
+  for finger in [1, 2] { tab.finger_up(finger) }
+  expect tab.value("Basin") == "100" and tab.value("Cistern") == "50"
+}
