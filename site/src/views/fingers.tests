@@ -74,3 +74,37 @@ test "two fingers work two sliders together" {
   for finger in [1, 2] { tab.finger_up(finger) }
   expect tab.value("Basin") == "100" and tab.value("Cistern") == "50"
 }
+
+// Each is the points that a swipe passes, in pixels from where it starts.
+const swipes: List<List<(F64, F64)>> = [
+  [(0.0, 100.0)],
+  [(-30.0, 40.0), (-90.0, 100.0)],
+  [(-12.0, 0.0), (-12.0, 100.0)],
+]
+
+test "a swipe that scrolls changes nothing at any moment, whichever control it starts on" {
+  set_time_limit(5m)
+  tab = open_phone(844, 390)
+  tab.tap("Record")
+  (page, controls) = (css(".page"), css("input, select, .tap-card button"))
+  (swipe, untouched) = (each(swipes), tab.screen())
+  for at in 0..tab.count(controls) {
+    tab.scroll_by(
+      css("html"),
+      0.0,
+      max(tab.bounding_boxes(controls)[at].y - 150.0, 10.0 - scrolled(tab)),
+    )
+    (box, before) = (tab.bounding_boxes(controls)[at], scrolled(tab))
+    (x, y) = (box.x + 0.9 * box.width, box.y + box.height / 2.0)
+    always(
+      () => tab.screen() == untouched,
+      () => {
+        tab.finger_down(page, x, y + before)
+        for (right, down) in swipe { tab.finger_move(page, x + right, y + down + scrolled(tab)) }
+        tab.finger_up()
+      },
+    )
+
+    expect scrolled(tab) < before
+  }
+}
