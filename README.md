@@ -105,6 +105,10 @@ And these are the details:
 - A muted part's tap is eased to rest, and is then the player's. The roll shows the other parts with the water that this gives them, and the muted one in gray, as it would sound. Muting isn't saved or undone, and outlasts the removal of its part. Recording that tap, or choosing a tune, ends it.
 - An edit or a recording that changes something is a step, and the last 200 are remembered until a tune is chosen or the page is reloaded. Undo during a recording abandons it, even before its first turn. That isn't a step, so Redo can't bring it back, and still has what it had.
 
+### Fingers
+
+- **Scrolling the page never changes the tune, starts a recording or makes a knock.** So a finger sets a slider only once it has gone sideways, or when it lifts without having moved. Up to 16 pixels counts as not moving.
+
 ### Sound
 
 - **No bang sounds louder than the snap that it came from.** Heard alone, in the louder speaker, it peaks no higher, for any lengths, cushions and loose pipes, even if they're changed on the way. Where the pulses of several snaps meet in step, their bang is of them all, and may be louder than any one.
@@ -137,6 +141,6 @@ And these are the details:
 
 ## The code
 
-site/src/rules has the bathroom as plain values and functions, sound has the synth, and views has the drawing and the controls. player.stet holds the state and the clock. In rules, score.stet works out what the roll shows, and editing.stet turns an edit into moves. source.stet has the snap that each knock remembers, by which sound/loose.stet limits a loose bang.
+site/src/rules has the bathroom as plain values and functions, sound has the synth, and views has the drawing and the controls. player.stet holds the state and the clock. Every slider is views/slider.stet's, which waits to see whether a finger is scrolling. In rules, score.stet works out what the roll shows, and editing.stet turns an edit into moves. source.stet has the snap that each knock remembers, by which sound/loose.stet limits a loose bang.
 
-Of Stet's parts it uses the look, icons, toasts, dialog, tabs, extra/undo, and widgets/shortcuts for Undo and Redo. The taps' keys don't use shortcuts, since they're held and let go. The roll doesn't use extra/data_table's grid, whose rows are records with fields to type in, or extra/zoomable, which takes the drags and the arrows that the roll writes with. Nor does it use widgets/list_keys, since its cursor moves two ways and makes stretches.
+Of Stet's parts it uses the look, icons, toasts, dialog, tabs, extra/undo, and widgets/shortcuts for Undo and Redo. The taps' keys don't use shortcuts, since they're held and let go. The roll doesn't use extra/data_table's grid, whose rows are records with fields to type in, or extra/zoomable, which takes the drags and the arrows that the roll writes with. Nor does it use widgets/list_keys, since its cursor moves two ways and makes stretches. views/fingers.stet doesn't use extra/gestures, which joins all the fingers into one motion, and counts a tap only if it's alone.

@@ -67,7 +67,7 @@ I tried several fingers, scrolling and pinching, ten screen sizes, keys held thr
 
 Each begins on a fresh page.
 
-1. **On a phone, scrolling from a slider changes the tune.**
+1. **On a phone, scrolling from a slider changes the tune.** Fixed.
    - Input: at 390 by 844, go to the foot of the page. Put a finger near the right end of Length, and swipe straight down to scroll back.
    - Right: the page scrolls and nothing else changes, as when a swipe starts on the roll.
    - Seen: it scrolls, and the Old bidet pipe goes from 4 ticks to 8. That's saved, and can't be undone.

@@ -3,6 +3,7 @@ import icons { Icon }
 import ../player
 import ../rules/ghost { Mode, lap }
 import ../rules/layout
+import ./slider { Slider }
 
 live is_in_lesson = player.ghost.is_in_lesson()
 
@@ -18,13 +19,12 @@ pub view GhostPanel() {
     </p>
     <label class="setting">
       "Tempo"
-      <input
-        type="range"
+      <Slider
         min="60"
         max="180"
         aria-label="Tempo"
-        value={player.tempo}
-        on.input={player.set_tempo(value)}
+        level={player.tempo}
+        on.set={player.set_tempo(value)}
       />
       <span>"{player.tempo} bpm"</span>
     </label>

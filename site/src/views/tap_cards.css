@@ -17,7 +17,7 @@
 .singing { border-color: var(--tap); background: color-mix(in oklab, var(--tap) 16%, var(--card)) }
 
 h2 { grid-area: name; font-size: 1rem; white-space: nowrap }
-input { grid-area: slider; width: 100%; min-width: 0; touch-action: pan-y }
+.slider { grid-area: slider; width: 100%; min-width: 0 }
 button { grid-area: snap; padding-inline: 0; touch-action: manipulation }
 
 .keys { grid-area: keys; display: flex; justify-content: end; gap: 2px }

@@ -4,6 +4,7 @@ import ../player
 import ../rules/plumbing { Flow, Tap }
 import ../rules/song { sound }
 import ./figures { liters }
+import ./slider { Slider }
 
 pub view TapCards() {
   <section class="cards" aria-label="Taps">
@@ -29,14 +30,14 @@ view TapCard(tap: Tap) {
       <strong class="state">{@state}</strong>
       <span class="rate">"{liters(@flow)} L/min"</span>
     </p>
-    <input
-      type="range"
+    <Slider
+      class="slider"
       min="0"
       max="100"
       aria-label={tap.label}
       aria-valuetext="{@opening}% open, {@state}"
-      value={@opening}
-      on.input={player.turn(tap, value)}
+      level={@opening}
+      on.set={player.turn(tap, value)}
     />
     <button class="small" aria-label="Snap {tap.label} shut" on.click={player.snap(tap)}>
       "Snap"

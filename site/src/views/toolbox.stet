@@ -3,6 +3,7 @@ import ../player
 import ../rules/flow { Flows }
 import ../rules/plumbing { Cushion, Pipe, longest }
 import ./figures { liters }
+import ./slider { Slider }
 
 pub var chosen = Pipe.bidet
 
@@ -20,13 +21,12 @@ pub view Toolbox() {
     </select>
     <label class="setting">
       "Length"
-      <input
-        type="range"
+      <Slider
         min="1"
         max={longest}
         aria-label="Length"
-        value={@length}
-        on.input={player.set_length(@chosen, value)}
+        level={@length}
+        on.set={player.set_length(@chosen, value)}
       />
       <span class="length">{@length.with_noun("tick", "ticks")}</span>
     </label>

@@ -1,7 +1,7 @@
 .volume { display: flex; align-items: center; gap: 4px }
-input { width: 90px }
+.slider { width: 90px }
 
 /* A phone has its own buttons for this. */
 @media (max-width: 500px) {
-  input { display: none }
+  .slider { display: none }
 }

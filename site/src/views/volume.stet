@@ -1,6 +1,7 @@
 import icons { Icon }
 import ../sound/output
 import ../speaker
+import ./slider { Slider }
 
 pub view VolumeControl() {
   <div class="volume">
@@ -15,13 +16,13 @@ pub view VolumeControl() {
       >
         <Icon name={if speaker.is_muted { icons.volume_x } else { icons.volume_2 }}/>
       </button>
-      <input
-        type="range"
+      <Slider
+        class="slider"
         min="0"
         max="100"
         aria-label="Volume"
-        value={speaker.volume}
-        on.input={speaker.set_volume(value)}
+        level={speaker.volume}
+        on.set={speaker.set_volume(value)}
       />
     }
   </div>
