@@ -46,12 +46,12 @@ test "a swipe from a slider only scrolls, and a tap or a sideways drag sets it" 
   expect tab.texts(css(".length")) == ["1 tick"] and tab.value("Length") == "1"
 }
 
-fn parts(tab: BrowserTab) -> List<List<Text>> {
-  Tap.all.map(tap => {
-    tab.tap("{tap.label} part")
-    marks(tab)
-  })
+fn part_of(tab: BrowserTab, tap: Str) -> List<Text> {
+  tab.tap("{tap} part")
+  marks(tab)
 }
+
+fn parts(tab: BrowserTab) -> List<List<Text>> { Tap.all.map(tap => part_of(tab, tap.label)) }
 
 test "scrolling from a slider or from Snap starts no recording, and leaves every part" {
   set_time_limit(120s)
@@ -107,4 +107,27 @@ test "a swipe that scrolls changes nothing at any moment, whichever control it s
 
     expect scrolled(tab) < before
   }
+}
+
+test "overlapping presses on two Snaps each knock" {
+  set_time_limit(120s)
+  tab = open_phone()
+  tab.tap("Record")
+  touch(tab, "Snap Basin shut", finger: 1)
+  touch(tab, "Snap Bath shut", finger: 2)
+  for finger in [1, 2] { tab.finger_up(finger) }
+  tab.tap("Finish (bar 1)")
+  expect part_of(tab, "Basin") == ["Tick 1: knock"] and part_of(tab, "Bath") == ["Tick 1: knock"]
+}
+
+test "Snap knocks while another finger holds a slider" {
+  set_time_limit(120s)
+  tab = open_phone()
+  tab.tap("Record")
+  touch(tab, "Cistern", 0.1, finger: 1)
+  slide(tab, "Cistern", 0.5, finger: 1)
+  touch(tab, "Snap Basin shut", finger: 2)
+  for finger in [2, 1] { tab.finger_up(finger) }
+  tab.tap("Finish (bar 1)")
+  expect part_of(tab, "Basin") == ["Tick 1: knock"] and tab.value("Cistern") == "50"
 }
