@@ -1,6 +1,7 @@
 import test_tabs { BrowserTab, css }
 import ../helpers { NoSound, marks, open_phone }
 import ../rules/plumbing { Tap }
+import ../rules/tune_code { decode_from_link }
 import ../sound/output { Output }
 
 with test_tabs, Output = NoSound {}
@@ -130,4 +131,52 @@ test "Snap knocks while another finger holds a slider" {
   for finger in [2, 1] { tab.finger_up(finger) }
   tab.tap("Finish (bar 1)")
   expect part_of(tab, "Basin") == ["Tick 1: knock"] and tab.value("Cistern") == "50"
+}
+
+// Ends the recording, and counts the times that it shuts the basin, even within one tick.
+fn basin_snaps_recorded(tab: BrowserTab) -> Int {
+  tab.tap("Stop")
+  tab.tap("Copy link")
+  (_, code) = (tab.copied() else panic("a link was copied")).cut('=')
+  tune = decode_from_link(code else "") else panic("it's a tune's link")
+  tune.moves.count(move => move.tap == :basin and move.manner == :turn and move.opening == 0)
+}
+
+const snap_basin = "Snap Basin shut"
+
+test "each press on Snap is recorded just once, whatever another finger holds" {
+  set_time_limit(5m)
+  tab = open_phone()
+  tab.tap("Record")
+  other =
+    each(snap_basin, "Snap Bath shut", "Cistern", css(".tap-bucket .handle"), css(".tap-bath h2"))
+  for landing in [[1, 2], [2, 1]] {
+    for lifting in [[1, 2], [2, 1]] {
+      for finger in landing {
+        touch(tab, if finger == 1 { snap_basin } else { other }, finger: finger)
+      }
+
+      // A real finger never keeps quite still.
+      slide(tab, snap_basin, 0.55, finger: 1)
+      for finger in lifting { tab.finger_up(finger) }
+    }
+  }
+
+  expect basin_snaps_recorded(tab) == if other == snap_basin { 8 } else { 4 }
+}
+
+test "a lone finger, the mouse, Enter and Space each snap once, and a finger that slides off doesn't" {
+  set_time_limit(120s)
+  tab = open_phone()
+  tab.tap("Record")
+  touch(tab, snap_basin)
+  slide(tab, snap_basin, 2.0)
+  tab.finger_up()
+  for key in ["enter", "space"] {
+    tab.tap(snap_basin)
+    tab.press_in(snap_basin, key)
+  }
+
+  tab.click(snap_basin)
+  expect basin_snaps_recorded(tab) == 5
 }
