@@ -73,7 +73,7 @@ Each begins on a fresh page.
    - Seen: it scrolls, and the Old bidet pipe goes from 4 ticks to 8. That's saved, and can't be undone.
    - The taps' sliders do it too. Press Rising Damp and Record, and scroll back toward the taps with a swipe that starts on the Bucket's slider. That starts the recording, and replaces the Bucket's melody with one turn to 83%.
 
-2. **Snap does nothing while another finger is on the screen.**
+2. **Snap does nothing while another finger is on the screen.** Fixed.
    - Input: at 390 by 844, hold the Cistern's slider or wheel with one finger, and tap the Basin's Snap with another. Or drum on the Basin's and the Bath's Snap, so that the two touches overlap.
    - Right: each press knocks. The instrument is for playing several taps at once, and two sliders do work together.
    - Seen: no knock. Five overlapping pairs made none at all, and both pressed together put nothing in a recording. One finger alone works.

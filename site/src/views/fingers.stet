@@ -30,6 +30,7 @@ pub fn Fingers.follow(edit self, event: PointerEvent) {
 
 // Returns whether it was a press, which goes nowhere.
 pub fn Fingers.lift(edit self, event: PointerEvent) -> Bool {
+  @follow(event)
   @down.swap_remove(event.id)?.way == :nowhere
 }
 

@@ -19,9 +19,14 @@ fn slide(tab: BrowserTab, target: Str, across: F64, finger: Int = 1) {
 
 fn scrolled(tab: BrowserTab) -> F64 { -tab.bounding_box(css(".page")).y }
 
+// Brings a control to the middle of the screen, so that no later step has to scroll to reach it.
+fn scroll_to(tab: BrowserTab, target: Str) {
+  tab.scroll_by(css(".scene"), 0.0, tab.bounding_box(target).y - 400.0)
+}
+
 // Swipes up or down from a control, whichever way has room, and expects the page to scroll.
 fn scroll_from(tab: BrowserTab, target: Str, across: F64) {
-  tab.scroll_by(css(".scene"), 0.0, tab.bounding_box(target).y - 400.0)
+  scroll_to(tab, target)
   touch(tab, target, across)
   (box, before) = (tab.bounding_box(target), scrolled(tab))
   tab.finger_move(target, across * box.width, if before > 100.0 { 200.0 } else { -200.0 })
@@ -148,6 +153,7 @@ test "each press on Snap is recorded just once, whatever another finger holds" {
   set_time_limit(5m)
   tab = open_phone()
   tab.tap("Record")
+  scroll_to(tab, snap_basin)
   other =
     each(snap_basin, "Snap Bath shut", "Cistern", css(".tap-bucket .handle"), css(".tap-bath h2"))
   for landing in [[1, 2], [2, 1]] {
@@ -165,18 +171,20 @@ test "each press on Snap is recorded just once, whatever another finger holds" {
   expect basin_snaps_recorded(tab) == if other == snap_basin { 8 } else { 4 }
 }
 
-test "a lone finger, the mouse, Enter and Space each snap once, and a finger that slides off doesn't" {
+test "a lone finger, the mouse, Enter and Space each snap once, and sliding off doesn't" {
   set_time_limit(120s)
   tab = open_phone()
-  tab.tap("Record")
+  tab.click("Record")
+
+  // Space comes first, since Chromium itself loses one that comes just after a tap.
+  tab.press_in(snap_basin, "space")
   touch(tab, snap_basin)
   slide(tab, snap_basin, 2.0)
   tab.finger_up()
-  for key in ["enter", "space"] {
-    tab.tap(snap_basin)
-    tab.press_in(snap_basin, key)
-  }
-
+  tab.tap(snap_basin)
+  tab.press_in(snap_basin, "enter")
+  tab.tap(snap_basin)
   tab.click(snap_basin)
+  tab.drag(snap_basin, css(".tap-bath h2"))
   expect basin_snaps_recorded(tab) == 5
 }

@@ -18,7 +18,9 @@
 
 h2 { grid-area: name; font-size: 1rem; white-space: nowrap }
 .slider { grid-area: slider; width: 100%; min-width: 0 }
-button { grid-area: snap; padding-inline: 0; touch-action: manipulation }
+
+/* Two fingers on Snap are drumming, and not pinching to zoom. */
+button { grid-area: snap; padding-inline: 0; touch-action: pan-x pan-y }
 
 .keys { grid-area: keys; display: flex; justify-content: end; gap: 2px }
 kbd { width: 19px; border-color: #ffffff38; padding: 0; text-align: center }

@@ -4,6 +4,7 @@ import ../player
 import ../rules/plumbing { Flow, Tap }
 import ../rules/song { sound }
 import ./figures { liters }
+import ./fingers { Fingers }
 import ./slider { Slider }
 
 pub view TapCards() {
@@ -39,13 +40,34 @@ view TapCard(tap: Tap) {
       level={@opening}
       on.set={player.turn(tap, value)}
     />
-    <button class="small" aria-label="Snap {tap.label} shut" on.click={player.snap(tap)}>
-      "Snap"
-    </button>
+    <SnapButton tap={tap}/>
     <p class="keys" title="Hold a key to sing, and let go to snap">
       for letter in keys.letters_for(tap) { <kbd>"{letter}"</kbd> }
     </p>
   </div>
+}
+
+// A browser sends no click for a finger unless it's alone, so a finger snaps as it lifts.
+view SnapButton(tap: Tap) {
+  var fingers = Fingers()
+
+  // Not every browser's click says that it came from a finger. One from a key has no count.
+  var was_touched = false
+
+  // With an on.pointermove, the mouse would click even if it was let go somewhere else.
+  <button
+    class="small"
+    aria-label="Snap {tap.label} shut"
+    on.pointerdown={
+      @was_touched = event.touch
+      if event.touch { @fingers.land(event) }
+    }
+    on.pointerup={if @fingers.lift(event) { player.snap(tap) }}
+    on.pointercancel={@fingers.cancel(event)}
+    on.click={if not @was_touched or event.click_count == 0 { player.snap(tap) }}
+  >
+    "Snap"
+  </button>
 }
 
 // A flow meter, with the singing range in gold. The range takes the middle half of every dial.
