@@ -188,3 +188,36 @@ test "a lone finger, the mouse, Enter and Space each snap once, and sliding off 
   tab.drag(snap_basin, css(".tap-bath h2"))
   expect basin_snaps_recorded(tab) == 5
 }
+
+const picture = css(".scene svg")
+
+test "on a phone that's held sideways, the picture scrolls the page, and a wheel doesn't" {
+  set_time_limit(120s)
+  tab = open_phone(844, 390)
+  untouched = tab.screen()
+
+  // These are the wall, the floor and the cold drop.
+  for (x, y) in [(300.0, 260.0), (150.0, 590.0), (980.0, 150.0)] {
+    tab.scroll_by(
+      css("html"),
+      0.0,
+      tab.bounding_box(picture).y + if y > 300.0 { 20.0 } else { 0.0 },
+    )
+    before = scrolled(tab)
+    tab.finger_down(picture, x, y)
+    tab.finger_move(picture, x, y - 120.0)
+    tab.finger_up()
+    expect scrolled(tab) > before + 50.0 and tab.screen() == untouched
+  }
+
+  tab.scroll_by(css("html"), 0.0, tab.bounding_box(picture).y)
+  (before, scale) = (scrolled(tab), tab.bounding_box(picture).width / 1200.0)
+  tab.finger_down(picture, 1118.0, 320.0)
+  tab.finger_move(picture, 1118.0, 320.0 - 100.0 / scale)
+  tab.finger_up()
+  expect tab.value("Cistern") == "40" and scrolled(tab) == before
+
+  tab.finger_down(picture, 980.0, 150.0)
+  tab.finger_up()
+  expect tab.value("Pipe") == "cold_drop"
+}
