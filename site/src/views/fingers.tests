@@ -1,5 +1,6 @@
-import test_tabs { BrowserTab, css }
+import test_tabs { BoundingBox, BrowserTab, css }
 import ../helpers { NoSound, marks, open_phone }
+import ../rules/layout
 import ../rules/plumbing { Tap }
 import ../rules/tune_code { decode_from_link }
 import ../sound/output { Output }
@@ -88,30 +89,33 @@ const swipes: List<List<(F64, F64)>> = [
   [(-12.0, 0.0), (-12.0, 100.0)],
 ]
 
+// Swipes down from a point of the page, and expects it to scroll, with no change at any moment.
+fn expect_only_scrolling(tab: BrowserTab, x: F64, y: F64, swipe: [(F64, F64)]) {
+  tab.scroll_by(css("html"), 0.0, max(y - 250.0, 10.0) - scrolled(tab))
+  (page, before, untouched) = (css(".page"), scrolled(tab), tab.screen())
+  always(
+    () => tab.screen() == untouched,
+    () => {
+      tab.finger_down(page, x, y)
+      for (right, down) in swipe {
+        tab.finger_move(page, x + right, y - before + down + scrolled(tab))
+      }
+
+      tab.finger_up()
+    },
+  )
+
+  expect scrolled(tab) < before
+}
+
 test "a swipe that scrolls changes nothing at any moment, whichever control it starts on" {
   set_time_limit(5m)
   tab = open_phone(844, 390)
   tab.tap("Record")
-  (page, controls) = (css(".page"), css("input, select, .tap-card button"))
-  (swipe, untouched) = (each(swipes), tab.screen())
-  for at in 0..tab.count(controls) {
-    tab.scroll_by(
-      css("html"),
-      0.0,
-      max(tab.bounding_boxes(controls)[at].y - 150.0, 10.0 - scrolled(tab)),
-    )
-    (box, before) = (tab.bounding_boxes(controls)[at], scrolled(tab))
-    (x, y) = (box.x + 0.9 * box.width, box.y + box.height / 2.0)
-    always(
-      () => tab.screen() == untouched,
-      () => {
-        tab.finger_down(page, x, y + before)
-        for (right, down) in swipe { tab.finger_move(page, x + right, y + down + scrolled(tab)) }
-        tab.finger_up()
-      },
-    )
-
-    expect scrolled(tab) < before
+  (controls, swipe) = (css("input, select, .tap-card button"), each(swipes))
+  for box in tab.bounding_boxes(controls)
+      .map(box => BoundingBox { ..box, y: box.y + scrolled(tab) }) {
+    expect_only_scrolling(tab, box.x + 0.9 * box.width, box.y + box.height / 2.0, swipe)
   }
 }
 
@@ -220,4 +224,34 @@ test "on a phone that's held sideways, the picture scrolls the page, and a wheel
   tab.finger_down(picture, 980.0, 150.0)
   tab.finger_up()
   expect tab.value("Pipe") == "cold_drop"
+}
+
+test "at any size, a swipe on the picture turns the wheel that it starts on, or else only scrolls" {
+  set_time_limit(5m)
+  (width, height) = each((844, 390), (390, 844), (1280, 500))
+  tab = open_phone(width, height)
+  box = tab.bounding_box(picture)
+  wheels = Tap.all.map(tap => layout.end_of(tap.pipe))
+
+  // A wheel can be grabbed up to 46 from its middle.
+  var points = wheels.map(wheel => (wheel.x, wheel.y - 56))
+  for x in 70..1200 by 260 {
+    for y in [44, 250, 560] { points.push((x, y)) }
+  }
+
+  scale = box.width / layout.width
+  for (x, y) in points {
+    expect_only_scrolling(tab, box.x + scale * F64(x), box.y + scale * F64(y), swipes[0])
+  }
+
+  tab.scroll_by(css("html"), 0.0, box.y - scrolled(tab))
+  for tap in Tap.all {
+    (x, y) = (F64(wheels[Int(tap)].x), F64(wheels[Int(tap)].y) + 38.0)
+    opening = tab.value(tap.label).to_int() else panic("a slider has a number")
+    tab.finger_down(picture, x, y)
+    before = scrolled(tab)
+    tab.finger_move(picture, x, y - 50.0 / scale)
+    tab.finger_up()
+    expect tab.value(tap.label) == "{opening + 20}" and scrolled(tab) == before
+  }
 }
