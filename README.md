@@ -108,6 +108,7 @@ And these are the details:
 ### Fingers
 
 - **Scrolling the page never changes the tune, starts a recording or makes a knock.** So a finger sets a slider only once it has gone sideways, or when it lifts without having moved. Up to 16 pixels counts as not moving.
+- A swipe on the picture scrolls the page, unless it starts on a wheel.
 - A finger on Snap knocks once, when it lifts without having moved, whatever the other fingers are holding.
 
 ### Sound

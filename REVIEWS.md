@@ -78,7 +78,7 @@ Each begins on a fresh page.
    - Right: each press knocks. The instrument is for playing several taps at once, and two sliders do work together.
    - Seen: no knock. Five overlapping pairs made none at all, and both pressed together put nothing in a recording. One finger alone works.
 
-3. **On a phone that's held sideways, the picture traps the page.**
+3. **On a phone that's held sideways, the picture traps the page.** Fixed.
    - Input: at 844 by 390, swipe up on the wall or the floor of the picture, to reach the controls.
    - Right: the page scrolls, since the swipe isn't on a wheel, and the sliders, the tunes and Record are all below.
    - Seen: it doesn't move. The picture is 413 high, so it fills the screen once the heading has gone by. Then none of 14 swipes across it, up or down, moved the page. Only the 16 pixels at each side still scroll it.

@@ -92,7 +92,7 @@ const swipes: List<List<(F64, F64)>> = [
 // Swipes down from a point of the page, and expects it to scroll, with no change at any moment.
 fn expect_only_scrolling(tab: BrowserTab, x: F64, y: F64, swipe: [(F64, F64)]) {
   tab.scroll_by(css("html"), 0.0, max(y - 250.0, 10.0) - scrolled(tab))
-  (page, before, untouched) = (css(".page"), scrolled(tab), tab.screen())
+  (page, before, untouched) = (css("body"), scrolled(tab), tab.screen())
   always(
     () => tab.screen() == untouched,
     () => {
@@ -254,4 +254,15 @@ test "at any size, a swipe on the picture turns the wheel that it starts on, or 
     tab.finger_up()
     expect tab.value(tap.label) == "{opening + 20}" and scrolled(tab) == before
   }
+}
+
+test "a wheel is turned without scrolling, though another finger landed on the wall first" {
+  set_time_limit(120s)
+  tab = open_phone(844, 390)
+  tab.finger_down(picture, 300.0, 260.0, finger: 1)
+  tab.finger_down(picture, 1118.0, 320.0, finger: 2)
+  before = scrolled(tab)
+  if each(true, false) { tab.finger_up(1) }
+  tab.finger_move(picture, 1118.0, 172.0, finger: 2)
+  expect tab.value("Cistern") == "40" and scrolled(tab) == before
 }

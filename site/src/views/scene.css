@@ -8,7 +8,7 @@
 }
 
 /* The moving parts get a layer of their own, so that the scenery isn't painted again each frame. */
-svg { display: block; width: 100%; touch-action: none; user-select: none; will-change: transform }
+svg { display: block; width: 100%; user-select: none; will-change: transform }
 
 /* On a phone that's held upright, the picture stays in view while the controls scroll under it. */
 @media (max-width: 600px) and (orientation: portrait) {

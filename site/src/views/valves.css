@@ -1,5 +1,7 @@
 .valve { stroke: var(--ink); stroke-width: 2.5; stroke-linejoin: round; pointer-events: none }
-.handle { cursor: grab; pointer-events: auto; touch-action: none }
+
+/* A drag on a wheel doesn't scroll the page. Chromium ignores `touch-action` on what's inline. */
+.handle { display: block; cursor: grab; pointer-events: auto; touch-action: none }
 .handle:active { cursor: grabbing }
 
 .reach { fill: transparent; stroke: none; transition: fill 150ms }

@@ -56,6 +56,8 @@ pub view Valve(tap: Tap) {
       on.pointermove={drag(event)}
       on.pointerup={let_go(event)}
       on.pointercancel={@grip = none}
+      // This is for a browser that ignores `touch-action` inside an <svg>.
+      on.touchmove={event.prevent_default()}
     >
       <circle class="reach" r="46"/>
       <circle class="collar" r="17"/>
