@@ -158,3 +158,16 @@ test "the notes that are held in a recording are in the new part, whatever the g
   if is_muted { tab.click("Mute the Basin's part") }
   expect_take(tab, down_first, second_take)
 }
+
+test "a key that's down through Hush or Escape does nothing more, and its next press sings" {
+  tab = open_in_step()
+  tab.key_down("d")
+  if each(true, false) { tab.press("escape") } else { tab.click("Hush") }
+  tab.key_repeat("d")
+  expect tab.value("Hot shower") == "18"
+  tab.key_up("d")
+  wait(500ms)
+  expect tab.value("Hot shower") == "18" and snaps_heard() == []
+  tab.key_down("d")
+  expect state(tab, "hot_shower") == "A4"
+}

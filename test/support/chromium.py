@@ -89,6 +89,10 @@ class Tab:
         for kind in ["mousePressed", "mouseReleased"]:
             self.call("Input.dispatchMouseEvent", type=kind, x=x, y=y, button="left", clickCount=1)
 
+    def key(self, kind, key, code=None, **more):
+        """Sends a keyDown or a keyUp. A letter needs no code."""
+        self.call("Input.dispatchKeyEvent", type=kind, key=key, code=code or f"Key{key.upper()}", **more)
+
     def slide(self, label, value):
         self.run(f"{control(label)}.value = {value}")
         self.run(f"{control(label)}.dispatchEvent(new Event('input', {{bubbles: true}}))")
