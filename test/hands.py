@@ -8,6 +8,8 @@ import sys
 sys.dont_write_bytecode = True
 from support.chromium import control, find_chromium, open_tab, serve
 
+ALT = 1
+
 
 @contextlib.contextmanager
 def fresh_page():
@@ -46,6 +48,16 @@ def let_go_in_the_list(tab, open_list):
 
 def lose_keys(tab):
     let_go_in_the_list(tab, lambda: tab.click("Pipe"))
+    let_go_in_the_list(tab, lambda: press(tab, " ", "Space", 32, text=" "))
+    let_go_in_the_list(tab, lambda: press(tab, "ArrowDown", "ArrowDown", 40, modifiers=ALT))
+    let_go_in_the_list(tab, lambda: press(tab, "F4", "F4", 115))
+
+    # Each of these takes the keyboard too, though not in a headless browser.
+    for event in ["blur", "contextmenu", "dragstart"]:
+        tab.key("keyDown", "a")
+        expect_basin(tab, "C6")
+        tab.run(f"document.body.dispatchEvent(new Event('{event}', {{bubbles: true}}))")
+        expect_basin(tab, "shut")
     print("no key stayed held")
 
 

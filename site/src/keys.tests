@@ -171,3 +171,53 @@ test "a key that's down through Hush or Escape does nothing more, and its next p
   tab.key_down("d")
   expect state(tab, "hot_shower") == "A4"
 }
+
+table Letter | tap: Str {
+  a          | "basin"
+  z          | "basin"
+  d          | "hot_shower"
+}
+
+// A key is pressed, or let go if it's down. The last three put every tap at rest.
+type Deed = toggle(Letter) | repeat_keys | hush | escape | start_afresh
+
+test "a tap sings just while a key that counts is down, and no other key does anything" (
+  first: Letter,
+  deeds: [Deed; 6],
+) {
+  set_time_limit(120s)
+  tab = open_in_step()
+  var down = List<Letter>(), counting = List<Letter>()
+  for deed in [Deed.toggle(first)] + deeds[..] {
+    (before, knocks) = (tab.texts(css(".cards")), snaps_heard().size)
+    is_idle =
+      deed == :repeat_keys or (deed is :toggle(key) and down.has(key) and not counting.has(key))
+    match deed {
+      :toggle(key) if down.has(key) => {
+        tab.key_up(key.name)
+        down.retain(other => other != key)
+        counting.retain(other => other != key)
+      }
+      :toggle(key) => {
+        tab.key_down(key.name)
+        down.push(key)
+        counting.push(key)
+      }
+      :repeat_keys => for key in down { tab.key_repeat(key.name) }
+      :hush => tab.click("Hush")
+      :escape => tab.press("escape")
+      :start_afresh => tab.click("Start afresh")
+    }
+
+    if deed is :hush | :escape | :start_afresh { counting.clear() }
+    wait(125ms)
+    if is_idle {
+      expect tab.texts(css(".cards")) == before and snaps_heard().size == knocks
+    }
+
+    for tap in ["basin", "hot_shower"] {
+      expect (tab.count(css(".singing.tap-card.tap-{tap}")) == 1)
+        == counting.any(key => key.tap == tap)
+    }
+  }
+}
