@@ -105,8 +105,10 @@ And these are the details:
 - A muted part's tap is eased to rest, and is then the player's. The roll shows the other parts with the water that this gives them, and the muted one in gray, as it would sound. Muting isn't saved or undone, and outlasts the removal of its part. Recording that tap, or choosing a tune, ends it.
 - An edit or a recording that changes something is a step, and the last 200 are remembered until a tune is chosen or the page is reloaded. Undo during a recording abandons it, even before its first turn. That isn't a step, so Redo can't bring it back, and still has what it had.
 
-### Fingers
+### Keys and fingers
 
+- **With no key down, no key keeps a tap open.** Leaving the window, opening the list of pipes or the browser's menu, or dragging text lets go of the held keys, and their taps snap.
+- After Hush, Escape or a change of tune, a key that's still down does nothing until it's pressed again.
 - **Scrolling the page never changes the tune, starts a recording or makes a knock.** So a finger sets a slider only once it has gone sideways, or when it lifts without having moved. Up to 16 pixels counts as not moving.
 - A swipe on the picture scrolls the page, unless it starts on a wheel.
 - A finger on Snap knocks once, when it lifts without having moved, whatever the other fingers are holding.

@@ -36,7 +36,7 @@ Each begins on a fresh page.
    - Right: each bang is on the beat or dropped. README.md says "They're never played off the beat."
    - Seen: in 5 of 9 stalls, the held-up bang came 48 to 77 ms late, where a tick is 125 ms. Those after it were late too, and caught up by 2 ms a tick.
 
-6. **A key that's held through Escape knocks afterward, and shuts off the shower.**
+6. **A key that's held through Escape knocks afterward, and shuts off the shower.** Fixed.
    - Input: hold D, press Escape, and let go of D.
    - Right: silence, with the shower at rest. Escape quiets every tap, and Hush doesn't knock.
    - Seen: the note stops, but letting go snaps the Hot shower's dribble with a bang, and leaves it shut.
@@ -83,7 +83,7 @@ Each begins on a fresh page.
    - Right: the page scrolls, since the swipe isn't on a wheel, and the sliders, the tunes and Record are all below.
    - Seen: it doesn't move. The picture is 413 high, so it fills the screen once the heading has gone by. Then none of 14 swipes across it, up or down, moved the page. Only the 16 pixels at each side still scroll it.
 
-4. **A key that's let go while the list of pipes is open stays held.**
+4. **A key that's let go while the list of pipes is open stays held.** Fixed.
    - Input: hold A, click the list under Pipework, let go of A, and choose a pipe.
    - Right: the Basin snaps shut, as it does if the key is let go in the Remove dialog, or if the window loses the focus.
    - Seen: C6 drones on, in 3 of 3 tries. Hush stops it, but the next press of A is silent. If Z is tapped instead, letting it go brings the C6 back, with no key down.

@@ -1,5 +1,6 @@
 // Playing from the keyboard. Each tap has a column of three keys, for a high, a middle and a low
 // note. Holding one opens the tap, and letting go snaps it shut.
+import page
 import widgets/shortcuts
 import ./player { Key }
 import ./rules/plumbing { Tap }
@@ -50,10 +51,22 @@ pub fn release(event: KeyEvent) {
   if key_for(event.code) is some(key) { player.release_key(key) }
 }
 
-// A key that's let go in another window is never reported.
-task release_on_blur {
+// A key that's let go in another window, in the browser's menu or during its drag is never
+// reported.
+task release_on_leaving {
   loop {
-    await Window.wait_for(["blur"])
+    await Window.wait_for(["blur", "contextmenu", "dragstart"])
     player.release_keys()
+  }
+}
+
+// Nor is one that's let go in an open list. No event says that one has opened, and `:is` spares a
+// browser that doesn't know `:open`.
+task release_in_list {
+  run while player.is_holding_keys
+
+  loop {
+    _ = await Window.next_frame()
+    if page.exists("select:is(:open)") { player.release_keys() }
   }
 }

@@ -37,6 +37,8 @@ pub var haunted_tap: Tap? = none
 // The keys that are holding their taps open, in the order that they were pressed.
 var held: List<Key> = []
 
+pub live is_holding_keys = not @held.is_empty()
+
 pub live flows = @room.flows()
 pub live songs = Tap.all.map(tap => song(tap, @flows.out_of(tap)))
 pub live water = shower_water(@flows)
@@ -76,6 +78,7 @@ pub fn load(chosen: Tune) {
   @tempo = chosen.tempo
   @roll = Roll()
   @haunted_tap = none
+  @held = []
 }
 
 pub fn turn(tap: Tap, opening: Opening, is_held: Bool = false) {
@@ -180,7 +183,9 @@ pub fn stop_ghost() {
   @haunted_tap = none
 }
 
+// A key that's still down no longer counts, so letting it go doesn't knock.
 pub fn hush() {
+  @held = []
   stop_ghost()
   for tap in Tap.all { @room.ease(tap, resting_openings[Int(tap)]) }
 }

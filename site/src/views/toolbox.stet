@@ -16,7 +16,8 @@ pub view Toolbox() {
   <section class="panel" aria-label="Pipework">
     <h2>"Pipework"</h2>
     <p class="hint">"Click a pipe. A longer one knocks later and lower, and a loose one louder."</p>
-    <select aria-label="Pipe" value={edit @chosen}>
+    // keys.stet watches for the list to open too, but not every browser lets it see that.
+    <select aria-label="Pipe" value={edit @chosen} on.mousedown={player.release_keys()}>
       for pipe in Pipe.all { <option value={pipe.name}>{pipe.label}</option> }
     </select>
     <label class="setting">
