@@ -4,6 +4,7 @@ import contextlib
 import os
 import pathlib
 import sys
+import time
 
 sys.dont_write_bytecode = True
 from support.chromium import control, find_chromium, open_tab, serve
@@ -12,8 +13,11 @@ ALT = 1
 
 
 @contextlib.contextmanager
-def fresh_page():
+def fresh_page(is_phone=False):
     with open_tab(chromium) as tab, serve(os.environ["SITE"]) as address:
+        if is_phone:
+            tab.call("Emulation.setDeviceMetricsOverride", width=390, height=844, deviceScaleFactor=1, mobile=True)
+            tab.call("Emulation.setTouchEmulationEnabled", enabled=True)
         tab.call("Page.navigate", url=address)
         tab.wait_for(control("Cistern"))
         yield tab
@@ -61,10 +65,69 @@ def lose_keys(tab):
     print("no key stayed held")
 
 
+# Makes the page long, pins a control where a finger can find it, and notes whether each finger
+# lands on a page that's still moving.
+SET_UP_GLIDE = """(pinned => {
+  document.body.style.paddingBottom = "50000px";
+  document.querySelector(pinned).style.cssText = "position: fixed; top: 0; width: 370px; z-index: 9";
+  let moved = -Infinity;
+  addEventListener("scroll", () => moved = performance.now());
+  addEventListener("scrollend", () => moved = -Infinity);
+  addEventListener("pointerdown", () => window.wasGliding = performance.now() - moved < 100, true);
+})"""
+
+HAS_CHANGED = "Boolean(document.querySelector('.recording, .mark'))"
+
+
+def touch(tab, kind, *point, **more):
+    points = [dict(zip("xy", point))] if point else []
+    tab.call("Input.dispatchTouchEvent", type=kind, touchPoints=points, **more)
+
+
+def tap(tab, x, y):
+    touch(tab, "touchStart", x, y)
+    touch(tab, "touchEnd")
+    tab.run("new Promise(done => requestAnimationFrame(() => requestAnimationFrame(done)))")
+
+
+def flick(tab):
+    start = time.time()
+    touch(tab, "touchStart", 4, 830, timestamp=start)
+    for step in range(1, 6):
+        touch(tab, "touchMove", 4, 830 - 60 * step, timestamp=start + 0.015 * step)
+    touch(tab, "touchEnd", timestamp=start + 0.08)
+    time.sleep(0.15)
+
+
+def stop_a_glide(button, pinned, target):
+    """A tap that stops the page changes nothing, though the same tap does once the page is still."""
+    for _ in range(5):
+        with fresh_page(is_phone=True) as tab:
+            tab.run(f"[...document.querySelectorAll('button')].find(it => it.textContent == '{button}').click()")
+            tab.run(f"{SET_UP_GLIDE}('{pinned}')")
+            box = tab.run(f"document.querySelector('{target}').getBoundingClientRect().toJSON()")
+            middle = box["x"] + box["width"] / 2, box["y"] + box["height"] / 2
+            flick(tab)
+            tap(tab, *middle)
+            if not tab.run("wasGliding"):
+                continue
+            assert not tab.run(HAS_CHANGED), f"stopping the page worked {target}"
+            time.sleep(0.5)
+            tap(tab, *middle)
+            tab.wait_for(HAS_CHANGED)
+            return print("stopping the page didn't work", target)
+    skip("This machine is too busy to catch a page while it glides.")
+
+
+def skip(reason):
+    pathlib.Path(os.environ["SKIP_FILE"]).write_text(reason)
+    sys.exit(0)
+
+
 chromium = find_chromium()
 if chromium is None:
-    pathlib.Path(os.environ["SKIP_FILE"]).write_text("It needs Chromium.")
-    sys.exit(0)
+    skip("It needs Chromium.")
 
 with fresh_page() as tab:
     lose_keys(tab)
+stop_a_glide("Record", ".cards", ".tap-card input")
