@@ -131,3 +131,6 @@ if chromium is None:
 with fresh_page() as tab:
     lose_keys(tab)
 stop_a_glide("Record", ".cards", ".tap-card input")
+stop_a_glide("Record", ".cards", ".tap-card button")
+stop_a_glide("Record", ".scene", ".handle")
+stop_a_glide("Basin part", ".roll", ".stave")
