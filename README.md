@@ -109,7 +109,7 @@ And these are the details:
 
 - **With no key down, no key keeps a tap open.** Leaving the window, opening the list of pipes or the browser's menu, or dragging text lets go of the held keys, and their taps snap.
 - After Hush, Escape or a change of tune, a key that's still down does nothing until it's pressed again.
-- **Scrolling the page never changes the tune, starts a recording or makes a knock.** So a finger sets a slider only once it has gone sideways, or when it lifts without having moved. Up to 16 pixels counts as not moving.
+- **Scrolling the page never changes the tune, starts a recording or makes a knock.** So a finger sets a slider only once it has gone sideways, or when it lifts without having moved. Up to 16 pixels counts as not moving. A finger that stops the page while it glides does nothing else.
 - A swipe on the picture scrolls the page, unless it starts on a wheel.
 - A finger on Snap knocks once, when it lifts without having moved, whatever the other fingers are holding.
 

@@ -15,6 +15,7 @@ pub type Fingers { down: Map<Int, Finger> }
 pub fn Fingers.new() -> Fingers { Fingers { down: Map() } }
 
 pub fn Fingers.land(edit self, event: PointerEvent) {
+  if is_stopping_page(event) { return }
   @down[event.id] = Finger { x: event.client_x, y: event.client_y }
 }
 
@@ -37,3 +38,31 @@ pub fn Fingers.lift(edit self, event: PointerEvent) -> Bool {
 pub fn Fingers.cancel(edit self, event: PointerEvent) { _ = @down.swap_remove(event.id) }
 
 pub fn Fingers.are_sliding(self) -> Bool { @down.any((_, finger) => finger.way == :sideways) }
+
+// A flicked page glides on, and a finger that lands on it then is only there to stop it.
+pub fn is_stopping_page(event: PointerEvent) -> Bool {
+  event.touch and @was_swiped and Clock.monotonic() - (@last_scroll else return false) < glide_gap
+}
+
+// A page that hasn't moved for this long is still, even if the browser hasn't said so.
+const glide_gap = 200ms
+
+var was_swiped = false
+var last_scroll: MonotonicTime? = none
+
+// The browser cancels a pointer when it takes that over to scroll.
+task watch_swipes {
+  loop {
+    await Window.wait_for(["pointercancel"])
+    @was_swiped = true
+    await Window.wait_for(["scrollend", "pointerup"])
+    @was_swiped = false
+  }
+}
+
+task watch_scrolling {
+  loop {
+    await Window.wait_for(["scroll"])
+    @last_scroll = Clock.monotonic()
+  }
+}

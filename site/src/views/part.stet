@@ -5,6 +5,7 @@ import ../rules/ghost { Step, lap }
 import ../rules/plumbing { Tap }
 import ../rules/score { Run, Score, Stretch }
 import ../rules/song { Sound, middle_note, note_name, pitch_of_note, place_among_notes }
+import ./fingers { is_stopping_page }
 
 const bar = 16
 
@@ -114,7 +115,7 @@ pub view PartSheet(tap: Tap, tool: Tool) {
   }
 
   fn take_hold(event: PointerEvent) {
-    if event.button != 0 or @pointer is not none { return }
+    if event.button != 0 or @pointer is not none or is_stopping_page(event) { return }
     @cursor = cursor_at(event)
     if not @is_locked { @pointer = event.id }
   }

@@ -2,6 +2,7 @@
 import ../player
 import ../rules/plumbing { Opening, Tap }
 import ../rules/layout
+import ./fingers { is_stopping_page }
 
 // A press that strays no further than this many pixels is a click.
 const click_slop = 8.0
@@ -18,7 +19,7 @@ pub view Valve(tap: Tap) {
   live is_singing = player.songs[Int(tap)] is not none
 
   fn take_hold(event: PointerEvent) {
-    if event.button != 0 or @grip is not none { return }
+    if event.button != 0 or @grip is not none or is_stopping_page(event) { return }
     @grip = Grip { pointer: event.id, x: event.client_x, y: event.client_y, opening: @opening }
   }
 
