@@ -27,7 +27,7 @@ pub view Slider(level: Int, on.set: Int, ...input) {
     on.touchstart={@is_touched = true}
     on.touchend={end_touch()}
     on.touchcancel={end_touch()}
-    on.pointerdown={@fingers.land(event)}
+    on.pointerdown={if event.touch or event.pen { @fingers.land(event) }}
     on.pointermove={
       @fingers.follow(event)
       if @fingers.are_sliding() { catch_up() }
