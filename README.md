@@ -2,10 +2,6 @@
 
 An instrument made of a dreadful old bathroom. Half-open taps whistle, slammed ones send knocks round the pipes, and the man in the shower yelps along. The page synthesizes all of its sound.
 
-## An open question
-
-May a loose pipe bang louder than the snap that it came from? Loose asks for twice the peak, but it's a standing rule that no bang is louder than its snap. That rule is kept, so a loose bang stops a little under its snap. Faint thunks double, but the elbow next to a snapped tap gains only a little.
-
 ## Playing it
 
 - **Sing.** Ease a tap open, by its slider or by dragging its wheel, until its needle is in the gold. Each tap has an octave of A minor pentatonic. Open another, and it steals flow and bends the first one's note down.
@@ -23,7 +19,7 @@ Sound starts at the first press, stops while the tab is hidden, and needs https 
     stet run --watch       # serves it at http://127.0.0.1:8080
     stet prove             # proves the claims
     stet test              # runs the tests, some of them in Chromium
-    stet test --scripts    # also listens to the built page, which needs Python 3.10
+    stet test --scripts    # also plays and listens to the built page, which needs Python 3.10
     stet release           # writes the site to site/dist
 
 It's written in Stet, whose pages are experimental. It has been tried only in Chromium.
@@ -44,7 +40,7 @@ The proofs stop where a note, a bang or a move has been worked out. That the pag
 These are proved too:
 
 - **Snaps.** Turning a tap is a snap just when the rule under "Knocks and the ghost" says so, and easing one never is. The next tick bangs once for each snap.
-- **Recording.** Recording one tap never changes the ghost's parts for the others, and playing along outside a recording teaches it nothing. It only learns to put a tap where the player had it, or at rest. That it learns all that's played is only tested.
+- **Recording.** Recording one tap never changes the ghost's parts for the others, and playing along outside a recording teaches it nothing. It only learns to put a tap where the player had it, or at rest. In a recording, a turn or a held key that it's shown becomes the last move of that tap's part, and takes the tap from it. That the page shows it every one, and that it learns all that's played, are only tested.
 - **Playing back.** The ghost picks every move that's due, except a muted part's, those of a tap that's being recorded, and any that the player has just made in a recording. That its moves knock as the player's did is only tested.
 - **Editing.** An edit keeps the other taps' moves in order, apart from written knocks, and plans no change to its own tap outside the chosen ticks. It then adds or silences knocks, which can also move a tap, and that isn't proved. So it's only tested that every tap ends up with the right opening and knock on every tick.
 - **Undo.** After an edit or a recording, Undo gives back exactly the parts from before it, and there's nothing to redo. Redo gives back exactly those that were undone. If the parts haven't changed, nothing is added to undo. That the page remembers each edit and recording, and that a long run of them comes back in order, are only tested.
@@ -66,6 +62,7 @@ Everything else is only tested:
 - saving, with several tabs open, with no room, and with the page left at any moment
 - the synth, by measuring its samples for pitch, fading, silence and clipping, and each echo's peak against its snap's
 - the page, by reading back its figures and drawings, and comparing what it sends the synth with what the rules give
+- keys and fingers: that a held note is in the new part, that only a key that still counts moves a tap, that scrolling changes nothing, and that each press on Snap counts once. Touch is emulated, and hasn't been tried on a real phone. test/hands.py tries the open list of pipes and a gliding page, and runs only with `--scripts`.
 - the browser's own output. test/listen.py plays the built page in Chromium, and records what reaches the left speaker. It listens for a note, a knock, a loose pipe's thunk, a yelp and silence, and for a held key being let go when the window loses the focus. It's the only check that the synth is plugged in, and it runs only with `--scripts`.
 
 Nobody has yet judged the sound by ear.

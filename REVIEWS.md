@@ -1,5 +1,7 @@
 # Reviews
 
+A bug is still open unless it's marked as fixed. The owner has answered the questions: a loose bang may not be louder than its snap, that limit is for a bang heard alone, and all the rest stays as it is.
+
 ## 2027-01-09, of 3df15c9
 
 I played the built page in headless Chromium by mouse, keys and touch, and recorded its left speaker. I tried second takes, edits under a mute, Undo, two tabs, full and damaged storage, cut links, a link of 20,000 moves, a slow network and stalls.
@@ -49,7 +51,7 @@ README.md allows each of these. I tried them, and they could hurt a player.
 - **Taps that are set beside a kept recording aren't kept.** Choose a kept tune, open the Cistern and the Bath as a drone, and go to another tune and back. The drone is gone, with no notice.
 - **Hush or Escape wipes a chord that hasn't been kept yet,** and it can't be undone.
 - **Snap is silent on a tap that's barely open,** such as the Bath at 5%, though it bangs on one that's shut.
-- **The elbow next to a snap gains little from Loose.** With the Cistern snapped from 45%, it goes from 0.57 to 0.65, where the ticket asks for about twice. This is README.md's open question.
+- **The elbow next to a snap gains little from Loose.** With the Cistern snapped from 45%, it goes from 0.57 to 0.65, where the ticket asks for about twice.
 - **If what's saved is cut short, every kept tune vanishes with no notice.** The text is left under `shower-pipes.unread`, which the page never offers. I could cause this only by hand.
 
 ## 2027-01-09, of 4ee9763
