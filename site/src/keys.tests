@@ -169,7 +169,7 @@ test "a key that's down through Hush or Escape does nothing more, and its next p
   wait(500ms)
   expect tab.value("Hot shower") == "18" and snaps_heard() == []
   tab.key_down("d")
-  expect state(tab, "hot_shower") == "A4"
+  expect state(tab, "hot_shower") == "C5"
 }
 
 table Letter | tap: Str {
