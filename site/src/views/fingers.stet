@@ -54,13 +54,15 @@ var last_scroll: MonotonicTime? = none
 task watch_swipes {
   loop {
     await Window.wait_for(["pointercancel"])
-    @was_swiped = true
+    (@was_swiped, @last_scroll) = (true, none)
     await Window.wait_for(["scrollend", "pointerup"])
     @was_swiped = false
   }
 }
 
 task watch_scrolling {
+  run while @was_swiped
+
   loop {
     await Window.wait_for(["scroll"])
     @last_scroll = Clock.monotonic()
