@@ -120,8 +120,8 @@ fn toggle(tab: BrowserTab, edit down: List<BasinKey>, key: BasinKey) {
   }
 }
 
-// Records a tick for each of `toggled`, and checks that the part has each note that was held.
-fn expect_take(tab: BrowserTab, down_first: BasinKey?, toggled: [BasinKey?]) {
+// Records a tick for each of `toggled`, and returns the key that was to sing on each.
+fn record(tab: BrowserTab, down_first: BasinKey?, toggled: [BasinKey?]) -> List<BasinKey?> {
   var down = List<BasinKey>(), played = List<BasinKey?>()
   if down_first is some(key) { toggle(tab, edit down, key) }
   tab.click("Record")
@@ -134,14 +134,16 @@ fn expect_take(tab: BrowserTab, down_first: BasinKey?, toggled: [BasinKey?]) {
 
   for key in down { tab.key_up(key.letter) }
   tab.click("Stop")
-  tab.press_in(css(".stave"), "home")
-  for wanted in played {
-    if wanted is some(key) {
-      expect tab.has_text(css(".readout .reading"), "{key.sung} at")
-    }
+  played
+}
 
-    tab.press("right")
-  }
+// What the roll's marks have on a tick, from the likes of "Ticks 2 to 4: C6" and "Tick 5: knock".
+fn shown_on(shown: [Text], tick: Int) -> List<Text> {
+  shown.filter_map(mark => {
+    (ticks, word) = mark.cut_text(": ")
+    ends = ticks.words().list().filter_map(number => number.to_int())
+    if (try ends.first()) <= tick <= (try ends.last()) { Text(try word) } else { none }
+  })
 }
 
 test "the notes that are held in a recording are in the new part, whatever the ghost was doing" (
@@ -153,10 +155,19 @@ test "the notes that are held in a recording are in the new part, whatever the g
 ) {
   set_time_limit(120s)
   tab = open_in_step()
+  _ = record(tab, none, [some(first_note)] + first_take)
+  if is_muted {
+    for button in ["Basin part", "Mute the Basin's part", "Heard"] { tab.click(button) }
+  }
+
+  played = record(tab, down_first, second_take)
+
+  // The part is shown only now, since working it out at every move is slow.
   tab.click("Basin part")
-  expect_take(tab, none, [some(first_note)] + first_take)
-  if is_muted { tab.click("Mute the Basin's part") }
-  expect_take(tab, down_first, second_take)
+  shown = marks(tab)
+  for at, wanted in played {
+    if wanted is some(key) { expect shown_on(shown, at + 1).has(key.sung) }
+  }
 }
 
 test "a key that's down through Hush or Escape does nothing more, and its next press sings" {
