@@ -1,5 +1,5 @@
 #!/usr/bin/env python3
-"""Plays the built page in Chromium, in the ways that a page test's keys and fingers can't."""
+"""Plays the built page in Chromium, in the ways that a page test's keys, mouse and fingers can't."""
 import contextlib
 import os
 import pathlib
@@ -65,6 +65,41 @@ def lose_keys(tab):
     print("no key stayed held")
 
 
+HAS_CHANGED = "Boolean(document.querySelector('.recording, .mark'))"
+
+
+def press_button(tab, text):
+    tab.run(f"[...document.querySelectorAll('button')].find(it => it.textContent == '{text}').click()")
+
+
+def middle_of(tab, target):
+    box = tab.run(f"document.querySelector('{target}').getBoundingClientRect().toJSON()")
+    return box["x"] + box["width"] / 2, box["y"] + box["height"] / 2
+
+
+def wait_for_drawing(tab):
+    tab.run("new Promise(done => requestAnimationFrame(() => requestAnimationFrame(done)))")
+
+
+def drag_right(tab, button, x, y):
+    for kind, right in [("mousePressed", 0), ("mouseMoved", 30), ("mouseMoved", 60), ("mouseReleased", 60)]:
+        tab.call("Input.dispatchMouseEvent", type=kind, x=x + right, y=y, button=button, clickCount=1)
+    wait_for_drawing(tab)
+
+
+def drag_with_middle_button(button, target):
+    """The middle button changes nothing, though the same drag with the left one does."""
+    with fresh_page() as tab:
+        press_button(tab, button)
+        middle = middle_of(tab, target)
+        drag_right(tab, "middle", *middle)
+        assert not tab.run(HAS_CHANGED), f"the middle button worked {target}"
+        expect_basin(tab, "shut")
+        drag_right(tab, "left", *middle)
+        tab.wait_for(HAS_CHANGED)
+        print("the middle button didn't work", target)
+
+
 # Makes the page long, pins a control where a finger can find it, and notes whether each finger
 # lands on a page that's still moving.
 SET_UP_GLIDE = """(pinned => {
@@ -76,8 +111,6 @@ SET_UP_GLIDE = """(pinned => {
   addEventListener("pointerdown", () => window.wasGliding = performance.now() - moved < 100, true);
 })"""
 
-HAS_CHANGED = "Boolean(document.querySelector('.recording, .mark'))"
-
 
 def touch(tab, kind, *point, **more):
     points = [dict(zip("xy", point))] if point else []
@@ -87,7 +120,7 @@ def touch(tab, kind, *point, **more):
 def tap(tab, x, y):
     touch(tab, "touchStart", x, y)
     touch(tab, "touchEnd")
-    tab.run("new Promise(done => requestAnimationFrame(() => requestAnimationFrame(done)))")
+    wait_for_drawing(tab)
 
 
 def flick(tab):
@@ -103,10 +136,9 @@ def stop_a_glide(button, pinned, target):
     """A tap that stops the page changes nothing, though the same tap does once the page is still."""
     for _ in range(5):
         with fresh_page(is_phone=True) as tab:
-            tab.run(f"[...document.querySelectorAll('button')].find(it => it.textContent == '{button}').click()")
+            press_button(tab, button)
             tab.run(f"{SET_UP_GLIDE}('{pinned}')")
-            box = tab.run(f"document.querySelector('{target}').getBoundingClientRect().toJSON()")
-            middle = box["x"] + box["width"] / 2, box["y"] + box["height"] / 2
+            middle = middle_of(tab, target)
             flick(tab)
             tap(tab, *middle)
             if not tab.run("wasGliding"):
@@ -130,6 +162,8 @@ if chromium is None:
 
 with fresh_page() as tab:
     lose_keys(tab)
+drag_with_middle_button("Record", ".tap-basin .handle")
+drag_with_middle_button("Basin part", ".stave")
 stop_a_glide("Record", ".cards", ".tap-card input")
 stop_a_glide("Record", ".cards", ".tap-card button")
 stop_a_glide("Record", ".scene", ".handle")

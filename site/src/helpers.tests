@@ -67,6 +67,13 @@ pub fn write(tab: BrowserTab, tap: Str, row: Str, from: Int, to: Int) {
   drag_along(tab, row, from, to)
 }
 
+// Writes a tap's middle note on every tick. It uses the keys, since a drag needs Chromium.
+pub fn write_drone(tab: BrowserTab, tap: Str, note: Str) {
+  tab.click("{tap} part")
+  for key in ["home", "shift+end", "enter"] { tab.press_in(css(".stave"), key) }
+  expect marks(tab) == ["Ticks 1 to 64: {note}"]
+}
+
 pub fn rub_out(tab: BrowserTab, from: Int, to: Int) {
   tab.click("Rub out")
   drag_along(tab, "knocks", from, to)

@@ -1,5 +1,5 @@
 import test_tabs { BrowserTab, becomes_true, css, open_tab, wait }
-import ./helpers { NoSound, marks, snaps_heard, state }
+import ./helpers { NoSound, marks, snaps_heard, state, write_drone }
 import ./sound/output { Output }
 
 with test_tabs, Output = NoSound {}
@@ -71,15 +71,9 @@ test "a second take has the note that was held, and not the ghost's old knock" {
   expect marks(tab) == ["Ticks 1 to {first}: C6", "Tick {first + 1}: knock"]
 }
 
-fn write_a_drone(tab: BrowserTab) {
-  tab.click("Basin part")
-  for key in ["shift+end", "enter"] { tab.press_in(css(".stave"), key) }
-  expect marks(tab) == ["Ticks 1 to 64: C6"]
-}
-
 test "a key takes its tap from the ghost in a recording that another tap began" {
   tab = open_in_step()
-  write_a_drone(tab)
+  write_drone(tab, "Basin", "C6")
   tab.click("Record")
   tab.click("Snap Cistern shut")
   wait(500ms)
@@ -94,13 +88,27 @@ test "a key takes its tap from the ghost in a recording that another tap began" 
 
 test "a key that's down already when Record is pressed is recorded from then" {
   tab = open_in_step()
-  write_a_drone(tab)
+  write_drone(tab, "Basin", "C6")
   tab.key_down("a")
   tab.click("Record")
   wait(1s)
   tab.key_up("a")
   tab.click("Finish (bar 1)")
   expect marks(tab) == ["Ticks 1 to 8: C6", "Tick 9: knock"]
+}
+
+test "of two keys that are down at Record, the later is recorded until it's let go" {
+  tab = open_in_step()
+  for key in ["z", "q"] { tab.key_down(key) }
+  tab.click("Record")
+  for key in ["q", "z"] {
+    wait(1s)
+    tab.key_up(key)
+  }
+
+  tab.click("Finish (bar 2)")
+  tab.click("Basin part")
+  expect marks(tab) == ["Ticks 1 to 8: E6", "Ticks 9 to 16: G5", "Tick 17: knock"]
 }
 
 table BasinKey | letter: Str | sung: Str {
@@ -181,6 +189,24 @@ test "a key that's down through Hush or Escape does nothing more, and its next p
   expect tab.value("Hot shower") == "18" and snaps_heard() == []
   tab.key_down("d")
   expect state(tab, "hot_shower") == "C5"
+}
+
+test "a held key sings on through Mute, Stop and Undo, and snaps when it's let go" {
+  tab = open_in_step()
+  write_drone(tab, "Bucket", "G4")
+  tab.click("Play")
+  wait(250ms)
+  tab.key_down("a")
+  for button in ["Mute the Bucket's part", "Stop", "Undo"] {
+    tab.click(button)
+    wait(250ms)
+    expect state(tab, "basin") == "C6" and snaps_heard() == []
+  }
+
+  tab.key_up("a")
+  wait(125ms)
+  expect state(tab, "basin") == "shut" and snaps_heard().size == 1
+  expect tab.texts(css(".at-basin")) == ["BANG!"]
 }
 
 table Letter | tap: Str {

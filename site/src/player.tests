@@ -1,6 +1,7 @@
 import test_tabs { BrowserTab, css, open_tab, wait }
 import ./helpers {
   NoSound, marks, open_slowly, readings, rub_out, snaps_heard, state, wait_for_tick, write,
+  write_drone,
 }
 import ./sound/output { Output }
 
@@ -141,6 +142,51 @@ test "a muted tap is the player's, and is the ghost's again from the next tick" 
   tab.click(mute_cistern)
   wait(200ms)
   expect tab.value("Cistern") == "49" and snaps_heard() == []
+}
+
+test "Stop leaves a muted tap to the player, and Hush shuts it but leaves it muted" {
+  tab = open_slowly()
+  write_drone(tab, "Cistern", "C4")
+  write_drone(tab, "Basin", "C6")
+  tab.click("Play")
+  wait(300ms)
+  tab.click("Cistern part")
+  tab.click(mute_cistern)
+  tab.type("Cistern", "30")
+  wait(300ms)
+  expect state(tab, "basin") == "C6"
+
+  tab.click("Stop")
+  wait(300ms)
+  expect tab.value("Basin") == "0" and tab.value("Cistern") == "30"
+  tab.click("Hush")
+  wait(300ms)
+  expect tab.value("Cistern") == "0" and is_cistern_muted(tab) and snaps_heard() == []
+}
+
+test "a flick still knocks if Stop comes in the middle of it, and not if Mute or Undo does" {
+  (button, knocks) = each(("Stop", 1), (mute_cistern, 0), ("Undo", 0))
+  tab = open_slowly()
+  write_drone(tab, "Cistern", "C4")
+  tab.click("Play")
+  tab.type("Bath", "100")
+  wait(300ms)
+  tab.type("Bath", "1")
+  tab.click(button)
+  tab.type("Bath", "0")
+  wait(300ms)
+  expect snaps_heard().size == knocks
+}
+
+test "the shower's dribble doesn't count toward a flick until the tick after Hush" {
+  (pause, knocks) = each((0ms, 0), (300ms, 1))
+  tab = open_slowly()
+  wait(300ms)
+  tab.click("Hush")
+  wait(pause)
+  for opening in ["2", "0"] { tab.type("Hot shower", opening) }
+  wait(300ms)
+  expect snaps_heard().size == knocks
 }
 
 test "editing ignores muting, and Undo leaves it" {

@@ -77,6 +77,24 @@ test "a link brings a friend the tune, and doesn't cost them their own" {
   expect opened.value("Length") == "1"
 }
 
+test "a chord's link has its taps and its tempo, and brings no recording" {
+  set_time_limit(120s)
+  tab = open_tab("/")
+  tab.type("Basin", "30")
+  tab.type("Cistern", "44")
+  tab.type("Tempo", "70")
+  tab.click("Copy link")
+  fragment = tab.copied()?.cut('#').1 else panic("no link was copied")
+  expect fragment == "tune=38.AUYeABISACwBAwECAQIBAQABAQEBAAEBAQMBAQ"
+
+  friend = open_tab("/#{fragment}", browser: "friend")
+  expect friend.is_visible("Someone has sent you their bathroom.")
+  wait(400ms)
+  expect state(friend, "basin") == "F5" and state(friend, "cistern") == "A3"
+  expect friend.value("Tempo") == "70" and friend.is_disabled("Play")
+  expect kept_titles(friend).is_empty()
+}
+
 test "a damaged link is reported, and changes nothing" {
   set_time_limit(120s)
   tab = open_tab("/")

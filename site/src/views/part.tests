@@ -23,6 +23,19 @@ test "a part is shown at once, bent by the taps as they stand" {
   expect marks(tab)[0] == "Ticks 1 to 8: dribbling"
 }
 
+test "a built-in tune's parts are shown once it's stopped, with a knock only for each snap" {
+  tab = open_slowly()
+  tab.click("Three A.M.")
+  tab.click("Stop")
+  tab.click("Bucket part")
+  expect marks(tab) == ["Ticks 21 to 24: E4", "Ticks 25 to 28: G4", "Tick 29: knock"]
+  tab.click("Cistern part")
+  expect marks(tab) == [
+    "Ticks 1 to 16: A3", "Ticks 17 to 32: C4", "Ticks 33 to 44: D4", "Ticks 53 to 60: E3",
+    "Tick 45: knock",
+  ]
+}
+
 test "the other parts show faintly, and a tap with no part has no marks" {
   tab = open_tab("/")
   tab.click("Who Flushed?")
@@ -232,4 +245,49 @@ test "one bar fills a phone's roll, so that a finger can hit one tick" {
   run = tab.bounding_box(css(".run"))
   expect run.width > 40.0 and run.height >= 24.0 and 0.0 < run.x < 100.0
   expect not tab.overflows_horizontally(css("html"))
+}
+
+fn knocks_on(ticks: [Int]) -> List<Text> { ticks.map(tick => "Tick {tick}: knock") }
+
+test "a drag along the knocks puts one on each tick, or takes them off if it began on one" {
+  set_time_limit(120s)
+  tab = open_slowly()
+  write(tab, "Basin", "knocks", 5, 8)
+  expect marks(tab) == knocks_on([5, 6, 7, 8])
+  drag_along(tab, "knocks", 6, 10)
+  expect marks(tab) == knocks_on([5])
+  drag_along(tab, "knocks", 7, 4)
+  expect marks(tab) == knocks_on([4, 5, 6, 7])
+  tab.click("Undo")
+  expect marks(tab) == knocks_on([5])
+}
+
+test "a second finger on the roll writes nothing, and doesn't end the first one's drag" {
+  set_time_limit(120s)
+  tab = open_phone()
+  tab.tap("Basin part")
+  tab.finger_down(sheet, 4.5, row_named(tab, "C6"), finger: 1)
+  tab.finger_move(sheet, 19.5, row_named(tab, "C6"), finger: 1)
+  tab.finger_down(sheet, 39.5, row_named(tab, "G5"), finger: 2)
+  tab.finger_up(2)
+  expect marks(tab) == []
+  tab.finger_up(1)
+  expect marks(tab) == ["Ticks 5 to 20: C6"]
+}
+
+test "the bar that's shown follows the keys" {
+  set_time_limit(120s)
+  tab = open_phone()
+  tab.tap("Bucket part")
+  tab.tap("Bar 1")
+  tab.focus(css(".stave"))
+  for (key, tick, shown) in [("pagedown", 17, "Bar 2"), ("end", 64, "Bar 4")] {
+    tab.press(key)
+    expect tab.texts(css(".readout .reading")) == ["Tick {tick}: no part yet"]
+    expect tab.texts(css(".zoom [aria-pressed=true]")) == [shown]
+  }
+
+  tab.press("enter")
+  expect marks(tab) == ["Tick 64: G4"]
+  expect tab.bounding_box(css(".run")).overlaps(tab.bounding_box(css(".stave")))
 }
