@@ -38,7 +38,7 @@ test "the browser's own shortcuts leave the taps alone, and Command lets go of h
 }
 
 // It has a frame for each tick, so that lengths come out exactly.
-fn open_in_step() -> BrowserTab {
+fn open_with_exact_ticks() -> BrowserTab {
   tab = open_tab("/")
   tab.set_frame_rate(8)
   wait(300ms)
@@ -48,7 +48,7 @@ fn open_in_step() -> BrowserTab {
 fn is_recording(tab: BrowserTab) -> Bool { tab.has_text(css(".story"), "Recording") }
 
 test "a second take has the note that was held, and not the ghost's old knock" {
-  tab = open_in_step()
+  tab = open_with_exact_ticks()
   tab.click("Basin part")
   first = each(24, 8)
   for take_number, ticks in [first, 16] {
@@ -72,7 +72,7 @@ test "a second take has the note that was held, and not the ghost's old knock" {
 }
 
 test "a key takes its tap from the ghost in a recording that another tap began" {
-  tab = open_in_step()
+  tab = open_with_exact_ticks()
   write_drone(tab, "Basin", "C6")
   tab.click("Record")
   tab.click("Snap Cistern shut")
@@ -87,7 +87,7 @@ test "a key takes its tap from the ghost in a recording that another tap began" 
 }
 
 test "a key that's down already when Record is pressed is recorded from then" {
-  tab = open_in_step()
+  tab = open_with_exact_ticks()
   write_drone(tab, "Basin", "C6")
   tab.key_down("a")
   tab.click("Record")
@@ -98,7 +98,7 @@ test "a key that's down already when Record is pressed is recorded from then" {
 }
 
 test "of two keys that are down at Record, the later is recorded until it's let go" {
-  tab = open_in_step()
+  tab = open_with_exact_ticks()
   for key in ["z", "q"] { tab.key_down(key) }
   tab.click("Record")
   for key in ["q", "z"] {
@@ -162,7 +162,7 @@ test "the notes that are held in a recording are in the new part, whatever the g
   second_take: [BasinKey?; 5],
 ) {
   set_time_limit(120s)
-  tab = open_in_step()
+  tab = open_with_exact_ticks()
   _ = record(tab, none, [some(first_note)] + first_take)
   if is_muted {
     for button in ["Basin part", "Mute the Basin's part", "Heard"] { tab.click(button) }
@@ -179,7 +179,7 @@ test "the notes that are held in a recording are in the new part, whatever the g
 }
 
 test "a key that's down through Hush or Escape does nothing more, and its next press sings" {
-  tab = open_in_step()
+  tab = open_with_exact_ticks()
   tab.key_down("d")
   if each(true, false) { tab.press("escape") } else { tab.click("Hush") }
   tab.key_repeat("d")
@@ -192,7 +192,7 @@ test "a key that's down through Hush or Escape does nothing more, and its next p
 }
 
 test "a held key sings on through Mute, Stop and Undo, and snaps when it's let go" {
-  tab = open_in_step()
+  tab = open_with_exact_ticks()
   write_drone(tab, "Bucket", "G4")
   tab.click("Play")
   wait(250ms)
@@ -223,7 +223,7 @@ test "a tap sings just while a key that counts is down, and no other key does an
   deeds: [Deed; 6],
 ) {
   set_time_limit(120s)
-  tab = open_in_step()
+  tab = open_with_exact_ticks()
   var down = List<Letter>(), counting = List<Letter>()
   for deed in [Deed.toggle(first)] + deeds[..] {
     (before, knocks) = (tab.texts(css(".cards")), snaps_heard().size)

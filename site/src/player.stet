@@ -7,7 +7,7 @@ import ./rules/plumbing {
 }
 import ./rules/roll { Roll }
 import ./rules/song { middle_note, opening_for_note, song }
-import ./rules/steps { Steps }
+import ./rules/undo_history { UndoHistory }
 import ./rules/tune { Tune }
 
 // What was heard on a tick. `time` is in milliseconds, on the clock of the page's frames.
@@ -20,7 +20,7 @@ const ticks_remembered = 6
 
 pub var room = Bathroom(Pipework {}, resting_openings)
 pub var ghost = Ghost([])
-var steps = Steps([])
+var history = UndoHistory([])
 pub var tempo: Tempo = usual_tempo
 pub var roll = Roll()
 pub var ticks = 0
@@ -29,7 +29,7 @@ pub var ticks = 0
 pub var phase = 0.0
 
 // The last few ticks, oldest first.
-pub var history: List<Played> = []
+pub var recent: List<Played> = []
 
 // The tap that the ghost last had its hands on.
 pub var haunted_tap: Tap? = none
@@ -43,8 +43,8 @@ pub live flows = @room.flows()
 pub live songs = Tap.all.map(tap => song(tap, @flows.out_of(tap)))
 pub live water = shower_water(@flows)
 
-pub live can_undo = @ghost.is_in_lesson() or @steps.can_undo()
-pub live can_redo = not @ghost.is_in_lesson() and @steps.can_redo()
+pub live can_undo = @ghost.is_in_lesson() or @history.can_undo()
+pub live can_redo = not @ghost.is_in_lesson() and @history.can_redo()
 
 pub live tune = Tune {
   tempo: @tempo,
@@ -74,7 +74,7 @@ pub fn tune_without(muted: [Tap]) -> Tune {
 pub fn load(chosen: Tune) {
   @room = Bathroom(chosen.pipework, chosen.openings)
   @ghost = Ghost(chosen.moves)
-  @steps = Steps(chosen.moves)
+  @history = UndoHistory(chosen.moves)
   @tempo = chosen.tempo
   @roll = Roll()
   @haunted_tap = none
@@ -127,7 +127,7 @@ pub fn start_ghost() { @ghost.play() }
 
 pub fn end_lesson() {
   @ghost.end_lesson()
-  @steps.add(@ghost.moves)
+  @history.add(@ghost.moves)
 }
 
 // A key that's down already counts as pressed now, so that its note is recorded.
@@ -139,25 +139,25 @@ pub fn begin_lesson() {
 
 pub fn edit_part(wanted: Edit) {
   if @ghost.is_in_lesson() { return }
-  @steps.add(wanted.moves_for(@tune))
-  follow_steps()
+  @history.add(wanted.moves_for(@tune))
+  follow_history()
 }
 
-// A recording isn't a step until it ends, so one that's under way is just dropped.
+// A recording isn't in the undo history until it ends, so one that's under way is just dropped.
 pub fn undo() {
   if not @can_undo { return }
-  if not @ghost.is_in_lesson() { @steps.undo() }
-  follow_steps()
+  if not @ghost.is_in_lesson() { @history.undo() }
+  follow_history()
 }
 
 pub fn redo() {
   if not @can_redo { return }
-  @steps.redo()
-  follow_steps()
+  @history.redo()
+  follow_history()
 }
 
-fn follow_steps() {
-  for tap in @ghost.replace_moves(@steps.parts) { put_at_rest(tap) }
+fn follow_history() {
+  for tap in @ghost.replace_moves(@history.parts) { put_at_rest(tap) }
   if @ghost.mode == :resting { @haunted_tap = none }
 }
 
@@ -179,7 +179,7 @@ pub fn stop_ghost() {
   }
 
   @ghost.rest()
-  @steps.add(@ghost.moves)
+  @history.add(@ghost.moves)
   @haunted_tap = none
 }
 
@@ -215,11 +215,11 @@ fn tick(time: F64) {
   moves = @ghost.advance()
   @room.make_all(moves)
   if moves.last() is some(move) { @haunted_tap = move.tap }
-  if was_in_lesson and not @ghost.is_in_lesson() { @steps.add(@ghost.moves) }
+  if was_in_lesson and not @ghost.is_in_lesson() { @history.add(@ghost.moves) }
 
   beat = @room.tick()
   @roll.mark(step, @songs, beat)
   @ticks += 1
-  @history.push(Played { tick: @ticks, time, beat })
-  if @history.size > ticks_remembered { _ = @history.remove(0) }
+  @recent.push(Played { tick: @ticks, time, beat })
+  if @recent.size > ticks_remembered { _ = @recent.remove(0) }
 }

@@ -14,26 +14,32 @@ fn record(tab: BrowserTab, tap: Str, opening: Str) {
   wait(300ms)
 }
 
-fn can_step(tab: BrowserTab) -> (Bool, Bool) { (tab.is_enabled("Undo"), tab.is_enabled("Redo")) }
+fn can_undo_and_redo(tab: BrowserTab) -> (Bool, Bool) {
+  (tab.is_enabled("Undo"), tab.is_enabled("Redo"))
+}
 
-test "each recording is a step, and Undo abandons one that's under way" {
+test "each recording can be undone, and Undo abandons one that's under way" {
   tab = open_slowly()
-  expect can_step(tab) == (false, false)
+  expect can_undo_and_redo(tab) == (false, false)
   for opening in ["33", "50"] { record(tab, "Basin", opening) }
   modifier = each("ctrl", "meta")
   tab.press("{modifier}+z")
   wait(200ms)
-  expect tab.value("Basin") == "33" and can_step(tab) == (true, true)
+  expect tab.value("Basin") == "33" and can_undo_and_redo(tab) == (true, true)
   tab.press("{modifier}+shift+z")
   wait(200ms)
-  expect tab.value("Basin") == "50" and can_step(tab) == (true, false) and snaps_heard() == []
+  expect tab.value("Basin") == "50"
+    and can_undo_and_redo(tab) == (true, false)
+    and snaps_heard() == []
 
   tab.click("Record")
   tab.click("Snap Basin shut")
   wait(300ms)
   tab.click("Undo")
   wait(200ms)
-  expect tab.is_visible("Record") and tab.value("Basin") == "50" and can_step(tab) == (true, false)
+  expect tab.is_visible("Record")
+    and tab.value("Basin") == "50"
+    and can_undo_and_redo(tab) == (true, false)
   wait(9s)
   expect tab.value("Basin") == "50" and snaps_heard().size == 1
 }
@@ -62,24 +68,26 @@ test "however a recording ends, undoing it leaves no tap droning, and doesn't kn
   expect tab.value("Basin") == "0" and tab.is_disabled("Play") and snaps_heard() == []
   expect tab.value("Cistern") == if ending == :hush { "0" } else { "30" }
   expect tab.value("Length") == "7" and tab.value("Tempo") == "90"
-  expect can_step(tab) == (false, ending != :undo)
+  expect can_undo_and_redo(tab) == (false, ending != :undo)
 }
 
-test "what changes nothing is no step, and leaves Redo, which a new step ends" {
+test "what changes nothing isn't undone, and leaves Redo, which a new change ends" {
   tab = open_slowly()
   tab.click("Bucket part")
   stave = css(".stave")
   for key in ["enter", "enter", "right", "enter", "ctrl+z"] { tab.press_in(stave, key) }
   tab.press_in(stave, "delete")
   tab.click("Record")
-  expect can_step(tab) == (true, false)
+  expect can_undo_and_redo(tab) == (true, false)
   tab.click(each("Cancel", "Undo"))
-  expect marks(tab) == ["Tick 1: G4"] and can_step(tab) == (true, true) and tab.is_visible("Record")
+  expect marks(tab) == ["Tick 1: G4"]
+    and can_undo_and_redo(tab) == (true, true)
+    and tab.is_visible("Record")
 
   for key in ["up", "enter"] { tab.press_in(stave, key) }
-  expect can_step(tab) == (true, false)
+  expect can_undo_and_redo(tab) == (true, false)
   for _ in 0..2 { tab.click("Undo") }
-  expect marks(tab) == [] and can_step(tab) == (false, true)
+  expect marks(tab) == [] and can_undo_and_redo(tab) == (false, true)
 }
 
 test "Undo brings back a part that was rubbed out, and its knock is on the first lap too" {
@@ -106,12 +114,12 @@ test "the shortcuts go on working when Undo has lost the focus by being disabled
   expect marks(tab) == ["Ticks 5 to 8: G4"]
 }
 
-test "choosing another tune forgets the steps" {
+test "choosing another tune forgets the undo history" {
   tab = open_slowly()
   for opening in ["33", "50"] { record(tab, "Basin", opening) }
   tab.click("Undo")
   tab.click("Water Hammer")
-  expect can_step(tab) == (false, false)
+  expect can_undo_and_redo(tab) == (false, false)
 }
 
 const mute_cistern = "Mute the Cistern's part"
@@ -197,7 +205,7 @@ test "editing ignores muting, and Undo leaves it" {
 
   // Its G4 takes 48% with the cistern shut, and 72% with that at 49%.
   expect tab.texts(css(".readout .reading")) == ["Tick 1: gushing at 72%"]
-  for step in ["Undo", "Undo", "Redo"] { tab.click(step) }
+  for button in ["Undo", "Undo", "Redo"] { tab.click(button) }
   tab.click("Play")
   wait(300ms)
   expect is_cistern_muted(tab) and tab.value("Cistern") == "0"

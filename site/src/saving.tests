@@ -480,7 +480,7 @@ test "a shelf that an earlier version saved still opens, and its numbers go on" 
   expect settings(tab) == ["7", "120", "0", "0"] and kept_titles(tab) == ["No. 9", "No. 10"]
 }
 
-test "a muted part gives up its water, until a reload, which also forgets the steps" {
+test "a muted part gives up its water, until a reload, which also forgets the undo history" {
   set_time_limit(120s)
   tab = open_slowly()
   write(tab, "Bucket", "G4", 5, 8)

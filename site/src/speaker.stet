@@ -32,7 +32,7 @@ task send_cues {
   var sent_tick = 0
   loop {
     (flows, level) = (player.flows.at_taps(), @gain)
-    fresh = player.history.filter(played => played.tick > sent_tick)
+    fresh = player.recent.filter(played => played.tick > sent_tick)
     sent_tick = player.ticks
     Output.play(Cue {
       flows,

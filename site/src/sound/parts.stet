@@ -55,9 +55,9 @@ pub type Ring { turn: F64, decay: F64, now: F64, before: F64 }
 
 // It falls to a third or so in `seconds`.
 pub fn Ring.new(hertz: F64, seconds: F64, level: F64, rate: F64) -> Ring {
-  step = tau * min(hertz / rate, 0.45)
+  angle = tau * min(hertz / rate, 0.45)
   kept = (-1.0 / (seconds * rate)).exp()
-  Ring { turn: 2.0 * kept * step.cos(), decay: kept * kept, now: level * step.sin(), before: 0.0 }
+  Ring { turn: 2.0 * kept * angle.cos(), decay: kept * kept, now: level * angle.sin(), before: 0.0 }
 }
 
 pub fn Ring.next(edit self) -> F64 {

@@ -44,13 +44,13 @@ pub fn Voice.play(edit self, edit out: [Stereo], edit noise: Noise, rate: F64) {
   @mouth[1].tune(along(@shape.vowels.map(it => it.second), progress), 7.0, rate)
   @mouth[2].tune(along(@shape.vowels.map(it => it.third), progress), 9.0, rate)
   quaver = 0.35 * (tau * 9.0 * @age).sin()
-  step = hertz(@pitch + along(@shape.bends, progress) + quaver) / rate
+  stride = hertz(@pitch + along(@shape.bends, progress) + quaver) / rate
 
   for edit frame in out {
     @age += 1.0 / rate
-    @phase += step
+    @phase += stride
     if @phase >= 1.0 { @phase -= 1.0 }
-    buzz = sawtooth(@phase, step) + 0.15 * noise.next()
+    buzz = sawtooth(@phase, stride) + 0.15 * noise.next()
     vowel = @mouth[0].next(buzz) + @mouth[1].next(buzz) + 0.6 * @mouth[2].next(buzz)
     swell = min(@age / 0.02, (@shape.seconds - @age) / 0.1).clamp(0.0, 1.0)
     frame.add(0.55 * vowel * swell * @shape.level, 0.5)
@@ -64,9 +64,9 @@ fn along(values: [F64], progress: F64) -> F64 {
 }
 
 // The drop is rounded over two samples, since a sharp one would add tones that aren't in tune.
-fn sawtooth(phase: F64, step: F64) -> F64 {
+fn sawtooth(phase: F64, stride: F64) -> F64 {
   ramp = 2.0 * phase - 1.0
-  if phase < step { return ramp + (1.0 - phase / step).powi(2) }
-  if phase > 1.0 - step { return ramp - (1.0 - (1.0 - phase) / step).powi(2) }
+  if phase < stride { return ramp + (1.0 - phase / stride).powi(2) }
+  if phase > 1.0 - stride { return ramp - (1.0 - (1.0 - phase) / stride).powi(2) }
   ramp
 }

@@ -4,7 +4,7 @@ import ../rules/bather { Mood, mood_in }
 import ./figures { celsius }
 
 live mood = mood_in(player.water)
-live outcry = player.history.last_where(played => played.beat.yelp is not none)
+live outcry = player.recent.last_where(played => played.beat.yelp is not none)
 
 // Each of these is a path. The eyes and the mouth are drawn from the middle of the face.
 data Face { eyes: Str, brows: Str, mouth: Str }

@@ -41,7 +41,7 @@ table word_for(struck: Struck) -> Str {
 }
 
 pub view Flashes() {
-  for played in player.history {
+  for played in player.recent {
     for i, bang in played.beat.bangs key i { <Flash bang={bang}/> }
   }
 }
