@@ -19,15 +19,17 @@ var has_restored = false
 var last_saved = Tune {}
 
 // The kept tune that the player's own came from, or has become.
-var source: Kept? = none
+var kept_copy: Kept? = none
 
-fn update_source() { @source = @stored.value.source_of(player.tune, @source) }
+fn update_kept_copy() {
+  @kept_copy = @stored.value.kept_copy_of(player.tune, @kept_copy)
+}
 
 task follow_shelf {
   run while @has_restored
   restart on @kept
 
-  update_source()
+  update_kept_copy()
 }
 
 // The browser has no lock on its storage, so a tab that saves within a few milliseconds of this one
@@ -46,7 +48,7 @@ task put_back_lost_tunes {
 
 task restore_and_save {
   if decode(@stored.value.current) is some(tune) { player.load(tune) }
-  @source = @stored.value.source
+  @kept_copy = @stored.value.kept_copy
   @last_saved = player.tune
   @has_restored = true
 
@@ -72,9 +74,9 @@ task save_on_leaving {
 fn save() {
   tune = player.tune
   if tune == @last_saved { return }
-  update_source()
-  (earlier, its_source) = (replace(edit @last_saved, tune), @source)
-  if @stored.change(it => it.save(tune, earlier, source: its_source)) is some(number) {
+  update_kept_copy()
+  (earlier, its_copy) = (replace(edit @last_saved, tune), @kept_copy)
+  if @stored.change(it => it.save(tune, earlier, kept_copy: its_copy)) is some(number) {
     report_kept("The tune from another tab", number)
   }
 }
@@ -91,14 +93,14 @@ fn report_kept(which: Str, number: Int) {
 
 // Whatever replaces the player's own tune comes through here, so that it isn't lost.
 pub fn switch_to(tune: Tune) {
-  (replaced, its_source) = (player.tune, @source.take())
-  if @stored.change(it => it.put_aside(replaced, source: its_source, staying: [tune]))
+  (replaced, its_copy) = (player.tune, @kept_copy.take())
+  if @stored.change(it => it.put_aside(replaced, kept_copy: its_copy, staying: [tune]))
       is some(number) {
     report_kept("The tune that you had", number)
   }
 
   player.load(tune)
-  update_source()
+  update_kept_copy()
 }
 
 pub fn switch_to_kept(number: Int, tune: Tune) {

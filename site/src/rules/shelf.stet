@@ -15,32 +15,40 @@ pub fn Kept.tune(self) -> Tune? {
 
 fn Kept.is_piece(self, tune: Tune) -> Bool { @tune() is some(own) and own.is_same_piece(tune) }
 
-pub data Shelf is Json {
+pub data Shelf {
   current: Text = "",
-  // The current tune's source, as `source_of` gives it.
-  source: Kept? = none,
+  // The current tune's kept copy, as `kept_copy_of` gives it.
+  kept_copy: Kept? = none,
   kept: List<Kept> = [],
   // The numbers of the tunes that the player has removed, which aren't used again.
   removed: List<Int> = [],
 }
 
-// A tune's source is the kept tune that it's the same piece as, as that was when the two last had
-// the same tempo. It shows whether it's the player or the shelf that has changed since. A tune
-// that has become no kept one remembers its source, since Undo may take it back there.
-pub fn Shelf.source_of(self, tune: Tune, earlier_source: Kept?) -> Kept? {
+// Shelves have been saved with the field's first name.
+Shelf is Json { kept_copy as "source" }
+
+// A tune's kept copy is the kept tune that it's the same piece as, as that was when the two last
+// had the same tempo. It shows whether it's the player or the shelf that has changed since. A tune
+// that matches no kept one remembers its last kept copy, since Undo may take it back there.
+pub fn Shelf.kept_copy_of(self, tune: Tune, earlier_copy: Kept?) -> Kept? {
   now = @kept.first_where(it => it.is_piece(tune))
-  is_still_source = earlier_source?.is_piece(tune) == true and now?.tune()?.tempo != tune.tempo
-  if is_still_source or now is none { earlier_source } else { now }
+  still_matches = earlier_copy?.is_piece(tune) == true and now?.tune()?.tempo != tune.tempo
+  if still_matches or now is none { earlier_copy } else { now }
 }
 
 // Keeps a tune that's about to be replaced, and returns its number. It gives none for one that can
 // be had again anyway, perhaps from one of the tunes that are `staying`. If it's kept already, that
 // remembers its tempo.
-pub fn Shelf.put_aside(edit self, tune: Tune, source: Kept? = none, staying: [Tune] = []) -> Int? {
+pub fn Shelf.put_aside(
+  edit self,
+  tune: Tune,
+  kept_copy: Kept? = none,
+  staying: [Tune] = [],
+) -> Int? {
   claim only_adds(self, old self)
   claim if result is some(number) { @kept.last()?.number == number }
 
-  taken = if source?.is_piece(tune) == true { source } else { none }
+  taken = if kept_copy?.is_piece(tune) == true { kept_copy } else { none }
   if @kept.find_where(it => it.is_piece(tune)) is some(at) {
     // A tempo that the player hasn't changed mustn't undo a newer one from another tab.
     if taken?.tune()?.tempo != tune.tempo { @kept[at].tempo = tune.tempo }
@@ -61,13 +69,13 @@ pub fn Shelf.put_aside(edit self, tune: Tune, source: Kept? = none, staying: [Tu
 // Saves a tab's tune over `earlier`, which is the one that it last read or saved. All tabs share
 // the shelf, so if another has saved a piece of its own since, that's put aside, and this returns
 // its number.
-pub fn Shelf.save(edit self, tune: Tune, earlier: Tune, source: Kept? = none) -> Int? {
+pub fn Shelf.save(edit self, tune: Tune, earlier: Tune, kept_copy: Kept? = none) -> Int? {
   claim only_adds(self, old self)
 
-  found_source = replace(edit @source, source)
+  found_copy = replace(edit @kept_copy, kept_copy)
   found = try decode(replace(edit @current, encode(tune)))
   if found == earlier { return none }
-  @put_aside(found, source: found_source, staying: [earlier, tune])
+  @put_aside(found, kept_copy: found_copy, staying: [earlier, tune])
 }
 
 // Of some tunes that were seen on the shelf, those that have gone though nobody removed them.
@@ -93,7 +101,7 @@ pub fn Shelf.remove(edit self, unwanted: Kept) {
   claim @current == old @current
 
   if not @kept.any(it => it.is_entry(unwanted)) { return }
-  if decode(@current) is some(tune) and unwanted.is_piece(tune) { @source = unwanted }
+  if decode(@current) is some(tune) and unwanted.is_piece(tune) { @kept_copy = unwanted }
   @kept.retain(it => not it.is_entry(unwanted))
   @removed.push(unwanted.number)
 }

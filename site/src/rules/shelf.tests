@@ -89,3 +89,9 @@ test "the shelf has all that's new in each tune that's left, and nothing else" (
     expect shelf.kept.map(it => it.tune()) == model.map(it => some(tune_for(it)))
   }
 }
+
+test "a shelf is read and written with the names that earlier versions saved" {
+  saved = `{"current":"","source":{"number":3,"code":"c"},"kept":[],"removed":[3]}`
+  shelf = json.decode<Shelf>(saved)
+  expect shelf.kept_copy == Kept { number: 3, code: "c" } and json.encode(shelf) == saved
+}
