@@ -43,8 +43,8 @@ pub live flows = @room.flows()
 pub live songs = Tap.all.map(tap => song(tap, @flows.out_of(tap)))
 pub live water = shower_water(@flows)
 
-pub live can_undo = @ghost.is_in_lesson() or @history.can_undo()
-pub live can_redo = not @ghost.is_in_lesson() and @history.can_redo()
+pub live can_undo = @ghost.is_record_on() or @history.can_undo()
+pub live can_redo = not @ghost.is_record_on() and @history.can_redo()
 
 pub live tune = Tune {
   tempo: @tempo,
@@ -57,7 +57,7 @@ pub live tune = Tune {
 fn own_openings(left_alone: [Tap]) -> Openings {
   var openings = @room.openings
   for tap in Tap.all {
-    if @ghost.knows(tap) and not left_alone.has(tap) {
+    if @ghost.has_part(tap) and not left_alone.has(tap) {
       openings[Int(tap)] = resting_openings[Int(tap)]
     }
   }
@@ -125,20 +125,20 @@ pub fn set_tempo(beats_a_minute: Tempo) { @tempo = beats_a_minute }
 
 pub fn start_ghost() { @ghost.play() }
 
-pub fn end_lesson() {
-  @ghost.end_lesson()
+pub fn end_recording() {
+  @ghost.end_recording()
   @history.add(@ghost.moves)
 }
 
 // A key that's down already counts as pressed now, so that its note is recorded.
-pub fn begin_lesson() {
-  @ghost.begin_lesson()
+pub fn wait_to_record() {
+  @ghost.wait_to_record()
   @room.settle()
   for key in copy @held { sing(key) }
 }
 
 pub fn edit_part(wanted: Edit) {
-  if @ghost.is_in_lesson() { return }
+  if @ghost.is_record_on() { return }
   @history.add(wanted.moves_for(@tune))
   follow_history()
 }
@@ -146,7 +146,7 @@ pub fn edit_part(wanted: Edit) {
 // A recording isn't in the undo history until it ends, so one that's under way is just dropped.
 pub fn undo() {
   if not @can_undo { return }
-  if not @ghost.is_in_lesson() { @history.undo() }
+  if not @ghost.is_record_on() { @history.undo() }
   follow_history()
 }
 
@@ -210,12 +210,12 @@ task keep_time {
 }
 
 fn tick(time: F64) {
-  (step, was_in_lesson) = (@ghost.step, @ghost.is_in_lesson())
+  (step, was_in_lesson) = (@ghost.step, @ghost.is_record_on())
   @room.make_all(@ghost.catch_up())
   moves = @ghost.advance()
   @room.make_all(moves)
   if moves.last() is some(move) { @haunted_tap = move.tap }
-  if was_in_lesson and not @ghost.is_in_lesson() { @history.add(@ghost.moves) }
+  if was_in_lesson and not @ghost.is_record_on() { @history.add(@ghost.moves) }
 
   beat = @room.tick()
   @roll.mark(step, @songs, beat)

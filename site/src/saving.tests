@@ -7,7 +7,7 @@ import ./rules/plumbing { Pipe }
 // These use the real sound. The page mutes itself as it unloads, when a fake can't be reached.
 with test_tabs
 
-// Lengthens the bidet's pipe, leaves the bucket running, and teaches the ghost to open the basin.
+// Lengthens the bidet's pipe, leaves the bucket running, and records the basin being opened.
 fn compose(tab: BrowserTab) {
   tab.type("Length", "7")
   tab.type("Tempo", "90")

@@ -141,7 +141,7 @@ fn Bathroom.make(edit self, move: Move) {
   if move.manner == :turn { return @turn(move.tap, move.opening) }
   @ease(move.tap, move.opening)
 
-  // The ghost has put the tap back as its lesson found it, which changes every tap's flow.
+  // The ghost has put the tap back as its recording found it, which changes every tap's flow.
   if move.is_gentle() { @settle() }
 }
 
@@ -162,8 +162,8 @@ fn Bathroom.knock(edit self, tap: Tap) {
   @snapped = room.snapped
 }
 
-// Takes the water to have been running as it is since the last tick. A lesson and each of its laps
-// begin with this, so that a snap in them isn't judged by a flow from before they began.
+// Takes the water to have been running as it is since the last tick. A recording and each of its
+// laps begin with this, so that a snap in them isn't judged by a flow from before they began.
 pub fn Bathroom.settle(edit self) {
   claim every tap: Tap { @flow_at_tick[Int(tap)] == @flows().out_of(tap) }
   claim identical(self, Bathroom { ..old self, flow_at_tick: @flow_at_tick })

@@ -1,4 +1,4 @@
-// The ghost, who learns what the player does to the taps in one lap, and repeats it for ever.
+// The ghost, who records what the player does to the taps in one lap, and repeats it for ever.
 import ./plumbing { Opening, Tap, resting_openings }
 
 // A lap is four bars of sixteen ticks.
@@ -46,11 +46,12 @@ pub fn openings_in_lap(moves: [Move], tap: Tap) -> [Opening; lap]? {
   openings
 }
 
-// A lesson begins at the player's first move, and lasts for one lap. `taps` are those that the
+// A recording begins at the player's first move, and lasts for one lap. `taps` are those that the
 // player has touched in it.
-pub data Lesson { start: Step, taps: List<Tap> = [] }
+pub data Recording { start: Step, taps: List<Tap> = [] }
 
-pub type Mode = resting | playing | waiting | learning(Lesson)
+// It's `waiting` from when Record is pressed until the player's first move.
+pub type Mode = resting | playing | waiting | recording(Recording)
 
 // `step` is that of the next tick. It counts even while the ghost rests.
 pub type Ghost {
@@ -59,8 +60,8 @@ pub type Ghost {
   pub readonly step: Step = 0,
   // The taps whose parts it leaves out.
   pub readonly muted: List<Tap> = [],
-  // The taps of a lesson that has just been finished, whose moves for this step have been made.
-  just_taught: List<Tap> = [],
+  // The taps of a recording that has just been finished, whose moves for this step have been made.
+  just_recorded: List<Tap> = [],
   // The taps that may not be where their parts have them, since those have changed or the ghost has
   // started after the last tick.
   astray: List<Tap> = [],
@@ -68,12 +69,13 @@ pub type Ghost {
 
 pub fn Ghost.new(take moves: List<Move>) -> Ghost { Ghost { moves } }
 
-pub fn Ghost.knows(self, tap: Tap) -> Bool { @moves.any(move => move.tap == tap) }
+pub fn Ghost.has_part(self, tap: Tap) -> Bool { @moves.any(move => move.tap == tap) }
 
-pub fn Ghost.is_in_lesson(self) -> Bool { @mode is :waiting | :learning(_) }
+// Record is on from when it's pressed until the recording ends.
+pub fn Ghost.is_record_on(self) -> Bool { @mode is :waiting | :recording(_) }
 
-pub fn Ghost.is_learning(self, tap: Tap) -> Bool {
-  @mode is :learning(lesson) and lesson.taps.has(tap)
+pub fn Ghost.is_recording(self, tap: Tap) -> Bool {
+  @mode is :recording(recording) and recording.taps.has(tap)
 }
 
 // A part that's being recorded can't be muted.
@@ -83,14 +85,14 @@ pub fn Ghost.toggle_mute(edit self, tap: Tap) {
   if @muted.has(tap) {
     @muted.retain(other => other != tap)
     @astray.push(tap)
-  } else if not @is_learning(tap) {
+  } else if not @is_recording(tap) {
     @muted.push(tap)
   }
 }
 
 pub fn Ghost.play(edit self) {
   claim @moves == old @moves and @mode is :resting | :playing
-  claim @just_taught.is_empty() and @is_rewound()
+  claim @just_recorded.is_empty() and @is_rewound()
 
   @mode = if @moves.is_empty() { :resting } else { :playing }
   @rewind()
@@ -99,8 +101,8 @@ pub fn Ghost.play(edit self) {
 // The first lap follows on from the last tick of the parts, as every other does.
 fn Ghost.rewind(edit self) {
   @step = 0
-  @just_taught = []
-  @astray = Tap.all.filter(tap => @knows(tap))
+  @just_recorded = []
+  @astray = Tap.all.filter(tap => @has_part(tap))
 }
 
 spec fn Ghost.is_rewound(self) -> Bool {
@@ -111,11 +113,11 @@ pub fn Ghost.rest(edit self) {
   claim @moves == old @moves and @mode == :resting
 
   @mode = :resting
-  @just_taught = []
+  @just_recorded = []
 }
 
-// The ghost plays what it already knows while it waits, so that a new part can be fitted to that.
-pub fn Ghost.begin_lesson(edit self) {
+// The ghost plays the parts that it has while it waits, so that a new part can be fitted to that.
+pub fn Ghost.wait_to_record(edit self) {
   claim @moves == old @moves and @mode == :waiting
   claim if old @mode == :resting { @is_rewound() }
 
@@ -123,26 +125,28 @@ pub fn Ghost.begin_lesson(edit self) {
   @mode = :waiting
 }
 
-pub fn Ghost.end_lesson(edit self) {
+pub fn Ghost.end_recording(edit self) {
   claim @moves == old @moves and @mode is :resting | :playing
-  claim @just_taught == if old @mode is :learning(lesson) { lesson.taps } else { old @just_taught }
+  claim @just_recorded
+    == if old @mode is :recording(recording) { recording.taps } else { old @just_recorded }
 
-  if @mode is :learning(lesson) { @just_taught = lesson.taps }
+  if @mode is :recording(recording) { @just_recorded = recording.taps }
   @mode = if @moves.is_empty() { :resting } else { :playing }
 }
 
-// Shows the ghost that the player has turned a tap. In a lesson, that replaces its part for the
+// Shows the ghost that the player has turned a tap. In a recording, that replaces its part for the
 // tap. Holding a tap's key counts as a turn, even if the tap was on that note already.
 pub fn Ghost.watch(edit self, tap: Tap, from: Opening, to: Opening, is_held: Bool = false) {
-  // Playing along outside a lesson teaches it nothing, and a lesson never spoils another tap's
+  // Playing along outside a recording changes nothing, and a recording never spoils another tap's
   // part.
   claim if old @mode is :resting | :playing { identical(self, old self) }
   claim other_parts(@moves, tap) == other_parts(old @moves, tap)
 
-  // In a lesson, a turn does become the end of its tap's part, and the ghost lets go of that tap.
-  claim if old @mode is :waiting | :learning(_) and (from != to or is_held) {
+  // In a recording, a turn does become the end of its tap's part, and the ghost lets go of that
+  // tap.
+  claim if old @mode is :waiting | :recording(_) and (from != to or is_held) {
     @moves.last_where(move => move.tap == tap) == Move { step: @step, tap, opening: to }
-      and @mode is :learning(now)
+      and @mode is :recording(now)
       and now.taps.has(tap)
   }
 
@@ -154,27 +158,27 @@ pub fn Ghost.watch(edit self, tap: Tap, from: Opening, to: Opening, is_held: Boo
   if from == to and not is_held { return }
   if @mode == :waiting {
     if @moves.is_empty() { @step = 0 }
-    @mode = :learning(Lesson { start: @step })
+    @mode = :recording(Recording { start: @step })
   }
 
-  :learning(lesson) = copy @mode else return
-  if not lesson.taps.has(tap) {
-    @start_part(tap, lesson.start, from)
+  :recording(recording) = copy @mode else return
+  if not recording.taps.has(tap) {
+    @start_part(tap, recording.start, from)
     @muted.retain(other => other != tap)
-    @mode = :learning(Lesson { ..lesson, taps: lesson.taps + [tap] })
+    @mode = :recording(Recording { ..recording, taps: recording.taps + [tap] })
   }
 
-  @learn(Move { step: @step, tap, opening: to })
+  @record(Move { step: @step, tap, opening: to })
 }
 
 pub spec fn other_parts(moves: [Move], tap: Tap) -> [Move] { moves.filter(move => move.tap != tap) }
 
-// Each lap has to begin with the tap as the lesson found it. If the ghost was playing the tap, that
-// part is being thrown away, so it begins at rest.
+// Each lap has to begin with the tap as the recording found it. If the ghost was playing the tap,
+// that part is being thrown away, so it begins at rest.
 fn Ghost.start_part(edit self, tap: Tap, step: Step, found: Opening) {
   claim other_parts(@moves, tap) == other_parts(old @moves, tap)
 
-  opening = if @knows(tap) { resting_openings[Int(tap)] } else { found }
+  opening = if @has_part(tap) { resting_openings[Int(tap)] } else { found }
   @moves.retain(move => move.tap != tap)
   @moves.push(Move { step, tap, opening, manner: :gentle })
   if found != opening {
@@ -184,7 +188,7 @@ fn Ghost.start_part(edit self, tap: Tap, step: Step, found: Opening) {
 
 // A drag makes many turns in one tick. Only the last matters, unless a snap comes between them.
 // That may be any tap's, since its strength depends on how far all the others are open.
-fn Ghost.learn(edit self, move: Move) {
+fn Ghost.record(edit self, move: Move) {
   claim other_parts(@moves, move.tap) == other_parts(old @moves, move.tap)
   claim @moves.last_where(other => other.tap == move.tap) == move and @step == old @step
 
@@ -203,7 +207,7 @@ fn Ghost.learn(edit self, move: Move) {
   @moves.push(move)
 }
 
-// Gives the ghost other parts, without losing its place in the lap. Any lesson is abandoned.
+// Gives the ghost other parts, without losing its place in the lap. Any recording is abandoned.
 // Returns the taps whose openings have changed and that it isn't playing, which should be put at
 // rest.
 pub fn Ghost.replace_moves(edit self, take moves: List<Move>) -> List<Tap> {
@@ -211,12 +215,12 @@ pub fn Ghost.replace_moves(edit self, take moves: List<Move>) -> List<Tap> {
   claim @mode == if old @mode == :resting or @moves.is_empty() { :resting } else { :playing }
 
   changed = Tap.all.filter(tap => {
-    @is_learning(tap) or openings_in_lap(moves, tap) != openings_in_lap(@moves, tap)
+    @is_recording(tap) or openings_in_lap(moves, tap) != openings_in_lap(@moves, tap)
   })
 
   @mode = if moves.is_empty() or @mode == :resting { :resting } else { :playing }
   @moves = moves
-  @just_taught.retain(tap => not changed.has(tap))
+  @just_recorded.retain(tap => not changed.has(tap))
   @astray.extend(changed)
   changed.filter(tap => not @is_playing(tap) and not @muted.has(tap))
 }
@@ -239,7 +243,7 @@ pub fn Ghost.catch_up(edit self) -> List<Move> {
 }
 
 // Returns the moves to make before the next tick. The gentle ones come first, so that every tap is
-// back as its lesson found it before any is snapped.
+// back as its recording found it before any is snapped.
 pub fn Ghost.advance(edit self) -> List<Move> {
   claim @moves == old @moves and @muted == old @muted
   claim every move in result { @moves.has(move) and move.step == old @step }
@@ -249,30 +253,34 @@ pub fn Ghost.advance(edit self) -> List<Move> {
   // It makes every move that's due, unless it's muted, or the player has taken that tap over or has
   // just made it.
   spec left_to_make =
-    (old @moves).filter(move => move.step == old @step and not (old @just_taught).has(move.tap))
+    (old @moves).filter(move => move.step == old @step and not (old @just_recorded).has(move.tap))
   claim if old @mode is :playing | :waiting {
     result == gentle_first(left_to_make.filter(move => not @muted.has(move.tap)))
   }
 
-  claim if old @mode is :learning(lesson) {
+  claim if old @mode is :recording(recording) {
     result == gentle_first(
-      left_to_make.filter(move => not @muted.has(move.tap) and not lesson.taps.has(move.tap))
+      left_to_make.filter(move => not @muted.has(move.tap) and not recording.taps.has(move.tap))
     )
   }
 
-  claim @just_taught.is_empty()
+  claim @just_recorded.is_empty()
 
-  // A lesson ends when the lap comes round to its start, and time never begins one.
+  // A recording ends when the lap comes round to its start, and time never begins one.
   claim @step == (old @step + 1) % 64
   claim @mode
-    == if old @mode is :learning(lesson) and lesson.start == @step { :playing } else { old @mode }
+    == if old @mode is :recording(recording) and recording.start == @step {
+      :playing
+    } else {
+      old @mode
+    }
 
   due = @moves
-    .filter(move => move.step == @step and not @just_taught.has(move.tap))
+    .filter(move => move.step == @step and not @just_recorded.has(move.tap))
     .filter(move => @is_playing(move.tap))
-  @just_taught = []
+  @just_recorded = []
   @step = (@step + 1) % lap
-  if @mode is :learning(lesson) and lesson.start == @step { @mode = :playing }
+  if @mode is :recording(recording) and recording.start == @step { @mode = :playing }
   due.filter(move => move.is_gentle()) + due.filter(move => not move.is_gentle())
 }
 
@@ -282,5 +290,5 @@ spec fn gentle_first(moves: [Move]) -> [Move] {
 
 // It keeps its hands off the taps that are muted, and those that the player has taken over.
 pub fn Ghost.is_playing(self, tap: Tap) -> Bool {
-  @mode != :resting and not @muted.has(tap) and not @is_learning(tap) and @knows(tap)
+  @mode != :resting and not @muted.has(tap) and not @is_recording(tap) and @has_part(tap)
 }

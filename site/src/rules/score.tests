@@ -74,7 +74,7 @@ test "from rest, the first lap snaps as hard as the next, wherever the taps were
   var room = Bathroom(pipework, standing), ghost = Ghost(moves_from(scribbles))
   if muted is some(tap) { ghost.toggle_mute(tap) }
   for _ in 0..ticks_in % 4 { _ = play_tick(edit ghost, edit room) }
-  if is_by_record { ghost.begin_lesson() } else { ghost.play() }
+  if is_by_record { ghost.wait_to_record() } else { ghost.play() }
   heard = List.filled_by(2 * lap, _ => {
     room.make_all(ghost.catch_up())
     room.make_all(ghost.advance())

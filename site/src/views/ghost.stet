@@ -5,7 +5,7 @@ import ../rules/ghost { Mode, lap }
 import ../rules/layout
 import ./slider { Slider }
 
-live is_in_lesson = player.ghost.is_in_lesson()
+live is_record_on = player.ghost.is_record_on()
 
 pub view GhostPanel() {
   <section class="panel" aria-label="The ghost">
@@ -31,25 +31,26 @@ pub view GhostPanel() {
   </section>
 }
 
-table story(mode: Mode, knows_nothing: Bool) -> Str {
-  :resting     | true  => "Record four bars, and the ghost will keep turning the taps as you did."
-  :resting     | false => "The ghost is resting. It remembers its tune."
-  :playing     | _     => "The ghost has the taps. Play along, or record another part."
-  :waiting     | _     => "The ghost is watching. The four bars start when you turn a tap."
-  :learning(_) | _     => "Recording. Each tap that you turn gets a new part."
+table story(mode: Mode, has_no_parts: Bool) -> Str {
+  :resting      | true  => "Record four bars, and the ghost will keep turning the taps as you did."
+  :resting      | false => "The ghost is resting. It remembers its tune."
+  :playing      | _     => "The ghost has the taps. Play along, or record another part."
+  :waiting      | _     => "The ghost is watching. The four bars start when you turn a tap."
+  :recording(_) | _     => "Recording. Each tap that you turn gets a new part."
 }
 
 view RecordButton() {
   live label = match player.ghost.mode {
     :waiting => "Cancel"
-    :learning(lesson) => "Finish (bar {(player.ghost.step - lesson.start).floor_mod(lap) / 16 + 1})"
+    :recording(recording) =>
+      "Finish (bar {(player.ghost.step - recording.start).floor_mod(lap) / 16 + 1})"
     else => "Record"
   }
 
   <button
     class="record"
-    class.live={@is_in_lesson}
-    on.click={if @is_in_lesson { player.end_lesson() } else { player.begin_lesson() }}
+    class.live={@is_record_on}
+    on.click={if @is_record_on { player.end_recording() } else { player.wait_to_record() }}
   >
     <span class="lamp"></span>
     {@label}

@@ -4,8 +4,8 @@ import ../sound/output { Output }
 
 with test_tabs, Output = NoSound {}
 
-// Teaches the ghost to hold the basin at 30% for one second. It returns a second into the lap.
-fn teach_the_basin(tab: BrowserTab) {
+// Records the basin at 30% for one second. It returns a second into the lap.
+fn record_the_basin(tab: BrowserTab) {
   tab.set_frame_rate(20)
   tab.click("Record")
   wait(1s)
@@ -17,7 +17,7 @@ fn teach_the_basin(tab: BrowserTab) {
 test "the ghost repeats a recording every four bars, snap and all" {
   tab = open_tab("/")
   expect tab.is_disabled("Play")
-  teach_the_basin(tab)
+  record_the_basin(tab)
   wait(1500ms)
   expect tab.is_visible("Finish (bar 2)")
   wait(5300ms)
@@ -36,7 +36,7 @@ test "a faster tempo shortens the lap" {
   tab = open_tab("/")
   tab.type("Tempo", "180")
   expect tab.is_visible("180 bpm")
-  teach_the_basin(tab)
+  record_the_basin(tab)
   wait(4200ms)
   expect tab.value("Basin") == "0"
   wait(400ms)
@@ -45,7 +45,7 @@ test "a faster tempo shortens the lap" {
 
 test "a stopped ghost lets go of its own taps without a knock, and leaves the player's" {
   tab = open_tab("/")
-  teach_the_basin(tab)
+  record_the_basin(tab)
   tab.click("Finish (bar 1)")
   tab.type("Bucket", "40")
   expect becomes_true(8s, () => tab.value("Basin") == "30")
@@ -60,7 +60,7 @@ test "a stopped ghost lets go of its own taps without a knock, and leaves the pl
   expect tab.value("Basin") == "30"
 }
 
-test "a canceled recording teaches nothing" {
+test "a canceled recording makes no part" {
   tab = open_tab("/")
   tab.click("Record")
   tab.click("Cancel")
@@ -70,7 +70,7 @@ test "a canceled recording teaches nothing" {
 
 test "Hush and Escape quiet every tap, even in the middle of a recording" {
   tab = open_tab("/")
-  teach_the_basin(tab)
+  record_the_basin(tab)
   tab.type("Cold shower", "40")
   tab.click("Hush")
   expect tab.count(css(".singing")) == 0 and tab.is_enabled("Play") and tab.is_visible("Record")

@@ -99,7 +99,7 @@ pub view PartSheet(tap: Tap, tool: Tool) {
   live own_tune = player.tune_without(player.ghost.muted.filter(other => other != tap))
   live heard = Score(@heard_tune)
   live score = if @is_muted { Score(@own_tune) } else { @heard }
-  live is_locked = player.ghost.is_in_lesson()
+  live is_locked = player.ghost.is_record_on()
 
   // What the tool would do at the cursor. A stretch of knocks goes the same way as its first.
   live change: Change? = match @cursor.row {
@@ -184,7 +184,7 @@ pub view PartSheet(tap: Tap, tool: Tool) {
             "{step + 1}"
           </span>
         }
-        if player.ghost.knows(tap) { <Marks score={@score} tap={tap}/> }
+        if player.ghost.has_part(tap) { <Marks score={@score} tap={tap}/> }
         <Highlight cursor={@cursor} is_whole_height={@change == :rub_out}/>
       </div>
     </div>
@@ -220,7 +220,7 @@ view Zoom(edit zoomed: Int?) {
 fn readout(score: Score, tap: Tap, cursor: Cursor) -> Text {
   ticks = ticks_in(cursor.stretch())
   if cursor.anchor != cursor.step { return ticks }
-  if not player.ghost.knows(tap) { return "{ticks}: no part yet" }
+  if not player.ghost.has_part(tap) { return "{ticks}: no part yet" }
   tick = score.ticks[cursor.step]
   knock = if score.has_knock(tap, cursor.step) { "a knock, then " } else { "" }
   muted = if player.ghost.muted.has(tap) { " (muted)" } else { "" }
@@ -274,7 +274,7 @@ view Playhead() {
 
 view Others(score: Score, tap: Tap) {
   for other in Tap.all {
-    if other != tap and player.ghost.knows(other) and not player.ghost.muted.has(other) {
+    if other != tap and player.ghost.has_part(other) and not player.ghost.muted.has(other) {
       <path class="other tap-{other.name}" d={outline(score, other)}/>
     }
   }

@@ -51,7 +51,7 @@ pub view PaperRoll() {
         <Icon name={icons.redo_2}/>
       </button>
     </div>
-    <tabs.Panel id="roll" class="paper" class.recording={player.ghost.mode is :learning(_)}>
+    <tabs.Panel id="roll" class="paper" class.recording={player.ghost.mode is :recording(_)}>
       if @chosen is some(tap) { <PartSheet tap={tap} tool={@tool}/> } else { <Heard/> }
       <div class="tube"></div>
     </tabs.Panel>
@@ -64,7 +64,7 @@ view Tools() {
       <button
         class="small"
         aria-pressed={choice == @tool}
-        disabled={player.ghost.is_in_lesson()}
+        disabled={player.ghost.is_record_on()}
         on.click={@tool = choice}
       >
         {choice.label}
@@ -75,7 +75,7 @@ view Tools() {
 
 view MuteButton(tap: Tap) {
   live is_muted = player.ghost.muted.has(tap)
-  live has_part = player.ghost.knows(tap) and not player.ghost.is_learning(tap)
+  live has_part = player.ghost.has_part(tap) and not player.ghost.is_recording(tap)
 
   <button
     class="small"
@@ -91,7 +91,7 @@ view MuteButton(tap: Tap) {
 view PartName(tap: Tap) {
   <span
     class="part-name tap-{tap.name}"
-    class.known={player.ghost.knows(tap)}
+    class.known={player.ghost.has_part(tap)}
     class.silenced={player.ghost.muted.has(tap)}
   >
     {tap.label}<span class="sr-only">" part"</span>
