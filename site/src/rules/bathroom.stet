@@ -124,7 +124,7 @@ pub fn Bathroom.make_all(edit self, moves: [Move]) {
       == (moves.last_where(move => move.tap == tap)?.opening else old @openings[Int(tap)])
   }
 
-  claim if moves.all(move => move.manner is :gentle | :quiet) { @snapped == old @snapped }
+  claim if moves.all(move => move.manner is :preset | :ease) { @snapped == old @snapped }
   claim @pipework == old @pipework and @knocks == old @knocks
 
   for tap in Tap.all {
@@ -142,7 +142,7 @@ fn Bathroom.make(edit self, move: Move) {
   @ease(move.tap, move.opening)
 
   // The ghost has put the tap back as its recording found it, which changes every tap's flow.
-  if move.is_gentle() { @settle() }
+  if move.is_preset() { @settle() }
 }
 
 // Snaps a tap, and has it back where it was before any other feels it. One that's passing too

@@ -195,7 +195,7 @@ fn knock_on(tap: Tap, opening: Opening) -> Move { Move { step: 0, tap, opening, 
 test "a written knock snaps the flow that there was, and leaves the tap at its new opening" {
   var room = with_cistern_running()
   room.make_all([
-    Move { step: 0, tap: :cistern, opening: 0, manner: :gentle },
+    Move { step: 0, tap: :cistern, opening: 0, manner: :preset },
     knock_on(:cistern, 30),
   ])
   expect bangs_of(edit room) == [(:snapped_tap, :cistern, 55_200)]
@@ -204,7 +204,7 @@ test "a written knock snaps the flow that there was, and leaves the tap at its n
 
 test "a quiet move shuts a tap without a knock" {
   var room = with_cistern_running()
-  room.make_all([Move { step: 0, tap: :cistern, opening: 0, manner: :quiet }])
+  room.make_all([Move { step: 0, tap: :cistern, opening: 0, manner: :ease }])
   expect bangs_of(edit room) == [] and room.openings == [0; 6]
 }
 

@@ -19,7 +19,7 @@ type Part = [Cell; lap]
 
 // The tune's moves once the edit has been made. They're the same ones if it changes nothing.
 pub fn Edit.moves_for(self, tune: Tune) -> List<Move> {
-  // The other taps' moves all stay, in order. At most, some are made quiet and knocks are added.
+  // The other taps' moves all stay, in order. At most, some are eased and knocks are added.
   claim placings(result, @tap) == placings(tune.moves, @tap)
 
   score = Score(tune)
@@ -39,7 +39,7 @@ pub fn Edit.moves_for(self, tune: Tune) -> List<Move> {
 
 spec fn placings(moves: [Move], edited: Tap) -> [(Step, Tap, Opening, Bool)] {
   others = other_parts(moves, edited).filter(move => move.manner != :knock)
-  others.map(move => (move.step, move.tap, move.opening, move.is_gentle()))
+  others.map(move => (move.step, move.tap, move.opening, move.is_preset()))
 }
 
 fn part_of(tune: Tune, score: Score, tap: Tap) -> Part? {
@@ -115,7 +115,7 @@ fn with_openings(moves: [Move], tap: Tap, found: Part?, wanted: Part) -> List<Mo
     }
 
     if not is_right {
-      kept.push(Move { step, tap, opening: cell.opening, manner: :quiet })
+      kept.push(Move { step, tap, opening: cell.opening, manner: :ease })
     }
   }
 
@@ -133,11 +133,11 @@ fn what_stays(move: Move, found: Cell, wanted: Cell) -> Move? {
   is_unmoved = wanted.opening == found.opening
   match move.manner {
     :knock if wanted == found => move
-    :quiet if is_unmoved => move
+    :ease if is_unmoved => move
     // These may be a recorded snap, which is then as hard as it was.
-    :turn | :gentle if is_unmoved or wanted.has_knock => move
+    :turn | :preset if is_unmoved or wanted.has_knock => move
     // Other taps' snaps are judged by where this leaves the tap.
-    :gentle => Move { ..move, opening: wanted.opening }
+    :preset => Move { ..move, opening: wanted.opening }
     else => none
   }
 }
@@ -155,7 +155,7 @@ fn with_knocks(tune: Tune, before: Score, edited: Tap, wanted: Part) -> List<Mov
     is_unwanted =
       now.has_knock(move.tap, move.step) and not is_due(before, edited, wanted, move.tap, move.step)
     is_shut = move.manner == :turn and move.opening == 0
-    moves.push(if is_shut and is_unwanted { Move { ..move, manner: :quiet } } else { move })
+    moves.push(if is_shut and is_unwanted { Move { ..move, manner: :ease } } else { move })
   }
 
   for step, tick in now.ticks {

@@ -116,9 +116,9 @@ test "another tap that was eased shut stays silent when it's given more water" {
 test "another tap's snap is as hard while the water's the same" {
   var tune = Tune {
     moves: [
-      Move { step: 0, tap: :hot_shower, opening: 18, manner: :gentle },
+      Move { step: 0, tap: :hot_shower, opening: 18, manner: :preset },
       Move { step: 0, tap: :hot_shower, opening: 0 },
-      Move { step: 0, tap: :bath, opening: 0, manner: :gentle },
+      Move { step: 0, tap: :bath, opening: 0, manner: :preset },
       Move { step: 8, tap: :bath, opening: 100 },
     ],
   }

@@ -16,21 +16,21 @@ pub type Manner =
   // As the player turned the tap, so it knocks if it shuts off enough water.
   | turn
   // Before the turns, and without a knock. Their snaps are judged by the flows that it leaves.
-  | gentle
+  | preset
   // In its place among the turns, and without a knock.
-  | quiet
-  // As a quiet one, but the tap is snapped before any move on that step, however little it passes.
+  | ease
+  // As `ease`, but the tap is snapped before any move on that step, however little it passes.
   | knock
 
 // A move is made just before the tick that has its step.
 pub data Move { step: Step, tap: Tap, opening: Opening, manner: Manner = :turn }
 
-pub fn Move.is_gentle(self) -> Bool { @manner == :gentle }
+pub fn Move.is_preset(self) -> Bool { @manner == :preset }
 
 // Where a step's moves leave a tap, if they move it.
 pub fn opening_set(moves: [Move], tap: Tap, step: Step) -> Opening? {
   due = moves.filter(move => move.tap == tap and move.step == step)
-  (due.last_where(move => not move.is_gentle()) else try due.last()).opening
+  (due.last_where(move => not move.is_preset()) else try due.last()).opening
 }
 
 // A tap's opening on each tick as the lap repeats, if it has a part.
@@ -180,9 +180,9 @@ fn Ghost.start_part(edit self, tap: Tap, step: Step, found: Opening) {
 
   opening = if @has_part(tap) { resting_openings[Int(tap)] } else { found }
   @moves.retain(move => move.tap != tap)
-  @moves.push(Move { step, tap, opening, manner: :gentle })
+  @moves.push(Move { step, tap, opening, manner: :preset })
   if found != opening {
-    @moves.push(Move { step: @step, tap, opening: found, manner: :gentle })
+    @moves.push(Move { step: @step, tap, opening: found, manner: :preset })
   }
 }
 
@@ -229,7 +229,7 @@ pub fn Ghost.replace_moves(edit self, take moves: List<Move>) -> List<Tap> {
 // those of `advance`.
 pub fn Ghost.catch_up(edit self) -> List<Move> {
   claim @moves == old @moves and @step == old @step and @mode == old @mode
-  claim every move in result { move.manner == :gentle and @is_playing(move.tap) }
+  claim every move in result { move.manner == :preset and @is_playing(move.tap) }
   claim every tap in old @astray {
     if @is_playing(tap) and openings_in_lap(@moves, tap) is some(part) {
       result.any(move => move.tap == tap and move.opening == part[(@step + 63) % 64])
@@ -238,11 +238,11 @@ pub fn Ghost.catch_up(edit self) -> List<Move> {
 
   step = (@step + lap - 1) % lap
   replace(edit @astray, []).filter(tap => @is_playing(tap)).filter_map(tap => {
-    Move { step, tap, opening: (try openings_in_lap(@moves, tap))[step], manner: :gentle }
+    Move { step, tap, opening: (try openings_in_lap(@moves, tap))[step], manner: :preset }
   })
 }
 
-// Returns the moves to make before the next tick. The gentle ones come first, so that every tap is
+// Returns the moves to make before the next tick. The presets come first, so that every tap is
 // back as its recording found it before any is snapped.
 pub fn Ghost.advance(edit self) -> List<Move> {
   claim @moves == old @moves and @muted == old @muted
@@ -255,11 +255,11 @@ pub fn Ghost.advance(edit self) -> List<Move> {
   spec left_to_make =
     (old @moves).filter(move => move.step == old @step and not (old @just_recorded).has(move.tap))
   claim if old @mode is :playing | :waiting {
-    result == gentle_first(left_to_make.filter(move => not @muted.has(move.tap)))
+    result == presets_first(left_to_make.filter(move => not @muted.has(move.tap)))
   }
 
   claim if old @mode is :recording(recording) {
-    result == gentle_first(
+    result == presets_first(
       left_to_make.filter(move => not @muted.has(move.tap) and not recording.taps.has(move.tap))
     )
   }
@@ -281,11 +281,11 @@ pub fn Ghost.advance(edit self) -> List<Move> {
   @just_recorded = []
   @step = (@step + 1) % lap
   if @mode is :recording(recording) and recording.start == @step { @mode = :playing }
-  due.filter(move => move.is_gentle()) + due.filter(move => not move.is_gentle())
+  due.filter(move => move.is_preset()) + due.filter(move => not move.is_preset())
 }
 
-spec fn gentle_first(moves: [Move]) -> [Move] {
-  moves.filter(move => move.is_gentle()) + moves.filter(move => not move.is_gentle())
+spec fn presets_first(moves: [Move]) -> [Move] {
+  moves.filter(move => move.is_preset()) + moves.filter(move => not move.is_preset())
 }
 
 // It keeps its hands off the taps that are muted, and those that the player has taken over.

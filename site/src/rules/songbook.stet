@@ -1,7 +1,7 @@
 // The tunes that the ghost knows by heart. A tap's part has a mark for each half beat:
 //   1 to 6  sings that note              -  keeps it in tune as the other taps steal
 //   .       leaves the tap alone         W  throws it wide open
-//   x       snaps it shut                _  eases it shut
+//   x       snaps it shut                _  shuts it without a knock
 import ./ghost { Move, Tempo, lap }
 import ./plumbing { Cushion, Length, Opening, Openings, Pipe, Pipework, Tap, resting_openings }
 import ./song { opening_for_note }
@@ -79,7 +79,7 @@ fn arrange(tempo: Tempo, pipework: Pipework, parts: [(Tap, Str)]) -> Tune {
     for (tap, mark) in marks {
       opening = openings[Int(tap)]
       if opening != before[Int(tap)] or mark == 'x' {
-        moves.push(Move { step, tap, opening, manner: if mark == '_' { :gentle } else { :turn } })
+        moves.push(Move { step, tap, opening, manner: if mark == '_' { :preset } else { :turn } })
       }
     }
   }

@@ -95,13 +95,13 @@ test "a damaged code is refused, or is some other tune's" (tune: Tune, at: u8, b
 
 // Links that have been shared have to go on working.
 expect decode_from_link("AXgAABISAAABAwECAQIBAQABAQEBAAEBAQMBAQUHHg")
-  == Tune { moves: [Move { step: 5, tap: :bath, opening: 30, manner: :gentle }] }
+  == Tune { moves: [Move { step: 5, tap: :bath, opening: 30, manner: :preset }] }
 
 expect decode_from_link("42.AXgAABISAAABAwECAQIBAQABAQEBAAEBAQMBAQUHHg")
-  == Tune { moves: [Move { step: 5, tap: :bath, opening: 30, manner: :gentle }] }
+  == Tune { moves: [Move { step: 5, tap: :bath, opening: 30, manner: :preset }] }
 
 expect decode("AXgAABISAAABAwECAQIBAQABAQEBAAEBAQMBAQQQMAgWAA")?.moves == [
-  Move { step: 4, tap: :bucket, opening: 48, manner: :quiet },
+  Move { step: 4, tap: :bucket, opening: 48, manner: :ease },
   Move { step: 8, tap: :bucket, opening: 0, manner: :knock },
 ]
 
