@@ -1,11 +1,11 @@
 // The bathroom as it is now, the clock that moves it, and what the player can do to it.
+import ./drawing/roll { Roll }
 import ./rules/bathroom { Bathroom, Beat, shower_water }
 import ./rules/editing { Edit }
-import ./rules/ghost { Ghost, Tempo, usual_tempo }
+import ./rules/ghost { Ghost, Tempo, ticks_per_beat, usual_tempo }
 import ./rules/plumbing {
   Cushion, Length, Opening, Openings, Pipe, Pipework, Tap, resting_openings,
 }
-import ./rules/roll { Roll }
 import ./rules/song { middle_note, opening_for_note, song }
 import ./rules/undo_history { UndoHistory }
 import ./rules/tune { Tune }
@@ -194,9 +194,7 @@ task keep_time {
   var last_tick = await Window.next_frame()
   loop {
     now = await Window.next_frame()
-
-    // There are four ticks to a beat.
-    ms_per_tick = 15_000.0 / F64(@tempo)
+    ms_per_tick = 60_000.0 / F64(ticks_per_beat * @tempo)
 
     // A hidden tab gets no frames. The ticks that it missed are dropped, and not played in a rush.
     if now - last_tick > 4.0 * ms_per_tick { last_tick = now - ms_per_tick }

@@ -1,9 +1,13 @@
 // The ghost, who records what the player does to the taps in one lap, and repeats it for ever.
 import ./plumbing { Opening, Tap, resting_openings }
 
-// A lap is four bars of sixteen ticks.
-pub const lap = 64
+pub const ticks_per_beat = 4
 
+// A bar is four beats, and a lap is four bars. Both are counted in ticks.
+pub const bar = 4 * ticks_per_beat
+pub const lap = 4 * bar
+
+// A tick's place in the lap. The page counts these from 1.
 pub type Step = Int where 0 <= it < lap
 
 // A tempo is in beats a minute.

@@ -1,6 +1,5 @@
 // How much louder a knock bangs on a loose pipe.
 import ../rules/bathroom { Bang }
-import ../rules/lane { heft }
 import ../rules/source { Snap, Source }
 import ./clang { peak_of }
 import ./parts { limited, unlimited }
@@ -24,9 +23,6 @@ pub fn gain_of(bang: Bang) -> F64 {
   // A bare bang may already be as near to its snap as it can safely go.
   if gain > 1.0 { gain } else { 1.0 }
 }
-
-// How big a bang is drawn, which grows as its sound does. A hard snap is about 1.
-pub fn size_of(bang: Bang) -> F64 { heft(bang.strength) * gain_of(bang) }
 
 // Snaps whose pulses have met add their energies, as the pulses do.
 fn ceiling(source: Source) -> F64 {

@@ -1,7 +1,7 @@
 // The ghost's panel, and the ghost itself in the picture.
 import icons { Icon }
 import ../player
-import ../rules/ghost { Mode, lap }
+import ../rules/ghost { Mode, bar, lap }
 import ../rules/layout
 import ./slider { Slider }
 
@@ -43,7 +43,7 @@ view RecordButton() {
   live label = match player.ghost.mode {
     :waiting => "Cancel"
     :recording(recording) =>
-      "Finish (bar {(player.ghost.step - recording.start).floor_mod(lap) / 16 + 1})"
+      "Finish (bar {(player.ghost.step - recording.start).floor_mod(lap) / bar + 1})"
     else => "Record"
   }
 

@@ -1,11 +1,11 @@
 // Knocks in the picture: a bulge that runs along a pipe, and a flash where it bangs.
+import ../drawing/bangs { size_of }
 import ../player
 import ../rules/bathroom { Bang, Struck }
 import ../rules/echo { Heading }
 import ../rules/lane { heft }
 import ../rules/plumbing { Length, Pipe }
 import ../rules/layout
-import ../sound/loose { size_of }
 
 // Each bulge is one round dash of the pipe's own path, so it follows the loops.
 pub view Bulges(pipe: Pipe, path: Str) {

@@ -1,13 +1,11 @@
 // One tap's part, on the roll.
 import ../player
 import ../rules/editing { Change, Edit, Note }
-import ../rules/ghost { Step, lap }
+import ../rules/ghost { Step, bar, lap, ticks_per_beat }
 import ../rules/plumbing { Tap }
 import ../rules/score { Run, Score, Stretch }
 import ../rules/song { Sound, middle_note, note_name, pitch_of_note, place_among_notes }
 import ./fingers { is_stopping_page }
-
-const bar = 16
 
 type Row = ticks | gushes | note(Note) | dribbles | knocks
 
@@ -179,7 +177,7 @@ pub view PartSheet(tap: Tap, tool: Tool) {
           <Others score={@heard} tap={tap}/>
           <Playhead/>
         </svg>
-        for step in 0..lap by 4 {
+        for step in 0..lap by ticks_per_beat {
           <span class="number" aria-hidden="true" style.left="{percent_across(step)}%">
             "{step + 1}"
           </span>
@@ -259,9 +257,9 @@ view Ruling() {
   for step in 0..lap {
     <path
       class="line"
-      class.beat={step % 4 == 0}
+      class.beat={step % ticks_per_beat == 0}
       class.bar={step % bar == 0}
-      d="M {step} {if step % 4 == 0 { 0 } else { 1 }} V {rows.size}"
+      d="M {step} {if step % ticks_per_beat == 0 { 0 } else { 1 }} V {rows.size}"
     />
   }
 }

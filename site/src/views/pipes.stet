@@ -1,4 +1,5 @@
 // The pipes in the picture, and the fittings that join them.
+import ../drawing/pipe_paths { placement, span_of, winding }
 import ../player
 import ../rules/plumbing { Pipe }
 import ./knocks { Bulges }
@@ -26,7 +27,7 @@ fn is_hot(pipe: Pipe) -> Bool {
 }
 
 view PipeRun(pipe: Pipe) {
-  live path = layout.winding(layout.span(pipe), player.room.pipework.length(pipe))
+  live path = winding(span_of(pipe), player.room.pipework.length(pipe))
   live flow = player.flows.through(pipe)
   live cushion = player.room.pipework.cushion(pipe)
 
@@ -35,11 +36,11 @@ view PipeRun(pipe: Pipe) {
     role="presentation"
     class.hot={is_hot(pipe)}
     class.chosen={pipe == toolbox.chosen}
-    transform={layout.placement(pipe)}
+    transform={placement(pipe)}
     on.click={toolbox.choose(pipe)}
   >
     <path class="halo" d={@path}/>
-    if @cushion == :loose { <Rattle span={layout.span(pipe)}/> }
+    if @cushion == :loose { <Rattle span={span_of(pipe)}/> }
     <path class="outline" d={@path}/>
     <path class="metal" d={@path}/>
     if @flow > 0 {

@@ -1,10 +1,10 @@
 // The last four bars or one of the ghost's parts, on the only roll of paper that's to hand.
 import icons { Icon }
 import widgets/tabs
+import ../drawing/roll { Column }
 import ../player
-import ../rules/ghost { lap }
+import ../rules/ghost { bar, lap, ticks_per_beat }
 import ../rules/plumbing { Tap }
-import ../rules/roll { Column }
 import ./part { PartSheet, Tool }
 
 // The tap whose part is shown. With none, the roll shows what's been heard.
@@ -111,8 +111,8 @@ view Heard() {
     role="img"
     aria-label="The notes, knocks and yelps of the last four bars"
   >
-    for step in 0..lap by 4 {
-      <path class="beat" class.bar={step % 16 == 0} d="M {step} 0 V 100"/>
+    for step in 0..lap by ticks_per_beat {
+      <path class="beat" class.bar={step % bar == 0} d="M {step} 0 V 100"/>
     }
     <path class="knocks" d={strokes(@columns, column => knock_stroke(column))}/>
     <path

@@ -1,8 +1,8 @@
 // A record of the last lap, like a player piano's roll. Each step has a column.
-import ../sound/loose { size_of }
-import ./bathroom { Beat }
-import ./ghost { Step, lap }
-import ./song { Song }
+import ../rules/bathroom { Beat }
+import ../rules/ghost { Step, lap }
+import ../rules/song { Song }
+import ./bangs { size_of }
 
 // `pitches` has each tap's, and `knock` is the size of the loudest bang.
 pub data Column { pitches: List<F64?> = [], knock: F64 = 0.0, has_yelp: Bool = false }
