@@ -1,9 +1,10 @@
 import widgets/dialog
 import widgets/toasts
-import ./keys
-import ./player
+import ./commands
 import ./rules/shelf { Shelf }
 import ./sound/output { Output, WebAudio }
+import ./state/keys
+import ./state/player
 import ./views/ghost { GhostPanel }
 import ./views/roll { PaperRoll }
 import ./views/scene { Scene }
@@ -26,6 +27,7 @@ view Page() {
     on.keydown={
       Output.wake()
       keys.press(event)
+      commands.press(event)
     }
     on.keyup={keys.release(event)}
   >

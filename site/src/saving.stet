@@ -4,10 +4,10 @@ import router
 import storage
 import widgets/dialog
 import widgets/toasts
-import ./player
 import ./rules/shelf { Kept, Shelf }
 import ./rules/tune { Tune }
 import ./rules/tune_code { TooLong, decode, decode_from_link, encode_for_link }
+import ./state/player
 
 live stored = storage.slot("shower-pipes", Shelf {})
 

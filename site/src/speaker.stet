@@ -1,7 +1,8 @@
 // Tells the synth what the bathroom is doing, and how loud to be.
-import ./player
 import ./sound/output { Output }
 import ./sound/synth { Cue }
+import ./state/clock
+import ./state/room
 
 pub type Volume = Int where 0 <= it <= 100
 
@@ -31,15 +32,15 @@ task watch_visibility {
 task send_cues {
   var sent_tick = 0
   loop {
-    (flows, level) = (player.flows.at_taps(), @gain)
-    fresh = player.recent.filter(played => played.tick > sent_tick)
-    sent_tick = player.ticks
+    (flows, level) = (room.flows.at_taps(), @gain)
+    fresh = clock.recent.filter(played => played.tick > sent_tick)
+    sent_tick = clock.ticks
     Output.play(Cue {
       flows,
       volume: level,
       beats: fresh.map(played => (played.time, played.beat)),
     })
 
-    await until player.flows.at_taps() != flows or @gain != level or player.ticks != sent_tick
+    await until room.flows.at_taps() != flows or @gain != level or clock.ticks != sent_tick
   }
 }

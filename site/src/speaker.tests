@@ -47,10 +47,10 @@ test "the synth is sent every bang and yelp of a tune, each on its own tick" {
   wait(5s)
   sent = Output.play.calls.flat_map(call => call.args.cue.beats)
 
-  var room = Bathroom(piece.tune.pipework, piece.tune.openings)
+  var model = Bathroom(piece.tune.pipework, piece.tune.openings)
   beats = List.filled_by(36, step => {
-    room.make_all(piece.tune.moves.filter(move => move.step == step))
-    room.tick()
+    model.make_all(piece.tune.moves.filter(move => move.step == step))
+    model.tick()
   })
 
   expect beats.count(beat => beat.yelp is not none) > 1

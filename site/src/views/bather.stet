@@ -1,10 +1,11 @@
 // The bather, who is drawn from the middle of the bath's rim.
-import ../player
 import ../rules/bather { Mood, mood_in }
+import ../state/clock
+import ../state/room
 import ./figures { celsius }
 
-live mood = mood_in(player.water)
-live outcry = player.recent.last_where(played => played.beat.yelp is not none)
+live mood = mood_in(room.water)
+live outcry = clock.recent.last_where(played => played.beat.yelp is not none)
 
 // Each of these is a path. The eyes and the mouth are drawn from the middle of the face.
 data Face { eyes: Str, brows: Str, mouth: Str }
@@ -98,7 +99,7 @@ view Duck() {
 }
 
 view Spray() {
-  live flow = player.flows.out_of(:hot_shower) + player.flows.out_of(:cold_shower)
+  live flow = room.flows.out_of(:hot_shower) + room.flows.out_of(:cold_shower)
 
   if @flow > 0 {
     <g class="spray" stroke-width={F64(@flow).sqrt() / 6.0}>
@@ -128,7 +129,7 @@ pub view Outcry() {
 
 pub view Thermometer() {
   <p class="thermometer {@mood.name}">
-    if player.water is some(water) { <strong>"{celsius(water)} "</strong> }
+    if room.water is some(water) { <strong>"{celsius(water)} "</strong> }
     {@mood.label}
   </p>
 }

@@ -1,11 +1,12 @@
 // The ghost's panel, and the ghost itself in the picture.
 import icons { Icon }
-import ../player
 import ../rules/ghost { Mode, bar, lap }
 import ../rules/layout
+import ../state/haunting
+import ../state/player
 import ./slider { Slider }
 
-live is_record_on = player.ghost.is_record_on()
+live is_record_on = haunting.ghost.is_record_on()
 
 pub view GhostPanel() {
   <section class="panel" aria-label="The ghost">
@@ -15,7 +16,7 @@ pub view GhostPanel() {
       <PlayButton/>
     </div>
     <p class="hint story" role="status">
-      {story(player.ghost.mode, player.ghost.moves.is_empty())}
+      {story(haunting.ghost.mode, haunting.ghost.moves.is_empty())}
     </p>
     <label class="setting">
       "Tempo"
@@ -40,17 +41,17 @@ table story(mode: Mode, has_no_parts: Bool) -> Str {
 }
 
 view RecordButton() {
-  live label = match player.ghost.mode {
+  live label = match haunting.ghost.mode {
     :waiting => "Cancel"
     :recording(recording) =>
-      "Finish (bar {(player.ghost.step - recording.start).floor_mod(lap) / bar + 1})"
+      "Finish (bar {(haunting.ghost.step - recording.start).floor_mod(lap) / bar + 1})"
     else => "Record"
   }
 
   <button
     class="record"
     class.live={@is_record_on}
-    on.click={if @is_record_on { player.end_recording() } else { player.wait_to_record() }}
+    on.click={if @is_record_on { player.finish_recording() } else { player.record() }}
   >
     <span class="lamp"></span>
     {@label}
@@ -58,11 +59,11 @@ view RecordButton() {
 }
 
 view PlayButton() {
-  live is_resting = player.ghost.mode == :resting
+  live is_resting = haunting.ghost.mode == :resting
 
   <button
-    disabled={@is_resting and player.ghost.moves.is_empty()}
-    on.click={if @is_resting { player.start_ghost() } else { player.stop_ghost() }}
+    disabled={@is_resting and haunting.ghost.moves.is_empty()}
+    on.click={if @is_resting { haunting.play() } else { player.stop() }}
   >
     <Icon name={if @is_resting { icons.play } else { icons.square }}/>
     if @is_resting { "Play" } else { "Stop" }
@@ -71,10 +72,10 @@ view PlayButton() {
 
 // It waits under the ceiling until it has a tap to turn.
 pub view Apparition() {
-  live at = player.haunted_tap.map(tap => layout.end_of(tap.pipe))
+  live at = haunting.haunted_tap.map(tap => layout.end_of(tap.pipe))
     else layout.Point { x: 460, y: 160 }
 
-  if player.ghost.mode != :resting {
+  if haunting.ghost.mode != :resting {
     <g class="apparition" style.translate="{@at.x}px {@at.y}px">
       <g class="hover">
         <path

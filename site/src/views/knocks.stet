@@ -1,16 +1,17 @@
 // Knocks in the picture: a bulge that runs along a pipe, and a flash where it bangs.
 import ../drawing/bangs { size_of }
-import ../player
 import ../rules/bathroom { Bang, Struck }
 import ../rules/echo { Heading }
 import ../rules/lane { heft }
-import ../rules/plumbing { Length, Pipe }
 import ../rules/layout
+import ../rules/plumbing { Length, Pipe }
+import ../state/clock
+import ../state/room
 
 // Each bulge is one round dash of the pipe's own path, so it follows the loops.
 pub view Bulges(pipe: Pipe, path: Str) {
-  live pulses = player.room.knocks.in_pipe(pipe)
-  live length = player.room.pipework.length(pipe)
+  live pulses = room.bathroom.knocks.in_pipe(pipe)
+  live length = room.bathroom.pipework.length(pipe)
 
   for i, (pulse, due_in) in @pulses key i {
     <path
@@ -18,7 +19,7 @@ pub view Bulges(pipe: Pipe, path: Str) {
       d={path}
       pathLength="100"
       stroke-width={9.0 + 22.0 * heft(pulse.strength)}
-      stroke-dashoffset={-percent_along(pulse.heading, F64(due_in) - player.phase, @length)}
+      stroke-dashoffset={-percent_along(pulse.heading, F64(due_in) - clock.phase, @length)}
     />
   }
 }
@@ -41,7 +42,7 @@ table word_for(struck: Struck) -> Str {
 }
 
 pub view Flashes() {
-  for played in player.recent {
+  for played in clock.recent {
     for i, bang in played.beat.bangs key i { <Flash bang={bang}/> }
   }
 }

@@ -1,10 +1,12 @@
 // One tap's part, on the roll.
-import ../player
 import ../rules/editing { Change, Edit, Note }
 import ../rules/ghost { Step, bar, lap, ticks_per_beat }
 import ../rules/plumbing { Tap }
 import ../rules/score { Run, Score, Stretch }
 import ../rules/song { Sound, middle_note, note_name, pitch_of_note, place_among_notes }
+import ../state/edits
+import ../state/haunting
+import ../state/player
 import ./fingers { is_stopping_page }
 
 type Row = ticks | gushes | note(Note) | dribbles | knocks
@@ -92,12 +94,12 @@ pub view PartSheet(tap: Tap, tool: Tool) {
 
   // A muted part is shown as it would sound, though the others are shown with its water. The tunes
   // are live values so that a tick, which changes the ghost, doesn't work the scores out again.
-  live is_muted = player.ghost.muted.has(tap)
-  live heard_tune = player.tune_without(player.ghost.muted)
-  live own_tune = player.tune_without(player.ghost.muted.filter(other => other != tap))
+  live is_muted = haunting.ghost.muted.has(tap)
+  live heard_tune = player.tune_without(haunting.ghost.muted)
+  live own_tune = player.tune_without(haunting.ghost.muted.filter(other => other != tap))
   live heard = Score(@heard_tune)
   live score = if @is_muted { Score(@own_tune) } else { @heard }
-  live is_locked = player.ghost.is_record_on()
+  live is_locked = haunting.ghost.is_record_on()
 
   // What the tool would do at the cursor. A stretch of knocks goes the same way as its first.
   live change: Change? = match @cursor.row {
@@ -109,7 +111,7 @@ pub view PartSheet(tap: Tap, tool: Tool) {
   }
 
   fn make(chosen: Change?) {
-    player.edit_part(Edit { tap, stretch: @cursor.stretch(), change: chosen else return })
+    edits.make(Edit { tap, stretch: @cursor.stretch(), change: chosen else return }, player.tune)
   }
 
   fn take_hold(event: PointerEvent) {
@@ -182,7 +184,7 @@ pub view PartSheet(tap: Tap, tool: Tool) {
             "{step + 1}"
           </span>
         }
-        if player.ghost.has_part(tap) { <Marks score={@score} tap={tap}/> }
+        if haunting.ghost.has_part(tap) { <Marks score={@score} tap={tap}/> }
         <Highlight cursor={@cursor} is_whole_height={@change == :rub_out}/>
       </div>
     </div>
@@ -218,10 +220,10 @@ view Zoom(edit zoomed: Int?) {
 fn readout(score: Score, tap: Tap, cursor: Cursor) -> Text {
   ticks = ticks_in(cursor.stretch())
   if cursor.anchor != cursor.step { return ticks }
-  if not player.ghost.has_part(tap) { return "{ticks}: no part yet" }
+  if not haunting.ghost.has_part(tap) { return "{ticks}: no part yet" }
   tick = score.ticks[cursor.step]
   knock = if score.has_knock(tap, cursor.step) { "a knock, then " } else { "" }
-  muted = if player.ghost.muted.has(tap) { " (muted)" } else { "" }
+  muted = if haunting.ghost.muted.has(tap) { " (muted)" } else { "" }
   "{ticks}: {knock}{tick.sound(tap).word()} at {tick.openings[Int(tap)]}%{muted}"
 }
 
@@ -265,14 +267,14 @@ view Ruling() {
 }
 
 view Playhead() {
-  if player.ghost.mode != :resting {
-    <path class="playhead" d="M {player.ghost.step} 0 V {rows.size}"/>
+  if haunting.ghost.mode != :resting {
+    <path class="playhead" d="M {haunting.ghost.step} 0 V {rows.size}"/>
   }
 }
 
 view Others(score: Score, tap: Tap) {
   for other in Tap.all {
-    if other != tap and player.ghost.has_part(other) and not player.ghost.muted.has(other) {
+    if other != tap and haunting.ghost.has_part(other) and not haunting.ghost.muted.has(other) {
       <path class="other tap-{other.name}" d={outline(score, other)}/>
     }
   }

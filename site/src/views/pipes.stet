@@ -1,10 +1,10 @@
 // The pipes in the picture, and the fittings that join them.
 import ../drawing/pipe_paths { placement, span_of, winding }
-import ../player
+import ../rules/layout
 import ../rules/plumbing { Pipe }
+import ../state/room
 import ./knocks { Bulges }
 import ./toolbox
-import ../rules/layout
 
 pub view Pipes() {
   <defs>
@@ -27,9 +27,9 @@ fn is_hot(pipe: Pipe) -> Bool {
 }
 
 view PipeRun(pipe: Pipe) {
-  live path = winding(span_of(pipe), player.room.pipework.length(pipe))
-  live flow = player.flows.through(pipe)
-  live cushion = player.room.pipework.cushion(pipe)
+  live path = winding(span_of(pipe), room.bathroom.pipework.length(pipe))
+  live flow = room.flows.through(pipe)
+  live cushion = room.bathroom.pipework.cushion(pipe)
 
   <g
     class="pipe pipe-{pipe.name}"

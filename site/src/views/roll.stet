@@ -2,9 +2,11 @@
 import icons { Icon }
 import widgets/tabs
 import ../drawing/roll { Column }
-import ../player
 import ../rules/ghost { bar, lap, ticks_per_beat }
 import ../rules/plumbing { Tap }
+import ../state/edits
+import ../state/haunting
+import ../state/room
 import ./part { PartSheet, Tool }
 
 // The tap whose part is shown. With none, the roll shows what's been heard.
@@ -36,8 +38,8 @@ pub view PaperRoll() {
         class="small"
         aria-label="Undo"
         title="Undo (Ctrl+Z or ⌘Z)"
-        disabled={not player.can_undo}
-        on.click={player.undo()}
+        disabled={not edits.can_undo}
+        on.click={edits.undo()}
       >
         <Icon name={icons.undo_2}/>
       </button>
@@ -45,13 +47,13 @@ pub view PaperRoll() {
         class="small"
         aria-label="Redo"
         title="Redo (Ctrl+Shift+Z or ⇧⌘Z)"
-        disabled={not player.can_redo}
-        on.click={player.redo()}
+        disabled={not edits.can_redo}
+        on.click={edits.redo()}
       >
         <Icon name={icons.redo_2}/>
       </button>
     </div>
-    <tabs.Panel id="roll" class="paper" class.recording={player.ghost.mode is :recording(_)}>
+    <tabs.Panel id="roll" class="paper" class.recording={haunting.ghost.mode is :recording(_)}>
       if @chosen is some(tap) { <PartSheet tap={tap} tool={@tool}/> } else { <Heard/> }
       <div class="tube"></div>
     </tabs.Panel>
@@ -64,7 +66,7 @@ view Tools() {
       <button
         class="small"
         aria-pressed={choice == @tool}
-        disabled={player.ghost.is_record_on()}
+        disabled={haunting.ghost.is_record_on()}
         on.click={@tool = choice}
       >
         {choice.label}
@@ -74,15 +76,15 @@ view Tools() {
 }
 
 view MuteButton(tap: Tap) {
-  live is_muted = player.ghost.muted.has(tap)
-  live has_part = player.ghost.has_part(tap) and not player.ghost.is_recording(tap)
+  live is_muted = haunting.ghost.muted.has(tap)
+  live has_part = haunting.ghost.has_part(tap) and not haunting.ghost.is_recording(tap)
 
   <button
     class="small"
     aria-label="Mute the {tap.label}'s part"
     aria-pressed={@is_muted}
     disabled={not @is_muted and not @has_part}
-    on.click={player.toggle_mute(tap)}
+    on.click={haunting.toggle_mute(tap)}
   >
     "Mute"
   </button>
@@ -91,8 +93,8 @@ view MuteButton(tap: Tap) {
 view PartName(tap: Tap) {
   <span
     class="part-name tap-{tap.name}"
-    class.known={player.ghost.has_part(tap)}
-    class.silenced={player.ghost.muted.has(tap)}
+    class.known={haunting.ghost.has_part(tap)}
+    class.silenced={haunting.ghost.muted.has(tap)}
   >
     {tap.label}<span class="sr-only">" part"</span>
   </span>
@@ -100,7 +102,7 @@ view PartName(tap: Tap) {
 
 // The picture is one unit wide for each step, and 100 high.
 view Heard() {
-  live columns = player.roll.columns
+  live columns = room.roll.columns
 
   <p class="legend" aria-hidden="true">
     <span>"yelps"</span><span>"notes"</span><span>"knocks"</span>
@@ -126,7 +128,7 @@ view Heard() {
     for tap in Tap.all {
       <path class="sung tap-{tap.name}" d={strokes(@columns, column => note_stroke(column, tap))}/>
     }
-    <path class="playhead" d="M {player.ghost.step} 0 V 100"/>
+    <path class="playhead" d="M {haunting.ghost.step} 0 V 100"/>
   </svg>
 }
 

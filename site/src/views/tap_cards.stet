@@ -1,8 +1,9 @@
 // The row of controls, with a card for each tap.
-import ../keys
-import ../player
 import ../rules/plumbing { Flow, Tap }
 import ../rules/song { sound }
+import ../state/keys
+import ../state/room
+import ../state/taps
 import ./figures { liters }
 import ./fingers { Fingers }
 import ./slider { Slider }
@@ -14,9 +15,9 @@ pub view TapCards() {
 }
 
 view TapCard(tap: Tap) {
-  live opening = player.room.openings[Int(tap)]
-  live flow = player.flows.out_of(tap)
-  live song = player.songs[Int(tap)]
+  live opening = room.bathroom.openings[Int(tap)]
+  live flow = room.flows.out_of(tap)
+  live song = room.songs[Int(tap)]
   live state = sound(tap, @opening, @flow).word()
 
   <div
@@ -38,7 +39,7 @@ view TapCard(tap: Tap) {
       aria-label={tap.label}
       aria-valuetext="{@opening}% open, {@state}"
       level={@opening}
-      on.set={player.turn(tap, value)}
+      on.set={taps.turn(tap, value)}
     />
     <SnapButton tap={tap}/>
     <p class="keys" title="Hold a key to sing, and let go to snap">
@@ -62,9 +63,9 @@ view SnapButton(tap: Tap) {
       @was_touched = event.touch
       if event.touch { @fingers.land(event) }
     }
-    on.pointerup={if @fingers.lift(event) { player.snap(tap) }}
+    on.pointerup={if @fingers.lift(event) { taps.snap(tap) }}
     on.pointercancel={@fingers.cancel(event)}
-    on.click={if not @was_touched or event.click_count == 0 { player.snap(tap) }}
+    on.click={if not @was_touched or event.click_count == 0 { taps.snap(tap) }}
   >
     "Snap"
   </button>

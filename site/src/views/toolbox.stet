@@ -1,7 +1,8 @@
 // The panel in which a pipe is lengthened, and cushioned or let loose.
-import ../player
 import ../rules/flow { Flows }
 import ../rules/plumbing { Cushion, Pipe, longest }
+import ../state/keys
+import ../state/room
 import ./figures { liters }
 import ./slider { Slider }
 
@@ -10,14 +11,13 @@ pub var chosen = Pipe.bidet
 pub fn choose(pipe: Pipe) { @chosen = pipe }
 
 pub view Toolbox() {
-  live length = player.room.pipework.length(@chosen)
-  live cushion = player.room.pipework.cushion(@chosen)
+  live length = room.bathroom.pipework.length(@chosen)
+  live cushion = room.bathroom.pipework.cushion(@chosen)
 
   <section class="panel" aria-label="Pipework">
     <h2>"Pipework"</h2>
     <p class="hint">"Click a pipe. A longer one knocks later and lower, and a loose one louder."</p>
-    // keys.stet watches for the list to open too, but not every browser lets it see that.
-    <select aria-label="Pipe" value={edit @chosen} on.mousedown={player.release_keys()}>
+    <select aria-label="Pipe" value={edit @chosen} on.mousedown={keys.notice_list_opening()}>
       for pipe in Pipe.all { <option value={pipe.name}>{pipe.label}</option> }
     </select>
     <label class="setting">
@@ -27,7 +27,7 @@ pub view Toolbox() {
         max={longest}
         aria-label="Length"
         level={@length}
-        on.set={player.set_length(@chosen, value)}
+        on.set={room.set_length(@chosen, value)}
       />
       <span class="length">{@length.with_noun("tick", "ticks")}</span>
     </label>
@@ -35,13 +35,13 @@ pub view Toolbox() {
       "Cushion"
       <div class="segmented" role="group" aria-label="Cushion">
         for choice in Cushion.all {
-          <button aria-pressed={choice == @cushion} on.click={player.set_cushion(@chosen, choice)}>
+          <button aria-pressed={choice == @cushion} on.click={room.set_cushion(@chosen, choice)}>
             {choice.label}
           </button>
         }
       </div>
     </div>
-    <p class="hint carries">{flow_story(@chosen, player.flows)}</p>
+    <p class="hint carries">{flow_story(@chosen, room.flows)}</p>
   </section>
 }
 

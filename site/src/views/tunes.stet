@@ -1,10 +1,11 @@
 // The tunes to choose from.
 import icons { Icon }
-import ../player
 import ../rules/shelf { Kept }
 import ../rules/songbook { pieces }
 import ../rules/tune { Tune }
 import ../saving
+import ../state/haunting
+import ../state/player
 
 pub view TunesPanel() {
   <section class="panel" aria-label="Tunes">
@@ -51,12 +52,12 @@ view KeptTune(kept: Kept) {
 }
 
 view TuneButton(title: Str, tune: Tune, on.choose) {
-  live is_playing = player.ghost.mode != :resting and player.tune.is_same_piece(tune)
+  live is_playing = haunting.ghost.mode != :resting and player.tune.is_same_piece(tune)
 
   fn toggle() {
-    if @is_playing { return player.stop_ghost() }
+    if @is_playing { return player.stop() }
     on.choose()
-    player.start_ghost()
+    haunting.play()
   }
 
   <button aria-pressed={@is_playing} on.click={toggle()}>{title}</button>

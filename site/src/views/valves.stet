@@ -1,7 +1,8 @@
 // The taps in the picture, which can be dragged and clicked.
-import ../player
-import ../rules/plumbing { Opening, Tap }
 import ../rules/layout
+import ../rules/plumbing { Opening, Tap }
+import ../state/room
+import ../state/taps
 import ./fingers { is_stopping_page }
 
 // A press that strays no further than this many pixels is a click.
@@ -15,8 +16,8 @@ pub view Valve(tap: Tap) {
   var grip: Grip? = none
 
   live at = layout.end_of(tap.pipe)
-  live opening = player.room.openings[Int(tap)]
-  live is_singing = player.songs[Int(tap)] is not none
+  live opening = room.bathroom.openings[Int(tap)]
+  live is_singing = room.songs[Int(tap)] is not none
 
   fn take_hold(event: PointerEvent) {
     if event.button != 0 or @grip is not none or is_stopping_page(event) { return }
@@ -31,14 +32,14 @@ pub view Valve(tap: Tap) {
     if not held.has_moved and right.hypot(up) <= click_slop { return }
     turned = (F64(held.opening) + (right + up) / pixels_per_percent).round().to_int_clamped(0, 100)
     @grip = Grip { ..held, has_moved: true }
-    player.turn(tap, turned)
+    taps.turn(tap, turned)
   }
 
   fn let_go(event: PointerEvent) {
     held = @grip else return
     if held.pointer != event.id { return }
     if not held.has_moved {
-      if @opening > 0 { player.snap(tap) } else { player.find_note(tap) }
+      if @opening > 0 { taps.snap(tap) } else { taps.find_note(tap) }
     }
 
     @grip = none
@@ -77,7 +78,7 @@ pub view Valve(tap: Tap) {
 }
 
 view Spout(tap: Tap, drop: Int) {
-  live flow = player.flows.out_of(tap)
+  live flow = room.flows.out_of(tap)
 
   if @flow > 0 {
     <path class="stream" d="M 0 38 V {drop}" stroke-width={F64(@flow).sqrt() / 2.0}/>

@@ -1,6 +1,6 @@
 import test_tabs { BrowserTab, becomes_true, css, open_tab, wait }
-import ./helpers { NoSound, marks, snaps_heard, state, write_drone }
-import ./sound/output { Output }
+import ../helpers { NoSound, marks, snaps_heard, state, write_drone }
+import ../sound/output { Output }
 
 with test_tabs, Output = NoSound {}
 

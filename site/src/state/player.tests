@@ -1,13 +1,13 @@
 import test_tabs { BrowserTab, css, open_tab, wait }
-import ./helpers {
+import ../helpers {
   NoSound, marks, open_slowly, readings, rub_out, snaps_heard, state, wait_for_tick, write,
   write_drone,
 }
-import ./sound/output { Output }
+import ../sound/output { Output }
 
 with test_tabs, Output = NoSound {}
 
-fn record(tab: BrowserTab, tap: Str, opening: Str) {
+fn record_turn(tab: BrowserTab, tap: Str, opening: Str) {
   tab.click("Record")
   tab.type(tap, opening)
   tab.click("Finish (bar 1)")
@@ -21,7 +21,7 @@ fn can_undo_and_redo(tab: BrowserTab) -> (Bool, Bool) {
 test "each recording can be undone, and Undo abandons one that's under way" {
   tab = open_slowly()
   expect can_undo_and_redo(tab) == (false, false)
-  for opening in ["33", "50"] { record(tab, "Basin", opening) }
+  for opening in ["33", "50"] { record_turn(tab, "Basin", opening) }
   modifier = each("ctrl", "meta")
   tab.press("{modifier}+z")
   wait(200ms)
@@ -116,7 +116,7 @@ test "the shortcuts go on working when Undo has lost the focus by being disabled
 
 test "choosing another tune forgets the undo history" {
   tab = open_slowly()
-  for opening in ["33", "50"] { record(tab, "Basin", opening) }
+  for opening in ["33", "50"] { record_turn(tab, "Basin", opening) }
   tab.click("Undo")
   tab.click("Water Hammer")
   expect can_undo_and_redo(tab) == (false, false)
@@ -214,8 +214,8 @@ test "editing ignores muting, and Undo leaves it" {
 test "recording a tap ends its muting, and so does choosing a tune" {
   tab = open_slowly()
   mute_a_drone(tab)
-  record(tab, "Basin", "33")
+  record_turn(tab, "Basin", "33")
   expect is_cistern_muted(tab)
-  if each(true, false) { record(tab, "Cistern", "30") } else { tab.click("Three A.M.") }
+  if each(true, false) { record_turn(tab, "Cistern", "30") } else { tab.click("Three A.M.") }
   expect not is_cistern_muted(tab)
 }
