@@ -7,7 +7,7 @@ import ../rules/song { Sound, middle_note, note_name, pitch_of_note, place_among
 import ../state/edits
 import ../state/haunting
 import ../state/player
-import ./fingers { is_stopping_page }
+import ./pointers { Pointers }
 
 type Row = ticks | gushes | note(Note) | dribbles | knocks
 
@@ -90,7 +90,7 @@ pub view PartSheet(tap: Tap, tool: Tool) {
   var zoomed: Int? = none
 
   // The pointer that's dragging out a stretch.
-  var pointer: Int? = none
+  var pointers = Pointers()
 
   // A muted part is shown as it would sound, though the others are shown with its water. The tunes
   // are live values so that a tick, which changes the ghost, doesn't work the scores out again.
@@ -115,20 +115,19 @@ pub view PartSheet(tap: Tap, tool: Tool) {
   }
 
   fn take_hold(event: PointerEvent) {
-    if event.button != 0 or @pointer is not none or is_stopping_page(event) { return }
+    if not @pointers.can_grab(event) { return }
     @cursor = cursor_at(event)
-    if not @is_locked { @pointer = event.id }
+    if not @is_locked { @pointers.land(event) }
   }
 
   fn drag(event: PointerEvent) {
-    if @pointer == event.id { @cursor.step = cursor_at(event).step }
-    if @pointer is none and not event.touch { @cursor = cursor_at(event) }
+    if @pointers.has(event) { @cursor.step = cursor_at(event).step }
+    if @pointers.is_empty() and not event.touch { @cursor = cursor_at(event) }
   }
 
   fn let_go(event: PointerEvent, is_canceled: Bool = false) {
-    if @pointer != event.id { return }
+    if @pointers.lift(event) is none { return }
     if not is_canceled { make(@change) }
-    @pointer = none
     @cursor.anchor = @cursor.step
   }
 
@@ -148,7 +147,7 @@ pub view PartSheet(tap: Tap, tool: Tool) {
     class="part tap-{tap.name}"
     class.locked={@is_locked}
     class.silenced={@is_muted}
-    class.dragging={@pointer is not none}
+    class.dragging={not @pointers.is_empty()}
   >
     <p class="row-names" aria-hidden="true">
       for top, row in rows key top { <span>{name_of(row, tap)}</span> }

@@ -1,9 +1,9 @@
 // Every slider on the page is one of these. The browser's own jumps to a finger as soon as that
 // lands, even if it's there to scroll.
-import ./fingers { Fingers }
+import ./pointers { Pointers }
 
 pub view Slider(level: Int, on.set: Int, ...input) {
-  var fingers = Fingers()
+  var fingers = Pointers()
 
   // The browser moves the slider for the whole of a touch, even once it has canceled the pointer.
   var is_touched = false
@@ -29,10 +29,10 @@ pub view Slider(level: Int, on.set: Int, ...input) {
     on.touchcancel={end_touch()}
     on.pointerdown={if event.touch or event.pen { @fingers.land(event) }}
     on.pointermove={
-      @fingers.follow(event)
+      _ = @fingers.follow(event)
       if @fingers.are_sliding() { catch_up() }
     }
-    on.pointerup={if @fingers.lift(event) { catch_up() }}
+    on.pointerup={if @fingers.lift_as_press(event) { catch_up() }}
     on.pointercancel={@fingers.cancel(event)}
     ...
   />

@@ -5,7 +5,7 @@ import ../state/keys
 import ../state/room
 import ../state/taps
 import ./figures { liters }
-import ./fingers { Fingers }
+import ./pointers { Pointers }
 import ./slider { Slider }
 
 pub view TapCards() {
@@ -50,7 +50,7 @@ view TapCard(tap: Tap) {
 
 // A browser sends no click for a finger unless it's alone, so a finger snaps as it lifts.
 view SnapButton(tap: Tap) {
-  var fingers = Fingers()
+  var fingers = Pointers()
 
   // Not every browser's click says that it came from a finger. One from a key has no count.
   var was_touched = false
@@ -63,7 +63,7 @@ view SnapButton(tap: Tap) {
       @was_touched = event.touch
       if event.touch { @fingers.land(event) }
     }
-    on.pointerup={if @fingers.lift(event) { taps.snap(tap) }}
+    on.pointerup={if @fingers.lift_as_press(event) { taps.snap(tap) }}
     on.pointercancel={@fingers.cancel(event)}
     on.click={if not @was_touched or event.click_count == 0 { taps.snap(tap) }}
   >

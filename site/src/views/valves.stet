@@ -3,46 +3,35 @@ import ../rules/layout
 import ../rules/plumbing { Opening, Tap }
 import ../state/room
 import ../state/taps
-import ./fingers { is_stopping_page }
+import ./pointers { Pointers, wobble_slop }
 
-// A press that strays no further than this many pixels is a click.
-const click_slop = 8.0
 const pixels_per_percent = 2.5
 
-// A pointer that's holding a tap, with where it went down and how far open the tap was.
-data Grip { pointer: Int, x: F64, y: F64, opening: Opening, has_moved: Bool = false }
-
 pub view Valve(tap: Tap) {
-  var grip: Grip? = none
+  var pointers = Pointers(slop: wobble_slop)
+  var opening_when_grabbed: Opening = 0
 
   live at = layout.end_of(tap.pipe)
   live opening = room.bathroom.openings[Int(tap)]
   live is_singing = room.songs[Int(tap)] is not none
 
   fn take_hold(event: PointerEvent) {
-    if event.button != 0 or @grip is not none or is_stopping_page(event) { return }
-    @grip = Grip { pointer: event.id, x: event.client_x, y: event.client_y, opening: @opening }
+    if not @pointers.can_grab(event) { return }
+    @pointers.land(event)
+    @opening_when_grabbed = @opening
   }
 
   // Up and right both open the tap.
-  fn drag(event: PointerEvent) {
-    held = @grip else return
-    if held.pointer != event.id { return }
-    (right, up) = (event.client_x - held.x, held.y - event.client_y)
-    if not held.has_moved and right.hypot(up) <= click_slop { return }
-    turned = (F64(held.opening) + (right + up) / pixels_per_percent).round().to_int_clamped(0, 100)
-    @grip = Grip { ..held, has_moved: true }
-    taps.turn(tap, turned)
+  fn turn(event: PointerEvent) {
+    drag = @pointers.follow(event) else return
+    if drag.way == :nowhere { return }
+    turned = F64(@opening_when_grabbed) + (drag.right + drag.up) / pixels_per_percent
+    taps.turn(tap, turned.round().to_int_clamped(0, 100))
   }
 
   fn let_go(event: PointerEvent) {
-    held = @grip else return
-    if held.pointer != event.id { return }
-    if not held.has_moved {
-      if @opening > 0 { taps.snap(tap) } else { taps.find_note(tap) }
-    }
-
-    @grip = none
+    if @pointers.lift(event)?.way != :nowhere { return }
+    if @opening > 0 { taps.snap(tap) } else { taps.find_note(tap) }
   }
 
   <g
@@ -55,9 +44,9 @@ pub view Valve(tap: Tap) {
     <g
       class="handle"
       on.pointerdown={take_hold(event)}
-      on.pointermove={drag(event)}
+      on.pointermove={turn(event)}
       on.pointerup={let_go(event)}
-      on.pointercancel={@grip = none}
+      on.pointercancel={@pointers.cancel_all()}
       // This is for a browser that ignores `touch-action` inside an <svg>.
       on.touchmove={event.prevent_default()}
     >
