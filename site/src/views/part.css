@@ -27,7 +27,7 @@ path { vector-effect: non-scaling-stroke }
 
 /* The cursor shows only while it's in use. */
 .cursor { visibility: hidden; border-radius: 3px; outline: 2px solid var(--ink); background: #2a1d1626 }
-.dragging .cursor, .stave:focus-visible .cursor { visibility: visible }
+.dragging ~ .cursor, .stave:focus-visible .cursor { visibility: visible }
 @media (hover: hover) { .part:not(.locked) .stave:hover .cursor { visibility: visible } }
 
 .readout { grid-column: 2; display: flex; justify-content: space-between; gap: 0 12px; padding-right: 6px; font-size: 11px; line-height: 16px }

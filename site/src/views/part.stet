@@ -1,96 +1,26 @@
 // One tap's part, on the roll.
-import ../rules/editing { Change, Edit, Note }
-import ../rules/ghost { Step, bar, lap, ticks_per_beat }
+import ../drawing/sheet {
+  is_written_on, name_of, percent_across, percent_down, rows, top_of, top_of_sound,
+}
+import ../rules/editing { Change, Edit }
+import ../rules/ghost { bar, lap, ticks_per_beat }
 import ../rules/plumbing { Tap }
 import ../rules/score { Run, Score, Stretch }
-import ../rules/song { Sound, middle_note, note_name, pitch_of_note, place_among_notes }
+import ../rules/song { middle_note }
 import ../state/edits
 import ../state/haunting
 import ../state/player
+import ./cursor { Cursor, Tool, cursor_at }
 import ./pointers { Pointers }
 
-type Row = ticks | gushes | note(Note) | dribbles | knocks
+live is_locked = haunting.ghost.is_record_on()
 
-// The sheet is one unit wide for each tick, and one high for each of these.
-const rows: List<Row> = [
-  :ticks, :gushes, :note(5), :note(4), :note(3), :note(2), :note(1), :note(0), :dribbles, :knocks,
-]
-
-fn top_of(row: Row) -> Int { rows.find(row) else panic("every row is listed") }
-
-fn name_of(row: Row, tap: Tap) -> Text {
-  match row {
-    :ticks => "tick"
-    :gushes => "gushes"
-    :note(note) => note_name(pitch_of_note(tap, note))
-    :dribbles => "dribbles"
-    :knocks => "knocks"
-  }
-}
-
-// A note that's bent out of the scale lies between two rows.
-fn top_of_sound(made: Sound, tap: Tap) -> F64 {
-  match made {
-    :note(pitch) => F64(top_of(:note(0))) - place_among_notes(tap, pitch)
-    :gushing => F64(top_of(:gushes))
-    :dribbling | :shut => F64(top_of(:dribbles))
-  }
-}
-
-fn ticks_in(stretch: Stretch) -> Text {
-  if stretch.first == stretch.last { return "Tick {stretch.first + 1}" }
-  "Ticks {stretch.first + 1} to {stretch.last + 1}"
-}
-
-fn percent_across(ticks: Int) -> F64 { 100.0 * F64(ticks) / F64(lap) }
-fn percent_down(height: F64) -> F64 { (100.0 * height / F64(rows.size)).round_to(2) }
-
-// The ticks from `anchor` to `step`, on one row.
-data Cursor { row: Row, anchor: Step, step: Step }
-
-fn Cursor.stretch(self) -> Stretch { Stretch.between(@anchor, @step) }
-
-fn cursor_at(event: PointerEvent) -> Cursor {
-  step = (F64(lap) * event.x / event.width).floor().to_int_clamped(0, lap - 1)
-  top = (F64(rows.size) * event.y / event.height).floor().to_int_clamped(0, rows.size - 1)
-  Cursor { row: rows[top], anchor: step, step }
-}
-
-// Where a key takes the cursor, if it's one that does. With Shift, it makes a stretch.
-fn Cursor.moved(self, event: KeyEvent) -> Cursor? {
-  step = match event.key {
-    "ArrowUp" => return Cursor { ..self, row: row_above(@row) }
-    "ArrowDown" => return Cursor { ..self, row: row_below(@row) }
-    "ArrowLeft" => @step - 1
-    "ArrowRight" => @step + 1
-    "PageUp" => @step - bar
-    "PageDown" => @step + bar
-    "Home" => 0
-    "End" => lap - 1
-    else => return none
-  }
-
-  on_sheet = step.clamp(0, lap - 1)
-  Cursor { row: @row, anchor: if event.shift { @anchor } else { on_sheet }, step: on_sheet }
-}
-
-fn is_written_on(row: Row) -> Bool { row is :note(_) | :knocks }
-fn row_above(row: Row) -> Row { rows[..top_of(row)].last_where(is_written_on) else row }
-fn row_below(row: Row) -> Row { rows[top_of(row) + 1..].first_where(is_written_on) else row }
-
-pub table Tool | label: Str {
-  write        | "Write"
-  rub_out      | "Rub out"
-}
-
+// Works out the scores, and makes the edits.
 pub view PartSheet(tap: Tap, tool: Tool) {
   var cursor = Cursor { row: :note(middle_note), anchor: 0, step: 0 }
 
   // The one bar that's shown, on a screen where the whole lap's ticks are too narrow for a finger.
   var zoomed: Int? = none
-
-  // The pointer that's dragging out a stretch.
-  var pointers = Pointers()
 
   // A muted part is shown as it would sound, though the others are shown with its water. The tunes
   // are live values so that a tick, which changes the ghost, doesn't work the scores out again.
@@ -99,20 +29,79 @@ pub view PartSheet(tap: Tap, tool: Tool) {
   live own_tune = player.tune_without(haunting.ghost.muted.filter(other => other != tap))
   live heard = Score(@heard_tune)
   live score = if @is_muted { Score(@own_tune) } else { @heard }
-  live is_locked = haunting.ghost.is_record_on()
-
-  // What the tool would do at the cursor. A stretch of knocks goes the same way as its first.
-  live change: Change? = match @cursor.row {
-    :ticks => none
-    _ if tool == :rub_out => :rub_out
-    :note(note) => :write(note)
-    :knocks => if @score.has_knock(tap, @cursor.anchor) { :take_knock } else { :put_knock }
-    :gushes | :dribbles => none
-  }
+  live change = tool.change_at(@cursor, @score, tap)
 
   fn make(chosen: Change?) {
     edits.make(Edit { tap, stretch: @cursor.stretch(), change: chosen else return }, player.tune)
   }
+
+  <div class="part tap-{tap.name}" class.locked={@is_locked} class.silenced={@is_muted}>
+    <p class="row-names" aria-hidden="true">
+      for top, row in rows key top { <span>{name_of(row, tap)}</span> }
+    </p>
+    <Stave
+      tap={tap}
+      cursor={edit @cursor}
+      zoomed={edit @zoomed}
+      on.use_tool={make(@change)}
+      on.rub_out={make(:rub_out)}
+    >
+      <DragArea cursor={edit @cursor} on.use_tool={make(@change)}>
+        <Ruling/>
+        <Others score={@heard} tap={tap}/>
+        <Playhead/>
+      </DragArea>
+      <TickNumbers/>
+      if haunting.ghost.has_part(tap) { <Marks score={@score} tap={tap}/> }
+      <Highlight cursor={@cursor} is_whole_height={@change == :rub_out}/>
+    </Stave>
+    <Readout score={@score} tap={tap} cursor={@cursor} tool={tool} change={@change}/>
+    <Zoom zoomed={edit @zoomed}/>
+  </div>
+}
+
+// Shows the whole lap or one bar of it, and takes the keys.
+view Stave(
+  tap: Tap,
+  edit cursor: Cursor,
+  edit zoomed: Int?,
+  children: view(),
+  on.use_tool,
+  on.rub_out,
+) {
+  fn press(event: KeyEvent) {
+    if event.ctrl or event.meta or event.alt { return }
+    match event.key {
+      "Enter" | " " => if not event.repeat { on.use_tool() }
+      "Delete" | "Backspace" => on.rub_out()
+      else => @cursor = @cursor.moved(event) else return
+    }
+
+    if @zoomed is not none { @zoomed = @cursor.step / bar }
+    event.prevent_default()
+  }
+
+  <div
+    class="stave"
+    role="application"
+    tabindex="0"
+    aria-label="Edit the {tap.label}'s part"
+    aria-describedby="sheet-keys"
+    on.keydown={press(event)}
+  >
+    <div
+      class="whole-lap"
+      style.width="{if @zoomed is none { 100 } else { 100 * lap / bar }}%"
+      style.left="{-100 * (@zoomed else 0)}%"
+    >
+      children()
+    </div>
+  </div>
+}
+
+// Follows the pointer, which drags out a stretch and uses the tool as it's let go.
+view DragArea(edit cursor: Cursor, children: view(), on.use_tool) {
+  var pointers = Pointers()
 
   fn take_hold(event: PointerEvent) {
     if not @pointers.can_grab(event) { return }
@@ -127,82 +116,22 @@ pub view PartSheet(tap: Tap, tool: Tool) {
 
   fn let_go(event: PointerEvent, is_canceled: Bool = false) {
     if @pointers.lift(event) is none { return }
-    if not is_canceled { make(@change) }
+    if not is_canceled { on.use_tool() }
     @cursor.anchor = @cursor.step
   }
 
-  fn press(event: KeyEvent) {
-    if event.ctrl or event.meta or event.alt { return }
-    match event.key {
-      "Enter" | " " => if not event.repeat { make(@change) }
-      "Delete" | "Backspace" => make(:rub_out)
-      else => @cursor = @cursor.moved(event) else return
-    }
-
-    if @zoomed is not none { @zoomed = @cursor.step / bar }
-    event.prevent_default()
-  }
-
-  <div
-    class="part tap-{tap.name}"
-    class.locked={@is_locked}
-    class.silenced={@is_muted}
+  <svg
     class.dragging={not @pointers.is_empty()}
+    viewBox="0 0 {lap} {rows.size}"
+    preserveAspectRatio="none"
+    aria-hidden="true"
+    on.pointerdown={take_hold(event)}
+    on.pointermove={drag(event)}
+    on.pointerup={let_go(event)}
+    on.pointercancel={let_go(event, is_canceled: true)}
   >
-    <p class="row-names" aria-hidden="true">
-      for top, row in rows key top { <span>{name_of(row, tap)}</span> }
-    </p>
-    <div
-      class="stave"
-      role="application"
-      tabindex="0"
-      aria-label="Edit the {tap.label}'s part"
-      aria-describedby="sheet-keys"
-      on.keydown={press(event)}
-    >
-      <div
-        class="whole-lap"
-        style.width="{if @zoomed is none { 100 } else { 100 * lap / bar }}%"
-        style.left="{-100 * (@zoomed else 0)}%"
-      >
-        <svg
-          viewBox="0 0 {lap} {rows.size}"
-          preserveAspectRatio="none"
-          aria-hidden="true"
-          on.pointerdown={take_hold(event)}
-          on.pointermove={drag(event)}
-          on.pointerup={let_go(event)}
-          on.pointercancel={let_go(event, is_canceled: true)}
-        >
-          <Ruling/>
-          <Others score={@heard} tap={tap}/>
-          <Playhead/>
-        </svg>
-        for step in 0..lap by ticks_per_beat {
-          <span class="number" aria-hidden="true" style.left="{percent_across(step)}%">
-            "{step + 1}"
-          </span>
-        }
-        if haunting.ghost.has_part(tap) { <Marks score={@score} tap={tap}/> }
-        <Highlight cursor={@cursor} is_whole_height={@change == :rub_out}/>
-      </div>
-    </div>
-    <p class="readout">
-      <span role="status">
-        <span class="reading">{readout(@score, tap, @cursor)}</span>
-        <span class="sr-only">", on the row for {name_of(@cursor.row, tap)}"</span>
-      </span>
-      if @is_locked {
-        <span class="advice">"There's no editing during a recording."</span>
-      } else {
-        <span class="advice for-pointer">{advice(tap, @change)}</span>
-        <span class="advice for-keys" id="sheet-keys">
-          "Arrows, Page Up/Down, Home and End move. Shift stretches. Enter {if tool == :write { "writes" } else { "rubs out" }}. Delete rubs out."
-        </span>
-      }
-    </p>
-    <Zoom zoomed={edit @zoomed}/>
-  </div>
+    children()
+  </svg>
 }
 
 view Zoom(edit zoomed: Int?) {
@@ -214,6 +143,28 @@ view Zoom(edit zoomed: Int?) {
       </button>
     }
   </div>
+}
+
+view Readout(score: Score, tap: Tap, cursor: Cursor, tool: Tool, change: Change?) {
+  <p class="readout">
+    <span role="status">
+      <span class="reading">{readout(score, tap, cursor)}</span>
+      <span class="sr-only">", on the row for {name_of(cursor.row, tap)}"</span>
+    </span>
+    if @is_locked {
+      <span class="advice">"There's no editing during a recording."</span>
+    } else {
+      <span class="advice for-pointer">{advice(tap, change)}</span>
+      <span class="advice for-keys" id="sheet-keys">
+        "Arrows, Page Up/Down, Home and End move. Shift stretches. Enter {if tool == :write { "writes" } else { "rubs out" }}. Delete rubs out."
+      </span>
+    }
+  </p>
+}
+
+fn ticks_in(stretch: Stretch) -> Text {
+  if stretch.first == stretch.last { return "Tick {stretch.first + 1}" }
+  "Ticks {stretch.first + 1} to {stretch.last + 1}"
 }
 
 fn readout(score: Score, tap: Tap, cursor: Cursor) -> Text {
@@ -262,6 +213,12 @@ view Ruling() {
       class.bar={step % bar == 0}
       d="M {step} {if step % ticks_per_beat == 0 { 0 } else { 1 }} V {rows.size}"
     />
+  }
+}
+
+view TickNumbers() {
+  for step in 0..lap by ticks_per_beat {
+    <span class="number" aria-hidden="true" style.left="{percent_across(step)}%">"{step + 1}"</span>
   }
 }
 

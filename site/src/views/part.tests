@@ -159,9 +159,9 @@ test "a drag may stray off its row and the sheet, and one that's interrupted doe
   tab.click("Bucket part")
   tab.finger_down(sheet, 60.5, row_named(tab, "G4"))
   tab.finger_move(sheet, 50.5, row_named(tab, "G4"))
-  expect tab.is_visible("Ticks 51 to 61")
+  expect tab.is_visible("Ticks 51 to 61") and tab.is_visible(css(".cursor"))
   tab.cancel_touch()
-  expect marks(tab) == []
+  expect marks(tab) == [] and not tab.is_visible(css(".cursor"))
 
   tab.point_at(sheet, 60.5, row_named(tab, "G4"))
   tab.pointer_down()

@@ -7,7 +7,8 @@ import ../rules/plumbing { Tap }
 import ../state/edits
 import ../state/haunting
 import ../state/room
-import ./part { PartSheet, Tool }
+import ./cursor { Tool }
+import ./part { PartSheet }
 
 // The tap whose part is shown. With none, the roll shows what's been heard.
 var chosen: Tap? = none
