@@ -202,7 +202,7 @@ test "a written knock snaps the flow that there was, and leaves the tap at its n
   expect room.openings == [0, 0, 0, 0, 0, 30]
 }
 
-test "a quiet move shuts a tap without a knock" {
+test "an eased move shuts a tap without a knock" {
   var room = with_cistern_running()
   room.make_all([Move { step: 0, tap: :cistern, opening: 0, manner: :ease }])
   expect bangs_of(edit room) == [] and room.openings == [0; 6]

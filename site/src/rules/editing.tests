@@ -1,7 +1,6 @@
-import ./bathroom { Bathroom }
-import ./ghost { Ghost }
+import ./helpers { Scribble, moves_from, perform }
 import ./plumbing { Openings, Pipe }
-import ./score { Scribble, Tick, moves_from, perform }
+import ./score { Tick }
 import ./songbook { pieces }
 
 // Ticks are counted from 1 here, as on the roll.
@@ -10,9 +9,7 @@ fn change(edit tune: Tune, tap: Tap, first: Int, last: Int, what: Change) {
   tune.moves = Edit { tap, stretch, change: what }.moves_for(tune)
 }
 
-fn second_lap(tune: Tune) -> List<Tick> {
-  perform(tune.pipework, tune.openings, tune.moves, 2)[lap..]
-}
+fn second_lap(tune: Tune) -> List<Tick> { perform(tune, 2)[lap..].map(it => it.tick) }
 
 fn played(tune: Tune, tap: Tap, first: Int, last: Int) -> Text {
   ticks = second_lap(tune)[first - 1..last]
@@ -21,14 +18,9 @@ fn played(tune: Tune, tap: Tap, first: Int, last: Int) -> Text {
 
 // Each snap of the first two laps, as its tick, its tap's pipe and its strength.
 fn snaps(tune: Tune) -> List<(Int, Pipe, Int)> {
-  var room = Bathroom(tune.pipework, tune.openings), ghost = Ghost(tune.moves)
   var heard = List<(Int, Pipe, Int)>()
-  ghost.play()
-  for tick in 1..=2 * lap {
-    room.make_all(ghost.advance())
-    for bang in room.tick().bangs {
-      if bang.struck == :snapped_tap { heard.push((tick, bang.fitting, bang.strength)) }
-    }
+  for at, performed in perform(tune, 2) {
+    for bang in performed.snaps { heard.push((at + 1, bang.fitting, bang.strength)) }
   }
 
   heard
@@ -127,7 +119,7 @@ test "another tap's snap is as hard while the water's the same" {
   expect snaps(tune).filter(snap => snap.1 == :hot_shower).map(snap => snap.2) == [19_900, 19_900]
 }
 
-// The ticket's words, on what's really played: a tap's opening and knock on one tick, once edited.
+// A model of an edit: a tap's opening and knock on one tick, from what was really played before it.
 fn expected(made: Edit, tune: Tune, tick: Tick, step: Int, tap: Tap) -> (Int, Bool) {
   rest = resting_openings[Int(tap)]
   is_new = tap == made.tap and tune.moves.all(move => move.tap != tap)
@@ -200,6 +192,6 @@ test "a written tune's first lap is like the rest" (touches: [Touch; 4]) {
   set_time_limit(120s)
   var tune = Tune {}
   for touch in touches { tune.moves = touch.to_edit().moves_for(tune) }
-  ticks = perform(tune.pipework, tune.openings, tune.moves, 2)
+  ticks = perform(tune, 2).map(it => it.tick)
   expect ticks[..lap] == ticks[lap..]
 }

@@ -1,4 +1,5 @@
 import ./bathroom { Bathroom }
+import ./helpers { play_tick }
 import ./plumbing { Openings, Pipe, Pipework }
 import ./tune { Tune }
 import ./tune_code { decode, encode }
@@ -68,7 +69,7 @@ test "the ghost's lap opens the taps just as the player's did" (turns: List<Turn
 
   _ = run(edit ghost, lap - recorded.size)
   for openings in recorded + [room.openings.map(it => Int(it))] {
-    room.make_all(ghost.advance())
+    _ = play_tick(edit ghost, edit room)
     expect room.openings.map(it => Int(it)) == openings
   }
 }
@@ -89,9 +90,7 @@ fn openings_in(gesture: Gesture) -> List<Opening> {
 type Snaps = List<(Pipe, Int)>
 
 fn snaps_on_tick(edit ghost: Ghost, edit room: Bathroom) -> Snaps {
-  room.make_all(ghost.advance())
-  snaps = room.tick().bangs.filter(bang => bang.struck == :snapped_tap)
-  snaps.map(bang => (bang.fitting, Int(bang.strength)))
+  play_tick(edit ghost, edit room).snaps.map(bang => (bang.fitting, Int(bang.strength)))
 }
 
 fn snaps_in_lap(edit ghost: Ghost, edit room: Bathroom) -> List<Snaps> {

@@ -1,5 +1,6 @@
 import ./ghost { Move }
-import ./plumbing { Opening, Pipework, resting_openings }
+import ./helpers { Scribble, moves_from, perform, play_tick }
+import ./plumbing { Pipework, resting_openings }
 import ./songbook { pieces }
 
 fn runs_of(score: Score, tap: Tap) -> List<Text> {
@@ -25,42 +26,14 @@ test "a note that's held over the end of the lap is there at its start" {
   expect runs_of(score, :bucket) == ["1-2 G4", "3-3 gushing", "61-64 G4"]
 }
 
-// The steps and openings are few, so that moves often meet, and snaps are often borderline.
-pub data Scribble { step: u8, tap: Tap, opening: u8, manner: ghost.Manner }
-
-pub fn moves_from(scribbles: [Scribble]) -> List<Move> {
-  openings: [Opening] = [0, 0, 0, 7, 12, 14, 18, 45, 100]
-  scribbles.map(it => Move {
-    step: (Int(it.step % 6) + 62) % lap,
-    tap: it.tap,
-    opening: openings[it.opening % 9],
-    manner: it.manner,
-  })
-}
-
-// What's really played in a tune's first laps, by a ghost that's left alone.
-pub fn perform(pipework: Pipework, standing: Openings, moves: [Move], laps: Int) -> List<Tick> {
-  var room = Bathroom(pipework, standing), ghost = Ghost(moves)
-  ghost.play()
-  List.filled_by(laps * lap, _ => play_tick(edit ghost, edit room))
-}
-
-fn play_tick(edit ghost: Ghost, edit room: Bathroom) -> Tick {
-  room.make_all(ghost.catch_up())
-  room.make_all(ghost.advance())
-  snaps = room.tick().bangs.filter(bang => bang.struck == :snapped_tap)
-  snapped = Tap.all.filter(tap => snaps.any(bang => bang.fitting == tap.pipe))
-  Tick { openings: room.openings, flows: room.flows(), snapped }
-}
-
 test "every lap is played as the score has it" (
   pipework: Pipework,
   standing: Openings,
   scribbles: List<Scribble>,
 ) {
-  moves = moves_from(scribbles)
-  ticks = Score(Tune { pipework, openings: standing, moves }).ticks
-  expect perform(pipework, standing, moves, 3) == ticks + ticks + ticks
+  tune = Tune { pipework, openings: standing, moves: moves_from(scribbles) }
+  ticks = Score(tune).ticks
+  expect perform(tune, 3).map(it => it.tick) == ticks + ticks + ticks
 }
 
 test "from rest, the first lap snaps as hard as the next, wherever the taps were left" (
@@ -75,11 +48,7 @@ test "from rest, the first lap snaps as hard as the next, wherever the taps were
   if muted is some(tap) { ghost.toggle_mute(tap) }
   for _ in 0..ticks_in % 4 { _ = play_tick(edit ghost, edit room) }
   if is_by_record { ghost.wait_to_record() } else { ghost.play() }
-  heard = List.filled_by(2 * lap, _ => {
-    room.make_all(ghost.catch_up())
-    room.make_all(ghost.advance())
-    (room.tick().bangs.filter(bang => bang.struck == :snapped_tap), room.openings)
-  })
+  heard = List.filled_by(2 * lap, _ => { (play_tick(edit ghost, edit room).snaps, room.openings) })
 
   expect heard[..lap] == heard[lap..]
   if muted is some(tap) { expect room.openings[Int(tap)] == standing[Int(tap)] }
@@ -103,7 +72,7 @@ test "parts that are replaced in the middle of a lap are played from the next ti
 
   score = Score(Tune { moves: ghost.moves })
   for at in start..start + lap {
-    expect play_tick(edit ghost, edit room) == score.ticks[at % lap]
+    expect play_tick(edit ghost, edit room).tick == score.ticks[at % lap]
   }
 }
 
@@ -123,6 +92,8 @@ test "a muted part is left out from the next tick, and comes back as promptly" (
   for heard in [moves.filter(move => move.tap != tap), moves] {
     ghost.toggle_mute(tap)
     ticks = Score(Tune { moves: heard }).ticks
-    for at in start..start + lap { expect play_tick(edit ghost, edit room) == ticks[at % lap] }
+    for at in start..start + lap {
+      expect play_tick(edit ghost, edit room).tick == ticks[at % lap]
+    }
   }
 }
