@@ -1,4 +1,5 @@
 import test_tabs { BrowserTab, css, open_blank_tab, open_tab }
+import ./rules/bathroom { Beat }
 import ./sound/output { Output }
 import ./sound/synth { Cue }
 
@@ -94,10 +95,18 @@ pub fn wait_for_tick(tab: BrowserTab, tick: Int) {
   expect test_tabs.becomes_true(10s, () => tab.attribute(css(".playhead"), "d") == line)
 }
 
+// What follows the "#" in the link that has been copied.
+pub fn copied_fragment(tab: BrowserTab) -> Text {
+  tab.copied()?.cut('#').1 else panic("no link was copied")
+}
+
+// Every beat that the synth has been sent, with its time.
+pub fn beats_sent() -> List<(F64, Beat)> { Output.play.calls.flat_map(call => call.args.cue.beats) }
+
 // Each snap that the synth has been sent, as its ticks since the first and its strength.
 pub fn snaps_heard() -> List<(Int, Int)> {
   var snaps = List<(Int, Int)>()
-  for tick, (_, beat) in Output.play.calls.flat_map(call => call.args.cue.beats) {
+  for tick, (_, beat) in beats_sent() {
     for bang in beat.bangs {
       if bang.struck == :snapped_tap { snaps.push((tick, bang.strength)) }
     }

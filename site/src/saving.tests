@@ -1,6 +1,8 @@
 import json
 import test_tabs { BrowserTab, css, open_tab, wait }
-import ./helpers { marks, open_slowly, readings, rub_out, state, wait_for_tick, write }
+import ./helpers {
+  copied_fragment, marks, open_slowly, readings, rub_out, state, wait_for_tick, write,
+}
 import ./rules/ghost { Move }
 import ./rules/plumbing { Pipe }
 
@@ -57,7 +59,7 @@ test "a link brings a friend the tune, and doesn't cost them their own" {
   compose(tab)
   tab.click("Copy link")
   expect tab.is_visible("A link to this tune has been copied.")
-  fragment = tab.copied()?.cut('#').1 else panic("no link was copied")
+  fragment = copied_fragment(tab)
 
   friend = open_tab("/", browser: "friend")
   friend.type("Length", "1")
@@ -84,7 +86,7 @@ test "a chord's link has its taps and its tempo, and brings no recording" {
   tab.type("Cistern", "44")
   tab.type("Tempo", "70")
   tab.click("Copy link")
-  fragment = tab.copied()?.cut('#').1 else panic("no link was copied")
+  fragment = copied_fragment(tab)
   expect fragment == "tune=38.AUYeABISACwBAwECAQIBAQABAQEBAAEBAQMBAQ"
 
   friend = open_tab("/#{fragment}", browser: "friend")
@@ -532,8 +534,7 @@ test "an edited tune is linked and kept, and the one that it came from stays as 
   expect edited.has("Ticks 19 to 20: A4")
 
   tab.click("Copy link")
-  fragment = tab.copied()?.cut('#').1 else panic("no link was copied")
-  friend = open_tab("/#{fragment}", browser: "friend")
+  friend = open_tab("/#{copied_fragment(tab)}", browser: "friend")
   friend.click("Bucket part")
   expect marks(friend) == edited
   friend.close()
@@ -590,8 +591,7 @@ test "a loose pipe is saved, linked and kept, until it's given a cushion" {
   expect radiator(tab) == ("Loose", 1, 0) and tab.count(css(".loose")) == 1
 
   tab.click("Copy link")
-  fragment = tab.copied()?.cut('#').1 else panic("no link was copied")
-  expect radiator(open_tab("/#{fragment}", browser: "friend")) == ("Loose", 1, 0)
+  expect radiator(open_tab("/#{copied_fragment(tab)}", browser: "friend")) == ("Loose", 1, 0)
 
   for (button, shown) in [
     ("Rising Damp", ("Bare", 0, 0)), ("No. 1", ("Loose", 1, 0)), ("Sock", ("Sock", 0, 1)),

@@ -1,5 +1,5 @@
 import test_tabs { open_tab, wait }
-import ./helpers { NoSound, shut_the_shower }
+import ./helpers { NoSound, beats_sent, shut_the_shower }
 import ./rules/bathroom { Bathroom }
 import ./rules/songbook { pieces }
 
@@ -18,9 +18,7 @@ test "the synth is woken by a press, and is told each flow and each bang once" {
   expect not Output.wake.calls.is_empty() and last_cue().flows == [0, 0, 199, 196, 0, 0]
 
   wait(450ms)
-  beats = Output.play.calls
-    .flat_map(call => call.args.cue.beats)
-    .filter(((_, beat)) => beat.bangs.size > 0)
+  beats = beats_sent().filter(((_, beat)) => beat.bangs.size > 0)
   expect beats.map(((_, beat)) => beat.bangs[0].struck) == [:snapped_tap, :bend]
   expect (beats[1].0 - beats[0].0).is_near(250.0, 0.001)
 }
@@ -45,7 +43,7 @@ test "the synth is sent every bang and yelp of a tune, each on its own tick" {
   tab.set_frame_rate(20)
   tab.click(piece.title)
   wait(5s)
-  sent = Output.play.calls.flat_map(call => call.args.cue.beats)
+  sent = beats_sent()
 
   var model = Bathroom(piece.tune.pipework, piece.tune.openings)
   beats = List.filled_by(36, step => {
@@ -67,11 +65,11 @@ fn bidet_bang(length: Str, cushion: Str) -> (Int, Int)? {
   tab.type("Length", length)
   tab.click(cushion)
   shut_the_shower(tab)
-  earlier = Output.play.calls.size
+  earlier = beats_sent().size
   tab.type("Bucket", "50")
   tab.click("Snap Bucket shut")
   wait(1600ms)
-  beats = Output.play.calls[earlier..].flat_map(call => call.args.cue.beats)
+  beats = beats_sent()[earlier..]
   for tick, (_, beat) in beats {
     if beat.bangs.first_where(it => it.fitting == :bidet) is some(bang) {
       return (tick, bang.strength)

@@ -1,5 +1,5 @@
 import test_tabs { BrowserTab, becomes_true, css, open_tab, wait }
-import ../helpers { NoSound, marks, open_slowly, snaps_heard, state, wait_for_tick }
+import ../helpers { NoSound, beats_sent, marks, open_slowly, snaps_heard, state, wait_for_tick }
 import ../sound/output { Output }
 
 with test_tabs, Output = NoSound {}
@@ -157,11 +157,11 @@ test "a tap that's turned just before Record is the same to the player's snap an
 // Presses a button, and gives the tick of the lap and the strength of each of the cistern's snaps
 // for this long.
 fn cistern_snaps_after(tab: BrowserTab, button: Str, time: Duration) -> List<(Int, Int)> {
-  earlier = Output.play.calls.size
+  earlier = beats_sent().size
   tab.click(button)
   wait(time)
   var snaps = List<(Int, Int)>()
-  for at, (_, beat) in Output.play.calls[earlier..].flat_map(call => call.args.cue.beats) {
+  for at, (_, beat) in beats_sent()[earlier..] {
     for bang in beat.bangs {
       if bang.struck == :snapped_tap and bang.fitting == :cistern {
         snaps.push((at % lap + 1, bang.strength))

@@ -1,5 +1,5 @@
 import test_tabs { BoundingBox, BrowserTab, css }
-import ../helpers { NoSound, marks, open_phone }
+import ../helpers { NoSound, copied_fragment, marks, open_phone }
 import ../rules/layout
 import ../rules/plumbing { Tap }
 import ../rules/tune_code { decode_from_link }
@@ -146,7 +146,7 @@ test "Snap knocks while another finger holds a slider" {
 fn basin_snaps_recorded(tab: BrowserTab) -> Int {
   tab.tap("Stop")
   tab.tap("Copy link")
-  (_, code) = (tab.copied() else panic("a link was copied")).cut('=')
+  (_, code) = copied_fragment(tab).cut('=')
   tune = decode_from_link(code else "") else panic("it's a tune's link")
   tune.moves.count(move => move.tap == :basin and move.manner == :turn and move.opening == 0)
 }

@@ -1,6 +1,6 @@
 import json
 import test_tabs { BrowserTab, css, open_tab, wait }
-import ../helpers { NoSound, state }
+import ../helpers { NoSound, copied_fragment, state }
 import ../rules/shelf { Kept, Shelf }
 import ../rules/tune_code { encode }
 import ../sound/output { Output }
@@ -32,7 +32,7 @@ test "a link that's been cut short is reported, and isn't opened as part of its 
   tab = open_tab("/")
   tab.click("Rising Damp")
   tab.click("Copy link")
-  fragment = tab.copied()?.cut('#').1 else panic("no link was copied")
+  fragment = copied_fragment(tab)
 
   // This cut falls between two of the ghost's moves.
   friend = open_tab("/#{fragment[..fragment.size - 108]}", browser: "friend")
