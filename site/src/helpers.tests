@@ -114,3 +114,28 @@ pub fn snaps_heard() -> List<(Int, Int)> {
 
   snaps.map(((tick, strength)) => (tick - snaps[0].0, strength))
 }
+
+// Lengthens the bidet's pipe, leaves the bucket running, and records the basin being opened.
+pub fn compose(tab: BrowserTab) {
+  tab.type("Length", "7")
+  tab.type("Tempo", "90")
+  tab.type("Bucket", "40")
+  tab.click("Record")
+  tab.type("Basin", "33")
+  tab.click("Finish (bar 1)")
+  test_tabs.wait(400ms)
+}
+
+pub fn settings(tab: BrowserTab) -> List<Text> {
+  ["Length", "Tempo", "Bucket", "Basin"].map(label => tab.value(label))
+}
+
+// Keeps a tune for each of these lengths of the bidet's pipe.
+pub fn keep_lengths(tab: BrowserTab, lengths: [Int]) {
+  for length in lengths {
+    tab.type("Length", "{length}")
+    tab.click("Start afresh")
+  }
+}
+
+pub fn kept_titles(tab: BrowserTab) -> List<Text> { tab.texts(css(".kept [aria-pressed]")) }

@@ -1,8 +1,5 @@
 import test_tabs { BrowserTab, css, open_tab, wait }
-import ../helpers {
-  NoSound, marks, open_slowly, readings, rub_out, snaps_heard, state, wait_for_tick, write,
-  write_drone,
-}
+import ../helpers { NoSound, marks, open_slowly, rub_out, snaps_heard, state, write, write_drone }
 import ../sound/output { Output }
 
 with test_tabs, Output = NoSound {}
