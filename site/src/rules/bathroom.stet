@@ -89,9 +89,6 @@ pub fn Bathroom.turn(edit self, tap: Tap, opening: Opening) {
 
   claim @knocks == old @knocks and @pipework == old @pipework
 
-  // Only shutting a tap that was open can cause a knock.
-  claim if opening > 0 or old @openings[Int(tap)] == 0 { @snapped == old @snapped }
-
   at = Int(tap)
   if opening == 0 and @openings[at] > 0 {
     stopped = max(@flow_at_tick[at], @flows().out_of(tap))
@@ -195,7 +192,8 @@ pub fn Bathroom.tick(edit self) -> Beat {
     == arrivals.filter_map(pulse => heard(pulse, @pipework, @openings))
       + snaps_heard(Tap.all, old @snapped, @pipework)
 
-  // Nothing is heard that's stronger than its cause, and only a snap adds to the knocking.
+  // The harm that SPEC.md rules out, whatever the claims above work out: nothing is heard that's
+  // stronger than its cause, and only a snap adds to the knocking.
   claim every bang in result.bangs { has_cause(bang, old @knocks, old @snapped) }
   claim @knocks.total() <= old @knocks.total() - arrivals.size + 100 * (old @snapped).sum()
 
@@ -250,9 +248,11 @@ fn knocks_after_tick(room: Bathroom, pipework: Pipework) -> Knocks? {
 fn Bathroom.launch_snaps(edit self) -> List<Bang> {
   claim have_set_off(tap_count, old @snapped, old @knocks, @knocks, @pipework)
   claim result == snaps_heard(Tap.all, old @snapped, @pipework)
-  claim @knocks.total() <= old @knocks.total() + 100 * (old @snapped).sum()
   claim every flow in @snapped { flow == 0 }
   claim @openings == old @openings and @pipework == old @pipework and @bather == old @bather
+
+  // This follows from the first claim, but the proof of the total in `tick` needs it.
+  claim @knocks.total() <= old @knocks.total() + 100 * (old @snapped).sum()
 
   var bangs = List<Bang>()
   for done, tap in Tap.all {

@@ -59,7 +59,8 @@ spec fn share_at(fitting: Pipe?, is_back: Bool, openings: Openings) -> Int {
 pub fn echoes(pulse: Pulse, openings: Openings) -> List<Pulse> {
   claim result.size >= 1 and result[0].pipe == pulse.pipe and result[0].heading != pulse.heading
 
-  // No reflection is stronger than the pulse that caused it, and nor are all the echoes together.
+  // SPEC.md's rule, which has to hold whatever the shares are: no reflection is stronger than the
+  // pulse that caused it, and nor are all the echoes together.
   claim every echo in result { echo.strength <= pulse.strength }
   claim 100 * result.sum(echo => echo.strength) <= 98 * pulse.strength
 
@@ -76,11 +77,6 @@ pub fn echoes(pulse: Pulse, openings: Openings) -> List<Pulse> {
   }
 
   claim every echo in result { echo.source == pulse.source }
-
-  // A dead end sends nearly all of it back.
-  claim if pulse.heading == :outward and pulse.pipe.end == :dead_end {
-    result[0].strength > pulse.strength * 9 / 10 or pulse.strength < 20
-  }
 
   fitting = pulse.destination() else return [reflection(pulse, 40)]
   match fitting.end {

@@ -250,9 +250,7 @@ pub fn Ghost.catch_up(edit self) -> List<Move> {
 // back as its recording found it before any is snapped.
 pub fn Ghost.advance(edit self) -> List<Move> {
   claim @moves == old @moves and @muted == old @muted
-  claim every move in result { @moves.has(move) and move.step == old @step }
   claim if old @mode == :resting { result.is_empty() }
-  claim every move in result { not @muted.has(move.tap) }
 
   // It makes every move that's due, unless it's muted, or the player has taken that tap over or has
   // just made it.

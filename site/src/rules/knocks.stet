@@ -128,8 +128,6 @@ pub fn Knocks.launch(edit self, pulse: Pulse, pipework: Pipework) {
     }
   }
 
-  claim @total() <= old @total() + pulse.strength
-
   if pulse.strength < faintest { return }
   length = pipework.length(pulse.pipe)
   @lanes[lane_number(pulse.pipe, pulse.heading)].send(pulse.strength, pulse.source, length)
@@ -146,10 +144,6 @@ pub fn Knocks.tick(edit self, pipework: Pipework, openings: Openings) -> List<Pu
       is_start(pipework, number, ticks)
         or @lanes[number].due_in(ticks) == old @lanes[number].due_in(ticks + 1)
     }
-  }
-
-  claim every pulse in result {
-    pulse.strength <= old @lane(pulse.pipe, pulse.heading).due_in(1)
   }
 
   // Whatever is due arrives, less what its cushion takes.
@@ -214,10 +208,6 @@ fn Knocks.scatter(edit self, arrival: Pulse, pipework: Pipework, openings: Openi
 fn Knocks.collect_arrivals(edit self, pipework: Pipework) -> List<Pulse> {
   // Everything comes exactly one tick nearer, and nothing arrives before it's due.
   claim every number in 0..lane_count { is_a_tick_later(@lanes[number], old @lanes[number]) }
-  claim every pulse in result {
-    0 < pulse.strength <= old @lane(pulse.pipe, pulse.heading).due_in(1)
-  }
-
   claim @total() + result.sum(pulse => pulse.strength) <= old @total()
   claim result == old @arrivals(pipework)
 

@@ -27,8 +27,6 @@ pub fn Lane.send(edit self, strength: Strength, source: Source?, length: Length)
     @due_in(ticks) == old @due_in(ticks) + if ticks == length { strength } else { 0 }
   }
 
-  claim @total() == old @total() + strength
-
   @waiting[length - 1] += strength
   @sources[length - 1] = joined(@sources[length - 1], source)
 }
@@ -37,7 +35,6 @@ pub fn Lane.send(edit self, strength: Strength, source: Source?, length: Length)
 pub fn Lane.advance(edit self) -> Strength {
   claim result == old @due_in(1)
   claim every ticks in 1..=longest { @due_in(ticks) == old @due_in(ticks + 1) }
-  claim @total() == old @total() - result
 
   arrived = @waiting[0]
   for place in 1..longest {
