@@ -1,7 +1,32 @@
 import test_tabs { BrowserTab, becomes_true, css, open_tab, wait }
-import ./helpers { NoSound, reading, shut_the_shower }
+import ./helpers { NoSound, marks, reading, shut_the_shower, state }
 
 with test_tabs, Output = NoSound {}
+
+test "README.md's first tune goes as it says" {
+  tab = open_tab("/")
+  tab.set_frame_rate(8)
+  wait(300ms)
+  tab.key_down("a")
+  expect state(tab, "basin") == "C6"
+  tab.key_up("a")
+  wait(125ms)
+  expect tab.texts(css(".flash")) == ["BANG!"] and tab.count(css(".bulge")) == 1
+
+  tab.click("Record")
+  tab.key_down("a")
+  wait(1s)
+  tab.key_up("a")
+  tab.click("Finish (bar 1)")
+  tab.click("Basin part")
+  expect marks(tab) == ["Ticks 1 to 8: C6", "Tick 9: knock"]
+  wait(7s)
+  expect state(tab, "basin") == "shut"
+  wait(125ms)
+  expect state(tab, "basin") == "C6"
+  tab.click("Stop")
+  expect state(tab, "basin") == "shut"
+}
 
 test "a tap dribbles, sings and then gushes as it's opened" {
   tab = open_tab("/")
