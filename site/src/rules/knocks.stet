@@ -128,6 +128,9 @@ pub fn Knocks.launch(edit self, pulse: Pulse, pipework: Pipework) {
     }
   }
 
+  // This follows from the claim above, but without it the proof of `scatter` takes a long search.
+  claim @total() <= old @total() + pulse.strength
+
   if pulse.strength < faintest { return }
   length = pipework.length(pulse.pipe)
   @lanes[lane_number(pulse.pipe, pulse.heading)].send(pulse.strength, pulse.source, length)
